@@ -1,0 +1,4 @@
+// The state of the interface.
+import ./family { Family }
+
+pub data App { family: Family = Family {} }
