@@ -1,4 +1,8 @@
-// The people of a family. This module knows nothing about where they're drawn.
+// The people of a family and the links between them. This module knows nothing about where they're
+// drawn.
+//
+// A Family is a draft. Its edits don't judge the result, so call `check` after them.
+import ./names
 
 // A person's position in `Family.people`.
 pub type Id = Size
@@ -9,42 +13,242 @@ pub table Sex | symbol: Str {
   unknown     | "◇"
 }
 
-pub data Person { name: Text, sex: Sex }
+// Twins have the same `birth`, and identical twins the same `egg` too. Both are just labels, and no
+// egg belongs to two births.
+pub data Twin { birth: Int, egg: Int }
 
-pub data Family { people: List<Person> = [] }
+pub data Person {
+  name: Text,
+  sex: Sex,
+  birth_parents: List<Id> = [],
+  adoptive_parents: List<Id> = [],
+  twin: Twin? = none,
+}
 
-const female_names = """
-  Ada Bea Cora Dina Elsa Faye Gita Hana Iris Jade Kira Lena Mina Nora Opal Pia Rosa Sana Tess Uma
-  Vera Wren Yara Zoe
-  """
-const male_names = """
-  Abel Ben Carl Dev Emil Finn Gus Hugo Ivan Jon Kofi Leo Max Nils Omar Paul Ravi Sam Theo Umar Vik
-  Walt Yuri Zane
-  """
-const neutral_names = "Alex Blair Casey Drew Eden Jules Kit Lee Noor Quinn Robin Sky"
+pub data Couple { first: Id, second: Id } where first < second
+
+// A child's two birth parents are always among the `couples`.
+pub data Family { people: List<Person> = [], couples: List<Couple> = [] }
+
+// Why a change can't be made, or a saved family can't be used.
+pub table Refusal        | message: Str {
+  no_such_person         | "A link names somebody who isn't on the chart."
+  same_person            | "That takes two different people."
+  already_joined         | "They're already joined in that way."
+  not_joined             | "No link joins those two directly."
+  repeated_parent        | "That person is already a parent of this child."
+  too_many_parents       | "Nobody has more than two birth parents."
+  same_sex_parents       | "Two birth parents can't be of the same sex."
+  parents_not_joined     | "Two birth parents stay joined while they have a child."
+  twins_need_parents     | "Twins need the same two birth parents. Unlink the twins first."
+  identical_not_twins    | "Identical twins belong to the same birth."
+  identical_sexes_differ | "Identical twins are of the same sex."
+}
+
+pub fn Couple.of(a: Id, b: Id) -> Couple { Couple { first: min(a, b), second: max(a, b) } }
+
+// Birth parents first, and then adoptive ones.
+pub fn Person.parents(self) -> List<Id> { @birth_parents + @adoptive_parents }
+
+pub fn Person.has_parent(self, id: Id) -> Bool {
+  @birth_parents.has(id) or @adoptive_parents.has(id)
+}
+
+pub fn Person.is_born_with(self, other: Person) -> Bool {
+  @twin is some(mine) and other.twin is some(theirs) and mine.birth == theirs.birth
+}
+
+pub fn Person.is_identical_to(self, other: Person) -> Bool {
+  @twin is not none and @twin == other.twin
+}
+
+pub fn Family.are_partners(self, a: Id, b: Id) -> Bool { a != b and @couples.has(Couple.of(a, b)) }
+
+// Returns the person and their twins, if they have any.
+pub fn Family.born_with(self, id: Id) -> List<Id> {
+  if @people[id].twin is none { return [id] }
+  @ids_where(other => other.is_born_with(@people[id]))
+}
+
+pub fn Family.ids_where(self, is_wanted: fn(Person) -> Bool) -> List<Id> {
+  var ids = List<Id>()
+  for id, person in @people {
+    if is_wanted(person) { ids.push(id) }
+  }
+
+  ids
+}
+
+// Fails if the links make no sense. A loop of ancestors isn't found here, but when the family is
+// sorted into generations.
+pub fn Family.check(self) {
+  couples = Set.of(@couples)
+  if couples.size != @couples.size { fail Refusal.already_joined }
+  if @couples.any(couple => couple.second >= @people.size) { fail Refusal.no_such_person }
+
+  for id, person in @people {
+    parents = person.parents()
+    if parents.any(parent => parent >= @people.size) { fail Refusal.no_such_person }
+    if Set.of(parents).size != parents.size { fail Refusal.repeated_parent }
+    if person.birth_parents.size > 2 { fail Refusal.too_many_parents }
+    if person.birth_parents is [a, b] {
+      if not @can_have_child(a, b) { fail Refusal.same_sex_parents }
+      if not couples.has(Couple.of(a, b)) { fail Refusal.parents_not_joined }
+    }
+
+    if person.twin is some(twin) { @check_twins_of(id, twin) }
+  }
+}
+
+pub fn Family.can_have_child(self, a: Id, b: Id) -> Bool {
+  @people[a].sex is :unknown or @people[a].sex != @people[b].sex
+}
+
+// A parent who isn't on the chart counts as a stranger to everyone, so twins who lacked one would
+// come out as half siblings.
+fn Family.check_twins_of(self, id: Id, labels: Twin) {
+  if @people.any(other => other.twin is some(twin) and twin.egg == labels.egg and twin != labels) {
+    fail Refusal.identical_not_twins
+  }
+
+  person = @people[id]
+  if person.birth_parents.size != 2 { fail Refusal.twins_need_parents }
+  for twin in @born_with(id) {
+    other = @people[twin]
+    if other.birth_parents.sorted() != person.birth_parents.sorted() {
+      fail Refusal.twins_need_parents
+    }
+
+    if other.is_identical_to(person) and other.sex != person.sex {
+      fail Refusal.identical_sexes_differ
+    }
+  }
+}
 
 // Adds a person with an invented name and no relatives.
 pub fn Family.add_person(edit self, sex: Sex) -> Id {
-  @people.push(Person { name: @unused_name(sex), sex })
+  @people.push(Person { name: names.unused_name(@people, sex), sex })
   @people.size - 1
 }
 
-// When the list of names runs out, it starts again with "Ada 2".
-fn Family.unused_name(self, sex: Sex) -> Text {
-  names = match sex {
-    :female => female_names
-    :male => male_names
-    :unknown => neutral_names
-  }
+pub fn Family.join_partners(edit self, a: Id, b: Id) {
+  if a == b { fail Refusal.same_person }
+  @couples.push(Couple.of(a, b))
+}
 
-  used = Set.of(@people.map(person => person.name))
-  var round = 1
-  loop {
-    for name in names.words() {
-      candidate: Text = if round == 1 { name } else { "{name} {round}" }
-      if not used.has(candidate) { return candidate }
+// A second birth parent becomes the partner of the first.
+pub fn Family.add_birth_parent(edit self, child: Id, parent: Id) {
+  edit parents = @people[child].birth_parents
+  parents.push(parent)
+  if parents is [a, b] and a != b { @couples.push_unique(Couple.of(a, b)) }
+}
+
+pub fn Family.adopt(edit self, child: Id, parent: Id) {
+  @people[child].adoptive_parents.push(parent)
+}
+
+// Adds people to stand for whichever of the child's birth parents are missing.
+pub fn Family.complete_parents(edit self, child: Id) {
+  while @people[child].birth_parents.size < 2 {
+    has_father = @people[child].birth_parents.any(parent => @people[parent].sex is :male)
+    parent = @add_person(if has_father { :female } else { :male })
+    @add_birth_parent(child, parent)
+  }
+}
+
+// Gives both people the same two birth parents.
+pub fn Family.join_siblings(edit self, a: Id, b: Id) {
+  if a == b { fail Refusal.same_person }
+  @share_birth_parents(b, a)
+  @complete_parents(a)
+  @share_birth_parents(a, b)
+}
+
+fn Family.share_birth_parents(edit self, from: Id, to: Id) {
+  for parent in copy @people[from].birth_parents {
+    if not @people[to].birth_parents.has(parent) { @add_birth_parent(to, parent) }
+  }
+}
+
+// Any twins that either already has become part of the same birth.
+pub fn Family.join_twins(edit self, a: Id, b: Id, are_identical: Bool) {
+  @join_siblings(a, b)
+  if not are_identical and @people[a].is_identical_to(@people[b]) { @people[b].twin = none }
+
+  kept = @label_as_twin(a)
+  merged = @label_as_twin(b)
+  for edit person in @people {
+    if person.twin is some(twin) and twin.birth == merged.birth {
+      egg = if are_identical and twin.egg == merged.egg { kept.egg } else { twin.egg }
+      person.twin = Twin { birth: kept.birth, egg }
     }
-
-    round += 1
   }
+}
+
+// Returns the person's labels, after giving them unused ones if they had none.
+fn Family.label_as_twin(edit self, id: Id) -> Twin {
+  if @people[id].twin is some(twin) { return twin }
+
+  used = Set.of(@people.filter_map(person => person.twin).flat_map(twin => [twin.birth, twin.egg]))
+  var label = 1
+  while used.has(label) { label += 1 }
+
+  twin = Twin { birth: label, egg: label }
+  @people[id].twin = twin
+  twin
+}
+
+// Identical twins change together.
+pub fn Family.set_sex(edit self, id: Id, sex: Sex) {
+  for twin in @born_with(id) {
+    if twin == id or @people[twin].is_identical_to(@people[id]) { @people[twin].sex = sex }
+  }
+}
+
+// Removes one link between the two. Twins stay siblings, and it's `b` who leaves a set of triplets.
+pub fn Family.unlink(edit self, a: Id, b: Id) {
+  if a == b { fail Refusal.same_person }
+
+  if @people[a].has_parent(b) {
+    @people[a].forget_parent(b)
+  } else if @people[b].has_parent(a) {
+    @people[b].forget_parent(a)
+  } else if @people[a].is_born_with(@people[b]) {
+    @separate_from_twins(b)
+  } else if @are_partners(a, b) {
+    @couples.retain(couple => couple != Couple.of(a, b))
+  } else {
+    fail Refusal.not_joined
+  }
+}
+
+fn Person.forget_parent(edit self, id: Id) {
+  @birth_parents.retain(parent => parent != id)
+  @adoptive_parents.retain(parent => parent != id)
+}
+
+fn Family.separate_from_twins(edit self, id: Id) {
+  others = @born_with(id).filter(other => other != id)
+  @people[id].twin = none
+  if others is [last] { @people[last].twin = none }
+}
+
+// Removes a person and their links. Each later person's id goes down by one.
+pub fn Family.remove(edit self, id: Id) {
+  @separate_from_twins(id)
+  _ = @people.remove(id)
+  for edit person in @people {
+    person.forget_parent(id)
+    for edit parent in person.birth_parents { parent = id_without(parent, id) }
+    for edit parent in person.adoptive_parents { parent = id_without(parent, id) }
+  }
+
+  @couples.retain(couple => couple.first != id and couple.second != id)
+  for edit couple in @couples {
+    couple = Couple.of(id_without(couple.first, id), id_without(couple.second, id))
+  }
+}
+
+fn id_without(id: Id, removed: Id) -> Id {
+  if id > removed { id - 1 } else { id }
 }
