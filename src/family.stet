@@ -32,6 +32,8 @@ pub data Family { people: List<Person> = [], couples: List<Couple> = [] }
 
 // Why a change can't be made, or a saved family can't be used.
 pub table Refusal        | message: Str {
+  own_ancestor           | "Nobody can be their own ancestor."
+  twins_not_level        | "Twins have to be in the same generation."
   no_such_person         | "A link names somebody who isn't on the chart."
   same_person            | "That takes two different people."
   already_joined         | "They're already joined in that way."

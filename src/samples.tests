@@ -1,0 +1,56 @@
+// Families for the tests of other modules.
+import ./family { Family, Id }
+
+// Builds a family from statements that semicolons separate:
+//
+//     Al + Bea > Cy Di     Cy and Di are born to Al and Bea. The second parent is optional.
+//     Al + Bea ~ Ed        Ed is adopted.
+//     Al + Bea             They're partners.
+//     Cy ^ Di              They're fraternal twins, or with = identical ones.
+//
+// A name that ends in "a" is a woman's, one that ends in "x" is of unknown sex, and any other is a
+// man's.
+pub fn family_of(statements: Str) -> Family {
+  var family = Family {}
+  for statement in statements.split(';') {
+    words = statement.words().list()
+    arrow = words.find_where(word => word == ">" or word == "~") else words.size
+    var adults = List<Id>()
+    for at in 0..arrow by 2 { adults.push(find_or_add(edit family, words[at])) }
+
+    if adults is [a, b] {
+      if words[1] != "+" {
+        family.join_twins(a, b, are_identical: words[1] == "=")
+      } else if not family.are_partners(a, b) {
+        family.join_partners(a, b)
+      }
+    }
+
+    for at in arrow + 1..words.size {
+      child = find_or_add(edit family, words[at])
+      for parent in adults {
+        if words[arrow] == ">" {
+          family.add_birth_parent(child, parent)
+        } else {
+          family.adopt(child, parent)
+        }
+      }
+    }
+  }
+
+  family
+}
+
+fn find_or_add(edit family: Family, name: Str) -> Id {
+  if family.people.find_where(person => person.name == name) is some(id) { return id }
+
+  id = family.add_person(
+    if name.ends_with("a") { :female } else if name.ends_with("x") { :unknown } else { :male }
+  )
+  family.people[id].name = name
+  id
+}
+
+pub fn id_of(family: Family, name: Str) -> Id {
+  family.people.find_where(person => person.name == name) else panic("nobody is called {name}")
+}
