@@ -34,6 +34,7 @@ pub data Family { people: List<Person> = [], couples: List<Couple> = [] }
 pub table Refusal        | message: Str {
   own_ancestor           | "Nobody can be their own ancestor."
   twins_not_level        | "Twins have to be in the same generation."
+  misplaced              | "Everybody needs a place of their own, below their parents."
   no_such_person         | "A link names somebody who isn't on the chart."
   same_person            | "That takes two different people."
   already_joined         | "They're already joined in that way."
