@@ -125,3 +125,8 @@ pub fn rows_of(places: [Place]) -> List<List<Id>> {
   for edit row in rows { row.sort_by(id => places[id].column) }
   rows
 }
+
+// Puts the one who is in the later generation first. That one can't be an ancestor of the other.
+pub fn Chart.later_first(self, a: Id, b: Id) -> (Id, Id) {
+  if @places[a].generation >= @places[b].generation { (a, b) } else { (b, a) }
+}

@@ -1,5 +1,8 @@
 // Families for the tests of other modules.
+import random
+import ./chart { Chart, Place }
 import ./family { Family, Id }
+import ./generations
 
 // Builds a family from statements that semicolons separate:
 //
@@ -53,4 +56,46 @@ fn find_or_add(edit family: Family, name: Str) -> Id {
 
 pub fn id_of(family: Family, name: Str) -> Id {
   family.people.find_where(person => person.name == name) else panic("nobody is called {name}")
+}
+
+pub fn chart_of(statements: Str) -> Chart { charted(family_of(statements)) }
+
+// Packs each generation from the left, in the order that its people were added.
+pub fn charted(family: Family) -> Chart {
+  var places = List<Place>()
+  for generation in generations.level(family, List.filled(family.people.size, 0)) {
+    places.push(Place {
+      generation,
+      column: 2 * places.count(place => place.generation == generation),
+    })
+  }
+
+  Chart.new(family, places)
+}
+
+// Returns a tangled family of this many people, with adoptions, twins, unknown parents and couples
+// who are related or from different generations.
+pub fn random_chart(seed: u64, size: Size) -> Chart {
+  var rng = random.new(seed), family = Family {}
+  for id in 0..size {
+    _ = family.add_person(:unknown)
+    if id < 2 { continue }
+
+    if rng.below(5) == 0 and family.people[id - 1].birth_parents.size == 2 {
+      family.join_twins(id - 1, id, are_identical: rng.below(2) == 0)
+    } else {
+      for _ in 0..2 {
+        parent = rng.below(id)
+        if rng.below(5) > 0 and not family.people[id].has_parent(parent) {
+          family.add_birth_parent(id, parent)
+        }
+      }
+    }
+
+    // Twins are added one after the other, so this can't be the person's own twin.
+    adopter = rng.below(family.born_with(id)[0])
+    if rng.below(4) == 0 and not family.people[id].has_parent(adopter) { family.adopt(id, adopter) }
+  }
+
+  charted(family)
 }
