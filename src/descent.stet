@@ -1,0 +1,170 @@
+// The lines of descent that two people share.
+//
+// A line climbs from each of the two to a common ancestor, and passes through nobody twice. The
+// search moves a pair of people up the chart, always the one in the later generation, so the two
+// sides can only touch where they meet. Lines that reach the same pair go on alike, which lets it
+// count and light them all without visiting each.
+import big { Nat }
+import ./chart { Chart }
+import ./family { Family, Id }
+import ./fraction { Fraction }
+import ./relatedness
+
+// A family with many marriages of cousins can have billions of lines. All are counted and lit, but
+// only this many are listed one by one.
+pub const max_listed = 200
+
+// A line by birth has only birth links, and a line by adoption has at least one adoption.
+pub type Kind = birth | adoption
+
+pub data Link { child: Id, parent: Id }
+
+// Each side begins with one of the two people, and ends at the common ancestor. A line can also end
+// at a pair of identical twins, one on each side.
+pub data Line { first: List<Id>, second: List<Id> }
+
+pub data SharedLines {
+  count: Nat,
+  // The shortest lines, in order of length.
+  listed: List<Line>,
+  // Every link of every line, listed or not.
+  links: Set<Link>,
+}
+
+pub fn Line.length(self) -> Int { @first.size + @second.size - 2 }
+
+pub fn Line.tops(self) -> (Id, Id) { (@first[@first.size - 1], @second[@second.size - 1]) }
+
+pub fn Line.links(self) -> List<Link> { links_along(@first) + links_along(@second) }
+
+fn links_along(side: [Id]) -> List<Link> {
+  List.filled_by(side.size - 1, at => Link { child: side[at], parent: side[at + 1] })
+}
+
+pub fn Line.kind(self, family: Family) -> Kind {
+  if @links().any(link => link.is_adoption(family)) { :adoption } else { :birth }
+}
+
+pub fn Link.is_adoption(self, family: Family) -> Bool {
+  family.people[@child].adoptive_parents.has(@parent)
+}
+
+// What a line by birth adds to the share: a half for each link, and more if the ancestor's own
+// parents are related.
+pub fn Line.share(self, chart: Chart) -> Fraction {
+  (a, b) = @tops()
+  var share = relatedness.share(chart, a, b)
+  for _ in 0..@length() { share = share.half() }
+  share
+}
+
+pub fn SharedLines.are_all_listed(self) -> Bool { @count == Nat.from_u64(u64(@listed.size)) }
+
+pub fn shared_lines(chart: Chart, a: Id, b: Id, kind: Kind) -> SharedLines {
+  var search = Search { kind }
+  start = search.visit(chart, Pair { a, b, needs_adoption: kind is :adoption })
+    else return SharedLines { count: Nat.zero(), listed: [], links: Set() }
+
+  SharedLines {
+    count: search.nodes[start].count,
+    listed: search.shortest_lines(start),
+    links: search.links,
+  }
+}
+
+// How far the two sides have climbed.
+type Pair { a: Id, b: Id, needs_adoption: Bool }
+
+// A pair from which `count` lines can be finished, the shortest with `distance` more links.
+type Node { pair: Pair, count: Nat, distance: Size, next: List<Size> }
+
+type Search {
+  kind: Kind,
+  nodes: List<Node> = [],
+  visited: Map<Pair, Size?> = Map(),
+  links: Set<Link> = Set(),
+}
+
+// Returns the pair's position in `nodes`, or none if no line can be finished from it.
+fn Search.visit(edit self, chart: Chart, pair: Pair) -> Size? {
+  if @visited.get(pair) is some(found) { return found }
+
+  var position: Size? = none
+  if @explore(chart, pair) is some(node) {
+    position = @nodes.size
+    @nodes.push(node)
+  }
+
+  @visited[pair] = position
+  position
+}
+
+fn Search.explore(edit self, chart: Chart, pair: Pair) -> Node? {
+  people = chart.family.people
+  have_met = pair.a == pair.b or people[pair.a].is_identical_to(people[pair.b])
+  if have_met and not pair.needs_adoption {
+    return Node { pair, count: Nat.from_u64(1), distance: 0, next: [] }
+  }
+
+  if pair.a == pair.b { return none }
+
+  (child, _) = chart.later_first(pair.a, pair.b)
+  var next = List<Size>(), count = Nat.zero()
+  for parent in people[child].parents() {
+    link = Link { child, parent }
+    is_adoption = link.is_adoption(chart.family)
+    if is_adoption and @kind is :birth { continue }
+
+    position = @visit(chart, Pair {
+      a: if child == pair.a { parent } else { pair.a },
+      b: if child == pair.b { parent } else { pair.b },
+      needs_adoption: pair.needs_adoption and not is_adoption,
+    }) else continue
+
+    _ = @links.add(link)
+    next.push(position)
+    count = count.add(@nodes[position].count)
+  }
+
+  distance = try next.map(position => @nodes[position].distance).min()
+  Node { pair, count, distance: distance + 1, next }
+}
+
+// A line that's been followed as far as `node`, by `length` links. `previous` is the same line one
+// link earlier.
+type Trail { node: Size, length: Size, previous: Size? }
+
+fn Search.shortest_lines(self, start: Size) -> List<Line> {
+  var lines = List<Line>(), trails: List<Trail> = [Trail { node: start, length: 0, previous: none }]
+
+  // It's ordered by the length of the finished line, and then by how little is left of it, so that
+  // one line is finished before its rivals are begun.
+  var queue = Heap<(Size, Size, Size)>()
+  queue.push((0, 0, 0), (a, b) => a < b)
+  while lines.size < max_listed and queue.pop((a, b) => a < b) is some((_, _, at)) {
+    trail = trails[at]
+    if @nodes[trail.node].next.is_empty() { lines.push(@line_of(trails, at)) }
+    for node in @nodes[trail.node].next {
+      distance = @nodes[node].distance
+      queue.push((trail.length + 1 + distance, distance, trails.size), (a, b) => a < b)
+      trails.push(Trail { node, length: trail.length + 1, previous: at })
+    }
+  }
+
+  lines
+}
+
+fn Search.line_of(self, trails: [Trail], end: Size) -> Line {
+  var first = List<Id>(), second = List<Id>(), next: Size? = end
+  while next is some(at) {
+    pair = @nodes[trails[at].node].pair
+    first.push(pair.a)
+    second.push(pair.b)
+    next = trails[at].previous
+  }
+
+  // Only one side moves at each step.
+  first.dedup()
+  second.dedup()
+  Line { first: first.reversed(), second: second.reversed() }
+}

@@ -1,0 +1,85 @@
+import ./samples { chart_of, id_of, random_chart }
+
+type Member = Int where 0 <= it < 10
+
+// Returns every way of climbing from this person, including staying put.
+fn climbs(family: Family, id: Id) -> List<List<Id>> {
+  var found: List<List<Id>> = [[id]]
+  for parent in family.people[id].parents() {
+    for rest in climbs(family, parent) { found.push([id] + rest) }
+  }
+
+  found
+}
+
+// Tries every two climbs, and keeps those that end at the same genes and touch nowhere before.
+fn lines_by_trying_all(family: Family, a: Id, b: Id) -> List<Line> {
+  var lines = List<Line>()
+  for first in climbs(family, a) {
+    for second in climbs(family, b) {
+      line = Line { first, second }
+      touches = first.sum(x => second.count(y => have_same_genes(family, x, y)))
+      if touches == 1 and have_same_genes(family, line.tops().0, line.tops().1) { lines.push(line) }
+    }
+  }
+
+  lines
+}
+
+fn have_same_genes(family: Family, a: Id, b: Id) -> Bool {
+  a == b or (family.people[a].twin is not none and family.people[a].twin == family.people[b].twin)
+}
+
+fn expect_same_lines(chart: Chart, a: Id, b: Id, kind: Kind) {
+  expected = lines_by_trying_all(chart.family, a, b).filter(line => line.kind(chart.family) == kind)
+  found = shared_lines(chart, a, b, kind)
+  expect found.count == Nat.from_u64(u64(expected.size))
+  expect found.links == Set.of(expected.flat_map(line => line.links()))
+  expect Set.of(expected).has_all(Set.of(found.listed))
+  expect Set.of(found.listed).size == min(expected.size, max_listed)
+  expect found.listed.map(line => line.length())
+    == expected.map(line => line.length()).sorted().first_items(max_listed)
+}
+
+test "every line by birth is found, and no other" (seed: u64, a: Member, b: Member) {
+  expect_same_lines(random_chart(seed, 10), a, b, :birth)
+}
+
+// Identical twins can have different adoptive parents, so they aren't one person to these lines.
+test "every line by adoption is found, and no other" (seed: u64, a: Member, b: Member) {
+  chart = random_chart(seed, 10)
+  var family = copy chart.family
+  for edit person in family.people { person.twin = none }
+  expect_same_lines(Chart.new(family, chart.places), a, b, :adoption)
+}
+
+test "identical twins are related through an adoption of either one" {
+  chart = chart_of("Ada = Bea; Cy ~ Ada Bea; Ada ~ Dan")
+  expect shared_lines(chart, 0, 1, :adoption).listed == [Line { first: [0, 4], second: [1, 4] }]
+  expect shared_lines(chart, 5, 1, :adoption).listed == [Line { first: [5, 0], second: [1] }]
+}
+
+test "the lines by birth add up to the share" (seed: u64, a: Member, b: Member) {
+  chart = random_chart(seed, 10)
+  var total = Fraction.of(0)
+  for line in shared_lines(chart, a, b, :birth).listed { total = total.add(line.share(chart)) }
+  expect total.text() == relatedness.share(chart, a, b).text()
+}
+
+test "a link above the point where the sides meet isn't lit" {
+  chart = chart_of("Al > Bob; Bob > Cy Dan")
+  expect shared_lines(chart, 2, 3, :birth).links
+    == Set.of([Link { child: 2, parent: 1 }, Link { child: 3, parent: 1 }])
+}
+
+test "80 generations of brothers and sisters have too many lines to list, but all are counted" {
+  var statements: Text = "M0 + F0a"
+  for n in 1..=80 { statements.add("; M{n - 1} + F{n - 1}a > M{n} F{n}a") }
+
+  chart = chart_of(statements)
+  found = shared_lines(chart, id_of(chart.family, "M80"), id_of(chart.family, "F80a"), :birth)
+  expect found.count == Nat.from_u64(1).shl(81).checked_sub(Nat.from_u64(2))
+  expect found.links.size == 4 * 80
+    and found.listed.size == max_listed
+    and not found.are_all_listed()
+}
