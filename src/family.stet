@@ -57,6 +57,10 @@ pub fn Person.has_parent(self, id: Id) -> Bool {
   @birth_parents.has(id) or @adoptive_parents.has(id)
 }
 
+pub fn Person.shares_a_parent_with(self, other: Person) -> Bool {
+  @parents().any(parent => other.has_parent(parent))
+}
+
 pub fn Person.is_born_with(self, other: Person) -> Bool {
   @twin is some(mine) and other.twin is some(theirs) and mine.birth == theirs.birth
 }
@@ -66,6 +70,40 @@ pub fn Person.is_identical_to(self, other: Person) -> Bool {
 }
 
 pub fn Family.are_partners(self, a: Id, b: Id) -> Bool { a != b and @couples.has(Couple.of(a, b)) }
+
+pub fn Family.partners_of(self, id: Id) -> List<Id> {
+  @couples.filter_map(couple => {
+    if couple.first == id {
+      couple.second
+    } else if couple.second == id {
+      couple.first
+    } else {
+      none
+    }
+  })
+}
+
+// Returns each person's children, by birth or by adoption.
+pub fn Family.children(self) -> List<List<Id>> {
+  var children = List.filled(@people.size, List<Id>())
+  for id, person in @people {
+    for parent in person.parents() { children[parent].push(id) }
+  }
+
+  children
+}
+
+// Returns each person's children, partners and parents.
+pub fn Family.neighbors(self) -> List<List<Id>> {
+  var neighbors = @children()
+  for couple in @couples {
+    neighbors[couple.first].push(couple.second)
+    neighbors[couple.second].push(couple.first)
+  }
+
+  for id, person in @people { neighbors[id].append(person.parents()) }
+  neighbors
+}
 
 // Returns the person and their twins, if they have any.
 pub fn Family.born_with(self, id: Id) -> List<Id> {

@@ -1,0 +1,150 @@
+// Everything that the program says about two people.
+import graph
+import ./chart { Chart }
+import ./descent { Line, SharedLines }
+import ./family { Family, Id }
+import ./fraction { Fraction }
+import ./relatedness
+import ./terms { Role }
+
+pub data Comparison {
+  first: Id,
+  second: Id,
+  // What the second person is to the first, nearest first. It's empty if nothing connects them.
+  names: List<Text>,
+  share: Fraction,
+  by_birth: SharedLines,
+  by_adoption: SharedLines,
+}
+
+pub fn compare(chart: Chart, first: Id, second: Id) -> Comparison {
+  claim result.share.exact() == relatedness.defined_share(chart, first, second)
+
+  family = chart.family
+  by_birth = descent.shared_lines(chart, first, second, :birth)
+  by_adoption = descent.shared_lines(chart, first, second, :adoption)
+
+  var names = List<Text>()
+  if family.are_partners(first, second) { names.push("partner") }
+
+  ties = ties_of(family, by_birth) + ties_of(family, by_adoption)
+  for tie in ties.sorted_by(tie => tie.length) { names.push(tie.name()) }
+
+  names.append(in_law_names(family, first, second))
+  if names.is_empty() and chain_name(family, first, second) is some(name) { names.push(name) }
+
+  share = relatedness.share(chart, first, second)
+  Comparison { first, second, names, share, by_birth, by_adoption }
+}
+
+// The lines that can be shown one at a time.
+pub fn Comparison.listed_lines(self) -> List<Line> { @by_birth.listed + @by_adoption.listed }
+
+// One relationship, which holds once for each of its `forks`, as it does twice for double cousins.
+type Tie {
+  term: Text,
+  length: Int,
+  is_direct: Bool,
+  forks: Set<(List<Id>, List<Id>)>,
+  may_have_more: Bool,
+}
+
+fn ties_of(family: Family, lines: SharedLines) -> List<Tie> {
+  var ties = Map<Text, Tie>()
+  for line in lines.listed {
+    term = terms.term_for(family, line)
+    (first, second) = terms.below_fork(line)
+    edit tie = ties.get_or_insert(term, Tie {
+      term,
+      length: line.length(),
+      is_direct: first.is_empty() or second.is_empty(),
+      forks: Set(),
+      may_have_more: not lines.are_all_listed() and line.length() == lines.listed.last()?.length(),
+    })
+
+    _ = tie.forks.add((first, second))
+  }
+
+  ties.values()
+}
+
+fn Tie.name(self) -> Text {
+  if @may_have_more { return "{@term} (at least {terms.times(@forks.size)})" }
+
+  match @forks.size {
+    1 => @term
+    2 if not @is_direct => "double {@term}"
+    3 if not @is_direct => "triple {@term}"
+    4 if not @is_direct => "quadruple {@term}"
+    else => "{@term} ({terms.times(@forks.size)} over)"
+  }
+}
+
+// The relationships through one couple that have names of their own.
+fn in_law_names(family: Family, a: Id, b: Id) -> List<Text> {
+  sex = family.people[b].sex
+  var names = List<Text>()
+  if is_step_parent(family, b, a) { names.push("step{Role.parent.word(sex)}") }
+  if is_step_parent(family, a, b) { names.push("step{Role.child.word(sex)}") }
+  if are_step_siblings(family, a, b) { names.push("step{Role.sibling.word(sex)}") }
+  if is_parent_of_partner(family, b, a) { names.push("{Role.parent.word(sex)}-in-law") }
+  if is_parent_of_partner(family, a, b) { names.push("{Role.child.word(sex)}-in-law") }
+  if is_sibling_of_partner(family, a, b) or is_sibling_of_partner(family, b, a) {
+    names.push("{Role.sibling.word(sex)}-in-law")
+  }
+
+  names
+}
+
+fn is_step_parent(family: Family, adult: Id, child: Id) -> Bool {
+  not family.people[child].has_parent(adult)
+    and family.people[child].parents().any(parent => family.are_partners(parent, adult))
+}
+
+fn are_step_siblings(family: Family, a: Id, b: Id) -> Bool {
+  not family.people[a].shares_a_parent_with(family.people[b])
+    and family.people[a].parents().any(parent => is_step_parent(family, parent, b))
+}
+
+fn is_parent_of_partner(family: Family, adult: Id, id: Id) -> Bool {
+  family.partners_of(id).any(partner => family.people[partner].has_parent(adult))
+}
+
+fn is_sibling_of_partner(family: Family, sibling: Id, id: Id) -> Bool {
+  family.partners_of(id).any(partner => {
+    partner != sibling and family.people[partner].shares_a_parent_with(family.people[sibling])
+  })
+}
+
+// Spells out the shortest chain of links, as in "first cousin's partner's mother".
+fn chain_name(family: Family, a: Id, b: Id) -> Text? {
+  chain = try shortest_chain(family, a, b)
+  var parts = List<Text>(), at = 0
+  while at + 1 < chain.size {
+    start = at
+    while at + 1 < chain.size and family.people[chain[at]].has_parent(chain[at + 1]) { at += 1 }
+
+    top = at
+    while at + 1 < chain.size and family.people[chain[at + 1]].has_parent(chain[at]) { at += 1 }
+
+    if at == start {
+      parts.push("partner")
+      at += 1
+    } else {
+      line = Line { first: chain[start..top + 1], second: chain[top..at + 1].reversed() }
+      parts.push(terms.term_for(family, line))
+    }
+  }
+
+  parts.join("'s ")
+}
+
+fn shortest_chain(family: Family, a: Id, b: Id) -> List<Id>? {
+  neighbors = family.neighbors()
+  path = try graph.Graph
+    .of(neighbors, (edges, ids) => {
+      for id in ids { edges.add(id) }
+    })
+    .shortest_path(a, id => id == b)
+  path.map(id => Id(id))
+}

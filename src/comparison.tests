@@ -1,0 +1,69 @@
+import ./samples { chart_of, id_of, random_chart }
+
+// Says what Yan is to Xia.
+fn named(statements: Str) -> Text {
+  chart = chart_of(statements)
+  compare(chart, id_of(chart.family, "Xia"), id_of(chart.family, "Yan")).names.join(", ")
+}
+
+test "close relatives" {
+  expect named("Xia; Yan") == ""
+  expect named("Xia + Yan > Al") == "partner"
+  expect named("Yan > Xia") == "father" and named("Xia > Yan") == "son"
+  expect named("Al + Ada > Xia Yan") == "brother"
+  expect named("Al + Ada > Xia; Al + Bea > Yan") == "half-brother"
+  expect named("Al > Bea Yan; Bea > Xia") == "half-uncle"
+}
+
+test "twins" {
+  expect named("Xia ^ Yan") == "twin brother"
+  expect named("Bob = Yan; Bob > Xia") == "uncle through identical twins"
+
+  chart = chart_of("Ada = Bea")
+  expect compare(chart, 0, 1).names == ["identical twin sister"]
+}
+
+test "cousins" {
+  expect named("Al > Bob Ben; Bob > Xia; Ben > Yan") == "half first cousin"
+  expect named("Al + Ada > Bob Ben; Cy + Cia > Dia Eva; Bob + Dia > Xia; Ben + Eva > Yan")
+    == "double first cousin"
+}
+
+test "when cousins marry, every relationship is named" {
+  cousins = "Al + Ada > Bob Bea; Bob > Cy; Bea > Cia"
+  expect named("{cousins}; Cy + Cia > Xia Yan") == "brother, double second cousin"
+  expect named("Al + Ada > Bob Bea; Bob > Xia; Bea > Yan; Xia + Yan") == "partner, first cousin"
+  expect named("Al + Ada > Yan Bea; Yan > Cy; Bea > Xia; Xia + Cy") == "uncle, father-in-law"
+  expect named("Yan + Ada > Bob Bea; Bob > Cy; Bea > Cia; Cy + Cia > Xia")
+    == "great-grandfather (twice over)"
+}
+
+test "adoption is named as family" {
+  expect named("Yan ~ Xia") == "adoptive father" and named("Xia ~ Yan") == "adopted son"
+  expect named("Al + Ada > Xia; Al + Ada ~ Yan") == "adoptive brother"
+  expect named("Al + Ada > Bob Ben; Bob > Xia; Ben ~ Yan") == "first cousin by adoption"
+  expect named("Yan > Bea; Bea > Xia; Yan ~ Xia") == "adoptive father, grandfather"
+  expect named("Ada > Xia; Al ~ Xia; Al + Ada > Yan") == "half-brother, adoptive brother"
+}
+
+test "relatives through a couple" {
+  expect named("Ada > Xia; Ada + Yan") == "stepfather" and named("Al > Yan; Al + Xia") == "stepson"
+  expect named("Ada > Xia; Al > Yan; Al + Ada") == "stepbrother"
+  expect named("Xia > Ada; Ada + Yan") == "son-in-law"
+  expect named("Al > Xia Bea; Bea + Yan") == "brother-in-law"
+  expect named("Al + Ada > Bob Bea; Bob > Xia; Bea + Cy; Yan > Cy") == "aunt's partner's father"
+  expect named("Xia > Al; Yan ~ Al") == "son's adoptive father"
+}
+
+test "when there are too many lines to list, a count that may be short says so" {
+  var statements: Text = "Yan + F0a > M1 F1a; M10 + F10a > Xia"
+  for n in 1..10 { statements.add("; M{n} + F{n}a > M{n + 1} F{n + 1}a") }
+  expect named(statements) == "9× great-grandfather (at least 200 times)"
+}
+
+test "a relationship is mutual" (seed: u64) {
+  chart = random_chart(seed, 9)
+  for a in 0..8 {
+    expect compare(chart, a, 8).names.is_empty() == compare(chart, 8, a).names.is_empty()
+  }
+}
