@@ -105,6 +105,27 @@ pub fn Family.neighbors(self) -> List<List<Id>> {
   neighbors
 }
 
+// A person counts as one of their own ancestors here.
+pub fn Family.have_common_birth_ancestor(self, a: Id, b: Id) -> Bool {
+  (above_a, above_b) = (@birth_ancestry(a), @birth_ancestry(b))
+  for id, is_above in above_a {
+    if is_above and above_b[id] { return true }
+  }
+
+  false
+}
+
+// Flags the person and each of their ancestors by birth.
+fn Family.birth_ancestry(self, id: Id) -> List<Bool> {
+  var is_reached = List.filled(@people.size, false), waiting: List<Id> = [id]
+  while waiting.pop() is some(next) {
+    if not is_reached[next] { waiting.extend(@people[next].birth_parents) }
+    is_reached[next] = true
+  }
+
+  is_reached
+}
+
 // Returns the person and their twins, if they have any.
 pub fn Family.born_with(self, id: Id) -> List<Id> {
   if @people[id].twin is none { return [id] }

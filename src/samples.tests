@@ -1,6 +1,6 @@
 // Families for the tests of other modules.
 import random
-import ./chart { Chart, Place }
+import ./chart { Chart, Place, rows_of }
 import ./family { Family, Id }
 import ./generations
 
@@ -98,4 +98,19 @@ pub fn random_chart(seed: u64, size: Size) -> Chart {
   }
 
   charted(family)
+}
+
+// Returns the same family with each generation in a random order, and unevenly spaced.
+pub fn shuffled(original: Chart, seed: u64) -> Chart {
+  var rng = random.new(seed), places = copy original.places, rows = rows_of(places)
+  for edit row in rows {
+    rng.shuffle(edit row)
+    var column = rng.below(3) - 4
+    for id in row {
+      places[id].column = column
+      column += 2 + rng.below(4) / 3
+    }
+  }
+
+  Chart.new(original.family, places)
 }

@@ -1,0 +1,290 @@
+// Works out where a chart's lines go. Positions are in character cells, with y counting down.
+import ./channels { Channels, Level, Owner, Tier, nearest }
+import ./chart { Chart, rows_of }
+import ./descent { Link }
+import ./family { Family, Id }
+
+pub const column_width = 5
+
+// How far a name reaches on each side of its symbol.
+pub const name_reach = 3
+
+pub data Point { x: Int, y: Int }
+
+// A line of descent goes all the way from the parent to the child, so that it can be lit by
+// itself. Those of one sibship lie on top of each other, and on their parents' line.
+pub type Meaning = couple(are_related: Bool) | birth(Link) | adoption(Link)
+
+// Each point is level with the one before it, or straight above or below it.
+pub data Wire { meaning: Meaning, points: List<Point> }
+
+// Where the line to a set of twins divides.
+pub data Fork { at: Point, are_identical: Bool }
+
+pub data Wiring { symbol_rows: List<Int>, wires: List<Wire>, forks: List<Fork> }
+
+pub fn x_of(chart: Chart, id: Id) -> Int { chart.places[id].column * column_width }
+
+pub fn wire(chart: Chart) -> Wiring {
+  var router = Router { chart, rows: rows_of(chart.places), unions: unions_of(chart.family) }
+  router.reserve_entries()
+  for union in 0..router.unions.size { router.join_nearby_parents(union) }
+  for union in 0..router.unions.size { router.join_distant_parents(union) }
+  for union in 0..router.unions.size { router.join_children(union) }
+
+  rows = router.channels.assign_rows(router.rows.size)
+  Wiring {
+    symbol_rows: rows.symbols,
+    wires: router.sketches.map(((meaning, path)) => Wire {
+      meaning,
+      points: path.map(((x, level)) => Point { x, y: rows.of(level) }),
+    }),
+    forks: router.forks.map((((x, level), are_identical)) => Fork {
+      at: Point { x, y: rows.of(level) },
+      are_identical,
+    }),
+  }
+}
+
+type Waypoint = (Int, Level)
+
+// A couple or a lone parent, with the children whom they have together.
+type Union {
+  parents: List<Id>,
+  children: List<Child> = [],
+  // The path from each parent to the top of the line down to the children, which is in column
+  // `drop`.
+  approaches: List<List<Waypoint>> = [],
+  drop: Int = 0,
+}
+
+// The line to a child leaves the siblings' bar in column `entry`, and then follows `tail`.
+type Child { id: Id, is_adopted: Bool, entry: Int = 0, tail: List<Waypoint> = [] }
+
+fn unions_of(family: Family) -> List<Union> {
+  var unions = Map<List<Id>, Union>()
+  for couple in family.couples {
+    parents: List<Id> = [couple.first, couple.second]
+    unions[parents] = Union { parents }
+  }
+
+  for id, person in family.people {
+    for (parents, is_adopted) in [
+      (person.birth_parents.sorted(), false),
+      (person.adoptive_parents.sorted(), true),
+    ] {
+      groups: List<List<Id>> = if unions.has(parents) {
+        [parents]
+      } else {
+        parents.map(parent => [parent])
+      }
+
+      for group in groups {
+        unions.get_or_insert(group, Union { parents: group }).children
+          .push(Child { id, is_adopted })
+      }
+    }
+  }
+
+  unions.values()
+}
+
+type Router {
+  chart: read Chart,
+  rows: List<List<Id>>,
+  unions: List<Union>,
+  channels: Channels = Channels.new(),
+  sketches: List<(Meaning, List<Waypoint>)> = [],
+  forks: List<(Waypoint, Bool)> = [],
+}
+
+fn Router.x(self, id: Id) -> Int { x_of(@chart, id) }
+
+fn Router.generation(self, id: Id) -> Size { @chart.places[id].generation }
+
+// Says whether anyone in this generation has their symbol from `left` to `right`.
+fn Router.is_anyone_within(self, generation: Size, left: Int, right: Int) -> Bool {
+  row = @rows[generation]
+  row.get(row.partition_point(id => @x(id) < left)) is some(next) and @x(next) <= right
+}
+
+// Reserves the columns in which lines come down to children. None is just right of a chart column,
+// so those are left for `join_nearby_parents`, which has the least choice.
+fn Router.reserve_entries(edit self) {
+  for union in 0..@unions.size {
+    for at, child in copy @unions[union].children {
+      // A child who has both kinds of parent gets the adoptive line at their bracket.
+      is_aside = child.is_adopted and not @chart.family.people[child.id].birth_parents.is_empty()
+      entry = @x(child.id) - if is_aside { 1 } else { 0 }
+      generation = @generation(child.id)
+      @channels.reserve(generation - 1, entry, :union(union))
+      @unions[union].children[at] = Child { ..child, entry, tail: [(entry, :symbols(generation))] }
+    }
+  }
+
+  for union in 0..@unions.size {
+    @fork_twins(union, are_identical: true)
+    @fork_twins(union, are_identical: false)
+  }
+}
+
+// Gathers the entries of each set of twins into one.
+fn Router.fork_twins(edit self, union: Size, are_identical: Bool) {
+  var sets = Map<Int, List<Size>>()
+  for at, child in @unions[union].children {
+    if not child.is_adopted and @chart.family.people[child.id].twin is some(twin) {
+      sets.get_or_insert(if are_identical { twin.egg } else { twin.birth }, []).push(at)
+    }
+  }
+
+  for _, members in sets {
+    entries = members.map(at => @unions[union].children[at].entry).sorted()
+    (left, right) = (entries[0], entries[entries.size - 1])
+    if left == right { continue }
+
+    channel = @generation(@unions[union].children[members[0]].id) - 1
+    apex = nearest(middle(left, right), x => {
+      x.floor_mod(column_width) != 1 and (entries.has(x) or @channels.is_free(channel, x, :nobody))
+    })
+
+    @channels.reserve(channel, apex, :union(union))
+
+    tier: Tier = if are_identical { :identical_twins } else { :twins }
+    run = @channels.add_run(channel, tier, apex, entries)
+    @forks.push(((apex, run), are_identical))
+    for at in members {
+      edit child = @unions[union].children[at]
+      child.tail = [(apex, run), (child.entry, run)] + child.tail
+      child.entry = apex
+    }
+  }
+}
+
+// The middle, moved left to a chart column if there's one between the two.
+fn middle(left: Int, right: Int) -> Int {
+  exact = (left + right).floor_div(2)
+  column = exact - exact.floor_mod(column_width)
+  if column > left { column } else { exact }
+}
+
+// Handles a lone parent, whose line leaves from below their name, and partners who are side by
+// side, whose line is straight.
+fn Router.join_nearby_parents(edit self, union: Size) {
+  parents = @unions[union].parents
+  generation = @generation(parents[0])
+  xs = parents.map(id => @x(id)).sorted()
+  (left, right) = (xs[0], xs[xs.size - 1])
+
+  if parents is [a, b] {
+    if @generation(b) != generation or @is_anyone_within(generation, left + 1, right - 1) { return }
+
+    drop = nearest(middle(left, right), x => {
+      left + name_reach < x < right - name_reach and @channels.is_free(generation, x, :union(union))
+    })
+
+    level: Level = :symbols(generation)
+    @set_approaches(union, drop, [[(@x(a), level), (drop, level)], [(@x(b), level), (drop, level)]])
+  } else {
+    drop = if @channels.is_free(generation, left, :union(union)) { left } else { left + 1 }
+    @set_approaches(union, drop, [[(drop, :names(generation))]])
+  }
+}
+
+// Handles the other couples, whose line loops below their names.
+fn Router.join_distant_parents(edit self, union: Size) {
+  if not @unions[union].approaches.is_empty() { return }
+
+  parents = @unions[union].parents
+  (lower, upper) = @chart.later_first(parents[0], parents[1])
+  (top, channel) = (@generation(upper), @generation(lower))
+  var upper_path: List<Waypoint> = [(@x(upper), :names(top))], arrival = @x(upper)
+  if top < channel {
+    arrival = @reserve_lane(top, channel, @x(upper), :nobody)
+    run = @channels.add_run(top, :couples, @x(upper), [arrival])
+    upper_path.extend([(@x(upper), run), (arrival, run)])
+  }
+
+  drop = nearest(middle(min(arrival, @x(lower)), max(arrival, @x(lower))), x => {
+    not @is_anyone_within(channel, x - 1, x + 1) and @channels.is_free(channel, x, :union(union))
+  })
+
+  run = @channels.add_run(channel, :couples, drop, [arrival, @x(lower)])
+  upper_path.extend([(arrival, run), (drop, run)])
+  lower_path: List<Waypoint> = [(@x(lower), :names(channel)), (@x(lower), run), (drop, run)]
+  @set_approaches(
+    union,
+    drop,
+    if upper == parents[0] { [upper_path, lower_path] } else { [lower_path, upper_path] },
+  )
+}
+
+fn Router.channel_below(self, union: Size) -> Size {
+  @unions[union].parents.map(id => @generation(id)).max() else panic("a union has a parent")
+}
+
+fn Router.set_approaches(edit self, union: Size, drop: Int, take approaches: List<List<Waypoint>>) {
+  if not @unions[union].children.is_empty() {
+    @channels.reserve(@channel_below(union), drop, :union(union))
+  }
+
+  if @unions[union].parents is [a, b] {
+    are_related = @chart.family.have_common_birth_ancestor(a, b)
+    @sketches.push((:couple(are_related), approaches[0] + approaches[1].reversed()))
+  }
+
+  @unions[union].drop = drop
+  @unions[union].approaches = approaches
+}
+
+// Reserves a column from one channel down to another, which misses every name on the way.
+fn Router.reserve_lane(edit self, first: Size, last: Size, wanted: Int, owner: Owner) -> Int {
+  lane = nearest(wanted, x => {
+    for channel in first..=last {
+      if not @channels.is_free(channel, x, owner)
+          or @is_anyone_within(channel, x - name_reach, x + name_reach) {
+        return false
+      }
+    }
+
+    true
+  })
+
+  for channel in first..=last { @channels.reserve(channel, lane, owner) }
+  lane
+}
+
+// The children of each generation hang from one bar. A lane leads to any bar that isn't in the
+// channel just below the parents.
+fn Router.join_children(edit self, union: Size) {
+  Union { parents, children, approaches, drop } = copy @unions[union]
+  if children.is_empty() { return }
+
+  first = @channel_below(union)
+  sibships = children.group_by(child => @generation(child.id) - 1)
+  var lanes = Map<Size, Int>(), ends = List<Int>()
+  for channel, sibship in sibships {
+    if channel == first {
+      ends.append(sibship.map(child => child.entry))
+    } else {
+      lanes[channel] = @reserve_lane(first, channel, drop, :union(union))
+      ends.push(lanes[channel])
+    }
+  }
+
+  first_bar = @channels.add_run(first, :siblings, drop, ends)
+  for channel, sibship in sibships {
+    var trunk: List<Waypoint> = [(drop, first_bar)], bar = first_bar
+    if lanes.get(channel) is some(lane) {
+      bar = @channels.add_run(channel, :siblings, lane, sibship.map(child => child.entry))
+      trunk.extend([(lane, first_bar), (lane, bar)])
+    }
+
+    for child in sibship {
+      for at, parent in parents {
+        link = Link { child: child.id, parent }
+        meaning: Meaning = if child.is_adopted { :adoption(link) } else { :birth(link) }
+        @sketches.push((meaning, approaches[at] + trunk + [(child.entry, bar)] + child.tail))
+      }
+    }
+  }
+}
