@@ -11,6 +11,10 @@ pub type Column = Int where -100_000 <= it <= 100_000
 
 pub data Place { generation: Size, column: Column }
 
+pub fn place_at(generation: Size, column: Int) -> Place {
+  Place { generation, column: Column.of(column) else fail Refusal.off_the_edge }
+}
+
 pub type Chart { pub readonly family: Family, pub readonly places: List<Place> }
   claim @places.size == @family.people.size
   claim are_below_parents(@family.people, @places)

@@ -35,6 +35,7 @@ pub table Refusal        | message: Str {
   own_ancestor           | "Nobody can be their own ancestor."
   twins_not_level        | "Twins have to be in the same generation."
   misplaced              | "Everybody needs a place of their own, below their parents."
+  off_the_edge           | "That's beyond the edge of the chart."
   no_such_person         | "A link names somebody who isn't on the chart."
   same_person            | "That takes two different people."
   already_joined         | "They're already joined in that way."
@@ -52,6 +53,11 @@ pub fn Couple.of(a: Id, b: Id) -> Couple { Couple { first: min(a, b), second: ma
 
 // Birth parents first, and then adoptive ones.
 pub fn Person.parents(self) -> List<Id> { @birth_parents + @adoptive_parents }
+
+// The parents whom the person is drawn below: their birth parents, or else their adoptive ones.
+pub fn Person.main_parents(self) -> [Id] {
+  if @birth_parents.is_empty() { @adoptive_parents } else { @birth_parents }
+}
 
 pub fn Person.has_parent(self, id: Id) -> Bool {
   @birth_parents.has(id) or @adoptive_parents.has(id)
