@@ -13,12 +13,16 @@ pub table Sex | symbol: Str {
   unknown     | "◇"
 }
 
+pub type Name = Text
+  where not it.is_blank() and it.chars.all(c => not c.is_unsafe_to_print()),
+    "can't be blank or hold control characters"
+
 // Twins have the same `birth`, and identical twins the same `egg` too. Both are just labels, and no
 // egg belongs to two births.
 pub data Twin { birth: Int, egg: Int }
 
 pub data Person {
-  name: Text,
+  name: Name,
   sex: Sex,
   birth_parents: List<Id> = [],
   adoptive_parents: List<Id> = [],
@@ -36,6 +40,7 @@ pub table Refusal        | message: Str {
   twins_not_level        | "Twins have to be in the same generation."
   misplaced              | "Everybody needs a place of their own, below their parents."
   off_the_edge           | "That's beyond the edge of the chart."
+  bad_name               | "A name can't be blank or hold control characters."
   no_such_person         | "A link names somebody who isn't on the chart."
   same_person            | "That takes two different people."
   already_joined         | "They're already joined in that way."

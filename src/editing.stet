@@ -1,0 +1,170 @@
+// The changes that a trainee can make to a family. Each returns a new chart or fails with a
+// Refusal, so a refused change alters nothing.
+//
+// A tidy chart stays tidy. On one that was arranged by hand, people move only to make room.
+import unicode
+import ./chart { Chart, Place, min_spacing, place_at }
+import ./family { Family, Id, Name, Refusal, Sex }
+import ./generations
+import ./moving
+import ./placing
+import ./tidy
+
+// What one person is to another, and how many generations lower that puts them.
+pub table Relation | label: Str        | descent: Int {
+  parent           | "parent"          | -1
+  partner          | "partner"         | 0
+  child            | "child"           | 1
+  sibling          | "sibling"         | 0
+  twin             | "twin"            | 0
+  identical_twin   | "identical twin"  | 0
+  adopted_child    | "adopted child"   | 1
+  adoptive_parent  | "adoptive parent" | -1
+}
+
+// Places somebody who has no relatives yet at the right end of a generation. They get the next id.
+pub fn add_stranger(original: Chart, sex: Sex, generation: Size) -> Chart {
+  var family = copy original.family
+  id = family.add_person(sex)
+  settle(original, family, generations_of(original) + [generation], [id])
+}
+
+// Adds whichever of the person's birth parents are missing.
+pub fn add_parents(original: Chart, id: Id) -> Chart {
+  if original.family.people[id].birth_parents.size == 2 { fail Refusal.too_many_parents }
+
+  var family = copy original.family, levels = generations_of(original)
+  family.complete_parents(id)
+  levels.grow_to(family.people.size, levels[id] - 1)
+  settle(original, family, levels, ids_from(original.places.size, family))
+}
+
+// Adds a relative of `anchor`, who gets the next id. A child may have an `other_parent` too.
+pub fn add_relative(
+  original: Chart,
+  anchor: Id,
+  relation: Relation,
+  sex: Sex,
+  other_parent: Id? = none,
+) -> Chart {
+  var family = copy original.family, levels = generations_of(original)
+  id = family.add_person(sex)
+  link(edit family, id, relation, anchor)
+  if other_parent is some(parent) { link(edit family, id, relation, parent) }
+
+  levels.push(levels[anchor] + relation.descent)
+  levels.grow_to(family.people.size, levels[anchor] - 1)
+  settle(original, family, levels, ids_from(id + 1, family) + [id])
+}
+
+// Makes `relative` that relation of `anchor`. Siblings and twins are given any parents they lack.
+pub fn join(original: Chart, relative: Id, relation: Relation, anchor: Id) -> Chart {
+  var family = copy original.family, levels = generations_of(original)
+  link(edit family, relative, relation, anchor)
+  if family == original.family { fail Refusal.already_joined }
+
+  // If the two belong to separate families, the smaller one moves to the level of the larger.
+  var places = copy original.places, newcomers = ids_from(places.size, family)
+  stays_tidy = tidy.is_tidy(original)
+  theirs = moving.relatives_of(original.family, relative)
+  if not theirs.has(anchor) {
+    ours = moving.relatives_of(original.family, anchor)
+    steps = levels[anchor] + relation.descent - levels[relative]
+    (movers, shift) = if theirs.size <= ours.size { (theirs, steps) } else { (ours, -steps) }
+    for id in movers { levels[id] += shift }
+
+    if movers.size == 1 {
+      if stays_tidy { newcomers.extend(movers.keys()) }
+    } else if shift != 0 {
+      move_clear(edit places, movers)
+    }
+  }
+
+  levels.grow_to(family.people.size, levels[anchor] - 1)
+  arranged(family, places, levels, newcomers, stays_tidy)
+}
+
+// Moves a group to the right of everybody else, unless it's already to one side of them, so that
+// it isn't shuffled in among them when it changes generation.
+fn move_clear(edit places: List<Place>, group: Set<Id>) {
+  var inside = List<Int>(), outside = List<Int>()
+  for id, place in places {
+    if group.has(id) { inside.push(place.column) } else { outside.push(place.column) }
+  }
+
+  (some(left), some(right)) = (inside.min(), inside.max()) else return
+  if outside.all(column => column > right) { return }
+
+  shift = max((outside.max() else left) + min_spacing - left, 0)
+  for id in group {
+    places[id] = place_at(places[id].generation, places[id].column + shift)
+  }
+}
+
+pub fn unlink(original: Chart, a: Id, b: Id) -> Chart {
+  var family = copy original.family
+  family.unlink(a, b)
+  settle(original, family, generations_of(original), [])
+}
+
+// Each later person's id goes down by one.
+pub fn remove(original: Chart, id: Id) -> Chart {
+  var family = copy original.family, places = copy original.places
+  family.remove(id)
+  _ = places.remove(id)
+  arranged(family, places, places.map(place => Int(place.generation)), [], tidy.is_tidy(original))
+}
+
+pub fn rename(original: Chart, id: Id, name: Str) -> Chart {
+  var family = copy original.family
+  family.people[id].name = Name.of(unicode.trim(name)) else fail Refusal.bad_name
+  Chart.new(family, original.places)
+}
+
+pub fn set_sex(original: Chart, id: Id, sex: Sex) -> Chart {
+  var family = copy original.family
+  family.set_sex(id, sex)
+  Chart.new(family, original.places)
+}
+
+fn link(edit family: Family, relative: Id, relation: Relation, anchor: Id) {
+  match relation {
+    :parent => family.add_birth_parent(anchor, relative)
+    :partner => family.join_partners(anchor, relative)
+    :child => family.add_birth_parent(relative, anchor)
+    :sibling => family.join_siblings(anchor, relative)
+    :twin => family.join_twins(anchor, relative, are_identical: false)
+    :identical_twin => family.join_twins(anchor, relative, are_identical: true)
+    :adopted_child => family.adopt(relative, anchor)
+    :adoptive_parent => family.adopt(anchor, relative)
+  }
+}
+
+fn generations_of(original: Chart) -> List<Int> {
+  original.places.map(place => Int(place.generation))
+}
+
+fn ids_from(first: Id, family: Family) -> List<Id> { family.ids_where(_ => true)[first..] }
+
+fn settle(original: Chart, family: Family, levels: [Int], newcomers: [Id]) -> Chart {
+  arranged(family, original.places, levels, newcomers, tidy.is_tidy(original))
+}
+
+// Makes a chart of a family whose links have changed, starting from these columns and levels.
+fn arranged(
+  family: Family,
+  take places: List<Place>,
+  levels: [Int],
+  newcomers: [Id],
+  stays_tidy: Bool,
+) -> Chart {
+  places.grow_to(family.people.size, Place { generation: 0, column: 0 })
+
+  // This comes first, since a loop of ancestors matters more than whatever else is wrong.
+  for id, generation in generations.level(family, levels) { places[id].generation = generation }
+  family.check()
+
+  seated = placing.place_newcomers(family, places, newcomers)
+  changed = Chart.new(family, moving.without_overlaps(seated, Set.of(newcomers)))
+  if stays_tidy { tidy.tidied(changed) } else { changed }
+}

@@ -1,0 +1,127 @@
+import ./chart { rows_of }
+import ./samples { chart_of, id_of }
+
+// Lists the names from left to right, with a slash between generations.
+fn rows(drawn: Chart) -> Text {
+  rows_of(drawn.places)
+    .map(row => row.map(id => Text(drawn.family.people[id].name)).join(" "))
+    .join(" / ")
+}
+
+fn tidy_chart(statements: Str) -> Chart { tidy.tidied(chart_of(statements)) }
+
+fn with_relative(original: Chart, name: Str, relation: Relation, sex: Sex) -> Chart {
+  add_relative(original, id_of(original.family, name), relation, sex)
+}
+
+test "parents go above, with the father on the left" {
+  first = add_stranger(Chart.empty(), :female, 0)
+  expect rows(add_parents(first, 0)) == "Abel Bea / Ada"
+  expect add_parents(add_parents(first, 0), 0) fails Refusal.too_many_parents
+}
+
+test "a sibling is given parents, and comes after the others" {
+  expect rows(with_relative(tidy_chart("Zia"), "Zia", :sibling, :male)) == "Ben Ada / Zia Abel"
+  expect rows(with_relative(tidy_chart("Al + Ada > Bob; Cy + Cia > Dan"), "Bob", :sibling, :male))
+    == "Al Ada Cy Cia / Bob Abel Dan"
+}
+
+test "a partner goes on the outside, and a twin goes next to their twin" {
+  siblings = tidy_chart("Al + Ada > Bob Cy")
+  expect rows(with_relative(siblings, "Bob", :partner, :female)) == "Al Ada / Bea Bob Cy"
+  expect rows(with_relative(siblings, "Bob", :twin, :female)) == "Al Ada / Bea Bob Cy"
+}
+
+test "a new sibling doesn't split a couple, or cross the line to the in-laws" {
+  couple = tidy_chart("Al + Ada > Bob; Cy + Cia > Dia; Bob + Dia")
+  expect rows(with_relative(couple, "Bob", :sibling, :male)) == "Al Ada Cy Cia / Abel Bob Dia"
+}
+
+test "people who were placed first are arranged as they're joined" {
+  strangers = tidy_chart("Al; Cy; Ada")
+  joined = join(join(strangers, 1, :child, 0), 1, :child, 2)
+  expect rows(joined) == "Al Ada / Cy" and joined.family.are_partners(0, 2) and tidy.is_tidy(joined)
+}
+
+test "two families that are joined don't get shuffled together" {
+  apart = tidy_chart("Al + Ada > Bob Ben Bo; Cy + Cia > Dan")
+  expect rows(join(apart, 6, :partner, 4)) == "Al Ada / Bob Ben Bo Cy Cia / Dan"
+}
+
+test "a chart that was arranged by hand stays as it is" {
+  by_hand = moving.slide(tidy_chart("Al + Ada > Bob"), Set.of([Id(2)]), 7)
+  expect with_relative(by_hand, "Bob", :partner, :female).places[..3] == by_hand.places
+}
+
+test "a link that would make somebody their own ancestor is refused" {
+  line = tidy_chart("Al > Bob; Bob ~ Cy")
+  expect join(line, 0, each(Relation.child, :adopted_child), each(0..3)) fails Refusal.own_ancestor
+  expect join(line, 0, :sibling, 1) fails Refusal.own_ancestor
+}
+
+test "the same link can't be made twice" {
+  expect join(tidy_chart("Al + Ada > Bob Cy"), 2, :sibling, 3) fails Refusal.already_joined
+  expect join(tidy_chart("Al + Ada"), 0, :partner, 1) fails Refusal.already_joined
+}
+
+test "removing a whole generation closes the gap" {
+  expect rows(remove(tidy_chart("Al > Bob; Bob > Cy"), 1)) == "Al / Cy"
+}
+
+test "a name is trimmed, and can't be blank" {
+  expect rows(rename(tidy_chart("Al"), 0, " Zoë ")) == "Zoë"
+  expect rename(tidy_chart("Al"), 0, each(" ", "a\x1b[2J")) fails Refusal.bad_name
+}
+
+type Pick = u8 where it < 12
+
+type Step =
+  | stranger(Sex, Pick)
+  | parents(Pick)
+  | relative(Pick, Relation, Sex)
+  | join(Pick, Relation, Pick)
+  | unlink(Pick, Pick)
+  | remove(Pick)
+  | slide(Pick, i8)
+  | lift(Pick, Bool)
+
+fn apply(before: Chart, step: Step) -> Chart {
+  size = before.places.size
+  if size == 0 { return add_stranger(before, :unknown, 0) }
+
+  match step {
+    :stranger(sex, near) => add_stranger(before, sex, before.places[near % size].generation)
+    :parents(id) => add_parents(before, id % size)
+    :relative(id, relation, sex) => add_relative(before, id % size, relation, sex)
+    :join(a, relation, b) => join(before, a % size, relation, b % size)
+    :unlink(a, b) => unlink(before, a % size, b % size)
+    :remove(id) => remove(before, id % size)
+    :slide(id, columns) =>
+      moving.slide(before, moving.branch_of(before.family, id % size), columns % 8)
+    :lift(id, is_down) => moving.lift(before, id % size, if is_down { 1 } else { -1 })
+  }
+}
+
+fn is_or_descends_from(family: Family, id: Id, ancestor: Id) -> Bool {
+  id == ancestor
+    or family.people[id].parents().any(parent => is_or_descends_from(family, parent, ancestor))
+}
+
+// `misplaced` would mean that the chart's own check had to stop a mistake in the layout.
+test "no run of edits is refused for its layout, or for a loop that isn't one" (steps: List<Step>) {
+  var current = tidy_chart("Al + Ada > Bob Bea; Bob ~ Cy")
+  for step in steps.first_items(30) {
+    size = current.places.size
+    after = apply(current, step) catch refusal {
+      expect refusal != :misplaced
+      if refusal == :own_ancestor and step is :join(child, :child | :adopted_child, parent) {
+        expect is_or_descends_from(current.family, parent % size, child % size)
+      }
+
+      continue
+    }
+
+    expect rows_of(after.places).all(row => not row.is_empty())
+    current = after
+  }
+}
