@@ -1,4 +1,128 @@
-// The state of the interface.
-import ./family { Family }
+// The state of the interface, and what a trainee can do to it. There are no ports here.
+import ./chart { Chart, rows_of }
+import ./editing { Relation }
+import ./family { Id, Refusal, Sex }
+import ./picture { Picture }
+import ./wiring { Point }
 
-pub data App { family: Family = Family {} }
+// What the next key is for.
+pub type Mode = browsing | adding | choosing_sex(SexFor) | renaming
+
+pub type SexFor = stranger | relative(Relation) | current
+
+pub data Notice { text: Text, is_warning: Bool }
+
+type Snapshot { chart: Frozen<Chart>, cursor: Id }
+
+pub type App {
+  pub readonly picture: Frozen<Picture>,
+  // It means nothing while the chart is empty.
+  pub readonly cursor: Id = 0,
+  pub mode: Mode = :browsing,
+  pub notice: Notice? = none,
+  pub typed_name: Text = "",
+  // The cell of the chart that's at the top left of the screen.
+  pub origin: Point = Point { x: 0, y: 0 },
+  past: List<Snapshot> = [],
+  future: List<Snapshot> = [],
+}
+
+pub fn App.new(take start: Chart) -> App { App { picture: Frozen.of(Picture.new(start)) } }
+
+pub fn App.chart(self) -> read Chart { @picture.chart }
+
+pub fn App.is_empty(self) -> Bool { @chart().places.is_empty() }
+
+pub fn App.name_of(self, id: Id) -> Str { @chart().family.people[id].name }
+
+pub fn App.tell(edit self, text: Str) { @notice = Notice { text, is_warning: false } }
+
+pub fn App.warn(edit self, text: Str) { @notice = Notice { text, is_warning: true } }
+
+// Moves the cursor to a neighbor in its generation, if there is one.
+pub fn App.step_across(edit self, step: Int) {
+  row = rows_of(@chart().places)[@chart().places[@cursor].generation]
+  if row.get(@picture.numbers[@cursor] - 1 + step) is some(id) { @cursor = id }
+}
+
+// Moves the cursor a generation down or up, to the nearest child or parent there, or else to the
+// nearest person.
+pub fn App.step_down(edit self, step: Int) {
+  (people, places, rows) = (@chart().family.people, @chart().places, rows_of(@chart().places))
+  row = rows.get(places[@cursor].generation + step) else return
+  @cursor = row.min_by(id => {
+    is_linked = people[id].has_parent(@cursor) or people[@cursor].has_parent(id)
+    (not is_linked, (places[id].column - places[@cursor].column).abs())
+  }) else return
+}
+
+pub fn App.add_stranger(edit self, sex: Sex) {
+  generation = if @is_empty() { 0 } else { @chart().places[@cursor].generation }
+  @change(editing.add_stranger(@chart(), sex, generation), @chart().places.size)
+}
+
+pub fn App.add_parents(edit self) { @change(editing.add_parents(@chart(), @cursor), @cursor) }
+
+// The cursor stays where it is, since a trainee often adds several children in a row.
+pub fn App.add_relative(edit self, relation: Relation, sex: Sex) {
+  id = @chart().places.size
+  @change(editing.add_relative(@chart(), @cursor, relation, sex, @other_parent(relation)), @cursor)
+  @tell("Added {@name_of(id)}, {@picture.reference(id)}.")
+}
+
+// A new child also belongs to the partner of the person at the cursor, if there's just one who
+// could be their parent.
+fn App.other_parent(self, relation: Relation) -> Id? {
+  if relation is not :child | :adopted_child { return none }
+
+  partners = @chart().family
+    .partners_of(@cursor)
+    .filter(
+      partner => relation is :adopted_child or @chart().family.can_have_child(@cursor, partner)
+    )
+  if partners.size > 1 { fail Refusal.which_partner }
+  partners.first()
+}
+
+pub fn App.set_sex(edit self, sex: Sex) {
+  @change(editing.set_sex(@chart(), @cursor, sex), @cursor)
+}
+
+pub fn App.rename(edit self, name: Str) {
+  @change(editing.rename(@chart(), @cursor, name), @cursor)
+}
+
+pub fn App.remove(edit self) {
+  (removed, name) = (@cursor, Text(@name_of(@cursor)))
+  heir = @chart().family.neighbors()[removed].first() else 0
+  @change(editing.remove(@chart(), removed), if heir > removed { heir - 1 } else { heir })
+  @tell("Removed {name}. Press u to undo.")
+}
+
+pub fn App.undo(edit self) {
+  previous = @past.pop() else return @warn("There's nothing to undo.")
+  @future.push(@snapshot())
+  @show(previous.chart, previous.cursor)
+}
+
+pub fn App.redo(edit self) {
+  next = @future.pop() else return @warn("There's nothing to redo.")
+  @past.push(@snapshot())
+  @show(next.chart, next.cursor)
+}
+
+fn App.snapshot(self) -> Snapshot { Snapshot { chart: Frozen.of(@chart()), cursor: @cursor } }
+
+// Makes a change that can be undone.
+fn App.change(edit self, take changed: Chart, cursor: Id) {
+  if changed == @chart() { return }
+
+  @past.push(@snapshot())
+  @future.clear()
+  @show(changed, cursor)
+}
+
+fn App.show(edit self, take shown: Chart, cursor: Id) {
+  @picture = Frozen.of(Picture.new(shown))
+  @cursor = cursor
+}

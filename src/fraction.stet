@@ -46,8 +46,8 @@ pub fn Fraction.of(n: u64) -> Fraction {
   Fraction { numerator: Nat.from_u64(n), halvings: 0 }
 }
 
-pub fn Fraction.half(self) -> Fraction {
-  claim result.exact() == half_of(@exact())
+pub fn Fraction.half(take self) -> Fraction {
+  claim result.exact() == half_of((old self).exact())
 
   Fraction { numerator: @numerator, halvings: @halvings + 1 }
 }

@@ -7,6 +7,7 @@ import screen_io { ScreenIo }
 import terminal
 import extra/term_ui as ui
 import ./app { App }
+import ./chart { Chart }
 import ./view
 
 // Draws a family chart.
@@ -17,9 +18,11 @@ const time_to_stop = 5s
 
 // Takes over the terminal, runs the view until it ends, and then puts the terminal back.
 fn run_on_screen(edit app: App) -> ui.Ending {
+  // Esc and a quick second key are two keys here, and never Alt.
+  options = ui.Options { uses_mouse: false, uses_alt: false }
   (ending, received) = terminal.full_screen(time_to_stop, screen => with ScreenIo = screen.io() {
-    ui.run(edit app, (edit draft, edit provider) => with ui.View = edit provider {
-      view.show(edit draft)
+    ui.run(edit app, options, (edit draft, edit provider) => with ui.View = edit provider {
+      if view.show(edit draft) is :quit { ui.quit() }
     })
   })
 
@@ -30,7 +33,7 @@ fn run_on_screen(edit app: App) -> ui.Ending {
 
 fn main() -> u8 {
   _ = cli.read<Options>("pedigree") catch e { return cli.report(e) }
-  var app = App {}
+  var app = App.new(Chart.empty())
   ending = run_on_screen(edit app) catch e {
     return io.report(1, "pedigree: can't use the terminal: {e}")
   }

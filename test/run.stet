@@ -30,7 +30,7 @@ fn main() {
   terminal = Exec.stream(child, :input) else panic("it has no terminal")
   var screen = tui.Pane.new(80, 24, 0)
   wait_for(terminal, edit screen, "Pedigree")
-  terminal.add("n".bytes)
+  terminal.add("nf".bytes)
   wait_for(terminal, edit screen, "Ada")
   terminal.add("q".bytes)
 

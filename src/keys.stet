@@ -1,0 +1,128 @@
+// What each key does, and the hints that say so.
+import extra/tui { Key }
+import ./app { App, Mode, SexFor }
+import ./editing { Relation }
+import ./family { Sex }
+
+// What a key asks of the world outside the app.
+pub type Request = quit
+
+// A key, and what it does.
+pub type Hint = (Text, Text)
+
+table relation_key(relation: Relation) -> Char {
+  :parent          => 'p'
+  :partner         => 'r'
+  :child           => 'c'
+  :sibling         => 's'
+  :twin            => 't'
+  :identical_twin  => 'i'
+  :adopted_child   => 'd'
+  :adoptive_parent => 'o'
+}
+
+table sex_key(sex: Sex) -> Char {
+  :female  => 'f'
+  :male    => 'm'
+  :unknown => 'u'
+}
+
+// Handles a key. While a name is being typed, the view's text input gets the keys instead.
+pub fn press(edit state: App, key: Key) -> Request? {
+  state.notice = none
+  dispatch(edit state, key) catch refusal {
+    state.warn(refusal.message)
+    none
+  }
+}
+
+fn dispatch(edit state: App, key: Key) -> Request? {
+  match state.mode {
+    :browsing => return browse(edit state, key)
+    :adding => choose_relative(edit state, key)
+    :choosing_sex(purpose) => choose_sex(edit state, key, purpose)
+    :renaming => {}
+  }
+
+  none
+}
+
+fn browse(edit state: App, key: Key) -> Request? {
+  match key {
+    :char('q') => return :quit
+    :char('n') => state.mode = :choosing_sex(:stranger)
+    :char('u') => state.undo()
+    :char('U') => state.redo()
+    else => if not state.is_empty() { act_at_cursor(edit state, key) }
+  }
+
+  none
+}
+
+fn act_at_cursor(edit state: App, key: Key) {
+  match key {
+    :left => state.step_across(-1)
+    :right => state.step_across(1)
+    :up => state.step_down(-1)
+    :down => state.step_down(1)
+    :char('a') => state.mode = :adding
+    :char('r') => (state.mode, state.typed_name) = (:renaming, "")
+    :char('s') => state.mode = :choosing_sex(:current)
+    :char('x') | :delete => state.remove()
+    else => {}
+  }
+}
+
+fn relation_for(key: Key) -> Relation? {
+  Relation.all.first_where(relation => key == :char(relation_key(relation)))
+}
+
+fn choose_relative(edit state: App, key: Key) {
+  if key is :escape { state.mode = :browsing }
+  relation = relation_for(key) else return
+
+  state.mode = :browsing
+  match relation {
+    :parent => state.add_parents()
+    :identical_twin => state.add_relative(relation, state.chart().family.people[state.cursor].sex)
+    else => state.mode = :choosing_sex(:relative(relation))
+  }
+}
+
+fn choose_sex(edit state: App, key: Key, purpose: SexFor) {
+  if key is :escape { state.mode = :browsing }
+  sex = Sex.all.first_where(choice => key == :char(sex_key(choice))) else return
+
+  state.mode = :browsing
+  match purpose {
+    :stranger => state.add_stranger(sex)
+    :relative(relation) => state.add_relative(relation, sex)
+    :current => state.set_sex(sex)
+  }
+}
+
+// Takes the name that was typed. An empty one keeps the old name.
+pub fn finish_renaming(edit state: App) {
+  state.mode = :browsing
+  if not state.typed_name.is_empty() {
+    state.rename(state.typed_name) catch refusal { state.warn(refusal.message) }
+  }
+}
+
+// The keys that matter most just now.
+pub fn hints(state: App) -> List<Hint> {
+  cancel: List<Hint> = [("Esc", "cancel")]
+  match state.mode {
+    :browsing if state.is_empty() => [("n", "new person"), ("q", "quit")]
+    :browsing => [("a", "add"), ("n", "new"), ("r", "rename"), ("u", "undo"), ("q", "quit")]
+    :adding => Relation.all.map(relation => {
+      (
+        Text("{relation_key(relation)}"),
+        Text(if relation is :parent { "parents" } else { relation.label }),
+      )
+    }) + cancel
+    :choosing_sex(_) =>
+      Sex.all.map(sex => (Text("{sex_key(sex)}"), Text("{sex.symbol} {sex.name}"))) + cancel
+    :renaming => [("Enter", "accept")] + cancel
+  }
+}
