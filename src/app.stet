@@ -1,5 +1,7 @@
 // The state of the interface, and what a trainee can do to it. There are no ports here.
 import ./chart { Chart, rows_of }
+import ./comparison { Comparison }
+import ./descent { Line }
 import ./editing { Relation }
 import ./family { Id, Refusal, Sex }
 import ./picture { Picture }
@@ -18,6 +20,12 @@ pub type App {
   pub readonly picture: Frozen<Picture>,
   // It means nothing while the chart is empty.
   pub readonly cursor: Id = 0,
+  // Up to two people, in the order that they were selected.
+  pub readonly selected: List<Id> = [],
+  // How the people of `pair` are related. It's kept because the view runs many times for each key.
+  pub readonly comparison: Frozen<Comparison>? = none,
+  // Which of the comparison's listed lines is lit alone, if any.
+  pub readonly line_number: Size? = none,
   pub mode: Mode = :browsing,
   pub notice: Notice? = none,
   pub typed_name: Text = "",
@@ -42,7 +50,7 @@ pub fn App.warn(edit self, text: Str) { @notice = Notice { text, is_warning: tru
 // Moves the cursor to a neighbor in its generation, if there is one.
 pub fn App.step_across(edit self, step: Int) {
   row = rows_of(@chart().places)[@chart().places[@cursor].generation]
-  if row.get(@picture.numbers[@cursor] - 1 + step) is some(id) { @cursor = id }
+  if row.get(@picture.numbers[@cursor] - 1 + step) is some(id) { @move_cursor(id) }
 }
 
 // Moves the cursor a generation down or up, to the nearest child or parent there, or else to the
@@ -50,11 +58,59 @@ pub fn App.step_across(edit self, step: Int) {
 pub fn App.step_down(edit self, step: Int) {
   (people, places, rows) = (@chart().family.people, @chart().places, rows_of(@chart().places))
   row = rows.get(places[@cursor].generation + step) else return
-  @cursor = row.min_by(id => {
+  nearest = row.min_by(id => {
     is_linked = people[id].has_parent(@cursor) or people[@cursor].has_parent(id)
     (not is_linked, (places[id].column - places[@cursor].column).abs())
   }) else return
+
+  @move_cursor(nearest)
 }
+
+fn App.move_cursor(edit self, id: Id) {
+  @cursor = id
+  if @selected.size < 2 { @compare() }
+}
+
+// The two people who are compared. Until a second one is selected, the cursor stands in.
+pub fn App.pair(self) -> (Id, Id)? {
+  match @selected {
+    [first, second] => (first, second)
+    [first] if first != @cursor => (first, @cursor)
+    else => none
+  }
+}
+
+// Selects the person at the cursor, or lets them go. Selecting a third person starts a new pair.
+pub fn App.toggle_selection(edit self) {
+  if @selected.find(@cursor) is some(at) {
+    _ = @selected.remove(at)
+  } else {
+    if @selected.size == 2 { @selected.clear() }
+    @selected.push(@cursor)
+  }
+
+  @compare()
+}
+
+pub fn App.clear_selection(edit self) {
+  @selected.clear()
+  @compare()
+}
+
+fn App.compare(edit self) {
+  @line_number = none
+  @comparison =
+    @pair().map(((first, second)) => Frozen.of(comparison.compare(@chart(), first, second)))
+}
+
+// Lights the next line by itself, or all of them again after the last.
+pub fn App.next_line(edit self) {
+  count = @comparison?.listed_lines().size else return
+  next = if @line_number is some(current) { current + 1 } else { 0 }
+  @line_number = if next < count { next } else { none }
+}
+
+pub fn App.single_line(self) -> Line? { (try @comparison).listed_lines()[try @line_number] }
 
 pub fn App.add_stranger(edit self, sex: Sex) {
   generation = if @is_empty() { 0 } else { @chart().places[@cursor].generation }
@@ -71,7 +127,7 @@ pub fn App.add_relative(edit self, relation: Relation, sex: Sex) {
 }
 
 // A new child also belongs to the partner of the person at the cursor, if there's just one who
-// could be their parent.
+// could be their parent, or one who's selected.
 fn App.other_parent(self, relation: Relation) -> Id? {
   if relation is not :child | :adopted_child { return none }
 
@@ -80,6 +136,7 @@ fn App.other_parent(self, relation: Relation) -> Id? {
     .filter(
       partner => relation is :adopted_child or @chart().family.can_have_child(@cursor, partner)
     )
+  if @selected.first_where(id => partners.has(id)) is some(chosen) { return chosen }
   if partners.size > 1 { fail Refusal.which_partner }
   partners.first()
 }
@@ -95,19 +152,23 @@ pub fn App.rename(edit self, name: Str) {
 pub fn App.remove(edit self) {
   (removed, name) = (@cursor, Text(@name_of(@cursor)))
   heir = @chart().family.neighbors()[removed].first() else 0
-  @change(editing.remove(@chart(), removed), if heir > removed { heir - 1 } else { heir })
+  changed = editing.remove(@chart(), removed)
+  @selected.clear()
+  @change(changed, if heir > removed { heir - 1 } else { heir })
   @tell("Removed {name}. Press u to undo.")
 }
 
 pub fn App.undo(edit self) {
   previous = @past.pop() else return @warn("There's nothing to undo.")
   @future.push(@snapshot())
+  @selected.clear()
   @show(previous.chart, previous.cursor)
 }
 
 pub fn App.redo(edit self) {
   next = @future.pop() else return @warn("There's nothing to redo.")
   @past.push(@snapshot())
+  @selected.clear()
   @show(next.chart, next.cursor)
 }
 
@@ -125,4 +186,5 @@ fn App.change(edit self, take changed: Chart, cursor: Id) {
 fn App.show(edit self, take shown: Chart, cursor: Id) {
   @picture = Frozen.of(Picture.new(shown))
   @cursor = cursor
+  @compare()
 }

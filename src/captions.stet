@@ -1,5 +1,9 @@
 // The sentences that go with a chart.
+import ./chart { Chart }
+import ./comparison { Comparison }
+import ./descent { Kind, SharedLines }
 import ./family { Id }
+import ./fraction { Fraction }
 import ./picture { Picture }
 
 // Says who somebody is, as in "II-1 Bob, male. Born to Al and Ada."
@@ -24,4 +28,64 @@ pub fn person(drawn: Picture, id: Id) -> Text {
   }
 
   text
+}
+
+// A tangled family can relate two people in dozens of ways.
+const max_names = 4
+
+// As in "Cia (III-2) is Cy's (III-1) partner, and also first cousin."
+pub fn relationship(drawn: Picture, found: Comparison) -> Text {
+  people = drawn.chart.family.people
+  (first, first_reference) = (people[found.first].name, drawn.reference(found.first))
+  second = "{people[found.second].name} ({drawn.reference(found.second)})"
+  nearest = found.names.first() else return "{second} isn't related to {first} ({first_reference})."
+
+  var others = copy found.names.first_items(max_names)[1..]
+  if found.names.size > max_names or not found.lists_every_line() {
+    others.push("related along further lines")
+  }
+
+  also = if others.is_empty() { "" } else { ", and also {others.join(", ")}" }
+  "{second} is {first}'s ({first_reference}) {nearest}{also}."
+}
+
+pub fn share(value: Fraction) -> Text {
+  remark = if value.is_above_one() {
+    " It passes 100% because inbreeding lets one gene match both of the other person's copies."
+  } else {
+    ""
+  }
+
+  "Expected share of inherited material: {value.text()} ({value.percent()}).{remark}"
+}
+
+// It's empty if there are no lines by adoption.
+pub fn line_count(lines: SharedLines, kind: Kind) -> Text {
+  count = if lines.count.is_zero() { "No" } else { lines.count.decimal() }
+  noun = if count == "1" { "line" } else { "lines" }
+  match kind {
+    :birth => "{count} shared {noun} by birth."
+    :adoption if lines.count.is_zero() => ""
+    :adoption => " {count} {noun} by adoption, not counted in the share."
+  }
+}
+
+// As in "Line 1 of 2 adds 1/16: Cy ← Bob ← Al → Bea → Cia". Arrows lead from parent to child.
+pub fn one_line(drawn: Chart, found: Comparison, number: Size) -> Text {
+  line = found.listed_lines()[number]
+  people = drawn.family.people
+  up = line.first.map(id => Text(people[id].name)).join(" ← ")
+  var down = line.second.reversed().map(id => Text(people[id].name))
+  if line.twins().is_empty() { down[0] = "" } else { down[0] = " = {down[0]}" }
+
+  count = found.listed_lines().size
+  listed = if found.lists_every_line() { "{count}" } else { "the nearest {count}" }
+
+  effect = if line.kind(drawn.family) is :birth {
+    "adds {line.share(drawn).text()}"
+  } else {
+    "is by adoption, and adds nothing"
+  }
+
+  "Line {number + 1} of {listed} {effect}: {up}{down.join(" → ")}"
 }

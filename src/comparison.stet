@@ -40,6 +40,10 @@ pub fn compare(chart: Chart, first: Id, second: Id) -> Comparison {
 // The lines that can be shown one at a time.
 pub fn Comparison.listed_lines(self) -> List<Line> { @by_birth.listed + @by_adoption.listed }
 
+pub fn Comparison.lists_every_line(self) -> Bool {
+  @by_birth.are_all_listed() and @by_adoption.are_all_listed()
+}
+
 // One relationship, which holds once for each of its `forks`, as it does twice for double cousins.
 type Tie {
   term: Text,
@@ -131,7 +135,7 @@ fn chain_name(family: Family, a: Id, b: Id) -> Text? {
       parts.push("partner")
       at += 1
     } else {
-      line = Line { first: chain[start..top + 1], second: chain[top..at + 1].reversed() }
+      line = Line { first: copy chain[start..top + 1], second: chain[top..at + 1].reversed() }
       parts.push(terms.term_for(family, line))
     }
   }

@@ -29,11 +29,19 @@ pub data SharedLines {
   listed: List<Line>,
   // Every link of every line, listed or not.
   links: Set<Link>,
+  // The identical twins at whom any of them ends.
+  twins: Set<Id>,
 }
 
 pub fn Line.length(self) -> Int { @first.size + @second.size - 2 }
 
 pub fn Line.tops(self) -> (Id, Id) { (@first[@first.size - 1], @second[@second.size - 1]) }
+
+// The identical twins at whom the line ends, if it does.
+pub fn Line.twins(self) -> List<Id> {
+  (a, b) = @tops()
+  if a == b { [] } else { [a, b] }
+}
 
 pub fn Line.links(self) -> List<Link> { links_along(@first) + links_along(@second) }
 
@@ -63,12 +71,13 @@ pub fn SharedLines.are_all_listed(self) -> Bool { @count == Nat.from_u64(u64(@li
 pub fn shared_lines(chart: Chart, a: Id, b: Id, kind: Kind) -> SharedLines {
   var search = Search { kind }
   start = search.visit(chart, Pair { a, b, needs_adoption: kind is :adoption })
-    else return SharedLines { count: Nat.zero(), listed: [], links: Set() }
+    else return SharedLines { count: Nat.zero(), listed: [], links: Set(), twins: Set() }
 
   SharedLines {
     count: search.nodes[start].count,
     listed: search.shortest_lines(start),
     links: search.links,
+    twins: search.twins,
   }
 }
 
@@ -83,6 +92,7 @@ type Search {
   nodes: List<Node> = [],
   visited: Map<Pair, Size?> = Map(),
   links: Set<Link> = Set(),
+  twins: Set<Id> = Set(),
 }
 
 // Returns the pair's position in `nodes`, or none if no line can be finished from it.
@@ -103,6 +113,7 @@ fn Search.explore(edit self, chart: Chart, pair: Pair) -> Node? {
   people = chart.family.people
   have_met = pair.a == pair.b or people[pair.a].is_identical_to(people[pair.b])
   if have_met and not pair.needs_adoption {
+    if pair.a != pair.b { @twins.extend([pair.a, pair.b]) }
     return Node { pair, count: Nat.from_u64(1), distance: 0, next: [] }
   }
 

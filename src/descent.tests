@@ -35,6 +35,7 @@ fn expect_same_lines(chart: Chart, a: Id, b: Id, kind: Kind) {
   found = shared_lines(chart, a, b, kind)
   expect found.count == Nat.from_u64(u64(expected.size))
   expect found.links == Set.of(expected.flat_map(line => line.links()))
+  expect found.twins == Set.of(expected.flat_map(line => line.twins()))
   expect Set.of(expected).has_all(Set.of(found.listed))
   expect Set.of(found.listed).size == min(expected.size, max_listed)
   expect found.listed.map(line => line.length())

@@ -65,6 +65,9 @@ fn act_at_cursor(edit state: App, key: Key) {
     :right => state.step_across(1)
     :up => state.step_down(-1)
     :down => state.step_down(1)
+    :char(' ') | :enter => state.toggle_selection()
+    :escape => state.clear_selection()
+    :tab => state.next_line()
     :char('a') => state.mode = :adding
     :char('r') => (state.mode, state.typed_name) = (:renaming, "")
     :char('s') => state.mode = :choosing_sex(:current)
@@ -114,7 +117,20 @@ pub fn hints(state: App) -> List<Hint> {
   cancel: List<Hint> = [("Esc", "cancel")]
   match state.mode {
     :browsing if state.is_empty() => [("n", "new person"), ("q", "quit")]
-    :browsing => [("a", "add"), ("n", "new"), ("r", "rename"), ("u", "undo"), ("q", "quit")]
+    :browsing if state.pair() is not none => [
+      ("Space", "select"),
+      ("Tab", "one line at a time"),
+      ("Esc", "clear"),
+      ("q", "quit"),
+    ]
+    :browsing => [
+      ("Space", "select"),
+      ("a", "add"),
+      ("n", "new"),
+      ("r", "rename"),
+      ("u", "undo"),
+      ("q", "quit"),
+    ]
     :adding => Relation.all.map(relation => {
       (
         Text("{relation_key(relation)}"),

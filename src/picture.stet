@@ -15,7 +15,12 @@ pub type Picture {
 }
 
 // What stands out from the rest of the chart.
-pub data Highlights { links: Map<Link, Glow> = Map(), people: Map<Id, Style> = Map() }
+pub data Highlights {
+  links: Map<Link, Glow> = Map(),
+  // The identical twins whom a lit line passes between.
+  twins: Map<Id, Glow> = Map(),
+  people: Map<Id, Style> = Map(),
+}
 
 // The cells from `left` and `top` up to, but not including, `right` and `bottom`.
 pub data Area { left: Int, top: Int, right: Int, bottom: Int }
@@ -24,6 +29,11 @@ pub table glow_style(glow: Glow) -> Style {
   :unlit       => Style {}
   :by_adoption => Style { color: :cyan, bold: true }
   :by_birth    => Style { color: :yellow, bold: true }
+}
+
+pub fn Highlights.light(edit self, links: Set<Link>, twins: Set<Id>, glow: Glow) {
+  for link in links { @links[link] = glow }
+  for id in twins { @twins[id] = glow }
 }
 
 pub fn Picture.new(take chart: Chart) -> Picture {
@@ -95,7 +105,7 @@ pub fn Picture.margin(self) -> Size {
 pub fn Picture.paint(self, edit frame: Frame, origin: Point, highlights: Highlights) {
   margin = @margin()
   var sheet = Frame.new((max(frame.columns - margin, 0), frame.rows))
-  @paint_wires(edit sheet, origin, highlights.links)
+  @paint_wires(edit sheet, origin, highlights)
   for id in 0..@numbers.size {
     if -1 <= @point_of(id).y - origin.y <= sheet.rows {
       @paint_person(edit sheet, origin, id, highlights.people.get(id) else Style {})
@@ -112,7 +122,7 @@ pub fn Picture.paint(self, edit frame: Frame, origin: Point, highlights: Highlig
   }
 }
 
-fn Picture.paint_wires(self, edit sheet: Frame, origin: Point, lit: Map<Link, Glow>) {
+fn Picture.paint_wires(self, edit sheet: Frame, origin: Point, lit: Highlights) {
   var grid = Grid {
     area: Area {
       left: origin.x,
@@ -140,11 +150,12 @@ fn Picture.paint_wires(self, edit sheet: Frame, origin: Point, lit: Map<Link, Gl
   }
 }
 
-fn stroke_of(wire: Wire, lit: Map<Link, Glow>) -> Stroke {
+fn stroke_of(wire: Wire, lit: Highlights) -> Stroke {
   match wire.meaning {
     :couple(are_related) => Stroke { pen: if are_related { :double } else { :solid } }
-    :birth(link) => Stroke { pen: :solid, glow: lit.get(link) else :unlit }
-    :adoption(link) => Stroke { pen: :dashed, glow: lit.get(link) else :unlit }
+    :birth(link) => Stroke { pen: :solid, glow: lit.links.get(link) else :unlit }
+    :identical_twin(id) => Stroke { pen: :solid, glow: lit.twins.get(id) else :unlit }
+    :adoption(link) => Stroke { pen: :dashed, glow: lit.links.get(link) else :unlit }
   }
 }
 

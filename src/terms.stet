@@ -58,7 +58,7 @@ pub fn below_fork(line: Line) -> (List<Size>, List<Size>) {
   (line.first[..line.first.size - 1], line.second[..line.second.size - 1])
 }
 
-fn ends_at_twins(line: Line) -> Bool { line.tops().0 != line.tops().1 }
+fn ends_at_twins(line: Line) -> Bool { not line.twins().is_empty() }
 
 fn are_half_siblings(a: Person, b: Person) -> Bool {
   a.birth_parents.count(parent => b.birth_parents.has(parent)) == 1

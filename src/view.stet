@@ -4,10 +4,15 @@ import extra/tui { Run, Style }
 import ./app { App }
 import ./captions
 import ./keys { Hint, Request }
-import ./picture { Highlights }
+import ./picture { Highlights, glow_style }
+import ./strokes { Glow }
 import ./wiring { Point }
 
+// The chart keeps most of the screen, even when a fraction has hundreds of digits.
+const max_detail_rows = 9
+
 const key_style = Style { color: :green, bold: true }
+const selected_style = Style { color: :magenta, bold: true, underline: true }
 
 // Returns what a key has asked for, if anything. This runs several times for each key, so it only
 // changes the state inside a handler, or in a way that can be repeated.
@@ -23,7 +28,7 @@ pub fn show(edit state: App) -> Request? {
 
   if state.is_empty() { welcome() } else { chart_area(edit state) }
   ui.separator()
-  details(edit state)
+  ui.column(height: :at_most(max_detail_rows), () => details(edit state))
   hint_rows(keys.hints(state))
   request
 }
@@ -73,9 +78,18 @@ fn scrolled(start: Int, size: Int, whole: (Int, Int), focus: (Int, Int), margin:
 }
 
 fn highlights(state: App) -> Highlights {
-  var people = Map<Size, Style>()
-  people.get_or_insert(state.cursor, Style {}).reverse = true
-  Highlights { people }
+  var lit = Highlights {}
+  if state.single_line() is some(line) {
+    glow: Glow = if line.kind(state.chart().family) is :birth { :by_birth } else { :by_adoption }
+    lit.light(Set.of(line.links()), Set.of(line.twins()), glow)
+  } else if state.comparison is some(found) {
+    lit.light(found.by_adoption.links, found.by_adoption.twins, :by_adoption)
+    lit.light(found.by_birth.links, found.by_birth.twins, :by_birth)
+  }
+
+  for id in state.selected { lit.people[id] = selected_style }
+  lit.people.get_or_insert(state.cursor, Style {}).reverse = true
+  lit
 }
 
 fn details(edit state: App) {
@@ -84,13 +98,38 @@ fn details(edit state: App) {
   }
 
   match state.mode {
-    :browsing => if not state.is_empty() { ui.text(captions.person(state.picture, state.cursor)) }
+    :browsing => if not state.is_empty() { findings(state) }
     :adding => ui.text("Add to {state.name_of(state.cursor)}:")
     :choosing_sex(:stranger) => ui.text("The new person is:")
     :choosing_sex(:relative(relation)) =>
       ui.text("{state.name_of(state.cursor)}'s new {relation.label} is:")
     :choosing_sex(:current) => ui.text("{state.name_of(state.cursor)} is:")
     :renaming => name_input(edit state)
+  }
+}
+
+fn findings(state: App) {
+  found = state.comparison else {
+    ui.text(captions.person(state.picture, state.cursor))
+    if not state.selected.is_empty() {
+      ui.text("Now move to a second person.", style: Style { dim: true })
+    }
+
+    return
+  }
+
+  ui.text(captions.relationship(state.picture, found), style: Style { bold: true })
+  ui.text(captions.share(found.share))
+  if state.line_number is some(number) {
+    ui.text(captions.one_line(state.chart(), found, number))
+  } else {
+    ui.styled_text([
+      Run { text: captions.line_count(found.by_birth, :birth), style: glow_style(:by_birth) },
+      Run {
+        text: captions.line_count(found.by_adoption, :adoption),
+        style: glow_style(:by_adoption),
+      },
+    ])
   }
 }
 

@@ -65,3 +65,64 @@ test "the chart scrolls to keep the cursor in view" {
   expect ui.highlighted_text(type_into(edit state, down + right.repeat(20))).contains("Quentin")
   expect ui.highlighted_text(type_into(edit state, down.repeat(9))).contains("Victor")
 }
+
+const cousins = "Al + Ada > Bob Bea; Bob > Cy; Bea > Cia"
+
+// Returns just the characters of the lit lines that have this color.
+fn lit_text(frame: Frame, glow: Glow) -> Text {
+  rows = frame.runs().first_items(18).map(runs => {
+    runs.filter(run => run.style == glow_style(glow)).map(run => run.text).join("")
+  })
+
+  rows.filter(row => not row.is_empty()).join(" ")
+}
+
+test "selecting two people names the relationship and gives the share" {
+  screen = screen_after("{down}{down} {right} {up}", app_of(cousins))
+  expect screen.contains("Cia (III-2) is Cy's (III-1) first cousin.")
+  expect screen.contains("Expected share of inherited material: 1/8 (12.5%).")
+  expect screen.contains("2 shared lines by birth.")
+}
+
+test "until a second person is selected, the cursor stands in" {
+  expect screen_after(" {down}", app_of(cousins)).contains("Bob (II-1) is Al's (I-1) son.")
+  expect screen_after(" {down}{down}", app_of(cousins)).contains("grandson")
+  expect screen_after(" {down}{escape}", app_of(cousins)).contains("II-1 Bob, male.")
+  expect screen_after(" {right}", app_of("Al; Bob"))
+    .contains("Bob (I-2) isn't related to Al (I-1).")
+}
+
+test "Tab goes through the lines one at a time, and then lights them all again" {
+  var state = app_of(cousins)
+  first = type_into(edit state, "{down}{down} {right}\t")
+  expect first.text().contains("Line 1 of 2 adds 1/16: Cy ← Bob ← Al → Bea → Cia")
+  expect first.text().contains("□━━━━┱────○")
+  expect type_into(edit state, "\t").text().contains("□────┲━━━━○")
+  expect type_into(edit state, "\t").text().contains("□━━━━┳━━━━○")
+}
+
+test "an adoption is lit in its own color, and adds nothing" {
+  var state = app_of("Al ~ Bob")
+  frame = type_into(edit state, " {down}")
+  expect lit_text(frame, :by_adoption) == "╏ ╏" and lit_text(frame, :by_birth) == ""
+  expect frame.text().contains("adopted son") and frame.text().contains("material: 0 (0%)")
+}
+
+test "a line between identical twins is lit through their fork" {
+  var state = app_of("Ada = Bea")
+  frame = type_into(edit state, " {right}\t")
+  expect lit_text(frame, :by_birth) == "┏━━━━△━━━━┓ ┃┃"
+  expect frame.text().contains("Line 1 of 1 adds 1: Ada = Bea")
+}
+
+test "a share above 100% is explained" {
+  state = app_of("{cousins}; Cy + Cia > Dia Eva; Dia = Eva")
+  expect screen_after("{down.repeat(3)} {right}", state).contains("17/16 (106.25%). It passes 100%")
+}
+
+test "with several partners, the selected one is a new child's other parent" {
+  state = app_of("Ada + Al; Al + Bea")
+  expect screen_after("{right}acf", state).contains("There's more than one partner.")
+  expect screen_after("{right}{right} {left}acf{escape}{down}", state)
+    .contains("Born to Al and Bea.")
+}

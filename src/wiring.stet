@@ -13,7 +13,12 @@ pub data Point { x: Int, y: Int }
 
 // A line of descent goes all the way from the parent to the child, so that it can be lit by
 // itself. Those of one sibship lie on top of each other, and on their parents' line.
-pub type Meaning = couple(are_related: Bool) | birth(Link) | adoption(Link)
+pub type Meaning =
+  | couple(are_related: Bool)
+  | birth(Link)
+  | adoption(Link)
+  // The last part of an identical twin's line of birth, from the fork down.
+  | identical_twin(Id)
 
 // Each point is level with the one before it, or straight above or below it.
 pub data Wire { meaning: Meaning, points: List<Point> }
@@ -156,6 +161,7 @@ fn Router.fork_twins(edit self, union: Size, are_identical: Bool) {
       edit child = @unions[union].children[at]
       child.tail = [(apex, run), (child.entry, run)] + child.tail
       child.entry = apex
+      if are_identical { @sketches.push((:identical_twin(child.id), child.tail)) }
     }
   }
 }

@@ -31,6 +31,7 @@ fn parents_behind(chart: Chart, wiring: Wiring, wire: Wire) -> List<Id> {
       chart.family.ids_where(_ => true).filter(id => ends.any(end => is_at(chart, wiring, end, id)))
     }
     :birth(link) => chart.family.people[link.child].birth_parents.sorted()
+    :identical_twin(id) => chart.family.people[id].birth_parents.sorted()
     :adoption(link) => [link.parent]  // A random chart has no couple who adopt.
   }
 }
@@ -42,6 +43,8 @@ test "every link has one wire, from the parent to the child" (seed: u64) {
   for each_wire in wiring.wires {
     match each_wire.meaning {
       :couple(_) => couples.push(parents_behind(chart, wiring, each_wire))
+      :identical_twin(id) =>
+        expect is_at(chart, wiring, each_wire.points[each_wire.points.size - 1], id)
       :birth(link) | :adoption(link) => {
         expect links.add(link) and chart.family.people[link.child].has_parent(link.parent)
         expect link.is_adoption(chart.family) == (each_wire.meaning is :adoption(_))
