@@ -4,13 +4,19 @@ import ./comparison { Comparison }
 import ./descent { Line }
 import ./editing { Relation }
 import ./family { Id, Refusal, Sex }
+import ./moving
 import ./picture { Picture }
+import ./tidy
 import ./wiring { Point }
 
 // What the next key is for.
-pub type Mode = browsing | adding | choosing_sex(SexFor) | renaming
+pub type Mode = browsing | adding | joining | choosing_sex(SexFor) | renaming | moving(Move)
 
 pub type SexFor = stranger | relative(Relation) | current
+
+// Each step of a move starts again from `start`, so those who step aside come back once the group
+// has gone by. The group may be a whole branch or one person.
+pub data Move { start: Frozen<Chart>, group: Set<Id>, columns: Int = 0, generations: Int = 0 }
 
 pub data Notice { text: Text, is_warning: Bool }
 
@@ -141,6 +147,17 @@ fn App.other_parent(self, relation: Relation) -> Id? {
   partners.first()
 }
 
+// Makes the second of the pair this relation of the first.
+pub fn App.join(edit self, relation: Relation) {
+  (first, second) = @pair() else fail Refusal.same_person
+  @change(editing.join(@chart(), second, relation, first), @cursor)
+}
+
+pub fn App.unlink(edit self) {
+  (first, second) = @pair() else fail Refusal.same_person
+  @change(editing.unlink(@chart(), first, second), @cursor)
+}
+
 pub fn App.set_sex(edit self, sex: Sex) {
   @change(editing.set_sex(@chart(), @cursor, sex), @cursor)
 }
@@ -156,6 +173,41 @@ pub fn App.remove(edit self) {
   @selected.clear()
   @change(changed, if heir > removed { heir - 1 } else { heir })
   @tell("Removed {name}. Press u to undo.")
+}
+
+pub fn App.tidy(edit self) {
+  @change(tidy.tidied(@chart()), @cursor)
+  @tell("The chart is tidy, and will stay so until you move somebody.")
+}
+
+pub fn App.begin_move(edit self, takes_branch: Bool) {
+  group = if takes_branch { moving.branch_of(@chart().family, @cursor) } else { Set.of([@cursor]) }
+  @mode = :moving(Move { start: Frozen.of(@chart()), group })
+}
+
+pub fn App.step_move(edit self, columns: Int, generations: Int) {
+  :moving(current) = copy @mode else return
+  next = Move {
+    ..current,
+    columns: current.columns + columns,
+    generations: current.generations + generations,
+  }
+
+  moved = moving.slide(moving.lift(next.start, @cursor, next.generations), next.group, next.columns)
+  if moved == @chart() {
+    return @warn("Generations follow from the links, so this one can't go further.")
+  }
+
+  @show(moved, @cursor)
+  @mode = :moving(next)
+}
+
+// The whole move is undone in one step.
+pub fn App.end_move(edit self, is_kept: Bool) {
+  :moving(current) = replace(edit @mode, :browsing) else return
+  moved = copy @chart()
+  @show(current.start, @cursor)
+  if is_kept { @change(moved, @cursor) }
 }
 
 pub fn App.undo(edit self) {

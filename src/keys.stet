@@ -40,7 +40,9 @@ fn dispatch(edit state: App, key: Key) -> Request? {
   match state.mode {
     :browsing => return browse(edit state, key)
     :adding => choose_relative(edit state, key)
+    :joining => choose_link(edit state, key)
     :choosing_sex(purpose) => choose_sex(edit state, key, purpose)
+    :moving(_) => move(edit state, key)
     :renaming => {}
   }
 
@@ -69,9 +71,27 @@ fn act_at_cursor(edit state: App, key: Key) {
     :escape => state.clear_selection()
     :tab => state.next_line()
     :char('a') => state.mode = :adding
+    :char('j') if state.pair() is none =>
+      state.warn("To join two people, press Space on one and move to the other.")
+    :char('j') => state.mode = :joining
     :char('r') => (state.mode, state.typed_name) = (:renaming, "")
     :char('s') => state.mode = :choosing_sex(:current)
+    :char('m') => state.begin_move(takes_branch: true)
+    :char('M') => state.begin_move(takes_branch: false)
+    :char('t') => state.tidy()
     :char('x') | :delete => state.remove()
+    else => {}
+  }
+}
+
+fn move(edit state: App, key: Key) {
+  match key {
+    :left => state.step_move(-1, 0)
+    :right => state.step_move(1, 0)
+    :up => state.step_move(0, -1)
+    :down => state.step_move(0, 1)
+    :enter | :char(' ' | 'm' | 'M') => state.end_move(is_kept: true)
+    :escape => state.end_move(is_kept: false)
     else => {}
   }
 }
@@ -90,6 +110,18 @@ fn choose_relative(edit state: App, key: Key) {
     :identical_twin => state.add_relative(relation, state.chart().family.people[state.cursor].sex)
     else => state.mode = :choosing_sex(:relative(relation))
   }
+}
+
+fn choose_link(edit state: App, key: Key) {
+  if key is :escape { state.mode = :browsing }
+  if key is :char('x') {
+    state.mode = :browsing
+    return state.unlink()
+  }
+
+  relation = relation_for(key) else return
+  state.mode = :browsing
+  state.join(relation)
 }
 
 fn choose_sex(edit state: App, key: Key, purpose: SexFor) {
@@ -119,6 +151,7 @@ pub fn hints(state: App) -> List<Hint> {
     :browsing if state.is_empty() => [("n", "new person"), ("q", "quit")]
     :browsing if state.pair() is not none => [
       ("Space", "select"),
+      ("j", "join"),
       ("Tab", "one line at a time"),
       ("Esc", "clear"),
       ("q", "quit"),
@@ -128,6 +161,7 @@ pub fn hints(state: App) -> List<Hint> {
       ("a", "add"),
       ("n", "new"),
       ("r", "rename"),
+      ("m", "move"),
       ("u", "undo"),
       ("q", "quit"),
     ]
@@ -137,8 +171,14 @@ pub fn hints(state: App) -> List<Hint> {
         Text(if relation is :parent { "parents" } else { relation.label }),
       )
     }) + cancel
+    :joining => Relation.all.map(
+      relation => (Text("{relation_key(relation)}"), Text(relation.label))
+    )
+      + [("x", "unlink them")]
+      + cancel
     :choosing_sex(_) =>
       Sex.all.map(sex => (Text("{sex_key(sex)}"), Text("{sex.symbol} {sex.name}"))) + cancel
+    :moving(_) => [("←→", "slide"), ("↑↓", "change generation"), ("Enter", "put down")] + cancel
     :renaming => [("Enter", "accept")] + cancel
   }
 }

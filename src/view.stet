@@ -49,7 +49,15 @@ fn chart_area(edit state: App) {
 
 // A chart that fits is centered. A larger one scrolls just enough to show what's around the cursor.
 fn scrolled_origin(state: App, columns: Int, rows: Int) -> Point {
-  (whole, focus) = (state.picture.area(), state.picture.area_of(state.cursor))
+  focus = state.picture.area_of(state.cursor)
+  var whole = state.picture.area()
+
+  // During a move the rest of the chart holds still, unless the cursor would leave the screen.
+  if state.mode is :moving(_) {
+    whole.left = min(focus.left, state.origin.x)
+    whole.right = max(focus.right, state.origin.x + columns)
+  }
+
   Point {
     x: scrolled(
       state.origin.x,
@@ -87,6 +95,10 @@ fn highlights(state: App) -> Highlights {
     lit.light(found.by_birth.links, found.by_birth.twins, :by_birth)
   }
 
+  if state.mode is :moving(move) {
+    for id in move.group { lit.people[id] = key_style }
+  }
+
   for id in state.selected { lit.people[id] = selected_style }
   lit.people.get_or_insert(state.cursor, Style {}).reverse = true
   lit
@@ -100,10 +112,14 @@ fn details(edit state: App) {
   match state.mode {
     :browsing => if not state.is_empty() { findings(state) }
     :adding => ui.text("Add to {state.name_of(state.cursor)}:")
+    :joining => if state.pair() is some((first, second)) {
+      ui.text("Make {state.name_of(second)} {state.name_of(first)}'s:")
+    }
     :choosing_sex(:stranger) => ui.text("The new person is:")
     :choosing_sex(:relative(relation)) =>
       ui.text("{state.name_of(state.cursor)}'s new {relation.label} is:")
     :choosing_sex(:current) => ui.text("{state.name_of(state.cursor)} is:")
+    :moving(move) => ui.text("Moving {move.group.size.with_noun("person", "people")}.")
     :renaming => name_input(edit state)
   }
 }

@@ -126,3 +126,53 @@ test "with several partners, the selected one is a new child's other parent" {
   expect screen_after("{right}{right} {left}acf{escape}{down}", state)
     .contains("Born to Al and Bea.")
 }
+
+test "two people are joined, and unlinked again" {
+  expect screen_after("nfnm {left}j").contains("Make Ada Abel's:")
+  expect screen_after("nfnm {left}jd").contains("Ada (II-1) is Abel's (I-1) adopted daughter.")
+  expect screen_after("nfnm {left}jdjx").contains("isn't related")
+  expect screen_after("nfj").contains("To join two people")
+}
+
+test "cousins who marry get a double line, and their children share more" {
+  var state = app_of(cousins)
+  expect type_into(edit state, "{down}{down} {right}jr{escape}").text().contains("□═════════○")
+
+  screen = screen_after("acfacm{down} {left}", state)
+  expect screen.contains("9/16 (56.25%)")
+  expect screen.contains("sister, and also double second cousin.")
+}
+
+test "a grandfather can't be made his grandson's child" {
+  screen = screen_after("{down}{down} {up}{up}j{each("c", "d")}", app_of(cousins))
+  expect screen.contains("Nobody can be their own ancestor.") and screen.contains("grandfather")
+}
+
+test "a branch moves as one, and its lines follow" {
+  var state = app_of("Al + Ada > Bob Bea; Bob > Cy")
+  before = copy state.chart()
+  screen = type_into(edit state, "{down}m{left.repeat(3)}").text()
+  expect screen.contains("Moving 2 people.") and screen.contains("┌───────────────────┴────┐")
+
+  _ = type_into(edit state, "\r")
+  expect state.chart().places.map(place => Int(place.column)) == [0, 2, -3, 2, -3]
+
+  _ = type_into(edit state, each("u", "t"))
+  expect state.chart() == before
+}
+
+test "somebody who steps aside for a move comes back, and Esc cancels it" {
+  var state = app_of("Al > Bob Bea Cy")
+  before = copy state.chart()
+  _ = type_into(edit state, "{down}{left}M{right.repeat(7)}")
+  expect state.chart().places.map(place => Int(place.column)) == [2, 7, 2, 4]
+
+  _ = type_into(edit state, escape)
+  expect state.chart() == before
+}
+
+test "only somebody who isn't linked to the rest can change generation" {
+  expect screen_after("{right}m{down}\r", app_of("Al > Bob; Cy")).contains("II-2 Cy")
+  expect screen_after("{down}m{up}", app_of("Al > Bob"))
+    .contains("Generations follow from the links")
+}
