@@ -34,6 +34,8 @@ pub type App {
   pub readonly line_number: Size? = none,
   pub mode: Mode = :browsing,
   pub notice: Notice? = none,
+  // Why the chart hasn't been saved. Unlike a notice, it stays when a key is pressed.
+  pub save_failure: Text? = none,
   pub typed_name: Text = "",
   // The cell of the chart that's at the top left of the screen.
   pub origin: Point = Point { x: 0, y: 0 },

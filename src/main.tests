@@ -1,14 +1,19 @@
 // These tests run the real main on a fake terminal. Time is simulated, so waiting takes no time.
 import sockets { FakeSignals }
-import system { FakeEnv, FakeLog, FakeStdin, FakeStdout }
+import system { FakeDisk, FakeEnv, FakeLog, FakeStdin, FakeStdout }
 import unix { FakeTerminal }
 
 with Env = FakeEnv.new(),
+  Fs, Disk, FileInfo, FileControl = FakeDisk.new(),
   Log = FakeLog.new(),
   Signals = FakeSignals.new(),
   Stdin = FakeStdin { input: [], stays_open: true },
   Stdout, Console = FakeStdout.new(),
   Terminal = FakeTerminal.new()
+
+fn saved_names() -> List<Text> {
+  storage.open("family.json").chart().family.people.map(person => Text(person.name))
+}
 
 test "q quits, and the terminal is put back" {
   // If the q were lost, the program would rightly keep running.
@@ -19,20 +24,46 @@ test "q quits, and the terminal is put back" {
   expect Stdout.out.contains("Ada")
 }
 
-test "Ctrl-C isn't a success" {
+test "Ctrl-C isn't a success, but the work is saved" {
   run_as_written()
-  Stdin.after(1s, "\x03")
-  expect main() == 130
+  Stdin.after(1s, "nf\x03")
+  expect main() == 130 and saved_names() == ["Ada"]
 }
 
 test "the terminal is put back after SIGTERM" {
   run_as_written()  // If the signal were lost, the program would rightly keep running.
+  Stdin.after(900ms, "nf")
   Signals.after(1s, :term)
   _ = main()
-  expect Terminal.mode is :normal and Signals.exit_signal == :term
+  expect Terminal.mode is :normal and Signals.exit_signal == :term and saved_names() == ["Ada"]
 }
 
 test "it says so if there's no terminal" {
   Terminal.attached = false
   expect main() == 1 and Log.lines.any(line => line.contains("can't use the terminal"))
+}
+
+test "the next run carries on with the same chart" {
+  run_as_written()
+  Stdin.after(1s, "nfq")
+  expect main() == 0
+
+  Stdin.after(1s, "armq")
+  expect main() == 0 and saved_names() == ["Ada", "Abel"]
+}
+
+test "a chart that can't be saved is printed at the end" {
+  run_as_written()
+  Fs.free_bytes = 0
+  Stdin.after(1s, "nf")
+  Stdin.after(2s, "q")
+  expect main() == 1
+  expect Stdout.out.contains("Not saved") and Stdout.out.contains(`"name": "Ada"`)
+}
+
+test "a file that isn't a chart is left alone" {
+  run_as_written()
+  Fs.files["family.json"] = copy "shopping list".bytes
+  expect main() == 1 and Fs.files["family.json"] == "shopping list"
+  expect Log.lines.any(line => line.contains("doesn't hold a valid chart"))
 }

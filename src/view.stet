@@ -105,6 +105,10 @@ fn highlights(state: App) -> Highlights {
 }
 
 fn details(edit state: App) {
+  if state.save_failure is some(reason) {
+    ui.text("Not saved: {reason}", style: Style { color: :red })
+  }
+
   if state.notice is some(notice) {
     ui.text(notice.text, style: Style { color: if notice.is_warning { :red } else { :green } })
   }

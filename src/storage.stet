@@ -1,0 +1,76 @@
+// Keeps a chart in a JSON file.
+import io
+import json { Json }
+import system
+import ./chart { Chart, Place }
+import ./family { Family, Refusal }
+import ./generations
+
+data SavedChart { family: Family, places: List<Place> }
+
+SavedChart is Json { is_saved = true }
+
+pub data Failure { message: LogLine }
+
+// `contents` is what the file held when it was last read or written, or none if there was no file.
+pub type Store { path: Path, contents: List<u8>?, saved: Frozen<Chart> }
+
+pub fn Store.chart(self) -> read Chart { @saved }
+
+pub fn encode(current: Chart) -> Text {
+  "{json.pretty(json.encode(SavedChart { family: current.family, places: current.places }))}\n"
+}
+
+// A file that was edited by hand has to keep every rule, but it may skip generation numbers.
+fn decode(contents: [u8]) -> Chart {
+  SavedChart { family, places } = json.decode_saved<SavedChart>(contents)
+  levels = generations.without_gaps(places.map(place => Int(place.generation)))
+  Chart.new(family, List.filled_by(places.size, id => Place {
+    ..places[id],
+    generation: levels[id],
+  }))
+}
+
+// A missing file is an empty chart.
+pub fn open(path: Path) -> Store {
+  contents = io.read(path) catch e {
+    if e.reason is :missing {
+      return Store { path, contents: none, saved: Frozen.of(Chart.empty()) }
+    }
+
+    fail Failure { message: "can't read the chart: {e}" }
+  }
+
+  loaded = decode(contents) catch e {
+    reason: LogLine = match e {
+      json.Error(problem) => "{problem}"
+      Refusal(refusal) => "{system.unquoted_line(refusal.message)}"
+    }
+
+    fail Failure { message: "that file doesn't hold a valid chart: {reason}" }
+  }
+
+  Store { path, contents, saved: Frozen.of(loaded) }
+}
+
+type ChangedElsewhere {}
+
+// Refuses to write over what another program, or another copy of this one, has put in the file.
+pub fn Store.save(edit self, current: Chart) {
+  if current == @chart() { return }
+
+  contents = encode(current).into_bytes()
+  io.update(@path, found => {
+    if found is some(other) and other != @contents { fail ChangedElsewhere {} }
+    contents
+  }) catch e {
+    fail Failure {
+      message: match e {
+        ChangedElsewhere(_) => "another program has changed the file"
+        io.Error(problem) => "{problem}"
+      },
+    }
+  }
+
+  (@contents, @saved) = (contents, Frozen.of(current))
+}

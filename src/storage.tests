@@ -1,0 +1,70 @@
+import sim
+import system { FakeDisk }
+import tasks
+import ./picture
+import ./tidy
+import ./samples { chart_of, random_chart, shuffled }
+
+with Fs, Disk, FileInfo, FileControl = FakeDisk.new()
+
+test "a chart reads back as it was written" (seed: u64) {
+  written = shuffled(random_chart(seed, 12), seed)
+  expect decode(encode(written).bytes) == written
+}
+
+fn file_with(people: Str, places: Str) -> Text {
+  `{"family": {"people": [` + people + `]}, "places": [` + places + "]}"
+}
+
+const two_places = `{"generation": 0, "column": 0}, {"generation": 7000000000, "column": 0}`
+
+test "an edited file can't make somebody their own ancestor, or name a stranger" {
+  bob = `{"name": "Bob", "sex": "male", "birth_parents": [0]}`
+  expect decode(
+    file_with(`{"name": "Al", "sex": "male"}, ` + bob, two_places).bytes
+  ).places[1].generation == 1
+
+  looped = file_with(`{"name": "Al", "sex": "male", "adoptive_parents": [1]}, ` + bob, two_places)
+  expect decode(looped.bytes) fails Refusal.misplaced
+
+  dangling = file_with(`{"name": "Al", "sex": "male", "birth_parents": [2]}, ` + bob, two_places)
+  expect decode(dangling.bytes) fails Refusal.no_such_person
+}
+
+test "a file with one digit changed is refused or can be drawn" (seed: u64, at: u16, digit: u8) {
+  var contents = encode(random_chart(seed, 8)).into_bytes()
+  digits = List
+    .filled_by(contents.size, position => position)
+    .filter(position => contents[position].is_digit())
+  contents[digits[at % digits.size]] = '0' + digit % 10
+  loaded = decode(contents) catch _ { return }
+  expect picture.Picture.new(tidy.tidied(loaded)).text().contains("◇")
+}
+
+test "of two copies that save at once, one is told, and the other's chart is kept" {
+  charts = [chart_of("Al"), chart_of("Bea")]
+  stores = [open("family.json"), open("family.json")]
+  were_saved = tasks.map([0, 1], at => {
+    var store = copy stores[at]
+    store.save(charts[at]) catch _ { return false }
+    true
+  })
+
+  expect were_saved.count(was_saved => was_saved) == 1
+  expect open("family.json").chart() == charts[if were_saved[0] { 0 } else { 1 }]
+}
+
+test "whatever fails during a save, the file holds the old chart or the new one" {
+  (before, after) = (chart_of("Al"), chart_of("Al > Bea"))
+  var first = open("family.json")
+  first.save(before)
+
+  simulate(() => sim.with_crashes(() => {
+    var store = open("family.json") catch _ { return }
+    store.save(after) catch _ {}
+  }))
+
+  Disk.restart(Sim.below(9))
+  kept = open("family.json").chart()
+  expect kept == before or kept == after
+}
