@@ -5,7 +5,7 @@ import ./editing { Relation }
 import ./family { Sex }
 
 // What a key asks of the world outside the app.
-pub type Request = quit
+pub type Request = quit | export
 
 // A key, and what it does.
 pub type Hint = (Text, Text)
@@ -53,6 +53,7 @@ fn browse(edit state: App, key: Key) -> Request? {
   match key {
     :char('q') => return :quit
     :char('n') => state.mode = :choosing_sex(:stranger)
+    :char('e') if not state.is_empty() => return :export
     :char('u') => state.undo()
     :char('U') => state.redo()
     else => if not state.is_empty() { act_at_cursor(edit state, key) }
@@ -162,6 +163,7 @@ pub fn hints(state: App) -> List<Hint> {
       ("n", "new"),
       ("r", "rename"),
       ("m", "move"),
+      ("e", "export"),
       ("u", "undo"),
       ("q", "quit"),
     ]

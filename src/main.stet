@@ -7,6 +7,7 @@ import screen_io { ScreenIo }
 import terminal
 import extra/term_ui as ui
 import ./app { App }
+import ./export
 import ./storage { Failure, Store }
 import ./view
 
@@ -34,7 +35,12 @@ fn autosave(edit state: State) {
   }
 }
 
-fn run(path: Path) -> ui.Ending {
+fn export_chart(edit current: App, stem: Str) {
+  written = export.save(current.picture, stem) catch e { return current.warn("Not exported: {e}") }
+  current.tell("Exported {written}.")
+}
+
+fn run(path: Path, export_stem: Str) -> ui.Ending {
   store = storage.open(path)
   var state = State { app: App.new(store.chart()), store }
 
@@ -42,7 +48,12 @@ fn run(path: Path) -> ui.Ending {
   options = ui.Options { uses_mouse: false, uses_alt: false }
   (ending, received) = terminal.full_screen(time_to_stop, screen => with ScreenIo = screen.io() {
     ui.run(edit state, options, (edit draft, edit provider) => with ui.View = edit provider {
-      if view.show(edit draft.app) is :quit { ui.quit() }
+      match view.show(edit draft.app) {
+        :quit => ui.quit()
+        :export => export_chart(edit draft.app, export_stem)
+        none => {}
+      }
+
       autosave(edit draft)
     })
   }) catch e {
@@ -63,7 +74,11 @@ fn run(path: Path) -> ui.Ending {
 fn main() -> u8 {
   options = cli.read<Options>("pedigree") catch e { return cli.report(e) }
   path: Path = if options.file is some(file) { file.path() } else { "family.json" }
-  ending = run(path) catch failure { return io.report(1, "pedigree: {failure.message}") }
+  export_stem = export.stem_for(options.file?.text() else "family.json")
+  ending = run(path, export_stem) catch failure {
+    return io.report(1, "pedigree: {failure.message}")
+  }
+
   match ending {
     :quit => 0
     :interrupted => 130  // as a shell reports Ctrl-C

@@ -67,3 +67,14 @@ test "a file that isn't a chart is left alone" {
   expect main() == 1 and Fs.files["family.json"] == "shopping list"
   expect Log.lines.any(line => line.contains("doesn't hold a valid chart"))
 }
+
+test "e exports the chart, or says why it can't" {
+  run_as_written()
+  Stdin.after(1s, "nfacmeq")
+  expect main() == 0 and Fs.files["family.chart.txt"].contains("II     □")
+
+  Fs.free_bytes = 0
+  Stdin.after(1s, "e")
+  Stdin.after(2s, "q")
+  expect main() == 0 and Stdout.out.contains("Not exported")
+}
