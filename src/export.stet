@@ -2,6 +2,7 @@
 import io
 import extra/tui
 import ./picture { Picture }
+import ./svg
 import ./wiring
 
 pub const legend: List<Text> = [
@@ -34,8 +35,9 @@ pub fn stem_for(chart_file: Str) -> Text {
   "{name.cut_last('.').0}.chart"
 }
 
-// Saves the chart in the working folder, and returns the name of what it wrote.
+// Saves the chart in the working folder, and returns the names of what it wrote.
 pub fn save(drawn: Picture, stem: Str) -> Text {
   io.save("./{stem}.txt", as_text(drawn))
-  "{stem}.txt"
+  io.save("./{stem}.svg", svg.draw(drawn))
+  "{stem}.txt and {stem}.svg"
 }

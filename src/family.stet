@@ -201,6 +201,7 @@ fn Family.check_twins_of(self, id: Id, labels: Twin) {
 
 // Adds a person with an invented name and no relatives.
 pub fn Family.add_person(edit self, sex: Sex) -> Id {
+  // allow(slow-guard): an invented name has only a few letters to check.
   @people.push(Person { name: names.unused_name(@people, sex), sex })
   @people.size - 1
 }

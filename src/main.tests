@@ -72,6 +72,7 @@ test "e exports the chart, or says why it can't" {
   run_as_written()
   Stdin.after(1s, "nfacmeq")
   expect main() == 0 and Fs.files["family.chart.txt"].contains("II     □")
+  expect Fs.files["family.chart.svg"].starts_with("<svg")
 
   Fs.free_bytes = 0
   Stdin.after(1s, "e")

@@ -122,25 +122,23 @@ pub fn Picture.paint(self, edit frame: Frame, origin: Point, highlights: Highlig
   }
 }
 
-fn Picture.paint_wires(self, edit sheet: Frame, origin: Point, lit: Highlights) {
-  var grid = Grid {
-    area: Area {
-      left: origin.x,
-      top: origin.y,
-      right: origin.x + sheet.columns,
-      bottom: origin.y + sheet.rows,
-    },
-  }
-
+// Returns the cells in this area that wires pass through.
+pub fn Picture.cells_in(self, area: Area, lit: Highlights) -> Map<Point, Cell> {
+  var grid = Grid { area }
   for wire in @wiring.wires { grid.add_wire(wire, stroke_of(wire, lit)) }
+  grid.cells
+}
 
-  for point, cell in grid.cells {
+fn Picture.paint_wires(self, edit sheet: Frame, origin: Point, lit: Highlights) {
+  (right, bottom) = (origin.x + sheet.columns, origin.y + sheet.rows)
+  cells = @cells_in(Area { left: origin.x, top: origin.y, right, bottom }, lit)
+  for point, cell in cells {
     (glyph, glow) = cell.glyph() else continue
     sheet.put(point.x - origin.x, point.y - origin.y, "{glyph}", glow_style(glow))
   }
 
   for fork in @wiring.forks {
-    (_, glow) = grid.cells.get(fork.at)?.glyph() else continue
+    (_, glow) = cells.get(fork.at)?.glyph() else continue
     sheet.put(
       fork.at.x - origin.x,
       fork.at.y - origin.y,

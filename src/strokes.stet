@@ -60,7 +60,7 @@ pub fn Cell.glyph(self) -> (Char, Glow)? {
 }
 
 // At a crossing, one line passes behind the other. That's the level one, unless it alone is lit.
-fn Cell.visible_arms(self) -> [Stroke; 4] {
+pub fn Cell.visible_arms(self) -> [Stroke; 4] {
   [up, right, down, left] = @arms
   if @has_turn or @arms.any(arm => arm.pen is :blank) { return @arms }
 

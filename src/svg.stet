@@ -1,0 +1,108 @@
+// Draws a chart as an SVG picture, with the same layout as on the screen.
+import markup
+import extra/tui
+import ./export
+import ./family { Id }
+import ./generations
+import ./picture { Highlights, Picture }
+import ./strokes { Direction, Pen }
+
+// The size of a character cell, in pixels. Both are even, so that its center is on a pixel.
+const cell_width = 12
+const cell_height = 22
+
+// How many characters of a name fit below a symbol.
+const name_width = 11
+
+// The legend needs about this many cells.
+const min_width = 42
+
+pub fn draw(drawn: Picture) -> Text {
+  area = drawn.area()
+  left = area.left - drawn.margin() - 1
+  var shapes = lines(drawn)
+  for id in 0..drawn.numbers.size { shapes.push(person(drawn, id)) }
+  for generation, row in drawn.wiring.symbol_rows {
+    (x, y) = (cell_width * (area.left - 2), cell_height * row + 6)
+    shapes.push(
+      "<text x='{x}' y='{y}' text-anchor='end' font-size='17' font-weight='bold'>{generations.numeral(generation)}</text>\n"
+    )
+  }
+
+  notes = export.legend + export.shortened_names(drawn, name_width)
+  for at, note in notes {
+    (x, y) = (cell_width * (left + 1), cell_height * (area.bottom + 1 + at))
+    shapes.push("<text x='{x}' y='{y}' xml:space='preserve' fill='#555'>{note}</text>\n")
+  }
+
+  (x, y) = (cell_width * left, cell_height * (area.top - 1))
+  width = cell_width * max(area.right + 1 - left, min_width)
+  height = cell_height * (area.bottom - area.top + notes.size + 2)
+  page: Html = """
+    <svg xmlns="http://www.w3.org/2000/svg" width="{width}" height="{height}" font-family="sans-serif" font-size="13">
+    <rect width="{width}" height="{height}" fill="white"/>
+    <g transform="translate({-x} {-y})">
+    {shapes}</g>
+    </svg>
+
+    """
+  page.xml()
+}
+
+// The lines are built from the cells' arms, so they merge and cross just as they do on the screen.
+fn lines(drawn: Picture) -> List<Html> {
+  var outlines = Map<Pen, Text>()
+  for point, cell in drawn.cells_in(drawn.area(), Highlights {}) {
+    for at, arm in cell.visible_arms() {
+      direction = Direction.all[at]
+      (dx, dy) = (direction.dx * cell_width / 2, direction.dy * cell_height / 2)
+      reach = if arm.pen is :dashed { "{dx / 2} {dy / 2}" } else { "{dx} {dy}" }
+      outlines.get_or_insert(arm.pen, "")
+        .add("M{cell_width * point.x} {cell_height * point.y}l{reach}")
+    }
+  }
+
+  double = outlines.get(:double) else ""
+  single = (outlines.get(:solid) else "") + (outlines.get(:dashed) else "")
+  var shapes: List<Html> = [
+    "<path d='{single}' stroke='black' stroke-width='1.5' stroke-linecap='square'/>\n",
+    "<path d='{double}' stroke='black' stroke-width='6' stroke-linecap='square'/>\n",
+    "<path d='{double}' stroke='white' stroke-width='3' stroke-linecap='square'/>\n",
+  ]
+
+  for fork in drawn.wiring.forks {
+    (x, y) = (cell_width * fork.at.x, cell_height * fork.at.y)
+    outline = "M{x - 8} {y}l8 -11l8 11{if fork.are_identical { "z" } else { "" }}"
+    shapes.push(
+      "<rect x='{x - 7}' y='{y - 10}' width='14' height='12' fill='white'/><path d='{outline}' fill='none' stroke='black' stroke-width='1.5'/>\n"
+    )
+  }
+
+  shapes
+}
+
+fn person(drawn: Picture, id: Id) -> Html {
+  subject = drawn.chart.family.people[id]
+  (x, y) = (cell_width * drawn.point_of(id).x, cell_height * drawn.point_of(id).y)
+  symbol = match subject.sex {
+    :male => "M{x - 9} {y - 9}h18v18h-18z"
+    :female => "M{x - 10} {y}a10 10 0 0 0 20 0a10 10 0 0 0 -20 0"
+    :unknown => "M{x - 11} {y}l11 -11l11 11l-11 11z"
+  }
+
+  brackets = if subject.adoptive_parents.is_empty() {
+    ""
+  } else {
+    "M{x - 11} {y - 13}h-5v26h5M{x + 11} {y - 13}h5v26h-5"
+  }
+
+  // The white strip hides the start of any line that leaves from below the name.
+  """
+    <rect x="{x - 18}" y="{y + 12}" width="36" height="20" fill="white"/>
+    <path d="{symbol}" fill="white" stroke="black" stroke-width="1.5"/>
+    <path d="{brackets}" fill="none" stroke="black" stroke-width="1.5"/>
+    <text x="{x + 7}" y="{y - 16}" font-size="11" fill="#555">{drawn.numbers[id]}</text>
+    <text x="{x}" y="{y + 27}" text-anchor="middle">{tui.truncate(subject.name, name_width)}</text>
+
+    """
+}
