@@ -3,6 +3,7 @@ import ./chart { Chart, rows_of }
 import ./comparison { Comparison }
 import ./descent { Line }
 import ./editing { Relation }
+import ./example
 import ./family { Id, Refusal, Sex }
 import ./moving
 import ./picture { Picture }
@@ -10,7 +11,14 @@ import ./tidy
 import ./wiring { Point }
 
 // What the next key is for.
-pub type Mode = browsing | adding | joining | choosing_sex(SexFor) | renaming | moving(Move)
+pub type Mode =
+  | browsing
+  | adding
+  | joining
+  | choosing_sex(SexFor)
+  | renaming
+  | moving(Move)
+  | reading_help
 
 pub type SexFor = stranger | relative(Relation) | current
 
@@ -119,6 +127,8 @@ pub fn App.next_line(edit self) {
 }
 
 pub fn App.single_line(self) -> Line? { (try @comparison).listed_lines()[try @line_number] }
+
+pub fn App.open_example(edit self) { @change(example.example_chart(), 0) }
 
 pub fn App.add_stranger(edit self, sex: Sex) {
   generation = if @is_empty() { 0 } else { @chart().places[@cursor].generation }

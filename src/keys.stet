@@ -44,6 +44,7 @@ fn dispatch(edit state: App, key: Key) -> Request? {
     :choosing_sex(purpose) => choose_sex(edit state, key, purpose)
     :moving(_) => move(edit state, key)
     :renaming => {}
+    :reading_help => state.mode = :browsing
   }
 
   none
@@ -54,6 +55,8 @@ fn browse(edit state: App, key: Key) -> Request? {
     :char('q') => return :quit
     :char('n') => state.mode = :choosing_sex(:stranger)
     :char('e') if not state.is_empty() => return :export
+    :char('o') if state.is_empty() => state.open_example()
+    :char('?') => state.mode = :reading_help
     :char('u') => state.undo()
     :char('U') => state.redo()
     else => if not state.is_empty() { act_at_cursor(edit state, key) }
@@ -145,16 +148,37 @@ pub fn finish_renaming(edit state: App) {
   }
 }
 
+pub const help: List<Hint> = [
+  ("←↑↓→", "Go from person to person."),
+  ("n", "Place a new person, who isn't linked to anybody yet."),
+  ("a", "Add parents, a partner, a child, a sibling, a twin or an adoption."),
+  ("Space", "Select. Two people's shared lines light up, and Esc clears them."),
+  ("Tab", "Light those lines one at a time, with what each adds to the share."),
+  ("j", "Join the two people as parent, partner, twin and so on, or unlink."),
+  ("m  M", "Move the person's whole branch, or just the person."),
+  ("t", "Tidy the chart, keeping each generation's order."),
+  ("r  s  x", "Rename the person, set their sex, or remove them."),
+  ("u  U", "Undo and redo."),
+  ("e", "Export the chart as text and SVG, to the working folder."),
+  ("q", "Quit. The chart is saved as you go."),
+]
+
 // The keys that matter most just now.
 pub fn hints(state: App) -> List<Hint> {
   cancel: List<Hint> = [("Esc", "cancel")]
   match state.mode {
-    :browsing if state.is_empty() => [("n", "new person"), ("q", "quit")]
+    :browsing if state.is_empty() => [
+      ("n", "new person"),
+      ("o", "open an example"),
+      ("?", "help"),
+      ("q", "quit"),
+    ]
     :browsing if state.pair() is not none => [
       ("Space", "select"),
       ("j", "join"),
       ("Tab", "one line at a time"),
       ("Esc", "clear"),
+      ("?", "help"),
       ("q", "quit"),
     ]
     :browsing => [
@@ -165,6 +189,7 @@ pub fn hints(state: App) -> List<Hint> {
       ("m", "move"),
       ("e", "export"),
       ("u", "undo"),
+      ("?", "help"),
       ("q", "quit"),
     ]
     :adding => Relation.all.map(relation => {
@@ -181,6 +206,7 @@ pub fn hints(state: App) -> List<Hint> {
     :choosing_sex(_) =>
       Sex.all.map(sex => (Text("{sex_key(sex)}"), Text("{sex.symbol} {sex.name}"))) + cancel
     :moving(_) => [("←→", "slide"), ("↑↓", "change generation"), ("Enter", "put down")] + cancel
+    :reading_help => [("↑↓", "scroll"), ("Esc", "back")]
     :renaming => [("Enter", "accept")] + cancel
   }
 }

@@ -3,6 +3,7 @@ import extra/term_ui as ui
 import extra/tui { Run, Style }
 import ./app { App }
 import ./captions
+import ./export
 import ./keys { Hint, Request }
 import ./picture { Highlights, glow_style }
 import ./strokes { Glow }
@@ -21,12 +22,21 @@ pub fn show(edit state: App) -> Request? {
   if state.mode is not :renaming {
     ui.intercept_keys(event => {
       :key(key, :plain) = event else return false
+      if state.mode is :reading_help and key is :up | :down | :page_up | :page_down { return false }
+
       request = keys.press(edit state, key)
       true
     })
   }
 
-  if state.is_empty() { welcome() } else { chart_area(edit state) }
+  if state.mode is :reading_help {
+    help()
+  } else if state.is_empty() {
+    welcome()
+  } else {
+    chart_area(edit state)
+  }
+
   ui.separator()
   ui.column(height: :at_most(max_detail_rows), () => details(edit state))
   hint_rows(keys.hints(state))
@@ -36,8 +46,28 @@ pub fn show(edit state: App) -> Request? {
 fn welcome() {
   ui.spacer()
   ui.label("Pedigree", style: Style { bold: true }, align: :center)
-  ui.label("Press n to place the first person.", align: :center)
+  ui.label("")
+  for line in ["□───┬───○", "┌───┴───┐", "○       □", ""] { ui.label(line, align: :center) }
+  ui.label("Press n to place the first person, or o to open an example.", align: :center)
   ui.spacer()
+}
+
+fn help() {
+  ui.scroll("help", () => ui.column(padding: (1, 1), () => {
+    for (key, action) in keys.help {
+      ui.row(() => {
+        ui.label(key, style: key_style, width: :fixed(9))
+        ui.text(action, width: :fill)
+      })
+    }
+
+    ui.label("")
+    for line in export.legend { ui.text(line) }
+    ui.label("")
+    ui.text(
+      "Yellow lines are by birth. Each adds to the share: 1/2 multiplied once for each link, or more if the common ancestor's own parents are related. Cyan lines pass through an adoption, and add nothing."
+    )
+  }))
 }
 
 fn chart_area(edit state: App) {
@@ -124,6 +154,7 @@ fn details(edit state: App) {
       ui.text("{state.name_of(state.cursor)}'s new {relation.label} is:")
     :choosing_sex(:current) => ui.text("{state.name_of(state.cursor)} is:")
     :moving(move) => ui.text("Moving {move.group.size.with_noun("person", "people")}.")
+    :reading_help => {}
     :renaming => name_input(edit state)
   }
 }
@@ -132,7 +163,7 @@ fn findings(state: App) {
   found = state.comparison else {
     ui.text(captions.person(state.picture, state.cursor))
     if not state.selected.is_empty() {
-      ui.text("Now move to a second person.", style: Style { dim: true })
+      ui.text("Now go to a second person, to compare or join them.", style: Style { dim: true })
     }
 
     return

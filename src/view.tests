@@ -1,6 +1,7 @@
 // A Session runs the view with no terminal.
 import extra/tui { Frame }
 import ./chart { Chart }
+import ./example
 import ./samples { chart_of }
 import ./tidy
 
@@ -24,7 +25,7 @@ fn screen_after(typed: Str, take state: App = App.new(Chart.empty())) -> Text {
 }
 
 test "an empty chart says how to begin, and keys that need a person do nothing" {
-  expect screen_after("arsx{up}{left}").contains("Press n to place the first person.")
+  expect screen_after("arsx{up}{left}").contains("Press n to place the first person")
 }
 
 test "a family is built with single keys" {
@@ -175,4 +176,72 @@ test "only somebody who isn't linked to the rest can change generation" {
   expect screen_after("{right}m{down}\r", app_of("Al > Bob; Cy")).contains("II-2 Cy")
   expect screen_after("{down}m{up}", app_of("Al > Bob"))
     .contains("Generations follow from the links")
+}
+
+test "the example is tidy, and only opens on an empty chart" {
+  expect tidy.is_tidy(example.example_chart())
+  expect screen_after("o").contains("I-1 Arthur") and screen_after("nfo").contains("I-1 Ada")
+}
+
+test "the help fits the screen, and a key leaves it without acting" {
+  screen = screen_after("o?{down}")
+  expect screen.contains("Go from person to person.") and screen.contains("add nothing.")
+  expect screen_after("o?x").contains("I-1 Arthur")
+}
+
+const gestures = [
+  up,
+  down,
+  left,
+  right,
+  " ",
+  "\t",
+  escape,
+  "\r",
+  "nf",
+  "nu",
+  "ap",
+  "arm",
+  "acf",
+  "asu",
+  "atm",
+  "ai",
+  "adf",
+  "aom",
+  "jp",
+  "jr",
+  "jc",
+  "js",
+  "jt",
+  "ji",
+  "jd",
+  "jo",
+  "jx",
+  "m",
+  "M",
+  "t",
+  "x",
+  "u",
+  "U",
+  "sm",
+  "r界\r",
+  "?",
+  "o",
+]
+
+test "no keys break the screen, and undo leads back to the start" (
+  choices: List<u8>,
+  columns: u8,
+  rows: u8,
+) {
+  var state = App.new(example.example_chart())
+  size = (Int(columns % 100), Int(rows % 30))
+  for choice in choices.first_items(40) {
+    _ = type_into(edit state, gestures[choice % gestures.size], size)
+    expect state.is_empty() or state.cursor < state.chart().places.size
+    expect state.comparison.map(found => (found.first, found.second)) == state.pair()
+  }
+
+  _ = type_into(edit state, escape + "u".repeat(min(choices.size, 40)))
+  expect state.chart() == example.example_chart()
 }
