@@ -5,7 +5,7 @@ import ./export
 import ./family { Id }
 import ./generations
 import ./picture { Highlights, Picture }
-import ./strokes { Direction, Pen }
+import ./strokes { Direction }
 
 // The size of a character cell, in pixels. Both are even, so that its center is on a pixel.
 const cell_width = 12
@@ -51,30 +51,40 @@ pub fn draw(drawn: Picture) -> Text {
 
 // The lines are built from the cells' arms, so they merge and cross just as they do on the screen.
 fn lines(drawn: Picture) -> List<Html> {
-  var outlines = Map<Pen, Text>()
+  // Each row has its own paths, since XML readers slow down badly on one huge attribute.
+  var single = Map<Int, Text>(), double = Map<Int, Text>()
   for point, cell in drawn.cells_in(drawn.area(), Highlights {}) {
     for at, arm in cell.visible_arms() {
+      if arm.pen is :blank { continue }
+
       direction = Direction.all[at]
       (dx, dy) = (direction.dx * cell_width / 2, direction.dy * cell_height / 2)
       reach = if arm.pen is :dashed { "{dx / 2} {dy / 2}" } else { "{dx} {dy}" }
-      outlines.get_or_insert(arm.pen, "")
-        .add("M{cell_width * point.x} {cell_height * point.y}l{reach}")
+      edit rows = if arm.pen is :double { double } else { single }
+      rows.get_or_insert(point.y, "").add("M{cell_width * point.x} {cell_height * point.y}l{reach}")
     }
   }
 
-  double = outlines.get(:double) else ""
-  single = (outlines.get(:solid) else "") + (outlines.get(:dashed) else "")
-  var shapes: List<Html> = [
-    "<path d='{single}' stroke='black' stroke-width='1.5' stroke-linecap='square'/>\n",
-    "<path d='{double}' stroke='black' stroke-width='6' stroke-linecap='square'/>\n",
-    "<path d='{double}' stroke='white' stroke-width='3' stroke-linecap='square'/>\n",
-  ]
+  // A double line is a wide black one with a white one down its middle.
+  var shapes =
+    paths(single, "black", "1.5") + paths(double, "black", "6") + paths(double, "white", "3")
 
   for fork in drawn.wiring.forks {
     (x, y) = (cell_width * fork.at.x, cell_height * fork.at.y)
     outline = "M{x - 8} {y}l8 -11l8 11{if fork.are_identical { "z" } else { "" }}"
     shapes.push(
       "<rect x='{x - 7}' y='{y - 10}' width='14' height='12' fill='white'/><path d='{outline}' fill='none' stroke='black' stroke-width='1.5'/>\n"
+    )
+  }
+
+  shapes
+}
+
+fn paths(rows: Map<Int, Text>, color: Str, width: Str) -> List<Html> {
+  var shapes = List<Html>()
+  for _, outline in rows {
+    shapes.push(
+      "<path d='{outline}' stroke='{color}' stroke-width='{width}' stroke-linecap='square'/>\n"
     )
   }
 

@@ -1,0 +1,123 @@
+#!/usr/bin/env python3
+"""Opens very large families in the built program, and compares, edits and exports them.
+
+The expected shares come from a table of Python's own fractions.
+"""
+import fcntl, json, os, pty, random, re, select, struct, subprocess, sys, termios, time
+import xml.dom.minidom
+from fractions import Fraction
+
+DOWN, RIGHT, LEFT = "\x1b[B", "\x1b[C", "\x1b[D"
+ROWS, COLUMNS = 30, 120
+
+
+def village(width, generations):
+    """Each generation pairs off at random, so that soon everybody is everybody's cousin."""
+    rng = random.Random(1)
+    people, places, couples, pairs = [], [], [], []
+    for generation in range(generations):
+        first = len(people)
+        for at in range(width):
+            parents = pairs[at // 2] if pairs else []
+            sex = ["male", "female"][at % 2]
+            people.append({"name": f"P{first + at}", "sex": sex, "birth_parents": parents})
+            places.append({"generation": generation, "column": 2 * at})
+        women = rng.sample(range(first + 1, first + width, 2), width // 2)
+        pairs = [[man, woman] for man, woman in zip(range(first, first + width, 2), women)]
+        couples += [{"first": min(pair), "second": max(pair)} for pair in pairs]
+    return {"family": {"people": people, "couples": couples}, "places": places}
+
+
+def share_of_last_siblings(people, width):
+    shares = [[Fraction(a == b) for b in range(width)] for a in range(width)]
+    for first in range(width, len(people), width):
+        parents = [[id % width for id in p["birth_parents"]] for p in people[first : first + width]]
+        shares = [
+            [
+                1 + shares[mine[0]][mine[1]] / 2 if a == b
+                else sum(shares[x][y] for x in mine for y in theirs) / 4
+                for b, theirs in enumerate(parents)
+            ]
+            for a, mine in enumerate(parents)
+        ]
+    return shares[0][1]
+
+
+class Program:
+    def __init__(self, file):
+        self.terminal, child_end = pty.openpty()
+        fcntl.ioctl(child_end, termios.TIOCSWINSZ, struct.pack("HHHH", ROWS, COLUMNS, 0, 0))
+        self.child = subprocess.Popen(
+            [os.environ["PROGRAM"], file], stdin=child_end, stdout=child_end, stderr=child_end,
+            start_new_session=True, preexec_fn=lambda: fcntl.ioctl(0, termios.TIOCSCTTY, 0),
+        )
+        os.close(child_end)
+        self.output = b""
+
+    def screen(self):
+        """Plays the output so far, which only moves the cursor, erases and writes text."""
+        cells, row, column = [[" "] * COLUMNS for _ in range(ROWS)], 0, 0
+        pieces = re.findall(r"\x1b\[([0-?]*)[ -/]*([@-~])|([^\0-\x1f])", self.output.decode(errors="ignore"))
+        for arguments, command, char in pieces:
+            if command == "H":
+                row, column = (int(number) - 1 for number in (arguments or "1;1").split(";"))
+            elif command == "K":
+                start = 0 if arguments == "2" else column
+                cells[row][start:] = " " * (COLUMNS - start)
+            elif char and column < COLUMNS:
+                cells[row][column] = char
+                column += 1
+        return "\n".join("".join(line).rstrip() for line in cells)
+
+    def press(self, keys, expected):
+        started = time.monotonic()
+        os.write(self.terminal, keys.encode())
+        while expected not in self.screen():
+            if not select.select([self.terminal], [], [], 60)[0]:
+                sys.exit(f"it didn't show {expected!r}, but:\n{self.screen()}")
+            while select.select([self.terminal], [], [], 0.05)[0]:
+                self.output += os.read(self.terminal, 1 << 16)
+        print(f"{time.monotonic() - started:6.2f} s  {expected[:50]}", flush=True)
+
+    def quit(self):
+        os.write(self.terminal, b"q")
+        try:
+            while os.read(self.terminal, 1 << 16):
+                pass
+        except OSError:
+            pass
+        assert self.child.wait() == 0
+
+
+def try_village(width, generations):
+    print(f"{generations} generations of {width}")
+    chart = village(width, generations)
+    with open("village.json", "w") as file:
+        json.dump(chart, file)
+    share = share_of_last_siblings(chart["family"]["people"], width)
+
+    program = Program("village.json")
+    try:
+        program.press("", "I-1 P0, male.")
+        program.press(DOWN * generations + LEFT * width + " ", "Now go to a second person")
+        program.press(RIGHT, f"{share} (")
+        program.press("\t", "Line 1 of")
+        program.press("\x1b", "Born to")
+        program.press("asf", "Added Ada")
+        program.press("t", "The chart is tidy")
+        program.press("asf", "Added Bea")
+        program.press("m" + RIGHT, "Moving")
+        program.press("\re", "Exported")
+        program.quit()
+    finally:
+        program.child.kill()
+
+    with open("village.json") as file:
+        assert len(json.load(file)["family"]["people"]) == width * generations + 2
+    with open("village.chart.txt", encoding="utf-8") as file:
+        assert f"P{width * generations - 1}" in file.read()
+    xml.dom.minidom.parse("village.chart.svg")
+
+
+try_village(width=200, generations=5)
+try_village(width=20, generations=50)
