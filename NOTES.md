@@ -12,3 +12,20 @@
 5. Selecting two people lights every line of descent that they share, and no other.
 6. Moving people never changes how anybody is related.
 7. A trainee's work isn't lost. A refused change alters nothing, and a file that can't be read is left alone.
+
+## Other rules that a user would notice
+- A parent who isn't on the chart counts as a stranger to everybody, so two children of a lone parent are half siblings.
+- Siblings and twins are given any birth parents that they lack. Twins have to keep both, so unlink the twins before removing a parent.
+- Nobody has more than two birth parents, and those can't both be male or both be female. Partners and adoptive parents may be of any sex and number.
+- A child's two birth parents become partners, and can't be unlinked while they have that child.
+- A new child also belongs to the person's partner, if just one could be their parent. With several, select that partner first.
+- Identical twins have the same sex, and count as one person in the fraction.
+- Partners and full siblings are level unless a line of descent between them rules it out.
+- A branch is a person, their descendants by birth or adoption, and any partner of those who has no parents on the chart. Moving up or down takes everybody who's linked to the person.
+- A tidy chart is tidied again after each edit. Once somebody has been moved by hand, people move only to make room, until `t` is pressed.
+- Every shared line is lit and counted. Tab and the names of the relationship use the nearest 200 by birth and 200 by adoption, and at most four names are shown.
+- The text below the chart is cut off at nine rows, which only a family of hundreds of generations fills on an ordinary screen.
+- A name of more than seven columns is shortened on the chart, and given in full below it and in the exports. A name can't be blank or hold control characters.
+- An export replaces the last one of the same name, and doesn't show the selection.
+- A chart reaches 100,000 columns each way, and neighbors are two columns apart.
+- If another program changes the file, it isn't overwritten. A chart that still can't be saved at the end is printed as JSON, and the exit code is 1. Undo doesn't outlast a run.
