@@ -6,7 +6,7 @@
 
 ## Rules that must always hold
 1. Nobody can become their own ancestor, by birth, by adoption or by a mix of the two.
-2. Generations stay level. A child is always below every parent, twins are always side by side in one generation, and nobody is drawn on top of anybody else.
+2. Generations stay level. A child is always below every parent, twins are always in one generation, and nobody is drawn on top of anybody else.
 3. Relatedness is an exact fraction that counts every shared line once, including those created when cousins marry.
 4. Adoption is drawn and named as family, but never changes that fraction.
 5. Selecting two people lights every line of descent that they share, and no other.
@@ -20,7 +20,7 @@
 - A child's two birth parents become partners, and can't be unlinked while they have that child.
 - A new child also belongs to the person's partner, if just one could be their parent. With several, select that partner first.
 - Identical twins have the same sex, and count as one person in the fraction.
-- Partners and full siblings are level unless a line of descent between them rules it out.
+- Full siblings are level unless an adoption puts one below the other. Partners are level unless their other links already put them in different generations, as with cousins once removed.
 - A branch is a person, their descendants by birth or adoption, and any partner of those who has no parents on the chart. Moving up or down takes everybody who's linked to the person.
 - A tidy chart is tidied again after each edit. Once somebody has been moved by hand, people move only to make room, until `t` is pressed.
 - Every shared line is lit and counted. Tab and the names of the relationship use the nearest 200 by birth and 200 by adoption, and at most four names are shown.
