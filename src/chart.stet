@@ -1,6 +1,6 @@
 // A family with a place for each person. Only `Chart.new` makes one, so every chart, whether it
 // comes from an edit or from a file, keeps the rules that are claimed here.
-import ./family { Family, Id, Person, Refusal }
+import ./family { Family, Id, Person, Refusal, is_well_formed }
 
 // Neighbors are at least two columns apart, which leaves one for a child who is centered below
 // them.
@@ -17,6 +17,7 @@ pub fn place_at(generation: Size, column: Int) -> Place {
 
 pub type Chart { pub readonly family: Family, pub readonly places: List<Place> }
   claim @places.size == @family.people.size
+  claim is_well_formed(@family)
   claim are_below_parents(@family.people, @places)
   claim are_twins_level(@family.people, @places)
   claim are_apart(@places)
@@ -58,6 +59,11 @@ pub spec fn are_apart(places: [Place]) -> Bool {
 pub fn Chart.empty() -> Chart { Chart { family: Family {}, places: [] } }
 
 pub fn Chart.new(take family: Family, take places: List<Place>) -> Chart {
+  claim succeeds
+    == (is_well_formed(old family)
+      and are_twins_level((old family).people, old places)
+      and are_below_parents((old family).people, old places)
+      and are_apart(old places))
   claim if succeeds { result.family == old family and result.places == old places }
 
   family.check()

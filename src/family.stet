@@ -145,6 +145,10 @@ pub fn Family.born_with(self, id: Id) -> List<Id> {
 }
 
 pub fn Family.ids_where(self, is_wanted: fn(Person) -> Bool) -> List<Id> {
+  claim every id: Id {
+    result.has(id) == (id < @people.size and is_wanted(@people[id]))
+  }
+
   var ids = List<Id>()
   for id, person in @people {
     if is_wanted(person) { ids.push(id) }
@@ -153,9 +157,48 @@ pub fn Family.ids_where(self, is_wanted: fn(Person) -> Bool) -> List<Id> {
   ids
 }
 
+// The rules that a family's links keep, wherever its people are drawn.
+pub spec fn is_well_formed(family: Family) -> Bool {
+  family.couples.all_distinct(couple => couple)
+    and every couple in family.couples { couple.second < family.people.size }
+    and every person in family.people {
+      has_valid_parents(family, person)
+        and every other in family.people { keeps_twin_rules(person, other) }
+    }
+}
+
+// Each parent is on the chart, and is named once. At most two are birth parents, and two have to be
+// a couple who aren't both male or both female.
+pub spec fn has_valid_parents(family: Family, person: Person) -> Bool {
+  parents = person.birth_parents + person.adoptive_parents
+  if any parent in parents { parent >= family.people.size } { return false }
+  if not parents.all_distinct(parent => parent) { return false }
+
+  [a, b] = person.birth_parents else return person.birth_parents.size < 2
+  sexes = (family.people[a].sex, family.people[b].sex)
+  sexes is not (:male, :male) | (:female, :female)
+    and any couple in family.couples { couple.first == min(a, b) and couple.second == max(a, b) }
+}
+
+// Twins have the same two birth parents. Identical ones are of the same birth and the same sex.
+pub spec fn keeps_twin_rules(a: Person, b: Person) -> Bool {
+  (some(first), some(second)) = (a.twin, b.twin) else return true
+  if first.egg == second.egg and (first.birth != second.birth or a.sex != b.sex) { return false }
+
+  first.birth != second.birth or are_same_two(a.birth_parents, b.birth_parents)
+}
+
+pub spec fn are_same_two(xs: [Id], ys: [Id]) -> Bool {
+  xs.size == 2
+    and ys.size == 2
+    and ((xs[0] == ys[0] and xs[1] == ys[1]) or (xs[0] == ys[1] and xs[1] == ys[0]))
+}
+
 // Fails if the links make no sense. A loop of ancestors isn't found here, but when the family is
 // sorted into generations.
 pub fn Family.check(self) {
+  claim succeeds == is_well_formed(self)
+
   couples = Set.of(@couples)
   if couples.size != @couples.size { fail Refusal.already_joined }
   if @couples.any(couple => couple.second >= @people.size) { fail Refusal.no_such_person }
@@ -181,13 +224,19 @@ pub fn Family.can_have_child(self, a: Id, b: Id) -> Bool {
 // A parent who isn't on the chart counts as a stranger to everyone, so twins who lacked one would
 // come out as half siblings.
 fn Family.check_twins_of(self, id: Id, labels: Twin) {
+  require id < @people.size and @people[id].twin == labels
+  claim succeeds == every other in @people { keeps_twin_rules(@people[id], other) }
+
   if @people.any(other => other.twin is some(twin) and twin.egg == labels.egg and twin != labels) {
     fail Refusal.identical_not_twins
   }
 
   person = @people[id]
   if person.birth_parents.size != 2 { fail Refusal.twins_need_parents }
-  for twin in @born_with(id) {
+  twins = @born_with(id)
+  for at, twin in twins {
+    invariant every done in twins[..at] { keeps_twin_rules(person, @people[done]) }
+
     other = @people[twin]
     if other.birth_parents.sorted() != person.birth_parents.sorted() {
       fail Refusal.twins_need_parents
@@ -197,6 +246,8 @@ fn Family.check_twins_of(self, id: Id, labels: Twin) {
       fail Refusal.identical_sexes_differ
     }
   }
+
+  prove every other in 0..@people.size { twins.has(other) == @people[other].is_born_with(person) }
 }
 
 // Adds a person with an invented name and no relatives.

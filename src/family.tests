@@ -84,3 +84,16 @@ test "strangers can't be unlinked, and nobody is their own partner" {
   expect family.unlink(0, 1) fails :not_joined
   expect family.join_partners(0, 0) fails :same_person
 }
+
+// No edit makes these, but a file that was changed by hand can hold them.
+test "one egg can't belong to two births, nor a couple to somebody who isn't there" {
+  var family = strangers([:female, :female])
+  family.join_twins(0, 1, are_identical: true)
+  expect Family {
+    ..family,
+    couples: family.couples + [Couple.of(0, 4)],
+  }.check() fails :no_such_person
+
+  family.people[1].twin = Twin { birth: 2, egg: 1 }
+  expect family.check() fails :identical_not_twins
+}
