@@ -40,6 +40,44 @@ pub proof fn sum_of_adds(x: Exact, y: Exact) {
   prove power(2, sum.halvings) == power(2, sum.halvings - y.halvings) * power(2, y.halvings)
 }
 
+// Says that the two are equal as numbers, as 1/2 and 2/4 are.
+pub spec fn is_same_number(x: Exact, y: Exact) -> Bool {
+  scale = max(x.halvings, y.halvings)
+  in_units(x, scale) == in_units(y, scale)
+}
+
+// Multiplies x by 2^scale. That's exact if `scale` is at least `x.halvings`. Proofs put all their
+// fractions on one scale, where they add up as whole numbers.
+pub spec fn in_units(x: Exact, scale: Int) -> Int {
+  opaque
+  x.numerator * power(2, scale - x.halvings)
+}
+
+pub proof fn units_add(x: Exact, y: Exact, scale: Int) {
+  require x.halvings <= scale and y.halvings <= scale
+  claim in_units(sum_of(x, y), scale) == in_units(x, scale) + in_units(y, scale)
+
+  halvings = max(x.halvings, y.halvings)
+  big.exponents_add(2, halvings - x.halvings, scale - halvings)
+  big.exponents_add(2, halvings - y.halvings, scale - halvings)
+}
+
+pub proof fn units_halve(x: Exact, scale: Int) {
+  require x.halvings < scale
+  claim 2 * in_units(half_of(x), scale) == in_units(x, scale)
+}
+
+pub proof fn any_scale_compares(x: Exact, y: Exact, scale: Int) {
+  require x.halvings <= scale and y.halvings <= scale
+  claim is_same_number(x, y) == (in_units(x, scale) == in_units(y, scale))
+
+  halvings = max(x.halvings, y.halvings)
+  big.exponents_add(2, halvings - x.halvings, scale - halvings)
+  big.exponents_add(2, halvings - y.halvings, scale - halvings)
+  prove in_units(x, scale) == in_units(x, halvings) * power(2, scale - halvings)
+  prove in_units(y, scale) == in_units(y, halvings) * power(2, scale - halvings)
+}
+
 pub fn Fraction.of(n: u64) -> Fraction {
   claim result.exact() == whole(n)
 

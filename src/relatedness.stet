@@ -2,9 +2,11 @@
 //
 // It's the sum over every line of descent that they share, but there can be astronomically many of
 // those, so it's worked out by the tabular method, which gives the same number.
+part proofs/relatedness
+
 import ./chart { Chart }
 import ./family { Id }
-import ./fraction { Exact, Fraction, half_of, sum_of, whole }
+import ./fraction { Exact, Fraction, half_of, in_units, is_same_number, sum_of, whole }
 
 // The tabular method's definition:
 //
@@ -13,6 +15,7 @@ import ./fraction { Exact, Fraction, half_of, sum_of, whole }
 //   birth parents has with that person. A parent who isn't on the chart has nothing.
 pub spec fn defined_share(chart: Chart, a: Int, b: Int) -> Exact {
   decreases depth(chart, a) + depth(chart, b)
+  claim 0 <= result.halvings <= depth(chart, a) + depth(chart, b) + 1
 
   people = chart.family.people
   if not (0 <= a < people.size and 0 <= b < people.size) { return whole(0) }
@@ -112,4 +115,14 @@ pub proof fn only_birth_gives_a_share(chart: Chart, a: Id, b: Id) {
     if parents.size > 0 { only_birth_gives_a_share(chart, parents[0], other) }
     if parents.size > 1 { only_birth_gives_a_share(chart, parents[1], other) }
   }
+}
+
+// The definition takes the first person's parents when the two are level, but that doesn't matter.
+pub proof fn either_may_be_selected_first(chart: Chart, a: Id, b: Id) {
+  require a < chart.places.size and b < chart.places.size
+  claim is_same_number(defined_share(chart, a, b), defined_share(chart, b, a))
+
+  scale = depth(chart, a) + depth(chart, b) + 1
+  units_are_mutual(chart, a, b, scale)
+  fraction.any_scale_compares(defined_share(chart, a, b), defined_share(chart, b, a), scale)
 }

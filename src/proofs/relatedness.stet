@@ -1,0 +1,136 @@
+// Why the share doesn't depend on whose parents the definition takes first.
+part of relatedness
+
+spec fn units(chart: Chart, a: Int, b: Int, scale: Int) -> Int {
+  in_units(defined_share(chart, a, b), scale)
+}
+
+// Says that both are on the chart, and that their share is a whole number at this scale.
+spec fn fits(chart: Chart, a: Int, b: Int, scale: Int) -> Bool {
+  0 <= a < chart.places.size
+    and 0 <= b < chart.places.size
+    and depth(chart, a) + depth(chart, b) < scale
+}
+
+spec fn have_same_genes(chart: Chart, a: Int, b: Int) -> Bool {
+  a == b
+    or (chart.family.people.get(a)?.twin is some(twin) and chart.family.people.get(b)?.twin == twin)
+}
+
+// One of the two birth parents, or -1 if that one isn't on the chart.
+spec fn parent(chart: Chart, id: Int, side: Int) -> Int {
+  person = chart.family.people.get(id) else return -1
+  if 0 <= side < person.birth_parents.size { person.birth_parents[side] } else { -1 }
+}
+
+// Adds up what each of a's birth parents shares with b.
+spec fn parents_units(chart: Chart, a: Int, b: Int, scale: Int) -> Int {
+  units(chart, parent(chart, a, 0), b, scale) + units(chart, parent(chart, a, 1), b, scale)
+}
+
+proof fn parents_are_above(chart: Chart, id: Int) {
+  claim every side in 0..2 {
+    parent(chart, id, side) == -1
+      or (0 <= parent(chart, id, side) < chart.places.size
+        and depth(chart, parent(chart, id, side)) < depth(chart, id))
+  }
+}
+
+proof fn same_genes_are_level(chart: Chart, a: Int, b: Int) {
+  require have_same_genes(chart, a, b)
+  claim depth(chart, a) == depth(chart, b)
+  claim (parent(chart, a, 0) == parent(chart, b, 0) and parent(chart, a, 1) == parent(chart, b, 1))
+    or (parent(chart, a, 0) == parent(chart, b, 1) and parent(chart, a, 1) == parent(chart, b, 0))
+}
+
+proof fn missing_parents_share_nothing(chart: Chart, id: Int, scale: Int) {
+  claim units(chart, -1, id, scale) == 0 and units(chart, id, -1, scale) == 0
+}
+
+// The definition's first case, in whole numbers.
+proof fn units_of_same_genes(chart: Chart, a: Int, b: Int, scale: Int) {
+  require fits(chart, a, b, scale) and have_same_genes(chart, a, b)
+  claim 2 * units(chart, a, b, scale)
+    == 2 * in_units(whole(1), scale) + units(chart, parent(chart, a, 0), parent(chart, a, 1), scale)
+
+  parents_are_above(chart, a)
+  same_genes_are_level(chart, a, b)
+  missing_parents_share_nothing(chart, parent(chart, a, 0), scale)
+  if parent(chart, a, 1) >= 0 {
+    between = defined_share(chart, parent(chart, a, 0), parent(chart, a, 1))
+    fraction.units_halve(between, scale)
+    fraction.units_add(whole(1), half_of(between), scale)
+  }
+}
+
+// Its second case.
+proof fn units_of_later(chart: Chart, a: Int, b: Int, scale: Int) {
+  require fits(chart, a, b, scale) and not have_same_genes(chart, a, b)
+  require depth(chart, a) >= depth(chart, b)
+  claim 2 * units(chart, a, b, scale) == parents_units(chart, a, b, scale)
+  claim if depth(chart, a) > depth(chart, b) {
+    units(chart, b, a, scale) == units(chart, a, b, scale)
+  }
+
+  parents_are_above(chart, a)
+  first = defined_share(chart, parent(chart, a, 0), b)
+  second = defined_share(chart, parent(chart, a, 1), b)
+  prove defined_share(chart, a, b) == half_of(sum_of(first, second))
+  fraction.units_add(first, second, scale)
+  if parent(chart, a, 0) >= 0 {
+    fraction.units_halve(sum_of(first, second), scale)
+  } else {
+    missing_parents_share_nothing(chart, b, scale)
+  }
+}
+
+proof fn units_are_mutual(chart: Chart, a: Int, b: Int, scale: Int) {
+  require a == -1 or b == -1 or fits(chart, a, b, scale)
+  claim units(chart, a, b, scale) == units(chart, b, a, scale)
+  decreases if a == -1 or b == -1 { 0 } else { depth(chart, a) + depth(chart, b) + 1 }
+
+  parents_are_above(chart, a)
+  parents_are_above(chart, b)
+  (a0, a1, b0, b1) =
+    (parent(chart, a, 0), parent(chart, a, 1), parent(chart, b, 0), parent(chart, b, 1))
+  if a == -1 or b == -1 {
+    missing_parents_share_nothing(chart, a, scale)
+    missing_parents_share_nothing(chart, b, scale)
+  } else if have_same_genes(chart, a, b) {
+    same_genes_are_level(chart, a, b)
+    units_of_same_genes(chart, a, b, scale)
+    units_of_same_genes(chart, b, a, scale)
+    units_are_mutual(chart, a0, a1, scale)
+  } else if depth(chart, a) > depth(chart, b) {
+    units_of_later(chart, a, b, scale)
+  } else if depth(chart, b) > depth(chart, a) {
+    units_of_later(chart, b, a, scale)
+  } else {
+    // Either way round, two steps lead to the same four pairs of parents.
+    units_of_later(chart, a, b, scale)
+    units_of_later(chart, b, a, scale)
+    units_of_earlier(chart, a0, b, scale)
+    units_of_earlier(chart, a1, b, scale)
+    units_of_earlier(chart, b0, a, scale)
+    units_of_earlier(chart, b1, a, scale)
+    units_are_mutual(chart, a0, b0, scale)
+    units_are_mutual(chart, a0, b1, scale)
+    units_are_mutual(chart, a1, b0, scale)
+    units_are_mutual(chart, a1, b1, scale)
+  }
+}
+
+// The second case again, for an `a` who is above b or is missing.
+proof fn units_of_earlier(chart: Chart, a: Int, b: Int, scale: Int) {
+  require a == -1 or (fits(chart, a, b, scale) and depth(chart, a) < depth(chart, b))
+  claim 2 * units(chart, a, b, scale) == parents_units(chart, b, a, scale)
+
+  if a == -1 {
+    missing_parents_share_nothing(chart, b, scale)
+    missing_parents_share_nothing(chart, parent(chart, b, 0), scale)
+    missing_parents_share_nothing(chart, parent(chart, b, 1), scale)
+  } else {
+    if have_same_genes(chart, b, a) { same_genes_are_level(chart, b, a) }
+    units_of_later(chart, b, a, scale)
+  }
+}
