@@ -3,6 +3,7 @@ import ./channels { nearest }
 import ./chart { Chart, Place, min_spacing, place_at }
 import ./family { Family, Id }
 import ./generations
+import ./relatedness { keeps_shares, shares_follow_from_births }
 
 // Returns the person, their descendants, and any partner of those who has no parents on the chart.
 pub fn branch_of(family: Family, root: Id) -> Set<Id> {
@@ -31,6 +32,9 @@ fn reached_from(start: Id, next: [List<Id>]) -> Set<Id> {
 // Moves a group sideways, keeping its shape. Anybody who's in the way steps aside.
 pub fn slide(original: Chart, group: Set<Id>, columns: Int) -> Chart {
   claim if succeeds { result.family == original.family }
+  claim if succeeds { keeps_shares(original, result) } by {
+    shares_follow_from_births(original, result)
+  }
 
   var places = copy original.places
   for id in group {
@@ -44,6 +48,9 @@ pub fn slide(original: Chart, group: Set<Id>, columns: Int) -> Chart {
 // them against people whom they aren't joined to.
 pub fn lift(original: Chart, id: Id, steps: Int) -> Chart {
   claim if succeeds { result.family == original.family }
+  claim if succeeds { keeps_shares(original, result) } by {
+    shares_follow_from_births(original, result)
+  }
 
   group = relatives_of(original.family, id)
   var levels = original.places.map(place => Int(place.generation))

@@ -126,3 +126,39 @@ pub proof fn either_may_be_selected_first(chart: Chart, a: Id, b: Id) {
   units_are_mutual(chart, a, b, scale)
   fraction.any_scale_compares(defined_share(chart, a, b), defined_share(chart, b, a), scale)
 }
+
+// Says that everybody on the first chart has the same birth parents and twins on the second. That
+// may have other generations, adoptions and couples, and more people.
+pub spec fn keeps_births(before: Chart, after: Chart) -> Bool {
+  before.places.size <= after.places.size and every id in 0..before.places.size {
+    after.family.people[id].birth_parents == before.family.people[id].birth_parents
+      and after.family.people[id].twin == before.family.people[id].twin
+  }
+}
+
+// Says that any two people on the first chart have the same share on the second.
+pub spec fn keeps_shares(before: Chart, after: Chart) -> Bool {
+  every a in 0..before.places.size {
+    every b in 0..before.places.size {
+      is_same_number(defined_share(before, a, b), defined_share(after, a, b))
+    }
+  }
+}
+
+// The definition reads generations, which moves and adoptions can change, but only to choose the
+// order of its work.
+pub proof fn shares_follow_from_births(before: Chart, after: Chart) {
+  claim if keeps_births(before, after) { keeps_shares(before, after) }
+
+  if keeps_births(before, after) {
+    prove every a in 0..before.places.size {
+      every b in 0..before.places.size {
+        is_same_number(defined_share(before, a, b), defined_share(after, a, b))
+      }
+    } by {
+      scale = depth(before, a) + depth(before, b) + depth(after, a) + depth(after, b) + 1
+      units_are_kept(before, after, a, b, scale)
+      fraction.any_scale_compares(defined_share(before, a, b), defined_share(after, a, b), scale)
+    }
+  }
+}

@@ -2,6 +2,7 @@
 // children. Nobody changes order within a generation, so nobody's number changes.
 import ./chart { Chart, Place, min_spacing, place_at, rows_of }
 import ./family { Couple, Family, Id }
+import ./relatedness { keeps_shares, shares_follow_from_births }
 import ./spacing { Spacing }
 
 // How often to start again with the couples' widths from the last try. Each try makes room for one
@@ -10,6 +11,9 @@ const tries = 3
 
 pub fn tidied(original: Chart) -> Chart {
   claim if succeeds { result.family == original.family }
+  claim if succeeds { keeps_shares(original, result) } by {
+    shares_follow_from_births(original, result)
+  }
 
   rows = rows_of(original.places)
   var widths = Map<Couple, Int>(), columns = arrange(original, rows, widths)

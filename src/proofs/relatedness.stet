@@ -134,3 +134,76 @@ proof fn units_of_earlier(chart: Chart, a: Int, b: Int, scale: Int) {
     units_of_later(chart, b, a, scale)
   }
 }
+
+// On `after`, the second case also holds for whoever is the later on `before`, since that one can't
+// be an ancestor of the other.
+proof fn units_in_other_order(before: Chart, after: Chart, a: Int, b: Int, scale: Int) {
+  require keeps_births(before, after) and 0 <= a < before.places.size and b < before.places.size
+  require b == -1
+    or (fits(after, a, b, scale)
+      and not have_same_genes(before, a, b)
+      and depth(before, a) >= depth(before, b))
+  claim 2 * units(after, a, b, scale) == parents_units(after, a, b, scale)
+  decreases if b == -1 { 0 } else { depth(after, b) + 1 }
+
+  (a0, a1) = (parent(after, a, 0), parent(after, a, 1))
+  (b0, b1) = (parent(after, b, 0), parent(after, b, 1))
+  if b == -1 {
+    missing_parents_share_nothing(after, a, scale)
+    missing_parents_share_nothing(after, a0, scale)
+    missing_parents_share_nothing(after, a1, scale)
+  } else if depth(after, a) >= depth(after, b) {
+    units_of_later(after, a, b, scale)
+  } else {
+    parents_are_above(after, a)
+    parents_are_above(after, b)
+    parents_are_above(before, b)
+    prove b0 == parent(before, b, 0) and b1 == parent(before, b, 1)
+    if have_same_genes(before, a, b0) { same_genes_are_level(before, a, b0) }
+    if have_same_genes(before, a, b1) { same_genes_are_level(before, a, b1) }
+    units_of_earlier(after, a, b, scale)
+    units_of_earlier(after, a0, b, scale)
+    units_of_earlier(after, a1, b, scale)
+    units_in_other_order(before, after, a, b0, scale)
+    units_in_other_order(before, after, a, b1, scale)
+    units_are_mutual(after, a, b0, scale)
+    units_are_mutual(after, a, b1, scale)
+    units_are_mutual(after, a0, b0, scale)
+    units_are_mutual(after, a0, b1, scale)
+    units_are_mutual(after, a1, b0, scale)
+    units_are_mutual(after, a1, b1, scale)
+  }
+}
+
+proof fn units_are_kept(before: Chart, after: Chart, a: Int, b: Int, scale: Int) {
+  require keeps_births(before, after)
+  require a == -1 or b == -1 or (fits(before, a, b, scale) and fits(after, a, b, scale))
+  claim units(before, a, b, scale) == units(after, a, b, scale)
+  decreases if a == -1 or b == -1 { 0 } else { depth(before, a) + depth(before, b) + 1 }
+
+  if a == -1 or b == -1 {
+    missing_parents_share_nothing(before, if a == -1 { b } else { a }, scale)
+    missing_parents_share_nothing(after, if a == -1 { b } else { a }, scale)
+  } else {
+    (later, other) = if depth(before, a) >= depth(before, b) { (a, b) } else { (b, a) }
+    (first, second) = (parent(before, later, 0), parent(before, later, 1))
+    prove first == parent(after, later, 0) and second == parent(after, later, 1)
+    prove have_same_genes(before, later, other) == have_same_genes(after, later, other)
+    parents_are_above(before, later)
+    parents_are_above(after, later)
+    units_are_mutual(before, a, b, scale)
+    units_are_mutual(after, a, b, scale)
+    if have_same_genes(before, later, other) {
+      same_genes_are_level(before, later, other)
+      same_genes_are_level(after, later, other)
+      units_of_same_genes(before, later, other, scale)
+      units_of_same_genes(after, later, other, scale)
+      units_are_kept(before, after, first, second, scale)
+    } else {
+      units_of_later(before, later, other, scale)
+      units_in_other_order(before, after, later, other, scale)
+      units_are_kept(before, after, first, other, scale)
+      units_are_kept(before, after, second, other, scale)
+    }
+  }
+}
