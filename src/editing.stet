@@ -8,6 +8,7 @@ import ./family { Family, Id, Name, Refusal, Sex }
 import ./generations
 import ./moving
 import ./placing
+import ./relatedness { keeps_shares, shares_follow_from_births }
 import ./tidy
 
 // What one person is to another, and how many generations lower that puts them.
@@ -47,6 +48,12 @@ pub fn add_relative(
   sex: Sex,
   other_parent: Id? = none,
 ) -> Chart {
+  claim if succeeds and relation is :partner | :adopted_child | :adoptive_parent {
+    keeps_shares(original, result)
+  } by {
+    shares_follow_from_births(original, result)
+  }
+
   var family = copy original.family, levels = generations_of(original)
   id = family.add_person(sex)
   link(edit family, id, relation, anchor)
@@ -59,6 +66,12 @@ pub fn add_relative(
 
 // Makes `relative` that relation of `anchor`. Siblings and twins are given any parents they lack.
 pub fn join(original: Chart, relative: Id, relation: Relation, anchor: Id) -> Chart {
+  claim if succeeds and relation is :partner | :adopted_child | :adoptive_parent {
+    keeps_shares(original, result)
+  } by {
+    shares_follow_from_births(original, result)
+  }
+
   var family = copy original.family, levels = generations_of(original)
   link(edit family, relative, relation, anchor)
   if family == original.family { fail Refusal.already_joined }
@@ -101,7 +114,19 @@ fn move_clear(edit places: List<Place>, group: Set<Id>) {
   }
 }
 
+// Says that one is the other's birth parent, or that they're twins.
+spec fn are_linked_by_birth(family: Family, a: Id, b: Id) -> Bool {
+  (some(first), some(second)) = (family.people.get(a), family.people.get(b)) else return false
+  first.birth_parents.has(b) or second.birth_parents.has(a) or first.is_born_with(second)
+}
+
 pub fn unlink(original: Chart, a: Id, b: Id) -> Chart {
+  claim if succeeds and not are_linked_by_birth(original.family, a, b) {
+    keeps_shares(original, result)
+  } by {
+    shares_follow_from_births(original, result)
+  }
+
   var family = copy original.family
   family.unlink(a, b)
   settle(original, family, generations_of(original), [])
@@ -158,6 +183,8 @@ fn arranged(
   newcomers: [Id],
   stays_tidy: Bool,
 ) -> Chart {
+  claim if succeeds { result.family == family }
+
   places.grow_to(family.people.size, Place { generation: 0, column: 0 })
 
   // This comes first, since a loop of ancestors matters more than whatever else is wrong.
