@@ -19,7 +19,7 @@
 - Nobody has more than two birth parents, and those can't both be male or both be female. Partners and adoptive parents may be of any sex and number.
 - A child's two birth parents become partners, and can't be unlinked while they have that child.
 - A new child also belongs to the person's partner, if just one could be their parent. With several, select that partner first.
-- Identical twins have the same sex, and count as one person in the fraction.
+- Identical twins have the same sex, and count as one person in the fraction. A line can end at the two of them, and goes on past them only if it has an adoption further up, as when one person adopted both.
 - Full siblings are level unless an adoption puts one below the other. Partners are level unless their other links already put them in different generations, as with cousins once removed.
 - A branch is a person, their descendants by birth or adoption, and any partner of those who has no parents on the chart. Moving up or down takes everybody who's linked to the person.
 - A tidy chart is tidied again after each edit. Once somebody has been moved by hand, people move only to make room, until `t` is pressed.

@@ -112,15 +112,16 @@ fn Search.visit(edit self, chart: Chart, pair: Pair) -> Size? {
 fn Search.explore(edit self, chart: Chart, pair: Pair) -> Node? {
   people = chart.family.people
   have_met = pair.a == pair.b or people[pair.a].is_identical_to(people[pair.b])
-  if have_met and not pair.needs_adoption {
-    if pair.a != pair.b { @twins.extend([pair.a, pair.b]) }
-    return Node { pair, count: Nat.from_u64(1), distance: 0, next: [] }
+  ends_line = have_met and not pair.needs_adoption
+  var next = List<Size>(), count = Nat.from_u64(if ends_line { 1 } else { 0 })
+  if ends_line and pair.a != pair.b { @twins.extend([pair.a, pair.b]) }
+  if pair.a == pair.b or (have_met and @kind is :birth) {
+    return if ends_line { Node { pair, count, distance: 0, next } } else { none }
   }
 
-  if pair.a == pair.b { return none }
-
+  // Identical twins are one person by birth, so a line only goes on past them to reach an adoption.
+  needs_adoption = pair.needs_adoption or have_met
   (child, _) = chart.later_first(pair.a, pair.b)
-  var next = List<Size>(), count = Nat.zero()
   for parent in people[child].parents() {
     link = Link { child, parent }
     is_adoption = link.is_adoption(chart.family)
@@ -129,13 +130,15 @@ fn Search.explore(edit self, chart: Chart, pair: Pair) -> Node? {
     position = @visit(chart, Pair {
       a: if child == pair.a { parent } else { pair.a },
       b: if child == pair.b { parent } else { pair.b },
-      needs_adoption: pair.needs_adoption and not is_adoption,
+      needs_adoption: needs_adoption and not is_adoption,
     }) else continue
 
     _ = @links.add(link)
     next.push(position)
     count = count.add(@nodes[position].count)
   }
+
+  if ends_line { return Node { pair, count, distance: 0, next } }
 
   distance = try next.map(position => @nodes[position].distance).min()
   Node { pair, count, distance: distance + 1, next }
@@ -154,7 +157,7 @@ fn Search.shortest_lines(self, start: Size) -> List<Line> {
   queue.push((0, 0, 0), (a, b) => a < b)
   while lines.size < max_listed and queue.pop((a, b) => a < b) is some((_, _, at)) {
     trail = trails[at]
-    if @nodes[trail.node].next.is_empty() { lines.push(@line_of(trails, at)) }
+    if @nodes[trail.node].distance == 0 { lines.push(@line_of(trails, at)) }
     for node in @nodes[trail.node].next {
       distance = @nodes[node].distance
       queue.push((trail.length + 1 + distance, distance, trails.size), (a, b) => a < b)

@@ -12,18 +12,34 @@ fn climbs(family: Family, id: Id) -> List<List<Id>> {
   found
 }
 
-// Tries every two climbs, and keeps those that end at the same genes and touch nowhere before.
+// Tries every two climbs, and keeps those that end at the same genes and cross nowhere before.
 fn lines_by_trying_all(family: Family, a: Id, b: Id) -> List<Line> {
   var lines = List<Line>()
   for first in climbs(family, a) {
     for second in climbs(family, b) {
       line = Line { first, second }
-      touches = first.sum(x => second.count(y => have_same_genes(family, x, y)))
-      if touches == 1 and have_same_genes(family, line.tops().0, line.tops().1) { lines.push(line) }
+      if have_same_genes(family, line.tops().0, line.tops().1) and not crosses(family, line) {
+        lines.push(line)
+      }
     }
   }
 
   lines
+}
+
+// Identical twins are one person by birth, but they're two people to whoever adopts them or their
+// ancestors.
+fn crosses(family: Family, line: Line) -> Bool {
+  for i, x in line.first {
+    for j, y in line.second {
+      if (x, y) == line.tops() or not have_same_genes(family, x, y) { continue }
+
+      above = Line { first: line.first[i..], second: line.second[j..] }
+      if x == y or above.kind(family) is :birth { return true }
+    }
+  }
+
+  false
 }
 
 fn have_same_genes(family: Family, a: Id, b: Id) -> Bool {
@@ -46,8 +62,18 @@ test "every line by birth is found, and no other" (seed: u64, a: Member, b: Memb
   expect_same_lines(random_chart(seed, 10), a, b, :birth)
 }
 
-// Identical twins can have different adoptive parents, so they aren't one person to these lines.
-test "every line by adoption is found, and no other" (seed: u64, a: Member, b: Member) {
+test "every line by adoption is found between any two people, and no other" (seed: u64) {
+  chart = random_chart(seed, 10)
+  for b in 0..10 {
+    for a in 0..b { expect_same_lines(chart, a, b, :adoption) }
+  }
+}
+
+test "the lines by adoption are found in a family without twins too" (
+  seed: u64,
+  a: Member,
+  b: Member,
+) {
   chart = random_chart(seed, 10)
   var family = copy chart.family
   for edit person in family.people { person.twin = none }
@@ -57,7 +83,13 @@ test "every line by adoption is found, and no other" (seed: u64, a: Member, b: M
 test "identical twins are related through an adoption of either one" {
   chart = chart_of("Ada = Bea; Cy ~ Ada Bea; Ada ~ Dan")
   expect shared_lines(chart, 0, 1, :adoption).listed == [Line { first: [0, 4], second: [1, 4] }]
-  expect shared_lines(chart, 5, 1, :adoption).listed == [Line { first: [5, 0], second: [1] }]
+  expect shared_lines(chart, 5, 1, :adoption).listed
+    == [Line { first: [5, 0], second: [1] }, Line { first: [5, 0, 4], second: [1, 4] }]
+}
+
+test "a line goes on past identical twins only to reach an adoption" {
+  chart = chart_of("Ada = Bea; Ada ~ Dan")
+  expect shared_lines(chart, 4, 1, :adoption).listed == [Line { first: [4, 0], second: [1] }]
 }
 
 test "the lines by birth add up to the share" (seed: u64, a: Member, b: Member) {
