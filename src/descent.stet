@@ -4,11 +4,13 @@
 // search moves a pair of people up the chart, always the one in the later generation, so the two
 // sides can only touch where they meet. Lines that reach the same pair go on alike, which lets it
 // count and light them all without visiting each.
+part descent_rules, proofs/descent_lines
+
 import big { Nat }
-import ./chart { Chart }
+import ./chart { Chart, is_line_of_ancestors }
 import ./family { Family, Id }
 import ./fraction { Fraction }
-import ./relatedness
+import ./relatedness { depth, have_same_genes }
 
 // A family with many marriages of cousins can have billions of lines. All are counted and lit, but
 // only this many are listed one by one.

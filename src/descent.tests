@@ -18,7 +18,7 @@ fn lines_by_trying_all(family: Family, a: Id, b: Id) -> List<Line> {
   for first in climbs(family, a) {
     for second in climbs(family, b) {
       line = Line { first, second }
-      if have_same_genes(family, line.tops().0, line.tops().1) and not crosses(family, line) {
+      if are_same_or_identical(family, line.tops().0, line.tops().1) and not crosses(family, line) {
         lines.push(line)
       }
     }
@@ -32,7 +32,7 @@ fn lines_by_trying_all(family: Family, a: Id, b: Id) -> List<Line> {
 fn crosses(family: Family, line: Line) -> Bool {
   for i, x in line.first {
     for j, y in line.second {
-      if (x, y) == line.tops() or not have_same_genes(family, x, y) { continue }
+      if (x, y) == line.tops() or not are_same_or_identical(family, x, y) { continue }
 
       above = Line { first: line.first[i..], second: line.second[j..] }
       if x == y or above.kind(family) is :birth { return true }
@@ -42,7 +42,7 @@ fn crosses(family: Family, line: Line) -> Bool {
   false
 }
 
-fn have_same_genes(family: Family, a: Id, b: Id) -> Bool {
+fn are_same_or_identical(family: Family, a: Id, b: Id) -> Bool {
   a == b or (family.people[a].twin is not none and family.people[a].twin == family.people[b].twin)
 }
 

@@ -33,7 +33,13 @@ pub spec fn defined_share(chart: Chart, a: Int, b: Int) -> Exact {
   half_of(sum_of(first, second))
 }
 
-spec fn depth(chart: Chart, id: Int) -> Int {
+// Says that the two are one person, or identical twins.
+pub spec fn have_same_genes(chart: Chart, a: Int, b: Int) -> Bool {
+  a == b
+    or (chart.family.people.get(a)?.twin is some(twin) and chart.family.people.get(b)?.twin == twin)
+}
+
+pub spec fn depth(chart: Chart, id: Int) -> Int {
   if 0 <= id < chart.places.size { chart.places[id].generation } else { 0 }
 }
 

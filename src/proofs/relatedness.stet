@@ -12,11 +12,6 @@ spec fn fits(chart: Chart, a: Int, b: Int, scale: Int) -> Bool {
     and depth(chart, a) + depth(chart, b) < scale
 }
 
-spec fn have_same_genes(chart: Chart, a: Int, b: Int) -> Bool {
-  a == b
-    or (chart.family.people.get(a)?.twin is some(twin) and chart.family.people.get(b)?.twin == twin)
-}
-
 // One of the two birth parents, or -1 if that one isn't on the chart.
 spec fn parent(chart: Chart, id: Int, side: Int) -> Int {
   person = chart.family.people.get(id) else return -1
@@ -36,7 +31,7 @@ proof fn parents_are_above(chart: Chart, id: Int) {
   }
 }
 
-proof fn same_genes_are_level(chart: Chart, a: Int, b: Int) {
+pub proof fn same_genes_are_level(chart: Chart, a: Int, b: Int) {
   require have_same_genes(chart, a, b)
   claim depth(chart, a) == depth(chart, b)
   claim (parent(chart, a, 0) == parent(chart, b, 0) and parent(chart, a, 1) == parent(chart, b, 1))

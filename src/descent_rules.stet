@@ -1,0 +1,72 @@
+// What it means for two people to share a line of descent. Nothing here runs.
+part of descent
+
+// A Line in the prover's unlimited lists.
+pub spec data SpecLine { first: List<Id>, second: List<Id> }
+
+// Says that the line climbs from a and from b to the same genes, and is of this kind.
+pub spec fn is_shared_line(chart: Chart, a: Id, b: Id, kind: Kind, line: SpecLine) -> Bool {
+  joins(chart, a, b, line) and (kind is :adoption) == has_adoption_above(chart, line, 0, 0)
+}
+
+pub spec fn joins(chart: Chart, a: Id, b: Id, line: SpecLine) -> Bool {
+  climbs_from(chart, a, line.first)
+    and climbs_from(chart, b, line.second)
+    and have_same_genes(chart, top_of(line.first), top_of(line.second))
+    and never_crosses(chart, line)
+}
+
+pub spec fn climbs_from(chart: Chart, id: Id, side: [Id]) -> Bool {
+  side.size > 0 and side[0] == id and is_line_of_ancestors(chart.family.people, side)
+}
+
+pub spec fn top_of(side: [Id]) -> Int {
+  if side.size > 0 { side[side.size - 1] } else { -1 }
+}
+
+// Below the top, nobody is on both sides, and identical twins are only if an adoption is above
+// them.
+pub spec fn never_crosses(chart: Chart, line: SpecLine) -> Bool {
+  every i, x in line.first {
+    every j, y in line.second {
+      is_top = i == line.first.size - 1 and j == line.second.size - 1
+      if have_same_genes(chart, x, y) and not is_top {
+        x != y and has_adoption_above(chart, line, i, j)
+      }
+    }
+  }
+}
+
+// Looks above position i of the first side, and position j of the second.
+pub spec fn has_adoption_above(chart: Chart, line: SpecLine, i: Int, j: Int) -> Bool {
+  side_has_adoption(chart, line.first, i) or side_has_adoption(chart, line.second, j)
+}
+
+pub spec fn side_has_adoption(chart: Chart, side: [Id], from: Int) -> Bool {
+  any at in 1..side.size { at > from and was_adopted_by(chart, side[at - 1], side[at]) }
+}
+
+pub spec fn was_adopted_by(chart: Chart, child: Id, parent: Id) -> Bool {
+  chart.family.people.get(child) is some(person) and person.adoptive_parents.has(parent)
+}
+
+// The lines that a and b share. The theorem below says what's in it, however it's worked out.
+pub spec fn all_lines(chart: Chart, a: Id, b: Id, kind: Kind) -> [SpecLine] {
+  lines_from(chart, kind, Pair { a, b, needs_adoption: kind is :adoption })
+}
+
+pub proof fn each_shared_line_is_there_once(
+  chart: Chart,
+  a: Id,
+  b: Id,
+  kind: Kind,
+  line: SpecLine,
+) {
+  require a < chart.places.size and b < chart.places.size
+  claim all_lines(chart, a, b, kind).count_of(line)
+    == if is_shared_line(chart, a, b, kind, line) { 1 } else { 0 }
+
+  pair = Pair { a, b, needs_adoption: kind is :adoption }
+  lines_are_there_once(chart, kind, pair, exits(chart, pair).size, line)
+  lines_leave_by_an_exit(chart, kind, pair, line)
+}
