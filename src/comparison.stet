@@ -1,7 +1,7 @@
 // Everything that the program says about two people.
 import graph
 import ./chart { Chart }
-import ./descent { Line, SharedLines }
+import ./descent { Line, SharedLines, all_lines, describes }
 import ./family { Family, Id }
 import ./fraction { Fraction }
 import ./relatedness
@@ -19,6 +19,8 @@ pub data Comparison {
 
 pub fn compare(chart: Chart, first: Id, second: Id) -> Comparison {
   claim result.share.exact() == relatedness.defined_share(chart, first, second)
+  claim describes(result.by_birth, all_lines(chart, first, second, :birth))
+  claim describes(result.by_adoption, all_lines(chart, first, second, :adoption))
 
   family = chart.family
   by_birth = descent.shared_lines(chart, first, second, :birth)

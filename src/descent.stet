@@ -4,7 +4,7 @@
 // search moves a pair of people up the chart, always the one in the later generation, so the two
 // sides can only touch where they meet. Lines that reach the same pair go on alike, which lets it
 // count and light them all without visiting each.
-part descent_rules, proofs/descent_lines
+part descent_rules, proofs/descent_lines, proofs/descent_search
 
 import big { Nat }
 import ./chart { Chart, is_line_of_ancestors }
@@ -71,6 +71,8 @@ pub fn Line.share(self, chart: Chart) -> Fraction {
 pub fn SharedLines.are_all_listed(self) -> Bool { @count == Nat.from_u64(u64(@listed.size)) }
 
 pub fn shared_lines(chart: Chart, a: Id, b: Id, kind: Kind) -> SharedLines {
+  claim describes(result, all_lines(chart, a, b, kind))
+
   var search = Search { kind }
   start = search.visit(chart, Pair { a, b, needs_adoption: kind is :adoption })
     else return SharedLines { count: Nat.zero(), listed: [], links: Set(), twins: Set() }
@@ -99,6 +101,10 @@ type Search {
 
 // Returns the pair's position in `nodes`, or none if no line can be finished from it.
 fn Search.visit(edit self, chart: Chart, pair: Pair) -> Size? {
+  proved require remembers_rightly(chart, self)
+  claim remembers_rightly(chart, self) and has_added(old self, self, lines_from(chart, @kind, pair))
+  claim counts(@nodes, result, lines_from(chart, @kind, pair))
+
   if @visited.get(pair) is some(found) { return found }
 
   var position: Size? = none
@@ -112,19 +118,32 @@ fn Search.visit(edit self, chart: Chart, pair: Pair) -> Size? {
 }
 
 fn Search.explore(edit self, chart: Chart, pair: Pair) -> Node? {
+  proved require remembers_rightly(chart, self)
+  claim remembers_rightly(chart, self) and has_added(old self, self, lines_from(chart, @kind, pair))
+  claim (result is none) == lines_from(chart, @kind, pair).is_empty()
+  claim if result is some(node) { node.count.value() == lines_from(chart, @kind, pair).size }
+
   people = chart.family.people
   have_met = pair.a == pair.b or people[pair.a].is_identical_to(people[pair.b])
   ends_line = have_met and not pair.needs_adoption
   var next = List<Size>(), count = Nat.from_u64(if ends_line { 1 } else { 0 })
   if ends_line and pair.a != pair.b { @twins.extend([pair.a, pair.b]) }
+  proof first_line(chart, @kind, pair)
   if pair.a == pair.b or (have_met and @kind is :birth) {
+    proof no_more_lines(chart, @kind, pair, exits(chart, pair).size)
     return if ends_line { Node { pair, count, distance: 0, next } } else { none }
   }
 
   // Identical twins are one person by birth, so a line only goes on past them to reach an adoption.
   needs_adoption = pair.needs_adoption or have_met
   (child, _) = chart.later_first(pair.a, pair.b)
-  for parent in people[child].parents() {
+  for at, parent in people[child].parents() {
+    invariant remembers_rightly(chart, self)
+    invariant has_added(old self, self, lines_by(chart, @kind, pair, at))
+    invariant count.value() == lines_by(chart, @kind, pair, at).size
+    invariant (ends_line or not next.is_empty()) == (count.value() > 0)
+
+    proof lines_by_one_more_exit(chart, @kind, pair, at)
     link = Link { child, parent }
     is_adoption = link.is_adoption(chart.family)
     if is_adoption and @kind is :birth { continue }

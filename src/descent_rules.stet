@@ -50,6 +50,30 @@ pub spec fn was_adopted_by(chart: Chart, child: Id, parent: Id) -> Bool {
   chart.family.people.get(child) is some(person) and person.adoptive_parents.has(parent)
 }
 
+// Says that `found` counts these lines, and has their links and twins and no others.
+pub spec fn describes(found: SharedLines, lines: [SpecLine]) -> Bool {
+  found.count.value() == lines.size
+    and every link: Link { found.links.has(link) == any_passes(lines, link) }
+    and every id: Id { found.twins.has(id) == any_ends_at_twin(lines, id) }
+}
+
+pub spec fn any_passes(lines: [SpecLine], link: Link) -> Bool {
+  opaque
+  lines.any(line => side_passes(line.first, link) or side_passes(line.second, link))
+}
+
+pub spec fn side_passes(side: [Id], link: Link) -> Bool {
+  any at in 1..side.size { side[at - 1] == link.child and side[at] == link.parent }
+}
+
+pub spec fn any_ends_at_twin(lines: [SpecLine], id: Id) -> Bool {
+  opaque
+  lines.any(line => {
+    (a, b) = (top_of(line.first), top_of(line.second))
+    a != b and (a == id or b == id)
+  })
+}
+
 // The lines that a and b share. The theorem below says what's in it, however it's worked out.
 pub spec fn all_lines(chart: Chart, a: Id, b: Id, kind: Kind) -> [SpecLine] {
   lines_from(chart, kind, Pair { a, b, needs_adoption: kind is :adoption })

@@ -59,6 +59,9 @@ spec fn lines_from(chart: Chart, kind: Kind, pair: Pair) -> [SpecLine] {
 // The line that ends at the pair, if one does, and those that leave by its first `count` exits.
 spec fn lines_by(chart: Chart, kind: Kind, pair: Pair, count: Int) -> [SpecLine] {
   decreases (depth(chart, pair.a) + depth(chart, pair.b), count)
+  claim every line in result {
+    line.first.first() == pair.a and line.second.first() == pair.b
+  }
 
   if not 0 < count <= exits(chart, pair).size {
     return if ends_at(chart, pair) { [SpecLine { first: [pair.a], second: [pair.b] }] } else { [] }
