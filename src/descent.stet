@@ -4,13 +4,13 @@
 // search moves a pair of people up the chart, always the one in the later generation, so the two
 // sides can only touch where they meet. Lines that reach the same pair go on alike, which lets it
 // count and light them all without visiting each.
-part descent_rules, proofs/descent_lines, proofs/descent_search
+part descent_rules, proofs/descent_lines, proofs/descent_search, proofs/descent_sum
 
 import big { Nat }
 import ./chart { Chart, is_line_of_ancestors }
 import ./family { Family, Id }
-import ./fraction { Fraction }
-import ./relatedness { depth, have_same_genes }
+import ./fraction { Exact, Fraction, half_of, in_units, is_same_number, sum_of, whole }
+import ./relatedness { defined_share, depth, have_same_genes }
 
 // A family with many marriages of cousins can have billions of lines. All are counted and lit, but
 // only this many are listed one by one.
@@ -62,6 +62,8 @@ pub fn Link.is_adoption(self, family: Family) -> Bool {
 // What a line by birth adds to the share: a half for each link, and more if the ancestor's own
 // parents are related.
 pub fn Line.share(self, chart: Chart) -> Fraction {
+  claim result.exact() == line_share(chart, SpecLine { first: @first, second: @second })
+
   (a, b) = @tops()
   var share = relatedness.share(chart, a, b)
   for _ in 0..@length() { share = share.half() }

@@ -94,3 +94,30 @@ pub proof fn each_shared_line_is_there_once(
   lines_are_there_once(chart, kind, pair, exits(chart, pair).size, line)
   lines_leave_by_an_exit(chart, kind, pair, line)
 }
+
+// What the top of a line shares with itself, halved once for each link.
+pub spec fn line_share(chart: Chart, line: SpecLine) -> Exact {
+  top = defined_share(chart, top_of(line.first), top_of(line.second))
+  Exact {
+    numerator: top.numerator,
+    halvings: top.halvings + line.first.size + line.second.size - 2,
+  }
+}
+
+pub spec fn total_share(chart: Chart, lines: [SpecLine]) -> Exact {
+  last = lines.last() else return whole(0)
+  sum_of(total_share(chart, lines[..lines.size - 1]), line_share(chart, last))
+}
+
+// The fraction counts each line by birth once, however many there are.
+pub proof fn lines_by_birth_add_up_to_the_share(chart: Chart, a: Id, b: Id) {
+  require a < chart.places.size and b < chart.places.size
+
+  spec total = total_share(chart, all_lines(chart, a, b, :birth))
+  claim is_same_number(total, defined_share(chart, a, b))
+
+  (pair, scale) = (Pair { a, b, needs_adoption: false }, depth(chart, a) + depth(chart, b) + 1)
+  lines_add_up(chart, pair, exits(chart, pair).size, scale)
+  total_in_units(chart, all_lines(chart, a, b, :birth), scale)
+  fraction.any_scale_compares(total, defined_share(chart, a, b), scale)
+}

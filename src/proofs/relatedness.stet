@@ -1,25 +1,25 @@
 // Why the share doesn't depend on whose parents the definition takes first.
 part of relatedness
 
-spec fn units(chart: Chart, a: Int, b: Int, scale: Int) -> Int {
+pub spec fn units(chart: Chart, a: Int, b: Int, scale: Int) -> Int {
   in_units(defined_share(chart, a, b), scale)
 }
 
 // Says that both are on the chart, and that their share is a whole number at this scale.
-spec fn fits(chart: Chart, a: Int, b: Int, scale: Int) -> Bool {
+pub spec fn fits(chart: Chart, a: Int, b: Int, scale: Int) -> Bool {
   0 <= a < chart.places.size
     and 0 <= b < chart.places.size
     and depth(chart, a) + depth(chart, b) < scale
 }
 
 // One of the two birth parents, or -1 if that one isn't on the chart.
-spec fn parent(chart: Chart, id: Int, side: Int) -> Int {
+pub spec fn parent(chart: Chart, id: Int, side: Int) -> Int {
   person = chart.family.people.get(id) else return -1
   if 0 <= side < person.birth_parents.size { person.birth_parents[side] } else { -1 }
 }
 
 // Adds up what each of a's birth parents shares with b.
-spec fn parents_units(chart: Chart, a: Int, b: Int, scale: Int) -> Int {
+pub spec fn parents_units(chart: Chart, a: Int, b: Int, scale: Int) -> Int {
   units(chart, parent(chart, a, 0), b, scale) + units(chart, parent(chart, a, 1), b, scale)
 }
 
@@ -38,7 +38,7 @@ pub proof fn same_genes_are_level(chart: Chart, a: Int, b: Int) {
     or (parent(chart, a, 0) == parent(chart, b, 1) and parent(chart, a, 1) == parent(chart, b, 0))
 }
 
-proof fn missing_parents_share_nothing(chart: Chart, id: Int, scale: Int) {
+pub proof fn missing_parents_share_nothing(chart: Chart, id: Int, scale: Int) {
   claim units(chart, -1, id, scale) == 0 and units(chart, id, -1, scale) == 0
 }
 
@@ -59,7 +59,7 @@ proof fn units_of_same_genes(chart: Chart, a: Int, b: Int, scale: Int) {
 }
 
 // Its second case.
-proof fn units_of_later(chart: Chart, a: Int, b: Int, scale: Int) {
+pub proof fn units_of_later(chart: Chart, a: Int, b: Int, scale: Int) {
   require fits(chart, a, b, scale) and not have_same_genes(chart, a, b)
   require depth(chart, a) >= depth(chart, b)
   claim 2 * units(chart, a, b, scale) == parents_units(chart, a, b, scale)
@@ -79,7 +79,7 @@ proof fn units_of_later(chart: Chart, a: Int, b: Int, scale: Int) {
   }
 }
 
-proof fn units_are_mutual(chart: Chart, a: Int, b: Int, scale: Int) {
+pub proof fn units_are_mutual(chart: Chart, a: Int, b: Int, scale: Int) {
   require a == -1 or b == -1 or fits(chart, a, b, scale)
   claim units(chart, a, b, scale) == units(chart, b, a, scale)
   decreases if a == -1 or b == -1 { 0 } else { depth(chart, a) + depth(chart, b) + 1 }
