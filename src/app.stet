@@ -50,6 +50,12 @@ pub type App {
   past: List<Snapshot> = [],
   future: List<Snapshot> = [],
 }
+  claim is_up_to_date(@comparison, @picture.chart, pair_of(@selected, @cursor))
+
+spec fn is_up_to_date(kept: Frozen<Comparison>?, shown: Chart, pair: (Id, Id)?) -> Bool {
+  (first, second) = pair else return kept is none
+  kept is some(found) and comparison.is_about(found, shown, first, second)
+}
 
 pub fn App.new(take start: Chart) -> App { App { picture: Frozen.of(Picture.new(start)) } }
 
@@ -83,40 +89,43 @@ pub fn App.step_down(edit self, step: Int) {
 }
 
 fn App.move_cursor(edit self, id: Id) {
-  @cursor = id
-  if @selected.size < 2 { @compare() }
+  if @selected.size == 2 { @cursor = id } else { @select(@selected, id) }
 }
 
 // The two people who are compared. Until a second one is selected, the cursor stands in.
-pub fn App.pair(self) -> (Id, Id)? {
-  match @selected {
+pub fn App.pair(self) -> (Id, Id)? { pair_of(@selected, @cursor) }
+
+fn pair_of(selected: [Id], cursor: Id) -> (Id, Id)? {
+  match selected {
     [first, second] => (first, second)
-    [first] if first != @cursor => (first, @cursor)
+    [first] if first != cursor => (first, cursor)
     else => none
   }
 }
 
 // Selects the person at the cursor, or lets them go. Selecting a third person starts a new pair.
 pub fn App.toggle_selection(edit self) {
-  if @selected.find(@cursor) is some(at) {
-    _ = @selected.remove(at)
+  var selected = copy @selected
+  if selected.find(@cursor) is some(at) {
+    _ = selected.remove(at)
   } else {
-    if @selected.size == 2 { @selected.clear() }
-    @selected.push(@cursor)
+    if selected.size == 2 { selected.clear() }
+    selected.push(@cursor)
   }
 
-  @compare()
+  @select(selected, @cursor)
 }
 
-pub fn App.clear_selection(edit self) {
-  @selected.clear()
-  @compare()
+pub fn App.clear_selection(edit self) { @select([], @cursor) }
+
+fn App.select(edit self, take selected: List<Id>, cursor: Id) {
+  @comparison = compared(@chart(), pair_of(selected, cursor))
+  (@selected, @cursor, @line_number) = (selected, cursor, none)
 }
 
-fn App.compare(edit self) {
-  @line_number = none
-  @comparison =
-    @pair().map(((first, second)) => Frozen.of(comparison.compare(@chart(), first, second)))
+fn compared(shown: Chart, pair: (Id, Id)?) -> Frozen<Comparison>? {
+  (first, second) = try pair
+  Frozen.of(comparison.compare(shown, first, second))
 }
 
 // Lights the next line by itself, or all of them again after the last.
@@ -182,7 +191,7 @@ pub fn App.remove(edit self) {
   (removed, name) = (@cursor, Text(@name_of(@cursor)))
   heir = @chart().family.neighbors()[removed].first() else 0
   changed = editing.remove(@chart(), removed)
-  @selected.clear()
+  @clear_selection()
   @change(changed, if heir > removed { heir - 1 } else { heir })
   @tell("Removed {name}. Press u to undo.")
 }
@@ -225,14 +234,14 @@ pub fn App.end_move(edit self, is_kept: Bool) {
 pub fn App.undo(edit self) {
   previous = @past.pop() else return @warn("There's nothing to undo.")
   @future.push(@snapshot())
-  @selected.clear()
+  @clear_selection()
   @show(previous.chart, previous.cursor)
 }
 
 pub fn App.redo(edit self) {
   next = @future.pop() else return @warn("There's nothing to redo.")
   @past.push(@snapshot())
-  @selected.clear()
+  @clear_selection()
   @show(next.chart, next.cursor)
 }
 
@@ -248,7 +257,6 @@ fn App.change(edit self, take changed: Chart, cursor: Id) {
 }
 
 fn App.show(edit self, take shown: Chart, cursor: Id) {
-  @picture = Frozen.of(Picture.new(shown))
-  @cursor = cursor
-  @compare()
+  @comparison = compared(shown, pair_of(@selected, cursor))
+  (@picture, @cursor, @line_number) = (Frozen.of(Picture.new(shown)), cursor, none)
 }

@@ -17,10 +17,17 @@ pub data Comparison {
   by_adoption: SharedLines,
 }
 
+// Says that `found` has the share and the lines of these two people on this chart.
+pub spec fn is_about(found: Comparison, chart: Chart, first: Id, second: Id) -> Bool {
+  found.first == first
+    and found.second == second
+    and found.share.exact() == relatedness.defined_share(chart, first, second)
+    and describes(found.by_birth, all_lines(chart, first, second, :birth))
+    and describes(found.by_adoption, all_lines(chart, first, second, :adoption))
+}
+
 pub fn compare(chart: Chart, first: Id, second: Id) -> Comparison {
-  claim result.share.exact() == relatedness.defined_share(chart, first, second)
-  claim describes(result.by_birth, all_lines(chart, first, second, :birth))
-  claim describes(result.by_adoption, all_lines(chart, first, second, :adoption))
+  claim is_about(result, chart, first, second)
 
   family = chart.family
   by_birth = descent.shared_lines(chart, first, second, :birth)

@@ -32,11 +32,21 @@ pub table glow_style(glow: Glow) -> Style {
 }
 
 pub fn Highlights.light(edit self, links: Set<Link>, twins: Set<Id>, glow: Glow) {
+  claim every link: Link {
+    @links.get(link) == if links.has(link) { glow } else { (old @links).get(link) }
+  }
+
+  claim every id: Id {
+    @twins.get(id) == if twins.has(id) { glow } else { (old @twins).get(id) }
+  }
+
   for link in links { @links[link] = glow }
   for id in twins { @twins[id] = glow }
 }
 
 pub fn Picture.new(take chart: Chart) -> Picture {
+  claim identical(result.chart, old chart)
+
   var numbers = List.filled(chart.places.size, Size(0))
   for row in rows_of(chart.places) {
     for at, id in row { numbers[id] = at + 1 }

@@ -3,7 +3,10 @@ import extra/term_ui as ui
 import extra/tui { Run, Style }
 import ./app { App }
 import ./captions
+import ./chart { Chart }
+import ./descent { Link, all_lines, any_ends_at_twin, any_passes }
 import ./export
+import ./family { Id }
 import ./keys { Hint, Request }
 import ./picture { Highlights, glow_style }
 import ./strokes { Glow }
@@ -115,7 +118,26 @@ fn scrolled(start: Int, size: Int, whole: (Int, Int), focus: (Int, Int), margin:
   showing_focus.clamp(whole.0, whole.1 - size)
 }
 
+// A line by birth wins where it shares a link with one by adoption.
+spec fn glow_of(is_by_birth: Bool, is_by_adoption: Bool) -> Glow? {
+  if is_by_birth { :by_birth } else if is_by_adoption { :by_adoption } else { none }
+}
+
+spec fn lights_shared_lines(lit: Highlights, shown: Chart, pair: (Id, Id)?) -> Bool {
+  (a, b) = pair else return lit.links.is_empty() and lit.twins.is_empty()
+  (by_birth, by_adoption) = (all_lines(shown, a, b, :birth), all_lines(shown, a, b, :adoption))
+  every link: Link {
+    lit.links.get(link) == glow_of(any_passes(by_birth, link), any_passes(by_adoption, link))
+  }
+    and every id: Id {
+      lit.twins.get(id)
+        == glow_of(any_ends_at_twin(by_birth, id), any_ends_at_twin(by_adoption, id))
+    }
+}
+
 fn highlights(state: App) -> Highlights {
+  claim if state.line_number is none { lights_shared_lines(result, state.chart(), state.pair()) }
+
   var lit = Highlights {}
   if state.single_line() is some(line) {
     glow: Glow = if line.kind(state.chart().family) is :birth { :by_birth } else { :by_adoption }

@@ -1,6 +1,5 @@
 // A Session runs the view with no terminal.
 import extra/tui { Frame }
-import ./chart { Chart }
 import ./example
 import ./samples { chart_of }
 import ./tidy
@@ -91,6 +90,13 @@ test "until a second person is selected, the cursor stands in" {
   expect screen_after(" {down}{escape}", app_of(cousins)).contains("II-1 Bob, male.")
   expect screen_after(" {right}", app_of("Al; Bob"))
     .contains("Bob (I-2) isn't related to Al (I-1).")
+}
+
+test "selecting a third person starts a new pair, and a second press lets somebody go" {
+  expect screen_after(" {right} {down} {down}", app_of(cousins))
+    .contains("Cia (III-2) is Bea's (II-2) daughter.")
+  expect screen_after(" {right}  {down}", app_of(cousins))
+    .contains("Bea (II-2) is Al's (I-1) daughter.")
 }
 
 test "Tab goes through the lines one at a time, and then lights them all again" {
