@@ -1,4 +1,4 @@
-import ./samples { chart_of, id_of, random_chart }
+import ./samples { chart_of, id_of, random_chart, untidy_chart }
 
 type Member = Int where 0 <= it < 10
 
@@ -78,6 +78,20 @@ test "the lines by adoption are found in a family without twins too" (
   var family = copy chart.family
   for edit person in family.people { person.twin = none }
   expect_same_lines(Chart.new(family, chart.places), a, b, :adoption)
+}
+
+test "the lines are listed rightly in a larger family, where couples adopt too" (seed: u64) {
+  chart = untidy_chart(seed, 20)
+  for kind in Kind.all { expect_same_lines(chart, 19, 18, kind) }
+}
+
+test "when there are too many lines to list, those that are listed are the shortest" {
+  var statements: Text = "M0 + F0a"
+  for n in 1..=7 { statements.add("; M{n - 1} + F{n - 1}a > M{n} F{n}a") }
+
+  chart = chart_of(statements)
+  expect not shared_lines(chart, 14, 15, :birth).are_all_listed()
+  expect_same_lines(chart, 14, 15, :birth)
 }
 
 test "identical twins are related through an adoption of either one" {

@@ -1,5 +1,6 @@
 import ./chart { Column, Place }
-import ./samples { chart_of }
+import ./descent
+import ./samples { chart_of, untidy_chart }
 
 fn picture_of(statements: Str, columns: [Column]) -> Picture {
   chart = chart_of(statements)
@@ -69,6 +70,65 @@ test "a lit line runs from the parent to the child, and leaves the others alone"
           Bob       Bea
 
     """
+}
+
+fn passes_through(wire: Wire, cell: Point) -> Bool {
+  for at in 1..wire.points.size {
+    (a, b) = (wire.points[at - 1], wire.points[at])
+    if min(a.x, b.x) <= cell.x <= max(a.x, b.x) and min(a.y, b.y) <= cell.y <= max(a.y, b.y) {
+      return true
+    }
+  }
+
+  false
+}
+
+// Returns the cells that are painted in this style, and those that a person covers.
+fn painted_cells(picture: Picture, take lit: Highlights, style: Style) -> (Set<Point>, Set<Point>) {
+  person_style = Style { underline: true }
+  for id in 0..picture.numbers.size { lit.people[id] = person_style }
+
+  area = picture.area()
+  var frame = Frame.new((picture.margin() + area.right - area.left, area.bottom - area.top))
+  picture.paint(edit frame, Point { x: area.left, y: area.top }, lit)
+
+  var styled = Set<Point>(), covered = Set<Point>()
+  for row, runs in frame.runs() {
+    var point = Point { x: area.left - picture.margin(), y: area.top + row }
+    for run in runs {
+      for _ in run.text.chars {
+        if run.style == style { _ = styled.add(point) }
+        if run.style == person_style or run.style.dim { _ = covered.add(point) }
+        point.x += 1
+      }
+    }
+  }
+
+  (styled, covered)
+}
+
+test "the cells that glow are just those along the lit lines" (seed: u64, kind: descent.Kind) {
+  picture = Picture.new(untidy_chart(seed, 14))
+  lines = descent.shared_lines(picture.chart, 13, 12, kind)
+  glow: Glow = if kind is :birth { :by_birth } else { :by_adoption }
+  var lit = Highlights {}
+  lit.light(lines.links, lines.twins, glow)
+
+  wires = picture.wiring.wires.filter(wire => match wire.meaning {
+    :birth(link) | :adoption(link) => lines.links.has(link)
+    :identical_twin(id) => lines.twins.has(id)
+    :couple(_) => false
+  })
+
+  (glowing, covered) = painted_cells(picture, lit, glow_style(glow))
+  area = picture.area()
+  for y in area.top..area.bottom {
+    for x in area.left..area.right {
+      cell = Point { x, y }
+      expect glowing.has(cell)
+        == (wires.any(wire => passes_through(wire, cell)) and not covered.has(cell))
+    }
+  }
 }
 
 test "any part of a chart can be painted, in a frame of any size" (

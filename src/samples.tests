@@ -100,6 +100,28 @@ pub fn random_chart(seed: u64, size: Size) -> Chart {
   charted(family)
 }
 
+// Returns the same chart after some of its couples have adopted a child together.
+pub fn with_adopting_couples(original: Chart, seed: u64) -> Chart {
+  var rng = random.new(seed), family = copy original.family
+  for couple in original.family.couples {
+    child = rng.below(family.people.size)
+    parents = [couple.first, couple.second]
+    can_adopt = family.people[child].adoptive_parents.is_empty() and parents.all(parent => {
+      original.places[parent].generation < original.places[child].generation
+        and not family.people[child].has_parent(parent)
+    })
+
+    if can_adopt { family.people[child].adoptive_parents.extend(parents) }
+  }
+
+  Chart.new(family, original.places)
+}
+
+// Returns a family that has every kind of link, in a random order.
+pub fn untidy_chart(seed: u64, size: Size) -> Chart {
+  shuffled(with_adopting_couples(random_chart(seed, size), seed), seed)
+}
+
 // Returns the same family with each generation in a random order, and unevenly spaced.
 pub fn shuffled(original: Chart, seed: u64) -> Chart {
   var rng = random.new(seed), places = copy original.places, rows = rows_of(places)

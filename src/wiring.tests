@@ -1,4 +1,4 @@
-import ./samples { chart_of, random_chart, shuffled }
+import ./samples { chart_of, untidy_chart }
 
 // Returns each step of the wire from one cell to the next, with the upper or left cell first.
 fn steps_of(wire: Wire) -> List<(Point, Point)> {
@@ -32,12 +32,13 @@ fn parents_behind(chart: Chart, wiring: Wiring, wire: Wire) -> List<Id> {
     }
     :birth(link) => chart.family.people[link.child].birth_parents.sorted()
     :identical_twin(id) => chart.family.people[id].birth_parents.sorted()
-    :adoption(link) => [link.parent]  // A random chart has no couple who adopt.
+    // In a random chart, two people only adopt a child as a couple.
+    :adoption(link) => chart.family.people[link.child].adoptive_parents.sorted()
   }
 }
 
 test "every link has one wire, from the parent to the child" (seed: u64) {
-  chart = shuffled(random_chart(seed, 20), seed)
+  chart = untidy_chart(seed, 20)
   wiring = wire(chart)
   var links = Set<Link>(), couples = List<List<Id>>()
   for each_wire in wiring.wires {
@@ -60,7 +61,7 @@ test "every link has one wire, from the parent to the child" (seed: u64) {
 }
 
 test "lines of different unions share only the stem below a parent of both" (seed: u64) {
-  chart = shuffled(random_chart(seed, 20), seed)
+  chart = untidy_chart(seed, 20)
   wiring = wire(chart)
   var users = Map<(Point, Point), List<Id>>()
   for each_wire in wiring.wires {
@@ -75,7 +76,7 @@ test "lines of different unions share only the stem below a parent of both" (see
 }
 
 test "no line passes through a name" (seed: u64) {
-  chart = shuffled(random_chart(seed, 20), seed)
+  chart = untidy_chart(seed, 20)
   wiring = wire(chart)
   for each_wire in wiring.wires {
     for (_, cell) in steps_of(each_wire) {
