@@ -1,5 +1,6 @@
 import ./chart { rows_of }
-import ./samples { chart_of, id_of }
+import ./model { Model, Refused, model_of }
+import ./samples { chart_of, id_of, untidy_chart }
 
 // Lists the names from left to right, with a slash between generations.
 fn rows(drawn: Chart) -> Text {
@@ -79,11 +80,19 @@ type Step =
   | stranger(Sex, Pick)
   | parents(Pick)
   | relative(Pick, Relation, Sex)
+  | child_of_two(Pick, Pick, is_adopted: Bool)
   | join(Pick, Relation, Pick)
   | unlink(Pick, Pick)
   | remove(Pick)
+  | set_sex(Pick, Sex)
+  | rename(Pick)
+  | tidy
   | slide(Pick, i8)
   | lift(Pick, Bool)
+
+fn child_relation(is_adopted: Bool) -> Relation {
+  if is_adopted { :adopted_child } else { :child }
+}
 
 fn apply(before: Chart, step: Step) -> Chart {
   size = before.places.size
@@ -93,9 +102,14 @@ fn apply(before: Chart, step: Step) -> Chart {
     :stranger(sex, near) => add_stranger(before, sex, before.places[near % size].generation)
     :parents(id) => add_parents(before, id % size)
     :relative(id, relation, sex) => add_relative(before, id % size, relation, sex)
+    :child_of_two(a, b, is_adopted) =>
+      add_relative(before, a % size, child_relation(is_adopted), :female, b % size)
     :join(a, relation, b) => join(before, a % size, relation, b % size)
     :unlink(a, b) => unlink(before, a % size, b % size)
     :remove(id) => remove(before, id % size)
+    :set_sex(id, sex) => set_sex(before, id % size, sex)
+    :rename(id) => rename(before, id % size, "Renamed")
+    :tidy => tidy.tidied(before)
     :slide(id, columns) =>
       moving.slide(before, moving.branch_of(before.family, id % size), columns % 8)
     :lift(id, is_down) => moving.lift(before, id % size, if is_down { 1 } else { -1 })
@@ -123,5 +137,87 @@ test "no run of edits is refused for its layout, or for a loop that isn't one" (
 
     expect rows_of(after.places).all(row => not row.is_empty())
     current = after
+  }
+}
+
+// Returns what the step should make of the family, or fails if it should be refused.
+fn modeled(before: Model, step: Step) -> Model {
+  size = before.sexes.size
+  if size == 0 { return Model { sexes: [:unknown] } }
+
+  var after = copy before
+  match step {
+    :stranger(sex, _) => _ = after.add_person(sex)
+    :parents(id) => {
+      after.add_parents(id % size)
+      if after == before { fail Refused {} }
+    }
+    :relative(id, relation, sex) => after.join(after.add_person(sex), relation, id % size)
+    :child_of_two(a, b, is_adopted) => {
+      child = after.add_person(:female)
+      for parent in [a, b] { after.join(child, child_relation(is_adopted), parent % size) }
+    }
+    :join(a, relation, b) => after.join(a % size, relation, b % size)
+    :unlink(a, b) => after.unlink(a % size, b % size)
+    :remove(id) => after.remove(id % size)
+    :set_sex(id, sex) => after.set_sex(id % size, sex)
+    :rename(_) | :tidy | :slide(_, _) | :lift(_, _) => {}
+  }
+
+  if not after.keeps_the_rules() { fail Refused {} }
+  after
+}
+
+fn names_on(drawn: Chart) -> List<Text> { drawn.family.people.map(person => Text(person.name)) }
+
+// Returns the chart after the step, which is the same one if it's refused.
+fn apply_beside_model(before: Chart, step: Step) -> Chart {
+  expected: Model? = modeled(model_of(before.family), step) catch _ { none }
+  after = apply(before, step) catch _ {
+    expect expected is none
+    return before
+  }
+
+  expect model_of(after.family) == expected
+
+  var names = names_on(before)
+  if step is :remove(id) and names.size > 0 { _ = names.remove(id % names.size) }
+  if step is :rename(id) and names.size > 0 { names[id % names.size] = "Renamed" }
+  expect names_on(after).first_items(names.size) == names
+  after
+}
+
+test "a fair edit is accepted, makes the link that was asked for and keeps every other" (
+  seed: u64,
+  steps: List<Step>,
+) {
+  var current = untidy_chart(seed, 7)
+  for step in steps.first_items(30) { current = apply_beside_model(current, step) }
+}
+
+test "every single edit of these families does what the model says" {
+  start = tidy_chart(
+    each(
+      "Al + Ada > Bob Ben Bo Bea Bia; Bob = Ben; Bob = Bo; Bo ^ Bea; Bia ~ Cy",
+      "Al + Ada > Bea Bia Cia Dia; Bea = Bia; Cia = Dia; Bea ~ Ed; Al ~ Ed",
+      "Al > Bob; Ada > Bea; Alex > Cy; Dan > Eva; Al + Dan ~ Bea; Bob + Bea",
+      "Al + Ada > Bob Bea; Bob ^ Bea; Bob + Bea > Cia; Bob + Cia; Fin + Fia ~ Cia",
+    )
+  )
+
+  for a in 0..start.places.size {
+    var steps: List<Step> = [:parents(Pick(a)), :remove(Pick(a))]
+    for sex in Sex.all {
+      steps.push(:set_sex(Pick(a), sex))
+      for relation in Relation.all { steps.push(:relative(Pick(a), relation, sex)) }
+    }
+
+    for b in 0..start.places.size {
+      steps.push(:unlink(Pick(a), Pick(b)))
+      for is_adopted in [false, true] { steps.push(:child_of_two(Pick(a), Pick(b), is_adopted)) }
+      for relation in Relation.all { steps.push(:join(Pick(a), relation, Pick(b))) }
+    }
+
+    for step in steps { _ = apply_beside_model(start, step) }
   }
 }
