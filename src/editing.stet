@@ -4,7 +4,7 @@
 // A tidy chart stays tidy. On one that was arranged by hand, people move only to make room.
 import unicode
 import ./chart { Chart, Place, min_spacing, place_at }
-import ./family { Family, Id, Name, Refusal, Sex }
+import ./family { Family, Id, Name, Refusal, Sex, has_parents_of, keeps_links }
 import ./generations
 import ./moving
 import ./placing
@@ -23,8 +23,28 @@ pub table Relation | label: Str        | descent: Int {
   adoptive_parent  | "adoptive parent" | -1
 }
 
+// Says that `relative` is that relation of `anchor`.
+spec fn is_related_as(family: Family, relative: Id, relation: Relation, anchor: Id) -> Bool {
+  (some(theirs), some(ours)) =
+    (family.people.get(relative), family.people.get(anchor)) else return false
+  match relation {
+    :parent => ours.birth_parents.has(relative)
+    :partner => any couple in family.couples {
+      couple.first == min(relative, anchor) and couple.second == max(relative, anchor)
+    }
+    :child => theirs.birth_parents.has(anchor)
+    :sibling => has_parents_of(family, relative, anchor)
+    :twin => ours.is_born_with(theirs)
+    :identical_twin => ours.is_identical_to(theirs)
+    :adopted_child => theirs.adoptive_parents.has(anchor)
+    :adoptive_parent => ours.adoptive_parents.has(relative)
+  }
+}
+
 // Places somebody who has no relatives yet at the right end of a generation. They get the next id.
 pub fn add_stranger(original: Chart, sex: Sex, generation: Size) -> Chart {
+  claim if succeeds { keeps_links(original.family, result.family) }
+
   var family = copy original.family
   id = family.add_person(sex)
   settle(original, family, generations_of(original) + [generation], [id])
@@ -32,6 +52,9 @@ pub fn add_stranger(original: Chart, sex: Sex, generation: Size) -> Chart {
 
 // Adds whichever of the person's birth parents are missing.
 pub fn add_parents(original: Chart, id: Id) -> Chart {
+  claim if succeeds { keeps_links(original.family, result.family) }
+  claim if succeeds { result.family.people[id].birth_parents.size == 2 }
+
   if original.family.people[id].birth_parents.size == 2 { fail Refusal.too_many_parents }
 
   var family = copy original.family, levels = generations_of(original)
@@ -48,6 +71,15 @@ pub fn add_relative(
   sex: Sex,
   other_parent: Id? = none,
 ) -> Chart {
+  claim if succeeds { keeps_links(original.family, result.family) }
+  claim if succeeds and (other_parent is none or relation is :child | :adopted_child) {
+    is_related_as(result.family, original.places.size, relation, anchor)
+  }
+
+  claim if succeeds and other_parent is some(parent) {
+    is_related_as(result.family, original.places.size, relation, parent)
+  }
+
   claim if succeeds and relation is :partner | :adopted_child | :adoptive_parent {
     keeps_shares(original, result)
   } by {
@@ -66,6 +98,8 @@ pub fn add_relative(
 
 // Makes `relative` that relation of `anchor`. Siblings and twins are given any parents they lack.
 pub fn join(original: Chart, relative: Id, relation: Relation, anchor: Id) -> Chart {
+  claim if succeeds { keeps_links(original.family, result.family) }
+  claim if succeeds { is_related_as(result.family, relative, relation, anchor) }
   claim if succeeds and relation is :partner | :adopted_child | :adoptive_parent {
     keeps_shares(original, result)
   } by {
@@ -153,6 +187,16 @@ pub fn set_sex(original: Chart, id: Id, sex: Sex) -> Chart {
 }
 
 fn link(edit family: Family, relative: Id, relation: Relation, anchor: Id) {
+  require relative < family.people.size and anchor < family.people.size
+  claim keeps_links(old family, family)
+  claim if succeeds { is_related_as(family, relative, relation, anchor) }
+  claim if relation is :partner | :adopted_child | :adoptive_parent {
+    family.people.size == (old family).people.size and every id, person in (old family).people {
+      family.people[id].birth_parents == person.birth_parents
+        and family.people[id].twin == person.twin
+    }
+  }
+
   match relation {
     :parent => family.add_birth_parent(anchor, relative)
     :partner => family.join_partners(anchor, relative)

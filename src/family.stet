@@ -250,6 +250,39 @@ fn Family.check_twins_of(self, id: Id, labels: Twin) {
   prove every other in 0..@people.size { twins.has(other) == @people[other].is_born_with(person) }
 }
 
+// Says that everybody is still there, with their name, sex, parents and partners.
+pub spec fn keeps_parents_and_partners(before: Family, after: Family) -> Bool {
+  before.people.size <= after.people.size
+    and before.couples.is_prefix_of(after.couples)
+    and every id, person in before.people {
+      now = after.people[id]
+      now.name == person.name
+        and now.sex == person.sex
+        and person.birth_parents.is_prefix_of(now.birth_parents)
+        and person.adoptive_parents.is_prefix_of(now.adoptive_parents)
+    }
+}
+
+// Says that any two who were twins still are.
+pub spec fn keeps_twins(before: Family, after: Family) -> Bool {
+  before.people.size <= after.people.size and every a, first in before.people {
+    every b, second in before.people {
+      if first.is_born_with(second) { after.people[a].is_born_with(after.people[b]) }
+    }
+  }
+}
+
+pub spec fn keeps_links(before: Family, after: Family) -> Bool {
+  keeps_parents_and_partners(before, after) and keeps_twins(before, after)
+}
+
+// Says that b has each of a's birth parents, and that there are at least two of them.
+pub spec fn has_parents_of(family: Family, b: Id, a: Id) -> Bool {
+  (some(first), some(second)) = (family.people.get(a), family.people.get(b)) else return false
+  first.birth_parents.size >= 2
+    and every parent in first.birth_parents { second.birth_parents.has(parent) }
+}
+
 // Adds a person with an invented name and no relatives.
 pub fn Family.add_person(edit self, sex: Sex) -> Id {
   // allow(slow-guard): an invented name has only a few letters to check.
@@ -275,7 +308,11 @@ pub fn Family.adopt(edit self, child: Id, parent: Id) {
 
 // Adds people to stand for whichever of the child's birth parents are missing.
 pub fn Family.complete_parents(edit self, child: Id) {
+  claim keeps_links(old self, self) and @people[child].birth_parents.size >= 2
+
   while @people[child].birth_parents.size < 2 {
+    invariant keeps_links(old self, self)
+
     has_father = @people[child].birth_parents.any(parent => @people[parent].sex is :male)
     parent = @add_person(if has_father { :female } else { :male })
     @add_birth_parent(child, parent)
@@ -284,6 +321,9 @@ pub fn Family.complete_parents(edit self, child: Id) {
 
 // Gives both people the same two birth parents.
 pub fn Family.join_siblings(edit self, a: Id, b: Id) {
+  claim keeps_links(old self, self)
+  claim if succeeds { a != b and has_parents_of(self, b, a) }
+
   if a == b { fail Refusal.same_person }
   @share_birth_parents(b, a)
   @complete_parents(a)
@@ -291,13 +331,25 @@ pub fn Family.join_siblings(edit self, a: Id, b: Id) {
 }
 
 fn Family.share_birth_parents(edit self, from: Id, to: Id) {
-  for parent in copy @people[from].birth_parents {
+  require from != to
+  claim keeps_links(old self, self) and @people[from] == (old @people)[from]
+  claim every parent in @people[from].birth_parents { @people[to].birth_parents.has(parent) }
+
+  parents = copy @people[from].birth_parents
+  for at, parent in parents {
+    invariant keeps_links(old self, self) and @people[from] == (old @people)[from]
+    invariant every done in parents[..at] { @people[to].birth_parents.has(done) }
+
     if not @people[to].birth_parents.has(parent) { @add_birth_parent(to, parent) }
   }
 }
 
 // Any twins that either already has become part of the same birth.
 pub fn Family.join_twins(edit self, a: Id, b: Id, are_identical: Bool) {
+  claim keeps_links(old self, self)
+  claim if succeeds { @people[a].is_born_with(@people[b]) }
+  claim if succeeds and are_identical { @people[a].is_identical_to(@people[b]) }
+
   @join_siblings(a, b)
   if not are_identical and @people[a].is_identical_to(@people[b]) { @people[b].twin = none }
 
