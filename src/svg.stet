@@ -14,8 +14,8 @@ const cell_height = 22
 // How many characters of a name fit below a symbol.
 const name_width = 11
 
-// The legend needs about this many cells.
-const min_width = 42
+// About how many cells a note needs, with its margins. An average letter is 2/3 of a cell wide.
+fn cells_for(note: Str) -> Int { 2 + 2 * tui.display_width(note) / 3 }
 
 pub fn draw(drawn: Picture) -> Text {
   area = drawn.area()
@@ -36,7 +36,7 @@ pub fn draw(drawn: Picture) -> Text {
   }
 
   (x, y) = (cell_width * left, cell_height * (area.top - 1))
-  width = cell_width * max(area.right + 1 - left, min_width)
+  width = cell_width * max(area.right + 1 - left, notes.map(note => cells_for(note)).max() else 0)
   height = cell_height * (area.bottom - area.top + notes.size + 2)
   page: Html = """
     <svg xmlns="http://www.w3.org/2000/svg" width="{width}" height="{height}" font-family="sans-serif" font-size="13">

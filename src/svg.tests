@@ -1,7 +1,243 @@
-import ./samples { chart_of }
+// These tests read the SVG back as shapes, and compare those with the family and its wires.
+import ./family { Sex }
+import ./samples { chart_of, untidy_chart }
+import ./strokes { Pen }
+import ./wiring { Point, Wire }
 
 test "the picture has generation numbers, and a name can't add markup to it" {
   picture = draw(Picture.new(chart_of("Al > <b>&")))
   expect picture.contains(">I</text>") and picture.contains(">II</text>")
   expect picture.contains(">&lt;b&gt;&amp;</text>") and not picture.contains("<b>")
+}
+
+// Each one is the text from an element's name up to the next tag.
+fn elements(source: Str, name: Str) -> List<Text> {
+  source.replace("'", `"`)
+    .split('<')
+    .filter(tag => tag.starts_with("{name} "))
+    .map(tag => Text(tag))
+}
+
+fn attribute(element: Str, name: Str) -> Str {
+  (element.cut_text(` ` + name + `="`).1 else "").cut('"').0
+}
+
+fn number(text: Str) -> Int { text.to_int() else panic("{text} isn't a whole number") }
+
+// One stroke of a path, from an M to the next. `commands` has the letters after the M.
+data Outline { points: List<Point>, commands: Text, color: Text, width: Text }
+
+fn outlines_in(source: Str) -> List<Outline> {
+  var found = List<Outline>()
+  for path in elements(source, "path") {
+    for stroke in attribute(path, "d").split('M').filter(stroke => not stroke.is_empty()) {
+      arguments =
+        stroke.split_in(ascii_set("lhvaz")).map(part => part.words().map(word => number(word)))
+      var outline = Outline {
+        points: [Point { x: arguments[0][0], y: arguments[0][1] }],
+        commands: "",
+        color: attribute(path, "stroke"),
+        width: attribute(path, "stroke-width"),
+      }
+
+      for at, command in stroke.bytes.filter(byte => byte.is_letter()) {
+        outline.commands.push_char(Char(command))
+        (dx, dy) = match (command, arguments[at + 1]) {
+          ('h', [x]) => (x, 0)
+          ('v', [y]) => (0, y)
+          ('l', [x, y]) | ('a', [_, _, _, _, _, x, y]) => (x, y)
+          ('z', []) => continue
+          else => panic("can't follow {stroke}")
+        }
+
+        last = outline.points[outline.points.size - 1]
+        outline.points.push(Point { x: last.x + dx, y: last.y + dy })
+      }
+
+      found.push(outline)
+    }
+  }
+
+  found
+}
+
+// The middle of the box around it.
+fn Outline.center(self) -> Point {
+  (xs, ys) = (@points.map(point => point.x).sorted(), @points.map(point => point.y).sorted())
+  Point { x: (xs[0] + xs[xs.size - 1]) / 2, y: (ys[0] + ys[ys.size - 1]) / 2 }
+}
+
+fn pixel_of(cell: Point) -> Point { Point { x: 12 * cell.x, y: 22 * cell.y } }
+
+fn texts_near(source: Str, center: Point, dx: Int, dy: Int) -> List<Text> {
+  elements(source, "text")
+    .filter(text => {
+      (number(attribute(text, "x")) - center.x).abs() <= dx
+        and (number(attribute(text, "y")) - center.y).abs() <= dy
+    })
+    .map(text => Text(text.cut('>').1 else ""))
+}
+
+// A square's sides go across and down, a circle is two arcs, and a diamond's sides slant.
+table symbol_commands(sex: Sex) -> Str {
+  :male    => "hvhz"
+  :female  => "aa"
+  :unknown => "lllz"
+}
+
+fn expect_people(drawn: Picture) {
+  source = draw(drawn)
+  outlines = outlines_in(source)
+  symbols = outlines.filter(outline => Sex.all.any(sex => outline.commands == symbol_commands(sex)))
+  brackets = outlines.filter(outline => outline.commands == "hvh").map(outline => outline.center())
+  people = drawn.chart.family.people
+  expect symbols.size == people.size
+  expect brackets.size == 2 * people.count(person => not person.adoptive_parents.is_empty())
+
+  for id, person in people {
+    at = pixel_of(drawn.point_of(id))
+    expect symbols.any(
+      symbol => symbol.center() == at and symbol.commands == symbol_commands(person.sex)
+    )
+    for side in [-1, 1] {
+      expect brackets.any(center => center.y == at.y and 11 < side * (center.x - at.x) < 18)
+        == not person.adoptive_parents.is_empty()
+    }
+
+    expect texts_near(source, at, 12, 33) == [Text("{drawn.numbers[id]}"), Text(person.name)]
+  }
+
+  for generation, row in drawn.wiring.symbol_rows {
+    margin = pixel_of(Point { x: drawn.area().left - 2, y: row })
+    expect texts_near(source, margin, 12, 11) == [generations.numeral(generation)]
+  }
+}
+
+fn pen_of(wire: Wire) -> Pen {
+  match wire.meaning {
+    :couple(true) => :double
+    :couple(false) | :birth(_) | :identical_twin(_) => :solid
+    :adoption(_) => :dashed
+  }
+}
+
+// Half of a step, from the center of a cell toward the next.
+data Arm { cell: Point, dx: Int, dy: Int }
+
+fn arms_of_wires(drawn: Picture) -> Map<Arm, Pen> {
+  var pens = Map<Arm, Pen>()
+  for wire in drawn.wiring.wires.sorted_by(wire => Int(pen_of(wire))) {
+    var cell = wire.points[0]
+    for corner in wire.points {
+      while cell != corner {
+        (dx, dy) = ((corner.x - cell.x).sign(), (corner.y - cell.y).sign())
+        pens[Arm { cell, dx, dy }] = pen_of(wire)
+        cell = Point { x: cell.x + dx, y: cell.y + dy }
+        pens[Arm { cell, dx: -dx, dy: -dy }] = pen_of(wire)
+      }
+    }
+  }
+
+  pens
+}
+
+// A solid arm reaches the edge of its cell, and a dashed one stops halfway.
+fn arms_in(source: Str) -> Map<Arm, Pen> {
+  var pens = Map<Arm, Pen>()
+  strokes = outlines_in(source).filter(outline => outline.commands == "l")
+  for at, stroke in strokes {
+    if stroke.color == "white" { continue }
+
+    (from, to) = (stroke.points[0], stroke.points[1])
+    (dx, dy) = (to.x - from.x, to.y - from.y)
+    arm = Arm { cell: Point { x: from.x / 12, y: from.y / 22 }, dx: dx.sign(), dy: dy.sign() }
+    expect pixel_of(arm.cell) == from and stroke.color == "black" and not pens.has(arm)
+
+    is_split = strokes[at..].has(Outline { ..stroke, color: "white", width: "3" })
+    pens[arm] = match (dx.abs(), dy.abs(), stroke.width[..]) {
+      (6, 0, "6") | (0, 11, "6") if is_split => :double
+      (6, 0, "1.5") | (0, 11, "1.5") => :solid
+      (3, 0, "1.5") | (0, 5, "1.5") => :dashed
+      else => :blank
+    }
+  }
+
+  pens
+}
+
+fn expect_lines(drawn: Picture) {
+  (wanted, found) = (arms_of_wires(drawn), arms_in(draw(drawn)))
+  expect found.all((arm, pen) => wanted.get(arm) == pen)
+
+  // The only gaps are where a level line passes behind an upright one.
+  for arm, _ in wanted {
+    is_crossing = [-1, 1].all(way => {
+      found.has(Arm { ..arm, dx: 0, dy: way }) and wanted.has(Arm { ..arm, dx: way, dy: 0 })
+    })
+
+    has_corner = drawn.wiring.wires.any(wire => turns_at(wire, arm.cell))
+    expect found.has(arm) == (arm.dx == 0 or not is_crossing or has_corner)
+  }
+}
+
+fn turns_at(wire: Wire, cell: Point) -> Bool {
+  var points = copy wire.points
+  points.dedup()
+  at = points.find(cell) else return false
+  (some(before), some(after)) = (points.get(at - 1), points.get(at + 1)) else return false
+  before.x != after.x and before.y != after.y
+}
+
+// Returns the outline of each fork, which is closed for identical twins.
+fn forks_in(source: Str) -> List<Outline> {
+  outlines_in(source).filter(outline => outline.commands == "ll" or outline.commands == "llz")
+}
+
+fn expect_forks(drawn: Picture) {
+  expect forks_in(draw(drawn))
+      .map(fork => (fork.points[1].x, fork.points[0].y, fork.commands == "llz"))
+    == drawn.wiring.forks.map(
+      fork => (pixel_of(fork.at).x, pixel_of(fork.at).y, fork.are_identical)
+    )
+}
+
+fn expect_all_on_the_page(drawn: Picture) {
+  source = draw(drawn)
+  (page, shift) = (elements(source, "svg")[0], attribute(elements(source, "g")[0], "transform"))
+  offsets = shift.trim_prefix("translate(").trim_suffix(")").words().map(word => number(word))
+  anchors = elements(source, "text")
+    .map(text => Point { x: number(attribute(text, "x")), y: number(attribute(text, "y")) })
+  for point in outlines_in(source).flat_map(outline => outline.points) + anchors {
+    expect 12 <= point.x + offsets[0] <= number(attribute(page, "width")) - 12
+    expect 12 <= point.y + offsets[1] <= number(attribute(page, "height")) - 12
+  }
+}
+
+fn expect_whole_chart(drawn: Picture) {
+  expect_people(drawn)
+  expect_lines(drawn)
+  expect_forks(drawn)
+  expect_all_on_the_page(drawn)
+}
+
+test "every symbol, line, adoption and twin is drawn, and nothing else" (seed: u64) {
+  expect_whole_chart(Picture.new(untidy_chart(seed, 10)))
+}
+
+test "a family that has each kind of symbol and line" {
+  drawn =
+    Picture.new(chart_of("Al + Ada > Bob Ben Bea Bia; Bob = Ben; Bea ^ Bia; Ben + Bea ~ Alex"))
+  expect_whole_chart(drawn)
+  expect forks_in(draw(drawn)).map(fork => fork.commands) == ["llz", "ll"]
+  expect Set.of(arms_in(draw(drawn)).values()) == Set.of([Pen.dashed, :solid, :double])
+}
+
+test "a long name is cut short on the chart, and given in full below the legend" {
+  name = "Maximilian{"-Alexander".repeat(9)}"
+  source = draw(Picture.new(chart_of("Al > {name}")))
+  texts = elements(source, "text").map(text => Text(text.cut('>').1 else ""))
+  expect texts.has("Maximilian…") and texts.last_items(3) == export.legend + ["II-1 {name}"]
+
+  // An average letter is some 7 pixels wide.
+  expect number(attribute(elements(source, "svg")[0], "width")) > 7 * name.size
 }
