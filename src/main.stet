@@ -26,7 +26,7 @@ type State { app: App, store: Store }
 
 // After a failure the trainee can go on working, and the save is tried again.
 fn autosave(edit state: State) {
-  if state.app.chart() == state.store.chart() {
+  if state.store.holds(state.app.chart()) {
     state.app.save_failure = none
   } else if ui.every("save", save_interval) {
     state.store.save(state.app.chart()) catch failure {

@@ -68,6 +68,14 @@ test "a file that isn't a chart is left alone" {
   expect Log.lines.any(line => line.contains("doesn't hold a valid chart"))
 }
 
+test "a file whose chart breaks a rule is left alone too" {
+  run_as_written()
+  contents = `{"family": {"people": [{"name": "Al", "sex": "male"}]}, "places": []}`
+  Fs.files["family.json"] = copy contents.bytes
+  expect main() == 1 and Fs.files["family.json"] == contents
+  expect Log.lines.any(line => line.contains("Everybody needs a place of their own"))
+}
+
 test "e exports the chart, or says why it can't" {
   run_as_written()
   Stdin.after(1s, "nfacmeq")

@@ -13,9 +13,18 @@ SavedChart is Json { is_saved = true }
 pub data Failure { message: LogLine }
 
 // `contents` is what the file held when it was last read or written, or none if there was no file.
-pub type Store { path: Path, contents: List<u8>?, saved: Frozen<Chart> }
+// A save that fails may still have reached the file, so its bytes are kept as `unconfirmed`.
+pub type Store {
+  path: Path,
+  contents: List<u8>?,
+  unconfirmed: List<u8>? = none,
+  saved: Frozen<Chart>,
+}
 
 pub fn Store.chart(self) -> read Chart { @saved }
+
+// Says whether this chart is known to be in the file.
+pub fn Store.holds(self, current: Chart) -> Bool { @unconfirmed is none and current == @chart() }
 
 pub fn encode(current: Chart) -> Text {
   "{json.pretty(json.encode(SavedChart { family: current.family, places: current.places }))}\n"
@@ -57,11 +66,16 @@ type ChangedElsewhere {}
 
 // Refuses to write over what another program, or another copy of this one, has put in the file.
 pub fn Store.save(edit self, current: Chart) {
-  if current == @chart() { return }
+  if @holds(current) { return }
 
   contents = encode(current).into_bytes()
   io.update(@path, found => {
-    if found is some(other) and other != @contents { fail ChangedElsewhere {} }
+    if found is some(other) and other != @contents and other != @unconfirmed {
+      fail ChangedElsewhere {}
+    }
+
+    @contents = found.map(bytes => copy bytes)
+    @unconfirmed = contents
     contents
   }) catch e {
     fail Failure {
@@ -72,5 +86,5 @@ pub fn Store.save(edit self, current: Chart) {
     }
   }
 
-  (@contents, @saved) = (contents, Frozen.of(current))
+  (@contents, @unconfirmed, @saved) = (contents, none, Frozen.of(current))
 }

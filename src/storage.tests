@@ -68,3 +68,42 @@ test "whatever fails during a save, the file holds the old chart or the new one"
   kept = open("family.json").chart()
   expect kept == before or kept == after
 }
+
+test "after a save that failed, the next one works, whether or not the change was undone" {
+  (before, after) = (chart_of("Al"), chart_of("Al > Bea"))
+  latest = each(before, after, chart_of("Al > Bea Cy"))
+  var store = open("family.json")
+  store.save(before)
+
+  simulate(() => {
+    store.save(after) catch _ {}
+    if each(false, true) {
+      store.save(chart_of("Dan")) catch _ {}
+    }
+  })
+
+  store.save(latest)
+  expect open("family.json").chart() == latest
+}
+
+test "a change that reached the file though its save failed can still be undone" {
+  (before, after) = (chart_of("Al > Bea"), chart_of("Al"))
+  var store = open("family.json")
+  store.save(before)
+
+  faults = "lost_request(Disk.sync_yielding, 2), errors(Disk.sync, 1, failed(full))"
+  simulate(replay: faults, () => expect store.save(after) fails Failure { .. })
+  expect open("family.json").chart() == after
+
+  store.save(before)
+  expect open("family.json").chart() == before
+}
+
+test "a failed save doesn't let the next one write over another program's change" {
+  var store = open("family.json")
+  simulate(() => store.save(chart_of("Al")) catch _ {})
+
+  io.save("family.json", "shopping list")
+  expect store.save(chart_of("Bea")) fails Failure { .. }
+  expect io.read("family.json") == "shopping list"
+}
