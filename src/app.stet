@@ -51,6 +51,16 @@ pub type App {
   future: List<Snapshot> = [],
 }
   claim is_up_to_date(@comparison, @picture.chart, pair_of(@selected, @cursor))
+  // A refused change alters nothing, not even the selection or what can be undone.
+  claim every method {
+    if fails {
+      @picture.chart == (old @picture).chart
+        and @cursor == old @cursor
+        and @selected == old @selected
+        and @past == old @past
+        and @future == old @future
+    }
+  }
 
 spec fn is_up_to_date(kept: Frozen<Comparison>?, shown: Chart, pair: (Id, Id)?) -> Bool {
   (first, second) = pair else return kept is none
