@@ -62,11 +62,6 @@ pub proof fn units_add(x: Exact, y: Exact, scale: Int) {
   big.exponents_add(2, halvings - y.halvings, scale - halvings)
 }
 
-pub proof fn units_halve(x: Exact, scale: Int) {
-  require x.halvings < scale
-  claim 2 * in_units(half_of(x), scale) == in_units(x, scale)
-}
-
 pub proof fn any_scale_compares(x: Exact, y: Exact, scale: Int) {
   require x.halvings <= scale and y.halvings <= scale
   claim is_same_number(x, y) == (in_units(x, scale) == in_units(y, scale))
@@ -74,6 +69,8 @@ pub proof fn any_scale_compares(x: Exact, y: Exact, scale: Int) {
   halvings = max(x.halvings, y.halvings)
   big.exponents_add(2, halvings - x.halvings, scale - halvings)
   big.exponents_add(2, halvings - y.halvings, scale - halvings)
+
+  // Both sides grow by the same factor.
   prove in_units(x, scale) == in_units(x, halvings) * power(2, scale - halvings)
   prove in_units(y, scale) == in_units(y, halvings) * power(2, scale - halvings)
 }

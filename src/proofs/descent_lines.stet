@@ -115,13 +115,6 @@ proof fn same_genes_are_never_above(chart: Chart, low: Id, id: Id, side: [Id]) {
   }
 
   sides_rise(chart, id, side)
-  prove every at in 1..side.size {
-    not have_same_genes(chart, low, side[at]) and not have_same_genes(chart, side[at], low)
-  } by {
-    if have_same_genes(chart, low, side[at]) {
-      relatedness.same_genes_are_level(chart, low, side[at])
-    }
-  }
 }
 
 // If the later of the two doesn't climb, nor does the other.
@@ -150,10 +143,6 @@ proof fn side_with_child(chart: Chart, child: Id, side: [Id]) {
   claim every i in 0..side.size {
     side_has_adoption(chart, [child] + side, i + 1) == side_has_adoption(chart, side, i)
   }
-
-  longer = [child] + side
-  prove every at in 0..side.size { longer[at + 1] == side[at] }
-  prove every at in 1..longer.size { longer[at] == side[at - 1] }
 }
 
 spec fn swapped(line: SpecLine) -> SpecLine { SpecLine { first: line.second, second: line.first } }
@@ -174,11 +163,7 @@ proof fn crossing_with_child(chart: Chart, child: Id, other: Id, rest: SpecLine)
         child != other and has_adoption_above(chart, line, 0, 0)
       })
 
-  side_with_child(chart, child, rest.first)
   same_genes_are_never_above(chart, child, other, rest.second)
-  prove line.first[0] == child
-  prove every at in 0..rest.first.size { line.first[at + 1] == rest.first[at] }
-  prove every at in 1..line.first.size { line.first[at] == rest.first[at - 1] }
 }
 
 proof fn lines_that_climb(chart: Chart, kind: Kind, pair: Pair, parent: Id, rest: SpecLine) {
@@ -193,7 +178,6 @@ proof fn lines_that_climb(chart: Chart, kind: Kind, pair: Pair, parent: Id, rest
     if climbs_from(chart, pair.b, rest.second) { crossing_with_child(chart, pair.a, pair.b, rest) }
   } else if climbs_from(chart, pair.a, rest.first) {
     crossing_with_child(chart, pair.b, pair.a, swapped(rest))
-    sides_can_swap(chart, rest)
     sides_can_swap(chart, extended(chart, pair, rest))
   }
 }

@@ -46,17 +46,6 @@ proof fn no_more_lines(chart: Chart, kind: Kind, pair: Pair, count: Int) {
   claim lines_by(chart, kind, pair, count) == lines_by(chart, kind, pair, 0)
 }
 
-proof fn links_with_child(child: Id, side: [Id], link: Link) {
-  require side.size > 0
-  claim side_passes([child] + side, link)
-    == (link == Link { child, parent: side[0] } or side_passes(side, link))
-
-  longer = [child] + side
-  prove longer[0] == child and longer[1] == side[0]
-  prove every at in 0..side.size { longer[at + 1] == side[at] }
-  prove every at in 1..longer.size { longer[at] == side[at - 1] }
-}
-
 proof fn lines_by_one_more_exit(chart: Chart, kind: Kind, pair: Pair, at: Int) {
   require 0 <= at < exits(chart, pair).size
 
@@ -82,7 +71,6 @@ proof fn lines_by_one_more_exit(chart: Chart, kind: Kind, pair: Pair, at: Int) {
 
   if may_climb(chart, kind, pair, parent) {
     added = above.map(line => extended(chart, pair, line))
-    prove after == before + added
     prove every link: Link {
       any_passes(added, link) == (any_passes(above, link) or (link == climb and above.size > 0))
     } by {
@@ -92,18 +80,6 @@ proof fn lines_by_one_more_exit(chart: Chart, kind: Kind, pair: Pair, at: Int) {
     prove every id: Id { any_ends_at_twin(added, id) == any_ends_at_twin(above, id) } by {
       extended_twins(chart, pair, above, id)
     }
-
-    joined_lines(before, added)
-  }
-}
-
-proof fn joined_lines(xs: [SpecLine], ys: [SpecLine]) {
-  claim every link: Link {
-    any_passes(xs + ys, link) == (any_passes(xs, link) or any_passes(ys, link))
-  }
-
-  claim every id: Id {
-    any_ends_at_twin(xs + ys, id) == (any_ends_at_twin(xs, id) or any_ends_at_twin(ys, id))
   }
 }
 
@@ -119,11 +95,4 @@ proof fn extended_links(chart: Chart, pair: Pair, parent: Id, lines: [SpecLine],
   spec is_climb = link == Link { child: climber(chart, pair), parent }
   spec added = lines.map(line => extended(chart, pair, line))
   claim any_passes(added, link) == (any_passes(lines, link) or (is_climb and lines.size > 0))
-
-  prove every at, line in lines {
-    (side_passes(added[at].first, link) or side_passes(added[at].second, link))
-      == (is_climb or side_passes(line.first, link) or side_passes(line.second, link))
-  } by {
-    links_with_child(climber(chart, pair), climbing_side(chart, pair, line), link)
-  }
 }

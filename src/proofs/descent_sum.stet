@@ -28,14 +28,6 @@ proof fn extending_halves(chart: Chart, pair: Pair, lines: [SpecLine], scale: In
   spec longer = lines.map(line => extended(chart, pair, line))
   claim are_whole_at(chart, longer, scale)
   claim units_along(chart, longer, scale) == units_along(chart, lines, scale - 1)
-
-  prove every at, line in lines {
-    line_share(chart, longer[at]) == half_of(line_share(chart, line))
-  }
-
-  prove every at, line in lines {
-    in_units(line_share(chart, longer[at]), scale) == in_units(line_share(chart, line), scale - 1)
-  }
 }
 
 // What the later of the two has with the other through one birth parent.

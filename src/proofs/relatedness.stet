@@ -31,7 +31,7 @@ proof fn parents_are_above(chart: Chart, id: Int) {
   }
 }
 
-pub proof fn same_genes_are_level(chart: Chart, a: Int, b: Int) {
+proof fn same_genes_are_level(chart: Chart, a: Int, b: Int) {
   require have_same_genes(chart, a, b)
   claim depth(chart, a) == depth(chart, b)
   claim (parent(chart, a, 0) == parent(chart, b, 0) and parent(chart, a, 1) == parent(chart, b, 1))
@@ -48,12 +48,8 @@ proof fn units_of_same_genes(chart: Chart, a: Int, b: Int, scale: Int) {
   claim 2 * units(chart, a, b, scale)
     == 2 * in_units(whole(1), scale) + units(chart, parent(chart, a, 0), parent(chart, a, 1), scale)
 
-  parents_are_above(chart, a)
-  same_genes_are_level(chart, a, b)
-  missing_parents_share_nothing(chart, parent(chart, a, 0), scale)
   if parent(chart, a, 1) >= 0 {
     between = defined_share(chart, parent(chart, a, 0), parent(chart, a, 1))
-    fraction.units_halve(between, scale)
     fraction.units_add(whole(1), half_of(between), scale)
   }
 }
@@ -70,13 +66,7 @@ pub proof fn units_of_later(chart: Chart, a: Int, b: Int, scale: Int) {
   parents_are_above(chart, a)
   first = defined_share(chart, parent(chart, a, 0), b)
   second = defined_share(chart, parent(chart, a, 1), b)
-  prove defined_share(chart, a, b) == half_of(sum_of(first, second))
   fraction.units_add(first, second, scale)
-  if parent(chart, a, 0) >= 0 {
-    fraction.units_halve(sum_of(first, second), scale)
-  } else {
-    missing_parents_share_nothing(chart, b, scale)
-  }
 }
 
 pub proof fn units_are_mutual(chart: Chart, a: Int, b: Int, scale: Int) {
@@ -84,23 +74,14 @@ pub proof fn units_are_mutual(chart: Chart, a: Int, b: Int, scale: Int) {
   claim units(chart, a, b, scale) == units(chart, b, a, scale)
   decreases if a == -1 or b == -1 { 0 } else { depth(chart, a) + depth(chart, b) + 1 }
 
-  parents_are_above(chart, a)
-  parents_are_above(chart, b)
   (a0, a1, b0, b1) =
     (parent(chart, a, 0), parent(chart, a, 1), parent(chart, b, 0), parent(chart, b, 1))
-  if a == -1 or b == -1 {
-    missing_parents_share_nothing(chart, a, scale)
-    missing_parents_share_nothing(chart, b, scale)
-  } else if have_same_genes(chart, a, b) {
+  if a >= 0 and b >= 0 and have_same_genes(chart, a, b) {
     same_genes_are_level(chart, a, b)
     units_of_same_genes(chart, a, b, scale)
     units_of_same_genes(chart, b, a, scale)
     units_are_mutual(chart, a0, a1, scale)
-  } else if depth(chart, a) > depth(chart, b) {
-    units_of_later(chart, a, b, scale)
-  } else if depth(chart, b) > depth(chart, a) {
-    units_of_later(chart, b, a, scale)
-  } else {
+  } else if a >= 0 and b >= 0 and depth(chart, a) == depth(chart, b) {
     // Either way round, two steps lead to the same four pairs of parents.
     units_of_later(chart, a, b, scale)
     units_of_later(chart, b, a, scale)
@@ -120,14 +101,7 @@ proof fn units_of_earlier(chart: Chart, a: Int, b: Int, scale: Int) {
   require a == -1 or (fits(chart, a, b, scale) and depth(chart, a) < depth(chart, b))
   claim 2 * units(chart, a, b, scale) == parents_units(chart, b, a, scale)
 
-  if a == -1 {
-    missing_parents_share_nothing(chart, b, scale)
-    missing_parents_share_nothing(chart, parent(chart, b, 0), scale)
-    missing_parents_share_nothing(chart, parent(chart, b, 1), scale)
-  } else {
-    if have_same_genes(chart, b, a) { same_genes_are_level(chart, b, a) }
-    units_of_later(chart, b, a, scale)
-  }
+  if a >= 0 { units_of_later(chart, b, a, scale) }
 }
 
 // On `after`, the second case also holds for whoever is the later on `before`, since that one can't
@@ -143,19 +117,10 @@ proof fn units_in_other_order(before: Chart, after: Chart, a: Int, b: Int, scale
 
   (a0, a1) = (parent(after, a, 0), parent(after, a, 1))
   (b0, b1) = (parent(after, b, 0), parent(after, b, 1))
-  if b == -1 {
-    missing_parents_share_nothing(after, a, scale)
-    missing_parents_share_nothing(after, a0, scale)
-    missing_parents_share_nothing(after, a1, scale)
-  } else if depth(after, a) >= depth(after, b) {
+  if b >= 0 and depth(after, a) >= depth(after, b) {
     units_of_later(after, a, b, scale)
-  } else {
-    parents_are_above(after, a)
-    parents_are_above(after, b)
-    parents_are_above(before, b)
-    prove b0 == parent(before, b, 0) and b1 == parent(before, b, 1)
-    if have_same_genes(before, a, b0) { same_genes_are_level(before, a, b0) }
-    if have_same_genes(before, a, b1) { same_genes_are_level(before, a, b1) }
+  } else if b >= 0 {
+    // Here the definition takes b's parents first, and two steps lead to the same four pairs.
     units_of_earlier(after, a, b, scale)
     units_of_earlier(after, a0, b, scale)
     units_of_earlier(after, a1, b, scale)
@@ -176,21 +141,12 @@ proof fn units_are_kept(before: Chart, after: Chart, a: Int, b: Int, scale: Int)
   claim units(before, a, b, scale) == units(after, a, b, scale)
   decreases if a == -1 or b == -1 { 0 } else { depth(before, a) + depth(before, b) + 1 }
 
-  if a == -1 or b == -1 {
-    missing_parents_share_nothing(before, if a == -1 { b } else { a }, scale)
-    missing_parents_share_nothing(after, if a == -1 { b } else { a }, scale)
-  } else {
+  if a >= 0 and b >= 0 {
     (later, other) = if depth(before, a) >= depth(before, b) { (a, b) } else { (b, a) }
     (first, second) = (parent(before, later, 0), parent(before, later, 1))
     prove first == parent(after, later, 0) and second == parent(after, later, 1)
-    prove have_same_genes(before, later, other) == have_same_genes(after, later, other)
-    parents_are_above(before, later)
-    parents_are_above(after, later)
     units_are_mutual(before, a, b, scale)
-    units_are_mutual(after, a, b, scale)
     if have_same_genes(before, later, other) {
-      same_genes_are_level(before, later, other)
-      same_genes_are_level(after, later, other)
       units_of_same_genes(before, later, other, scale)
       units_of_same_genes(after, later, other, scale)
       units_are_kept(before, after, first, second, scale)
