@@ -18,6 +18,8 @@
 - Siblings and twins are given any birth parents that they lack. Twins have to keep both, so unlink the twins before removing a parent.
 - Nobody has more than two birth parents, and those can't both be male or both be female. Partners and adoptive parents may be of any sex and number.
 - A child's two birth parents become partners, and can't be unlinked while they have that child.
+- A parent who has to be invented is a father, unless the child already has one.
+- Unlinking takes away one link: a parent's if there is one, or else being twins, or else being partners. Twins stay siblings. It's the second of the pair who leaves a set of triplets, or who stops being identical when the two are joined as plain twins.
 - A new child also belongs to the person's partner, if just one could be their parent. With several, select that partner first.
 - Identical twins have the same sex, and count as one person in the fraction. A line can end at the two of them, and goes on past them only if it has an adoption further up, as when one person adopted both.
 - Full siblings are level unless an adoption puts one below the other. Partners are level unless their other links already put them in different generations, as with cousins once removed.

@@ -50,18 +50,32 @@ On an empty chart, press `o` for the family above. Then press ↓ ↓ ↓ Space 
 □ is male, ○ female and ◇ unknown. Brackets and a dashed line mean adoption, a double line joins partners who are related by birth, ∧ marks twins and △ identical twins.
 
 ## How we know that it's right
-**Checked on every change, and when a file is opened:** each child is below all their parents, twins are in one generation, and no two people overlap. It's proved that no chart can exist without passing that check, and that on a chart that passes, nobody is their own ancestor by any mix of birth and adoption.
+**Checked on every change, and when a file is opened:**
+- Each child is below all their parents, twins are in one generation, and no two people overlap.
+- Every link names somebody on the chart, and none is there twice. Nobody has more than two birth parents, and two are a couple who aren't both male or both female.
+- Twins have the same two birth parents, and identical ones the same sex.
 
-**Proved:**
-- The fraction for two people is exactly the one that the tabular method defines, which follows only birth parents and identical twins.
-- That fraction is 0 unless the two have a common ancestor by birth, or go back to identical twins. So no adoption or marriage can create a share.
+It's proved that this check refuses just the charts that break one of those rules, that no chart can exist without passing it, and that on one that passes, nobody is their own ancestor by any mix of birth and adoption.
+
+**Proved, for a family of any size:**
+- The fraction for two people is exactly the one that the tabular method defines. It's the same number whichever of them is selected first.
+- It depends only on birth parents and twins, and not on anybody's generation. Moving, tidying, and making or unlinking an adoption or a couple change no share. It's 0 unless the two have a common ancestor by birth, or go back to identical twins.
+- It equals the sum over the shared lines by birth, with each counted once.
+- The count of shared lines, by birth and by adoption, is exact. Unless Tab has picked out one line, the links and twins that are marked to be lit are those of all the shared lines and no others. src/descent_rules.stet defines a shared line.
+- The share and those lines are always for the current pair on the current chart, and never left over from before a change.
 - Moving and tidying change nobody's links.
+- An accepted join, or a new relative, has the link that was asked for. Nobody loses a parent, a partner or a twin by it, or changes name or sex.
+- A refused change leaves the chart, the cursor, the selection and undo as they were.
+
+These proofs stop at the numbers and links, before they're written or painted. They don't say that a change is accepted, or rule out a panic.
 
 **Only tested:**
-- That the fraction equals the sum over the shared lines, agrees with following a gene through every possible inheritance, and stays the same when all adoptions are removed. Writing it in lowest terms and as a percentage.
-- That the lit lines are all the shared ones and no others, against a search that tries every path.
-- The names of relationships.
-- That a fair change isn't refused, and that partners and siblings are level where they can be.
-- The routing of lines, the keys, undo, saving (with crashes and two copies at once) and the exports.
+- That the fraction agrees with following a gene through every possible inheritance. Writing it in lowest terms and as a percentage.
+- The lines that Tab goes through and the names are made from, against a search that tries every path. The names of relationships.
+- That every fair edit is accepted, adds no link that it shouldn't and keeps identical twins identical, and what unlinking, removing, renaming and setting a sex do. These are compared with a plain set of facts, in src/model.tests.
+- That a move goes where it was asked to, and that partners and siblings are level where they can be.
+- The routing of lines, and that the cells which glow are those along the marked links.
+- The exports. The SVG is read back as shapes, and its symbols, brackets, lines and forks are compared with the chart. No test opens it in a viewer.
+- The keys, which two people they select, undo, and saving (with crashes, failed saves and two copies at once).
 
 test/large.py runs tangled families of 1,000 people, where an edit takes about a tenth of a second. At 10,000, one takes several seconds.
