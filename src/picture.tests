@@ -58,6 +58,20 @@ test "an uncle and his niece are joined by a double line that bends" {
     """
 }
 
+test "a second adoptive parent's line doesn't lead to the other's other children" {
+  expect picture_of("Al ~ Bob; Ada ~ Bob Bea", [0, 1, 3, 3]).text() == """
+            1              2
+     I     □              ○
+           Al            Ada
+           └╌╌╌╌┐ ┌╌╌╌╌╌╌╌┤
+                ├╌┘       ╎
+                ╎1        ╎2
+    II         [□]       [○]
+               Bob       Bea
+
+    """
+}
+
 test "a lit line runs from the parent to the child, and leaves the others alone" {
   links = Map.of_pairs([(Link { child: 2, parent: 1 }, Glow.by_birth)])
   expect picture_of("Al + Ada > Bob Bea", [0, 2, 0, 2]).text(Highlights { links }) == """
