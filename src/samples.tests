@@ -117,9 +117,24 @@ pub fn with_adopting_couples(original: Chart, seed: u64) -> Chart {
   Chart.new(family, original.places)
 }
 
+// Returns the same chart after some of its adopted children have been adopted again, by anybody.
+fn with_later_adoptions(original: Chart, seed: u64) -> Chart {
+  var rng = random.new(seed), family = copy original.family
+  for child in original.family.ids_where(person => not person.adoptive_parents.is_empty()) {
+    for _ in 0..rng.below(3) {
+      parent = rng.below(family.people.size)
+      is_above = original.places[parent].generation < original.places[child].generation
+      if is_above and not family.people[child].has_parent(parent) { family.adopt(child, parent) }
+    }
+  }
+
+  Chart.new(family, original.places)
+}
+
 // Returns a family that has every kind of link, in a random order.
 pub fn untidy_chart(seed: u64, size: Size) -> Chart {
-  shuffled(with_adopting_couples(random_chart(seed, size), seed), seed)
+  adopted = with_later_adoptions(with_adopting_couples(random_chart(seed, size), seed), seed)
+  shuffled(adopted, seed)
 }
 
 // Returns the same family with each generation in a random order, and unevenly spaced.

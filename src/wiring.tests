@@ -1,4 +1,5 @@
 import ./samples { chart_of, untidy_chart }
+import ./tidy
 
 // Returns each step of the wire from one cell to the next, with the upper or left cell first.
 fn steps_of(wire: Wire) -> List<(Point, Point)> {
@@ -32,9 +33,16 @@ fn parents_behind(chart: Chart, wiring: Wiring, wire: Wire) -> List<Id> {
     }
     :birth(link) => chart.family.people[link.child].birth_parents.sorted()
     :identical_twin(id) => chart.family.people[id].birth_parents.sorted()
-    // In a random chart, two people only adopt a child as a couple.
-    :adoption(link) => chart.family.people[link.child].adoptive_parents.sorted()
+    :adoption(link) => match chart.family.people[link.child].adoptive_parents.sorted() {
+      [a, b] if chart.family.are_partners(a, b) => [a, b]
+      else => [link.parent]
+    }
   }
+}
+
+fn adopted_child_of(wire: Wire) -> Id? {
+  :adoption(link) = wire.meaning else return none
+  link.child
 }
 
 test "every link has one wire, from the parent to the child" (seed: u64) {
@@ -60,18 +68,85 @@ test "every link has one wire, from the parent to the child" (seed: u64) {
     == chart.family.couples.map(couple => [couple.first, couple.second][..].sorted()).sorted()
 }
 
-test "lines of different unions share only the stem below a parent of both" (seed: u64) {
+test "lines of different unions share only the stem of a parent or a child of both" (seed: u64) {
   chart = untidy_chart(seed, 20)
   wiring = wire(chart)
-  var users = Map<(Point, Point), List<Id>>()
+  var users = Map<(Point, Point), (List<Id>, Id?)>()
   for each_wire in wiring.wires {
     parents = parents_behind(chart, wiring, each_wire)
+    child = adopted_child_of(each_wire)
     for step in steps_of(each_wire) {
-      others = users.get_or_insert(step, parents)
+      (others, other_child) = users.get_or_insert(step, (parents, child))
       expect others == parents
+        or (child is not none and child == other_child)
         or (step.0.x == step.1.x
           and parents.any(id => others.has(id) and x_of(chart, id) == step.0.x))
     }
+  }
+}
+
+// The lines of descent as a reader sees them, who can't tell one wire from another. Two are joined
+// where either turns, and otherwise only cross. The lines between partners are left out.
+type Tracks {
+  steps: Set<(Point, Point)> = Set(),
+  corners: Set<Point> = Set(),
+  ends: Map<Point, Id> = Map(),
+}
+
+fn tracks_of(wiring: Wiring) -> Tracks {
+  var tracks = Tracks {}, between_partners = Set<(Point, Point)>()
+  for each_wire in wiring.wires {
+    if each_wire.meaning is :couple(_) { between_partners.extend(steps_of(each_wire)) }
+    (:birth(link) | :adoption(link)) = each_wire.meaning else continue
+
+    var points = copy each_wire.points
+    points.dedup()
+    tracks.steps.extend(steps_of(each_wire))
+    tracks.ends[points[points.size - 1]] = link.child
+    for at in 2..points.size {
+      if points[at - 2].x != points[at].x and points[at - 2].y != points[at].y {
+        _ = tracks.corners.add(points[at - 1])
+      }
+    }
+  }
+
+  tracks.steps.retain(step => not between_partners.has(step))
+  tracks
+}
+
+// Returns everybody who's reached from this cell by going down or sideways.
+fn Tracks.people_below(self, start: Point) -> Set<Id> {
+  var people = Set<Id>()
+  var seen = Set<(Point, Bool)>()
+  var waiting: List<(Point, Bool)> = [(start, true)]
+  while waiting.pop() is some((cell, is_falling)) {
+    if not seen.add((cell, is_falling)) { continue }
+    if @ends.get(cell) is some(id) { _ = people.add(id) }
+    if @corners.has(cell) { waiting.push((cell, not is_falling)) }
+
+    (below, right) = (Point { ..cell, y: cell.y + 1 }, Point { ..cell, x: cell.x + 1 })
+    left = Point { ..cell, x: cell.x - 1 }
+    if is_falling and @steps.has((cell, below)) { waiting.push((below, true)) }
+    if not is_falling and @steps.has((cell, right)) { waiting.push((right, false)) }
+    if not is_falling and @steps.has((left, cell)) { waiting.push((left, false)) }
+  }
+
+  people
+}
+
+test "a parent's line leads to their child, and to nobody else's" (seed: u64, is_tidy: Bool) {
+  untidy = untidy_chart(seed, 20)
+  chart = if is_tidy { tidy.tidied(untidy) } else { untidy }
+  wiring = wire(chart)
+  tracks = tracks_of(wiring)
+  for each_wire in wiring.wires {
+    (:birth(link) | :adoption(link)) = each_wire.meaning else continue
+    (top, _) = steps_of(each_wire)
+        .first_where(step => tracks.steps.has(step) and step.0.x == step.1.x)
+      else panic("a line of descent goes down")
+    reached = tracks.people_below(top)
+    expect reached.has(link.child)
+    expect reached.all(child => chart.family.people[child].has_parent(link.parent))
   }
 }
 
