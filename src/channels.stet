@@ -5,7 +5,7 @@
 // as its runs need.
 
 // The kinds of run, in their order from the top of a channel.
-pub type Tier = couples | siblings | twins | identical_twins
+pub type Tier = couples | siblings | twins | identical_twins | later_adoptions
 
 // A row whose number isn't known yet.
 pub type Level = symbols(Size) | names(Size) | run(Size)

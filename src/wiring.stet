@@ -113,24 +113,51 @@ fn Router.is_anyone_within(self, generation: Size, left: Int, right: Int) -> Boo
   row.get(row.partition_point(id => @x(id) < left)) is some(next) and @x(next) <= right
 }
 
-// Reserves the columns in which lines come down to children. None is just right of a chart column,
-// so those are left for `join_nearby_parents`, which has the least choice.
+// No line comes down to a child just right of a chart column. Those are left for
+// `join_nearby_parents`, which has the least choice.
+fn can_be_entry(x: Int) -> Bool { x.floor_mod(column_width) != 1 }
+
+// Reserves the columns in which lines come down to children.
 fn Router.reserve_entries(edit self) {
+  var later_adoptions = List<(Size, Size)>()
   for union in 0..@unions.size {
     for at, child in copy @unions[union].children {
       // A child who has both kinds of parent gets the adoptive line at their bracket.
       is_aside = child.is_adopted and not @chart.family.people[child.id].birth_parents.is_empty()
       entry = @x(child.id) - if is_aside { 1 } else { 0 }
       generation = @generation(child.id)
-      @channels.reserve(generation - 1, entry, :union(union))
       @unions[union].children[at] = Child { ..child, entry, tail: [(entry, :symbols(generation))] }
+
+      // Only another of this child's adoptive parents can have taken the column.
+      if @channels.is_free(generation - 1, entry, :union(union)) {
+        @channels.reserve(generation - 1, entry, :union(union))
+      } else {
+        later_adoptions.push((union, at))
+      }
     }
   }
 
+  for (union, at) in later_adoptions { @move_entry_aside(union, at) }
   for union in 0..@unions.size {
     @fork_twins(union, are_identical: true)
     @fork_twins(union, are_identical: false)
   }
+}
+
+// Gives the line from a further adoptive parent a column of its own, on that parent's side. It
+// joins the first one below every bar, so that it doesn't lead to the other parent's other
+// children.
+fn Router.move_entry_aside(edit self, union: Size, at: Size) {
+  Child { id, entry: taken, .. } = copy @unions[union].children[at]
+  channel = @generation(id) - 1
+  side = if @x(@unions[union].parents[0]) < taken { -1 } else { 1 }
+  entry = nearest(taken + 2 * side, x => can_be_entry(x) and @channels.is_free(channel, x, :nobody))
+  @channels.reserve(channel, entry, :union(union))
+
+  run = @channels.add_run(channel, :later_adoptions, entry, [taken])
+  edit child = @unions[union].children[at]
+  child.tail = [(entry, run), (taken, run)] + child.tail
+  child.entry = entry
 }
 
 // Gathers the entries of each set of twins into one.
@@ -149,7 +176,7 @@ fn Router.fork_twins(edit self, union: Size, are_identical: Bool) {
 
     channel = @generation(@unions[union].children[members[0]].id) - 1
     apex = nearest(middle(left, right), x => {
-      x.floor_mod(column_width) != 1 and (entries.has(x) or @channels.is_free(channel, x, :nobody))
+      can_be_entry(x) and (entries.has(x) or @channels.is_free(channel, x, :nobody))
     })
 
     @channels.reserve(channel, apex, :union(union))
