@@ -72,6 +72,25 @@ test "a second adoptive parent's line doesn't lead to the other's other children
     """
 }
 
+test "the line to a grandchild whom the couple adopted doesn't pass through their twins' fork" {
+  picture = picture_of("Al + Ada > Bob Bea; Bob ^ Bea; Bea > Cy; Al + Ada ~ Cy", [0, 2, 0, 2, 2])
+  expect picture.text() == """
+             1         2
+      I     □────┬────○
+            Al   │   Ada
+                 ├┐
+            ┌────∧╎───┐
+            │1    ╎   │2
+     II     □     ╎   ○
+           Bob    ╎  Bea
+                  └╌╌┐│
+                     ╎│1
+    III              [□]
+                      Cy
+
+    """
+}
+
 test "a lit line runs from the parent to the child, and leaves the others alone" {
   links = Map.of_pairs([(Link { child: 2, parent: 1 }, Glow.by_birth)])
   expect picture_of("Al + Ada > Bob Bea", [0, 2, 0, 2]).text(Highlights { links }) == """
