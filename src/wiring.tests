@@ -1,4 +1,4 @@
-import ./samples { chart_of, untidy_chart }
+import ./samples { chart_of, shuffled, untidy_chart }
 import ./tidy
 
 // Returns each step of the wire from one cell to the next, with the upper or left cell first.
@@ -147,6 +147,32 @@ test "a parent's line leads to their child, and to nobody else's" (seed: u64, is
     reached = tracks.people_below(top)
     expect reached.has(link.child)
     expect reached.all(child => chart.family.people[child].has_parent(link.parent))
+  }
+}
+
+fn expect_forks_lead_to_twins(chart: Chart) {
+  wiring = wire(chart)
+  tracks = tracks_of(wiring)
+  for fork in wiring.forks {
+    reached = tracks.people_below(fork.at)
+    first = chart.family.people[reached.keys()[0]]
+    twins = chart.family.ids_where(other => {
+      if fork.are_identical { other.is_identical_to(first) } else { other.is_born_with(first) }
+    })
+
+    expect reached == Set.of(twins)
+  }
+}
+
+test "a fork leads to one set of twins, and to nobody else" (seed: u64) {
+  // Random charts seldom have a couple with twins in one generation and children in others.
+  spread_out = chart_of(
+    "Al + Ada > Bob Bea Cy Dan Ed; Bob ^ Bea; Cy = Dan; Bea ~ Cy; Dan ~ Ed; Ed > Fin; Al + Ada ~ Fin"
+  )
+
+  for untidy in [untidy_chart(seed, 20), shuffled(spread_out, seed)] {
+    expect_forks_lead_to_twins(untidy)
+    expect_forks_lead_to_twins(tidy.tidied(untidy))
   }
 }
 
