@@ -293,7 +293,8 @@ fn Router.join_children(edit self, union: Size) {
   if children.is_empty() { return }
 
   first = @channel_below(union)
-  sibships = children.group_by(child => @generation(child.id) - 1)
+  sibships =
+    children.sorted_by(child => @generation(child.id)).group_by(child => @generation(child.id) - 1)
   var lanes = Map<Size, Int>(), ends = List<Int>()
   for channel, sibship in sibships {
     if channel == first {
@@ -301,6 +302,11 @@ fn Router.join_children(edit self, union: Size) {
     } else {
       lanes[channel] = @reserve_lane(first, channel, drop, :union(union))
       ends.push(lanes[channel])
+    }
+
+    // A lane to a later generation mustn't run down one of these lines, or through a fork in it.
+    for (x, _) in sibship.flat_map(child => copy child.tail) {
+      @channels.reserve(channel, x, :nobody)
     }
   }
 
