@@ -1,10 +1,10 @@
 #!/usr/bin/env python3
-"""Keeps a chart behind a symbolic link. The limits in package.stet bind only the built program."""
+"""Names charts in many ways. The limits in package.stet bind only the built program."""
 import fcntl, json, os, pty, struct, subprocess, termios
 
 
 def run(arguments, keys):
-    """Types the keys once the program has drawn something, and returns all that it wrote."""
+    """Types the keys once the program has drawn something, and expects it to succeed."""
     terminal, child_end = pty.openpty()
     fcntl.ioctl(child_end, termios.TIOCSWINSZ, struct.pack("HHHH", 24, 80, 0, 0))
     child = subprocess.Popen(
@@ -23,17 +23,32 @@ def run(arguments, keys):
     except OSError:
         pass
     assert child.wait() == 0, output.decode()
-    return output.decode()
 
 
-def expect_kept(arguments, real_file):
+def expect_kept(arguments, real_file, export):
     run(arguments, "nfq")
-    run(arguments, "nmq")
+    run(arguments, "nmeq")
     with open(real_file) as file:
         assert [person["name"] for person in json.load(file)["family"]["people"]] == ["Ada", "Abel"]
+    assert os.path.isfile(f"work/{export}.txt") and os.path.isfile(f"work/{export}.svg")
 
 
 os.mkdir("work")
 os.mkdir("elsewhere")
 os.symlink("../elsewhere", "work/lessons")
-expect_kept(["lessons/smiths.json"], "elsewhere/smiths.json")
+os.symlink("../elsewhere/linked.json", "work/link.json")
+os.symlink("../elsewhere/default.json", "work/family.json")
+
+# However the chart is named, it's kept where the name leads.
+expect_kept(["lessons/smiths.json"], "elsewhere/smiths.json", "smiths.chart")
+expect_kept(["link.json"], "elsewhere/linked.json", "link.chart")
+expect_kept([], "elsewhere/default.json", "family.chart")
+expect_kept(["../elsewhere/a b.json"], "elsewhere/a b.json", "a b.chart")
+expect_kept([os.path.abspath("elsewhere/plain")], "elsewhere/plain", "plain.chart")
+expect_kept([".hidden.json"], "work/.hidden.json", ".hidden.chart")
+
+# The trainee didn't name the exports, so a link that's in the place of one isn't followed.
+os.symlink("../elsewhere/smiths.json", "work/planted.chart.txt")
+run(["planted.json"], "nfeq")
+with open("elsewhere/smiths.json") as file:
+    assert len(json.load(file)["family"]["people"]) == 2
