@@ -178,6 +178,14 @@ test "somebody who steps aside for a move comes back, and Esc cancels it" {
   expect state.chart() == before
 }
 
+test "somebody who steps aside for a move from another generation comes back too" {
+  var state = app_of("Al > Bob Bea; Cy")
+  expect state.chart().places.map(place => Int(place.column)) == [1, 0, 2, 3]
+
+  _ = type_into(edit state, "{right}m{down}{right.repeat(5)}\r")
+  expect state.chart().places.map(place => Int(place.column)) == [1, 0, 2, 8]
+}
+
 test "only somebody who isn't linked to the rest can change generation" {
   expect screen_after("{right}m{down}\r", app_of("Al > Bob; Cy")).contains("II-2 Cy")
   expect screen_after("{down}m{up}", app_of("Al > Bob"))
