@@ -1,7 +1,8 @@
 // A Session runs the view with no terminal.
 import extra/tui { Frame }
 import ./example
-import ./samples { chart_of }
+import ./samples { chart_of, shuffled }
+import ./strokes { Direction }
 import ./tidy
 
 const up = "\x1b[A"
@@ -9,6 +10,13 @@ const down = "\x1b[B"
 const right = "\x1b[C"
 const left = "\x1b[D"
 const escape = "\x1b"
+
+table arrow(way: Direction) -> Str {
+  :up    => up
+  :down  => down
+  :right => right
+  :left  => left
+}
 
 fn type_into(edit state: App, typed: Str, size: (Int, Int) = (80, 24)) -> Frame {
   var session = ui.Session.new(size)
@@ -184,6 +192,32 @@ test "somebody who steps aside for a move from another generation comes back too
 
   _ = type_into(edit state, "{right}m{down}{right.repeat(5)}\r")
   expect state.chart().places.map(place => Int(place.column)) == [1, 0, 2, 8]
+}
+
+test "after any move, somebody else has left their column only if it's taken" (
+  seed: u64,
+  takes_branch: Bool,
+  walk: [Direction; 3],
+  path: [Direction; 8],
+) {
+  before = shuffled(chart_of("Al + Ada > Bob Bea; Bea > Cy; Dan > Eva Fin; Gus; Hia + Ian"), seed)
+  var state = App.new(before)
+  _ = type_into(
+    edit state,
+    walk.map(way => arrow(way)).join("") + if takes_branch { "m" } else { "M" },
+  )
+  :moving(move) = copy state.mode else panic("m begins a move")
+  _ = type_into(edit state, path.map(way => arrow(way)).join("") + "\r")
+
+  places = state.chart().places
+  for id, was in before.places {
+    if move.group.has(id) or places[id].column == was.column { continue }
+    expect places.any(other => {
+      other != places[id]
+        and other.generation == places[id].generation
+        and (other.column - was.column).abs() < 2
+    })
+  }
 }
 
 test "only somebody who isn't linked to the rest can change generation" {
