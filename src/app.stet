@@ -224,7 +224,7 @@ pub fn App.step_move(edit self, columns: Int, generations: Int) {
     generations: current.generations + generations,
   }
 
-  moved = moving.slide(moving.lift(next.start, @cursor, next.generations), next.group, next.columns)
+  moved = moving.shift(next.start, next.group, next.columns, next.generations)
   if moved == @chart() {
     return @warn("Generations follow from the links, so this one can't go further.")
   }

@@ -236,6 +236,6 @@ fn arranged(
   family.check()
 
   seated = placing.place_newcomers(family, places, newcomers)
-  changed = Chart.new(family, moving.without_overlaps(seated, Set.of(newcomers)))
+  changed = Chart.new(family, moving.without_overlaps(seated, [Set.of(newcomers)]))
   if stays_tidy { tidy.tidied(changed) } else { changed }
 }

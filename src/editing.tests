@@ -50,7 +50,7 @@ test "two families that are joined don't get shuffled together" {
 }
 
 test "a chart that was arranged by hand stays as it is" {
-  by_hand = moving.slide(tidy_chart("Al + Ada > Bob"), Set.of([Id(2)]), 7)
+  by_hand = moving.shift(tidy_chart("Al + Ada > Bob"), Set.of([Id(2)]), 7)
   expect with_relative(by_hand, "Bob", :partner, :female).places[..3] == by_hand.places
 }
 
@@ -111,8 +111,9 @@ fn apply(before: Chart, step: Step) -> Chart {
     :rename(id) => rename(before, id % size, "Renamed")
     :tidy => tidy.tidied(before)
     :slide(id, columns) =>
-      moving.slide(before, moving.branch_of(before.family, id % size), columns % 8)
-    :lift(id, is_down) => moving.lift(before, id % size, if is_down { 1 } else { -1 })
+      moving.shift(before, moving.branch_of(before.family, id % size), columns % 8)
+    :lift(id, is_down) =>
+      moving.shift(before, Set.of([Id(id % size)]), 0, if is_down { 1 } else { -1 })
   }
 }
 

@@ -7,7 +7,7 @@ import ./relatedness { keeps_shares, shares_follow_from_births }
 
 // Returns the person, their descendants, and any partner of those who has no parents on the chart.
 pub fn branch_of(family: Family, root: Id) -> Set<Id> {
-  var branch = reached_from(root, family.children())
+  var branch = reached_from([root], family.children())
   for id in branch.keys() {
     for partner in family.partners_of(id) {
       if family.people[partner].parents().is_empty() { _ = branch.add(partner) }
@@ -18,10 +18,10 @@ pub fn branch_of(family: Family, root: Id) -> Set<Id> {
 }
 
 // Returns everybody whom any chain of links joins to this person.
-pub fn relatives_of(family: Family, id: Id) -> Set<Id> { reached_from(id, family.neighbors()) }
+pub fn relatives_of(family: Family, id: Id) -> Set<Id> { reached_from([id], family.neighbors()) }
 
-fn reached_from(start: Id, next: [List<Id>]) -> Set<Id> {
-  var reached = Set<Id>(), waiting: List<Id> = [start]
+fn reached_from(starts: [Id], next: [List<Id>]) -> Set<Id> {
+  var reached = Set<Id>(), waiting = copy starts
   while waiting.pop() is some(id) {
     if reached.add(id) { waiting.extend(next[id]) }
   }
@@ -29,47 +29,36 @@ fn reached_from(start: Id, next: [List<Id>]) -> Set<Id> {
   reached
 }
 
-// Moves a group sideways, keeping its shape. Anybody who's in the way steps aside.
-pub fn slide(original: Chart, group: Set<Id>, columns: Int) -> Chart {
+// Moves a group sideways, keeping its shape, and up or down by `steps` generations. All their
+// relatives change generation too, so that only shifts them against people whom they aren't joined
+// to. Anybody who's in the way where they end up steps aside.
+pub fn shift(original: Chart, group: Set<Id>, columns: Int, steps: Int = 0) -> Chart {
   claim if succeeds { result.family == original.family }
   claim if succeeds { keeps_shares(original, result) } by {
     shares_follow_from_births(original, result)
   }
 
-  var places = copy original.places
-  for id in group {
-    places[id] = place_at(places[id].generation, places[id].column + columns)
-  }
-
-  Chart.new(original.family, without_overlaps(places, group))
-}
-
-// Moves a person up or down by whole generations. All their relatives go too, so it only shifts
-// them against people whom they aren't joined to.
-pub fn lift(original: Chart, id: Id, steps: Int) -> Chart {
-  claim if succeeds { result.family == original.family }
-  claim if succeeds { keeps_shares(original, result) } by {
-    shares_follow_from_births(original, result)
-  }
-
-  group = relatives_of(original.family, id)
+  relatives = reached_from(group.keys(), original.family.neighbors())
   var levels = original.places.map(place => Int(place.generation))
-  for member in group { levels[member] += steps }
+  for id in relatives { levels[id] += steps }
 
-  var places = copy original.places
-  for member, generation in generations.without_gaps(levels) {
-    places[member].generation = generation
+  var places = List<Place>()
+  for id, generation in generations.without_gaps(levels) {
+    column = original.places[id].column + if group.has(id) { columns } else { 0 }
+    places.push(place_at(generation, column))
   }
 
-  Chart.new(original.family, without_overlaps(places, group))
+  Chart.new(original.family, without_overlaps(places, [group, relatives]))
 }
 
-// Gives each person who overlaps another the nearest free place in their generation. Those in
-// `favored` choose first.
-pub fn without_overlaps(wanted: [Place], favored: Set<Id>) -> List<Place> {
+// Gives each person who overlaps another the nearest free place in their generation. Those in the
+// `favored` sets choose first, in that order.
+pub fn without_overlaps(wanted: [Place], favored: [Set<Id>]) -> List<Place> {
   ids = List
     .filled_by(wanted.size, id => Id(id))
-    .sorted_by(id => (not favored.has(id), Int(wanted[id].column)))
+    .sorted_by(
+      id => (favored.find_where(set => set.has(id)) else favored.size, Int(wanted[id].column))
+    )
   var places = copy wanted, blocked = Set<(Size, Int)>(), displaced = List<Id>()
   for id in ids {
     if blocked.has((wanted[id].generation, wanted[id].column)) {

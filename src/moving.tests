@@ -12,7 +12,7 @@ test "a branch has descendants and those who married in, but not another family'
 
 test "sliding past a sister swaps the two" {
   before = chart_of("Al > Bob Bea Cy")
-  expect rows_of(slide(before, Set.of([Id(1)]), 2).places)[1] == [2, 1, 3]
+  expect rows_of(shift(before, Set.of([Id(1)]), 2).places)[1] == [2, 1, 3]
 }
 
 test "a branch keeps its shape, and nobody changes generation" (
@@ -22,7 +22,7 @@ test "a branch keeps its shape, and nobody changes generation" (
 ) {
   before = shuffled(random_chart(seed, 14), seed)
   branch = branch_of(before.family, root)
-  after = slide(before, branch, columns)
+  after = shift(before, branch, columns)
   for id, place in before.places {
     expect after.places[id].generation == place.generation
     if branch.has(id) { expect after.places[id].column == place.column + columns }
@@ -30,11 +30,11 @@ test "a branch keeps its shape, and nobody changes generation" (
 }
 
 test "nobody slides off the edge" {
-  expect slide(chart_of("Al"), Set.of([Id(0)]), 100_001) fails family.Refusal.off_the_edge
+  expect shift(chart_of("Al"), Set.of([Id(0)]), 100_001) fails family.Refusal.off_the_edge
 }
 
 test "a whole family moves up or down beside a stranger" {
   before = chart_of("Al > Bob; Cy")
-  expect rows_of(lift(before, 2, 1).places) == [[0], [1, 2]]
-  expect rows_of(lift(before, 1, 5).places) == [[2], [0], [1]]
+  expect rows_of(shift(before, Set.of([Id(2)]), 0, steps: 1).places) == [[0], [1, 2]]
+  expect rows_of(shift(before, Set.of([Id(1)]), 0, steps: 5).places) == [[2], [0], [1]]
 }

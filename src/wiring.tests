@@ -180,7 +180,7 @@ test "a fork leads to one set of twins, and to nobody else" (seed: u64) {
 test "a line to a lower generation misses a fork that hangs from another fork" {
   family = "Al + Ada > Bob Ben Bea; Bob = Ben; Bob ^ Bea; Bea > Cy; Al + Ada ~ Cy"
   start = tidy.tidied(chart_of(family))
-  expect_forks_lead_to_twins(moving.slide(start, Set.of([Id(0), 1]), each(-3..=3)))
+  expect_forks_lead_to_twins(moving.shift(start, Set.of([Id(0), 1]), each(-3..=3)))
 }
 
 test "no line passes through a name" (seed: u64) {
