@@ -54,6 +54,25 @@ test "a chart that was arranged by hand stays as it is" {
   expect with_relative(by_hand, "Bob", :partner, :female).places[..3] == by_hand.places
 }
 
+test "a new stranger doesn't change the generations that a join has just settled" {
+  var current = tidy_chart("Al; Bob; Cy; Dan; Ed; Fin; Gus")
+  for (child, parent, is_adopted) in [
+    ("Gus", "Bob", false),
+    ("Fin", "Al", false),
+    ("Fin", "Dan", true),
+    ("Cy", "Ed", false),
+    ("Ed", "Bob", false),
+    ("Dan", "Ed", true),
+    ("Gus", "Al", true),
+    ("Cy", "Al", true),
+  ] {
+    family = copy current.family
+    current = join(current, id_of(family, child), child_relation(is_adopted), id_of(family, parent))
+  }
+
+  expect generations_of(add_stranger(current, :male, 0))[..7] == generations_of(current)
+}
+
 test "a link that would make somebody their own ancestor is refused" {
   line = tidy_chart("Al > Bob; Bob ~ Cy")
   expect join(line, 0, each(Relation.child, :adopted_child), each(0..3)) fails Refusal.own_ancestor
