@@ -1,6 +1,6 @@
 import ./chart { rows_of }
 import ./model { Model, Refused, model_of }
-import ./samples { chart_of, id_of, untidy_chart }
+import ./samples { chart_of, id_of, random_chart, untidy_chart }
 
 // Lists the names from left to right, with a slash between generations.
 fn rows(drawn: Chart) -> Text {
@@ -71,6 +71,25 @@ test "a new stranger doesn't change the generations that a join has just settled
   }
 
   expect generations_of(add_stranger(current, :male, 0))[..7] == generations_of(current)
+}
+
+fn expect_generations_kept(before: Chart, after: Chart) {
+  size = before.places.size
+  added_on_top = after.places[0].generation - before.places[0].generation
+  expect generations_of(after)[..size] == generations_of(before).map(level => level + added_on_top)
+  expect added_on_top == 0 or rows_of(after.places)[0].all(id => id >= size)
+}
+
+test "a new person changes nobody's generation, except by adding one at the top" (
+  seed: u64,
+  anchor: Pick,
+  relation: Relation,
+) {
+  before = random_chart(seed, 40)
+  expect_generations_kept(before, add_stranger(before, :unknown, 0))
+  if relation is not :parent or before.family.people[anchor].birth_parents.size < 2 {
+    expect_generations_kept(before, add_relative(before, anchor, relation, :unknown))
+  }
 }
 
 test "a link that would make somebody their own ancestor is refused" {

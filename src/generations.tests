@@ -1,4 +1,4 @@
-import ./samples { family_of }
+import ./samples { family_of, random_chart }
 
 // Lists the names in each generation, with a slash between generations.
 fn rows(statements: Str) -> Text {
@@ -29,6 +29,15 @@ test "nobody can be their own ancestor" {
 
 test "a twin can't descend from the other twin" {
   expect rows("Al ^ Bob; Al ~ Bob") fails Refusal.twins_not_level
+}
+
+test "wherever people start, levelling them a second time moves nobody" (
+  seed: u64,
+  start: [u8; 24],
+) {
+  family = random_chart(seed, 24).family
+  settled = level(family, start.map(generation => Int(generation)))
+  expect level(family, settled) == settled
 }
 
 expect without_gaps([7, -2, 7, Int.max_value()]) == [1, 0, 1, 2]
