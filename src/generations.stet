@@ -9,8 +9,18 @@ import ./spacing { Spacing }
 // 2. A child is just one generation below each birth parent.
 // 3. Partners are level.
 // 4. A child is just one generation below each adoptive parent.
+//
+// Levelling the result again changes nothing, so an edit that doesn't affect it leaves it alone.
 pub fn level(family: Family, current: [Int]) -> List<Int> {
-  var spacing = Spacing.new(without_gaps(current))
+  // A pass takes people in the order that it finds them, which it may then change. The first answer
+  // that comes up twice is one that leads back to itself.
+  var levels = without_gaps(current), seen = Set<List<Int>>()
+  while seen.add(levels) { levels = level_once(family, levels) }
+  levels
+}
+
+fn level_once(family: Family, current: [Int]) -> List<Int> {
+  var spacing = Spacing.new(copy current)
   for child, person in family.people {
     for parent in person.parents() {
       if not spacing.keep_after(parent, child, 1) { fail Refusal.own_ancestor }
