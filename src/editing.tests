@@ -92,6 +92,11 @@ test "a new person changes nobody's generation, except by adding one at the top"
   }
 }
 
+test "a new sibling of somebody whom their sister adopted doesn't pull the family down" {
+  expect rows(with_relative(tidy_chart("Al + Ada > Bea Cy; Bea ~ Cy; Dan"), "Cy", :sibling, :male))
+    == "Al Ada Dan / Bea Abel / Cy"
+}
+
 test "a link that would make somebody their own ancestor is refused" {
   line = tidy_chart("Al > Bob; Bob ~ Cy")
   expect join(line, 0, each(Relation.child, :adopted_child), each(0..3)) fails Refusal.own_ancestor
