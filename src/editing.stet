@@ -91,9 +91,20 @@ pub fn add_relative(
   link(edit family, id, relation, anchor)
   if other_parent is some(parent) { link(edit family, id, relation, parent) }
 
-  levels.push(levels[anchor] + relation.descent)
+  // Levelling only moves people down, so a sibling who began too low would sink the whole family.
+  start = if relation is :sibling { highest_sibling(original, anchor) } else { anchor }
+  levels.push(levels[start] + relation.descent)
   levels.grow_to(family.people.size, levels[anchor] - 1)
   settle(original, family, levels, ids_from(id + 1, family) + [id])
+}
+
+// Returns whoever is highest on the chart of the person and their full siblings.
+fn highest_sibling(original: Chart, id: Id) -> Id {
+  parents = original.family.people[id].birth_parents.sorted()
+  siblings = original.family.ids_where(
+    other => parents.size == 2 and other.birth_parents.sorted() == parents
+  )
+  siblings.min_by(sibling => original.places[sibling].generation) else id
 }
 
 // Makes `relative` that relation of `anchor`. Siblings and twins are given any parents they lack.
