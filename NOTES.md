@@ -3,6 +3,9 @@
 ## Open questions about the spec
 - **Which fraction is "relatedness"?** Wright's coefficient divides by a square root when either person's own parents are related, so it isn't always a fraction. The program gives the sum over shared lines without that division (twice the kinship coefficient). The two agree whenever neither person is inbred. The sum can pass 1, as for identical twins born to cousins (17/16). It's then shown as it is, with a remark, and isn't cut down to 100%.
 - **May partners come from different generations?** An uncle and a niece can't be level with each other and with their own siblings. The program allows the couple, keeps each in their own generation and bends the line between them.
+- **Are two children of a lone parent half siblings?** A parent who isn't on the chart counts as a stranger to everybody, so they're named as half siblings and share 1/4, though they hang from one bar as full siblings do. The alternative is to assume one missing parent for both, and give 1/2.
+- **May a couple's line branch from a lone parent's?** If partners aren't side by side, their line leaves from below their names, as does the line to a child who belongs to just one of them. The two share that stem, so a trainee could take the child for the couple's. The alternative is a separate line, with one more bend and often a crossing.
+- **Should quitting notice that the file has gone?** If it's deleted or replaced after the last edit, the program quits without a word, and the chart on the screen isn't kept anywhere. The alternative is to save or print it again, even though somebody meant to delete it.
 
 ## Rules that must always hold
 1. Nobody can become their own ancestor, by birth, by adoption or by a mix of the two.
@@ -14,7 +17,6 @@
 7. A trainee's work isn't lost. A refused change alters nothing, and a file that can't be read is left alone.
 
 ## Other rules that a user would notice
-- A parent who isn't on the chart counts as a stranger to everybody, so two children of a lone parent are half siblings.
 - Siblings and twins are given any birth parents that they lack. Twins have to keep both, so unlink the twins before removing a parent.
 - Nobody has more than two birth parents, and those can't both be male or both be female. Partners and adoptive parents may be of any sex and number.
 - A child's two birth parents become partners, and can't be unlinked while they have that child.
@@ -23,11 +25,13 @@
 - A new child also belongs to the person's partner, if just one could be their parent. With several, select that partner first.
 - Identical twins have the same sex, and count as one person in the fraction. A line can end at the two of them, and goes on past them only if it has an adoption further up, as when one person adopted both.
 - Full siblings are level unless an adoption puts one below the other. Partners are level unless their other links already put them in different generations, as with cousins once removed.
+- A new person changes nobody's generation, except by adding one at the top, or as a child whose two parents can be brought level.
+- A couple who are a child's only adoptive parents share a line. Otherwise each adoptive parent has their own, and those meet just above the child.
 - A branch is a person, their descendants by birth or adoption, and any partner of those who has no parents on the chart. Moving up or down takes everybody who's linked to the person.
 - A tidy chart is tidied again after each edit. Once somebody has been moved by hand, people move only to make room, until `t` is pressed.
 - Every shared line is lit and counted. Tab and the names of the relationship use the nearest 200 by birth and 200 by adoption, and at most four names are shown.
-- The text below the chart is cut off at nine rows, which only a family of hundreds of generations fills on an ordinary screen.
+- The text below the chart is cut off at nine rows, which on an ordinary screen takes a line of some 50 links, or a fraction of hundreds of digits.
 - A name of more than seven columns is shortened on the chart, and given in full below it and in the exports. A name can't be blank or hold control characters.
-- An export replaces the last one of the same name, and doesn't show the selection.
+- An export replaces the last one of the same name, and doesn't show the selection. It's refused if that name is a link to another folder, though the chart itself may be behind one.
 - A chart reaches 100,000 columns each way, and neighbors are two columns apart.
 - If another program changes the file, it isn't overwritten. A chart that still can't be saved at the end is printed as JSON, and the exit code is 1. Undo doesn't outlast a run.
