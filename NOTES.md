@@ -1,9 +1,6 @@
 # Notes
 
 ## Open questions about the spec
-- **Which fraction is "relatedness"?** Wright's coefficient divides by a square root when either person's own parents are related, so it isn't always a fraction. The program gives the sum over shared lines without that division (twice the kinship coefficient). The two agree whenever neither person is inbred. The sum can pass 1, as for identical twins born to cousins (17/16). It's then shown as it is, with a remark, and isn't cut down to 100%.
-- **May partners come from different generations?** An uncle and a niece can't be level with each other and with their own siblings. The program allows the couple, keeps each in their own generation and bends the line between them.
-- **Are two children of a lone parent half siblings?** A parent who isn't on the chart counts as a stranger to everybody, so they're named as half siblings and share 1/4, though they hang from one bar as full siblings do. The alternative is to assume one missing parent for both, and give 1/2.
 - **May a couple's line branch from a lone parent's?** If partners aren't side by side, their line leaves from below their names, as does the line to a child who belongs to just one of them. The two share that stem, so a trainee could take the child for the couple's. The alternative is a separate line, with one more bend and often a crossing.
 - **Should quitting notice that the file has gone?** If it's deleted or replaced after the last edit, the program quits without a word, and the chart on the screen isn't kept anywhere. The alternative is to save or print it again, even though somebody meant to delete it.
 
@@ -23,7 +20,11 @@
 - A parent who has to be invented is a father, unless the child already has one.
 - Unlinking takes away one link: a parent's if there is one, or else being twins, or else being partners. Twins stay siblings. It's the second of the pair who leaves a set of triplets, or who stops being identical when the two are joined as plain twins.
 - A new child also belongs to the person's partner, if just one could be their parent. With several, select that partner first.
+- The share is the sum over shared lines, which is twice the kinship coefficient. It's Wright's coefficient whenever neither person is inbred. It can pass 1, as for identical twins born to cousins (17/16), and is then shown as it is, with a remark.
+- A parent who isn't on the chart counts as a stranger to everybody. So two children of a lone parent are half siblings who share 1/4, though they hang from one bar.
+- A sentence after the share says so, once, when a name by birth that's shown has "half" in it and either of the half siblings that it comes from has just one birth parent. A name that goes through an adoption or a couple, such as "half-brother's partner", doesn't get it.
 - Identical twins have the same sex, and count as one person in the fraction. A line can end at the two of them, and goes on past them only if it has an adoption further up, as when one person adopted both.
+- Partners may come from different generations, as an uncle and a niece do. Each stays in their own, and the line between them bends.
 - Full siblings are level unless an adoption puts one below the other. Partners are level unless their other links already put them in different generations, as with cousins once removed.
 - A new person changes nobody's generation, except by adding one at the top, or as a child whose two parents can be brought level.
 - A couple who are a child's only adoptive parents share a line. Otherwise each adoptive parent has their own, and those meet just above the child.
