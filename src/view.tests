@@ -158,6 +158,77 @@ test "cousins who marry get a double line, and their children share more" {
   expect screen.contains("sister, and also double second cousin.")
 }
 
+// Expects these rows of the chart, both on the screen and in the text export. They're
+// compared without the generation numbers, and wherever the chart is centered.
+fn expect_drawn(edit state: App, rows: Str) {
+  margin = state.picture.margin()
+  wanted = rows.lines().map(row => Text(row.trim())).join("\n")
+  for drawing in [type_into(edit state, "", (80, 32)).text(), export.as_text(state.picture)] {
+    shown = drawing.lines().map(row => Text(row.trim_prefix(row.first_bytes(margin)).trim()))
+    expect shown.join("\n").contains(wanted)
+  }
+}
+
+// Opens the example, and gives Emil a child called Leo by these keys. Emil is then selected.
+fn with_leo(keys_to_add: Str) -> App {
+  var state = App.new(Chart.empty())
+  _ = type_into(edit state, "o{down}{down}{left}{left}{keys_to_add}{down}{left}{left}rLeo\r{up} ")
+  state
+}
+
+test "a stepchild hangs from his father alone, and the couple's child from their line" {
+  var state = with_leo("acm")
+  _ = type_into(edit state, "{right.repeat(3)}jr{escape}")
+  expect_drawn(edit state, """
+       Emil      Finn  │   Gita      Ivy
+        │└─────────────│──────────────┘
+        │         ┌────┴────┐
+        │1        │2        │3
+        □         ○         □
+       Leo       Jade      Kofi
+    """)
+
+  _ = type_into(edit state, "acf{down}rMia\r")
+  expect_drawn(edit state, """
+       Emil      Finn  │   Gita      Ivy
+        │└─────────────│┬─────────────┘
+        │              │└─────────────┐
+        │         ┌────┴────┐         │
+        │1        │2        │3        │4
+        □         ○         □         ○
+       Leo       Jade      Kofi      Mia
+    """)
+}
+
+test "an adopted son's line doesn't join his father's line to a partner, where it bends down" {
+  var state = with_leo("adm")
+  _ = type_into(edit state, "{down}{right}jr{escape}")
+  expect_drawn(edit state, """
+       Emil      Finn  │   Gita      Ivy
+        ╎╘══╕          │
+        ╎   │     ┌────┴────┐
+        ╎1  │     │2        │3
+       [□]  │     ○         □
+       Leo  │    Jade      Kofi
+            ╘═════╛
+    """)
+}
+
+test "a son's line joins none of his mother's four partners, and is lit alone" {
+  var state = App.new(Chart.empty())
+  frame = type_into(edit state, "nfacm{"arm".repeat(4)} {down}")
+  expect lit_text(frame, :by_birth) == "┃ ┃ ┃ ┃"
+
+  _ = type_into(edit state, escape)
+  expect_drawn(edit state, """
+    Ben       Dev       Emil      Ada       Carl
+     │         └──────────────────┤│
+     └────────────────────────────┘│
+                                   │
+                                   │1
+    """)
+}
+
 test "a grandfather can't be made his grandson's child" {
   screen = screen_after("{down}{down} {up}{up}j{each("c", "d")}", app_of(cousins))
   expect screen.contains("Nobody can be their own ancestor.") and screen.contains("grandfather")
