@@ -1,6 +1,8 @@
 import ./chart { Column, Place }
 import ./descent
-import ./samples { chart_of, untidy_chart }
+import ./family { Couple }
+import ./samples { chart_of, untidy_chart, with_more_partners }
+import ./tidy
 
 fn picture_of(statements: Str, columns: [Column]) -> Picture {
   chart = chart_of(statements)
@@ -162,6 +164,106 @@ test "the cells that glow are just those along the lit lines" (seed: u64, kind: 
         == (wires.any(wire => passes_through(wire, cell)) and not covered.has(cell))
     }
   }
+}
+
+// A cell, and a way out of it.
+type Exit = (Point, Direction)
+
+fn next_to(cell: Point, way: Direction) -> Point {
+  Point { x: cell.x + way.dx, y: cell.y + way.dy }
+}
+
+fn exits_along(wire: Wire) -> List<Exit> {
+  var exits = List<Exit>(), cell = wire.points[0]
+  for corner in wire.points {
+    while Direction.all.first_where(
+      way => (way.dx, way.dy) == ((corner.x - cell.x).sign(), (corner.y - cell.y).sign())
+    ) is some(way) {
+      exits.push((cell, way))
+      cell = next_to(cell, way)
+      exits.push((cell, way.opposite()))
+    }
+  }
+
+  exits
+}
+
+// The strokes that the screen and both exports are made from, and which of them are between
+// partners. A symbol hides the strokes in its cell.
+type Drawing { cells: Map<Point, Cell>, couples: Map<Exit, List<Couple>> = Map() }
+
+fn drawing_of(picture: Picture) -> Drawing {
+  people = List.filled_by(picture.numbers.size, id => picture.point_of(id))
+  var drawing = Drawing { cells: picture.cells_in(picture.area(), Highlights {}) }
+  drawing.cells.retain((cell, _) => not people.has(cell))
+  for wire in picture.wiring.wires.filter(wire => wire.meaning is :couple(_)) {
+    partners = [wire.points[0], wire.points[wire.points.size - 1]].map(end => {
+      people.find_where(at => (end.x - at.x).abs() <= 1 and 0 <= end.y - at.y <= 1)
+        else panic("a line between partners ends at each of them")
+    })
+
+    for exit in exits_along(wire) {
+      drawing.couples.get_or_insert(exit, []).push(Couple.of(partners[0], partners[1]))
+    }
+  }
+
+  drawing
+}
+
+// Follows a line back from the child as a reader would, down every branch and behind every line
+// that crosses it. Returns the couples whose lines it runs into.
+fn Drawing.couples_above(self, descent_line: Wire) -> Set<Couple> {
+  var couples = Set<Couple>(), seen = Set<Exit>()
+  var waiting: List<Exit> = [(descent_line.points[descent_line.points.size - 1], :up)]
+  while waiting.pop() is some((from, way)) {
+    if not seen.add((from, way)) { continue }
+
+    cell = next_to(from, way)
+    arms = @cells.get(cell)?.visible_arms() else continue
+    branches = if arms[Int(way.opposite())].pen is not :blank {
+      Direction.all.filter(branch => arms[Int(branch)].pen is not :blank)
+    } else if way is :left | :right {
+      [way]
+    } else {
+      []
+    }
+
+    for branch in branches {
+      if @couples.get((cell, branch)) is some(found) {
+        couples.extend(found)
+      } else {
+        waiting.push((cell, branch))
+      }
+    }
+  }
+
+  couples
+}
+
+fn expect_children_below_their_own_couples(chart: Chart) {
+  picture = Picture.new(chart)
+  drawing = drawing_of(picture)
+  for wire in picture.wiring.wires {
+    parents = match wire.meaning {
+      :birth(link) => chart.family.people[link.child].birth_parents
+      :adoption(link) => chart.family.people[link.child].adoptive_parents
+      :couple(_) | :identical_twin(_) => continue
+    }
+
+    expect drawing.couples_above(wire).keys() == match parents {
+      [a, b] if chart.family.are_partners(a, b) => [Couple.of(a, b)]
+      else => []
+    }
+  }
+}
+
+test "a child hangs from a couple's line just if they're that couple's child" (
+  seed: u64,
+  more_couples: u8,
+) {
+  untidy = with_more_partners(untidy_chart(seed, 16), more_couples % 16, seed)
+  expect_children_below_their_own_couples(untidy)
+  expect_children_below_their_own_couples(tidy.tidied(untidy))
 }
 
 test "any part of a chart can be painted, in a frame of any size" (

@@ -131,6 +131,17 @@ fn with_later_adoptions(original: Chart, seed: u64) -> Chart {
   Chart.new(family, original.places)
 }
 
+// Returns the same chart with up to this many more couples, from any generations.
+pub fn with_more_partners(original: Chart, count: Size, seed: u64) -> Chart {
+  var rng = random.new(seed), family = copy original.family
+  for _ in 0..count {
+    (a, b) = (rng.below(family.people.size), rng.below(family.people.size))
+    if a != b and not family.are_partners(a, b) { family.join_partners(a, b) }
+  }
+
+  Chart.new(family, original.places)
+}
+
 // Returns a family that has every kind of link, in a random order.
 pub fn untidy_chart(seed: u64, size: Size) -> Chart {
   adopted = with_later_adoptions(with_adopting_couples(random_chart(seed, size), seed), seed)
