@@ -266,6 +266,11 @@ test "a child hangs from a couple's line just if they're that couple's child" (
   expect_children_below_their_own_couples(tidy.tidied(untidy))
 }
 
+test "the line between childless partners has no loose end for another line to run into" {
+  family = "Al; Bob > Cy; Cy > Dia; Dia > Ed; Al ~ Ed; Bob ~ Ed; Cy ~ Ed; Bob + Dia"
+  expect_children_below_their_own_couples(picture_of(family, [4, 2, 2, 2, 2]).chart)
+}
+
 test "any part of a chart can be painted, in a frame of any size" (
   seed: u64,
   x: i8,

@@ -124,9 +124,9 @@ fn pen_of(wire: Wire) -> Pen {
 // Half of a step, from the center of a cell toward the next.
 data Arm { cell: Point, dx: Int, dy: Int }
 
-fn arms_of_wires(drawn: Picture) -> Map<Arm, Pen> {
+fn arms_of_wires(wires: [Wire]) -> Map<Arm, Pen> {
   var pens = Map<Arm, Pen>()
-  for wire in drawn.wiring.wires.sorted_by(wire => Int(pen_of(wire))) {
+  for wire in wires.sorted_by(wire => Int(pen_of(wire))) {
     var cell = wire.points[0]
     for corner in wire.points {
       while cell != corner {
@@ -166,7 +166,7 @@ fn arms_in(source: Str) -> Map<Arm, Pen> {
 }
 
 fn expect_lines(drawn: Picture) {
-  (wanted, found) = (arms_of_wires(drawn), arms_in(draw(drawn)))
+  (wanted, found) = (arms_of_wires(drawn.wiring.wires), arms_in(draw(drawn)))
   expect found.all((arm, pen) => wanted.get(arm) == pen)
 
   // The only gaps are where a level line passes behind an upright one.
@@ -230,6 +230,29 @@ test "a family that has each kind of symbol and line" {
   expect_whole_chart(drawn)
   expect forks_in(draw(drawn)).map(fork => fork.commands) == ["llz", "ll"]
   expect Set.of(arms_in(draw(drawn)).values()) == Set.of([Pen.dashed, :solid, :double])
+}
+
+test "one parent's line at most crosses a line between partners" {
+  drawn = Picture.new(
+    chart_of(
+      each(
+        "Emil > Leo; Finn; Emil + Iva",
+        "Emil ~ Leo; Finn > Jada; Emil + Jada",
+        "Al + Ada; Ada + Ben; Ada > Abel; Ada + Cy; Ada + Dan",
+        // Ada's line ends at Bob's bracket, which is on his line to Cia.
+        "Al > Cia Bob; Ada ~ Bob; Cia + Bob",
+      )
+    )
+  )
+
+  found = arms_in(draw(drawn))
+  between_partners = arms_of_wires(drawn.wiring.wires.filter(wire => wire.meaning is :couple(_)))
+  of_descent = arms_of_wires(drawn.wiring.wires.filter(wire => wire.meaning is not :couple(_)))
+  symbols = List.filled_by(drawn.numbers.size, id => drawn.point_of(id))
+  for arm, _ in of_descent {
+    if not found.has(arm) or symbols.has(arm.cell) { continue }
+    expect not between_partners.any((other, _) => other.cell == arm.cell and found.has(other))
+  }
 }
 
 test "a long name is cut short on the chart, and given in full below the legend" {
