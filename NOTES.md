@@ -1,7 +1,6 @@
 # Notes
 
 ## Open questions about the spec
-- **May a couple's line branch from a lone parent's?** If partners aren't side by side, their line leaves from below their names, as does the line to a child who belongs to just one of them. The two share that stem, so a trainee could take the child for the couple's. The alternative is a separate line, with one more bend and often a crossing.
 - **Should quitting notice that the file has gone?** If it's deleted or replaced after the last edit, the program quits without a word, and the chart on the screen isn't kept anywhere. The alternative is to save or print it again, even though somebody meant to delete it.
 
 ## Rules that must always hold
@@ -12,6 +11,7 @@
 5. Selecting two people lights every line of descent that they share, and no other.
 6. Moving people never changes how anybody is related.
 7. A trainee's work isn't lost. A refused change alters nothing, and a file that can't be read is left alone.
+8. A child hangs from a couple's line only if they're that couple's child.
 
 ## Other rules that a user would notice
 - Siblings and twins are given any birth parents that they lack. Twins have to keep both, so unlink the twins before removing a parent.
@@ -27,6 +27,7 @@
 - Partners may come from different generations, as an uncle and a niece do. Each stays in their own, and the line between them bends.
 - Full siblings are level unless an adoption puts one below the other. Partners are level unless their other links already put them in different generations, as with cousins once removed.
 - A new person changes nobody's generation, except by adding one at the top, or as a child whose two parents can be brought level.
+- The line from one parent to a child who isn't a couple's may cross a line between partners, but never shares or joins one, on the screen or in an export. If both leave from below one name, they do so side by side.
 - A couple who are a child's only adoptive parents share a line. Otherwise each adoptive parent has their own, and those meet just above the child.
 - A branch is a person, their descendants by birth or adoption, and any partner of those who has no parents on the chart. Moving up or down takes everybody who's linked to the person.
 - A tidy chart is tidied again after each edit. Once somebody has been moved by hand, people move only to make room, until `t` is pressed.

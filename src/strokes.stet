@@ -59,11 +59,17 @@ pub fn Cell.glyph(self) -> (Char, Glow)? {
   (if pen is :dashed { dashed(glyph) } else { glyph }, glow)
 }
 
-// At a crossing, one line passes behind the other. That's the level one, unless it alone is lit.
+// Leaves a gap between lines that meet without being joined.
 pub fn Cell.visible_arms(self) -> [Stroke; 4] {
   [up, right, down, left] = @arms
-  if @has_turn or @arms.any(arm => arm.pen is :blank) { return @arms }
+  if @has_turn or [up, right, left].any(arm => arm.pen is :blank) { return @arms }
 
+  // A line of adoption that ends at a child's bracket stops short of the line to their partner.
+  if down.pen is :blank {
+    return if up.pen is :dashed { [Stroke {}, right, down, left] } else { @arms }
+  }
+
+  // At a crossing, one line passes behind the other. That's the level one, unless it alone is lit.
   if up.glow is :unlit and right.glow is not :unlit {
     [Stroke {}, right, Stroke {}, left]
   } else {

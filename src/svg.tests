@@ -169,14 +169,20 @@ fn expect_lines(drawn: Picture) {
   (wanted, found) = (arms_of_wires(drawn.wiring.wires), arms_in(draw(drawn)))
   expect found.all((arm, pen) => wanted.get(arm) == pen)
 
-  // The only gaps are where a level line passes behind an upright one.
-  for arm, _ in wanted {
+  // The only gaps are where a level line passes behind an upright one, and where a line of adoption
+  // would end on a level one.
+  for arm, pen in wanted {
     is_crossing = [-1, 1].all(way => {
       found.has(Arm { ..arm, dx: 0, dy: way }) and wanted.has(Arm { ..arm, dx: way, dy: 0 })
     })
 
     has_corner = drawn.wiring.wires.any(wire => turns_at(wire, arm.cell))
-    expect found.has(arm) == (arm.dx == 0 or not is_crossing or has_corner)
+    ends_on_line = pen is :dashed
+      and arm.dy == -1
+      and not wanted.has(Arm { ..arm, dy: 1 })
+      and [-1, 1].all(way => wanted.has(Arm { ..arm, dx: way, dy: 0 }))
+    is_gap = if arm.dx == 0 { ends_on_line } else { is_crossing }
+    expect found.has(arm) == (not is_gap or has_corner)
   }
 }
 

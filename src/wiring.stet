@@ -99,6 +99,8 @@ type Router {
   rows: List<List<Id>>,
   unions: List<Union>,
   channels: Channels = Channels.new(),
+  // The people who have a line straight down from their name, to children who are theirs alone.
+  lone_stems: Set<Id> = Set(),
   sketches: List<(Meaning, List<Waypoint>)> = [],
   forks: List<(Waypoint, Bool)> = [],
 }
@@ -219,8 +221,15 @@ fn Router.join_nearby_parents(edit self, union: Size) {
     @set_approaches(union, drop, [[(@x(a), level), (drop, level)], [(@x(b), level), (drop, level)]])
   } else {
     drop = if @channels.is_free(generation, left, :union(union)) { left } else { left + 1 }
+    if drop == left { _ = @lone_stems.add(parents[0]) }
     @set_approaches(union, drop, [[(drop, :names(generation))]])
   }
+}
+
+// The column in which the line to a distant partner leaves somebody's name. It steps aside for a
+// line to their own children, to the side where it won't have to cross that.
+fn Router.stem_toward(self, id: Id, x: Int) -> Int {
+  @x(id) + if @lone_stems.has(id) { (x - @x(id)).sign() } else { 0 }
 }
 
 // Handles the other couples, whose line loops below their names.
@@ -230,20 +239,28 @@ fn Router.join_distant_parents(edit self, union: Size) {
   parents = @unions[union].parents
   (lower, upper) = @chart.later_first(parents[0], parents[1])
   (top, channel) = (@generation(upper), @generation(lower))
-  var upper_path: List<Waypoint> = [(@x(upper), :names(top))], arrival = @x(upper)
-  if top < channel {
-    arrival = @reserve_lane(top, channel, @x(upper), :nobody)
-    run = @channels.add_run(top, :couples, @x(upper), [arrival])
-    upper_path.extend([(@x(upper), run), (arrival, run)])
+  lane: Int? = if top < channel { @reserve_lane(top, channel, @x(upper), :nobody) } else { none }
+  upper_stem = @stem_toward(upper, lane else @x(lower))
+  arrival = lane else upper_stem
+  lower_stem = @stem_toward(lower, arrival)
+
+  var upper_path: List<Waypoint> = [(upper_stem, :names(top))]
+  if lane is not none {
+    run = @channels.add_run(top, :couples, upper_stem, [arrival])
+    upper_path.extend([(upper_stem, run), (arrival, run)])
   }
 
-  drop = nearest(middle(min(arrival, @x(lower)), max(arrival, @x(lower))), x => {
+  (left, right) = (min(arrival, lower_stem), max(arrival, lower_stem))
+  var drop = nearest(middle(left, right), x => {
     not @is_anyone_within(channel, x - 1, x + 1) and @channels.is_free(channel, x, :union(union))
   })
 
-  run = @channels.add_run(channel, :couples, drop, [arrival, @x(lower)])
+  // With no children to reach, a line past either end would be a loose end for others to run into.
+  if @unions[union].children.is_empty() { drop = drop.clamp(left, right) }
+
+  run = @channels.add_run(channel, :couples, drop, [arrival, lower_stem])
   upper_path.extend([(arrival, run), (drop, run)])
-  lower_path: List<Waypoint> = [(@x(lower), :names(channel)), (@x(lower), run), (drop, run)]
+  lower_path: List<Waypoint> = [(lower_stem, :names(channel)), (lower_stem, run), (drop, run)]
   @set_approaches(
     union,
     drop,

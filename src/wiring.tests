@@ -69,7 +69,7 @@ test "every link has one wire, from the parent to the child" (seed: u64) {
     == chart.family.couples.map(couple => [couple.first, couple.second][..].sorted()).sorted()
 }
 
-test "lines of different unions share only the stem of a parent or a child of both" (seed: u64) {
+test "lines of different unions share only a partner's stem or a child of both" (seed: u64) {
   chart = untidy_chart(seed, 20)
   wiring = wire(chart)
   var users = Map<(Point, Point), (List<Id>, Id?)>()
@@ -81,7 +81,9 @@ test "lines of different unions share only the stem of a parent or a child of bo
       expect others == parents
         or (child is not none and child == other_child)
         or (step.0.x == step.1.x
-          and parents.any(id => others.has(id) and x_of(chart, id) == step.0.x))
+          and parents.size == 2
+          and others.size == 2
+          and parents.any(id => others.has(id) and (x_of(chart, id) - step.0.x).abs() <= 1))
     }
   }
 }
