@@ -1,7 +1,11 @@
 // These tests run the real main on a fake terminal. Time is simulated, so waiting takes no time.
+import io
 import sockets { FakeSignals }
 import system { FakeDisk, FakeEnv, FakeLog, FakeStdin, FakeStdout }
+import tasks
 import unix { FakeTerminal }
+import ./chart { Chart }
+import ./example
 
 with Env = FakeEnv.new(),
   Fs, Disk, FileInfo, FileControl = FakeDisk.new(),
@@ -59,6 +63,55 @@ test "a chart that can't be saved is printed at the end" {
   Stdin.after(2s, "q")
   expect main() == 1
   expect Stdout.out.contains("Not saved") and Stdout.out.contains(`"name": "Ada"`)
+}
+
+// What another program does to the chart's file.
+type Meddling = leave | delete | overwrite
+
+// Runs main, and meddles with its file two seconds in. Returns the exit code.
+fn main_despite(meddling: Meddling) -> u8 {
+  (code, _) = tasks.all(
+    () => main(),
+    () => {
+      _ = tasks.sleep(2s)
+      match meddling {
+        :leave => {}
+        :delete => io.remove("family.json")
+        :overwrite => io.save("family.json", "hello")
+      }
+    },
+  )
+
+  code
+}
+
+fn is_printed(chart: Chart) -> Bool { Stdout.out.ends_with("{storage.encode(chart)}\n") }
+
+test "a chart whose file was deleted is saved again on quitting" {
+  run_as_written()
+  Stdin.after(1s, "o")
+  Stdin.after(3s, "q")
+  expect main_despite(:delete) == 0
+  expect storage.open("family.json").chart() == example.example_chart()
+}
+
+test "a chart whose file was overwritten is printed on quitting" {
+  run_as_written()
+  Stdin.after(1s, "o")
+  Stdin.after(3s, "q")
+  expect main_despite(:overwrite) == 1 and Fs.files["family.json"] == "hello"
+  expect is_printed(example.example_chart())
+  expect Log.lines.any(line => line.contains("another program has changed the file"))
+}
+
+test "a run that only compares and exports doesn't bring back a deleted file" {
+  run_as_written()
+  io.save("family.json", storage.encode(example.example_chart()))
+  Stdin.after(1s, " \x1b[Ce")
+  Stdin.after(3s, "q")
+  expect main_despite(:delete) == 0 and Fs.files.has("family.chart.txt")
+  expect not Fs.files.has("family.json") and not Stdout.out.contains("places")
+  expect Log.lines.is_empty()
 }
 
 test "a file that isn't a chart is left alone" {
