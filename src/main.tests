@@ -6,6 +6,7 @@ import tasks
 import unix { FakeTerminal }
 import ./chart { Chart }
 import ./example
+import ./samples { chart_of }
 
 with Env = FakeEnv.new(),
   Fs, Disk, FileInfo, FileControl = FakeDisk.new(),
@@ -66,7 +67,7 @@ test "a chart that can't be saved is printed at the end" {
 }
 
 // What another program does to the chart's file.
-type Meddling = leave | delete | overwrite
+type Meddling = leave | delete | overwrite | fill_disk | delete_and_fill_disk | lock_out
 
 // Runs main, and meddles with its file two seconds in. Returns the exit code.
 fn main_despite(meddling: Meddling) -> u8 {
@@ -78,6 +79,12 @@ fn main_despite(meddling: Meddling) -> u8 {
         :leave => {}
         :delete => io.remove("family.json")
         :overwrite => io.save("family.json", "hello")
+        :fill_disk => Fs.free_bytes = 0
+        :delete_and_fill_disk => {
+          io.remove("family.json")
+          Fs.free_bytes = 0
+        }
+        :lock_out => Fs.denied.push("family.json")
       }
     },
   )
@@ -112,6 +119,59 @@ test "a run that only compares and exports doesn't bring back a deleted file" {
   expect main_despite(:delete) == 0 and Fs.files.has("family.chart.txt")
   expect not Fs.files.has("family.json") and not Stdout.out.contains("places")
   expect Log.lines.is_empty()
+}
+
+// The keys that are typed before the meddling, after it and later still, and the chart that they
+// leave. Each run starts with Al.
+table Work         | before: Str | after: Str | later: Str | leaves: Str {
+  nothing          | " "         | "t"        | "?u"       | "Al"
+  early            | "nf"        | ""         | ""         | "Al; Ada"
+  late             | ""          | "nf"       | ""         | "Al; Ada"
+  early_and_undone | "nf"        | "u"        | ""         | "Al"
+  late_and_undone  | ""          | "nf"       | "u"        | "Al"
+}
+
+type WayOut = key(Text, u8) | signal(unix.SignalKind)
+
+test "however a run ends, a changed chart is in its file or printed, and nothing is overwritten" {
+  run_as_written()
+  (work, meddling) = (each(Work.all), each(Meddling.all))
+  way_out: WayOut =
+    each(WayOut.key("q", 0), :key("\x03", 130), :signal(:term), :signal(:int), :signal(:hup))
+
+  io.save("family.json", storage.encode(chart_of("Al")))
+  Stdin.after(1s, work.before)
+  Stdin.after(3s, work.after)
+  Stdin.after(4s, work.later)
+  match way_out {
+    :key(key, _) => Stdin.after(5s, key)
+    :signal(signal) => Signals.after(5s, signal)
+  }
+
+  code = main_despite(meddling)
+  drawn = chart_of(work.leaves)
+  can_keep = match meddling {
+    :leave | :delete => true
+    :fill_disk => work is :early | :late_and_undone
+    :overwrite | :delete_and_fill_disk | :lock_out => false
+  }
+
+  if work is :nothing {
+    expect Fs.files.has("family.json") == (meddling is not :delete | :delete_and_fill_disk)
+  } else if can_keep {
+    expect Fs.files["family.json"] == storage.encode(drawn)
+  } else {
+    expect is_printed(drawn) and code == 1
+    expect Log.lines.any(line => line.contains("can't save the chart, so it's printed above"))
+  }
+
+  if work is :nothing or can_keep {
+    expect not Stdout.out.contains("places") and Log.lines.is_empty()
+    if way_out is :key(_, usual_code) { expect code == usual_code }
+  }
+
+  if meddling is :overwrite { expect Fs.files["family.json"] == "hello" }
+  if way_out is :signal(signal) { expect Signals.exit_signal == signal }
 }
 
 test "a file that isn't a chart is left alone" {
