@@ -1,7 +1,7 @@
 # Notes
 
 ## Open questions about the spec
-- **Should quitting notice that the file has gone?** If it's deleted or replaced after the last edit, the program quits without a word, and the chart on the screen isn't kept anywhere. The alternative is to save or print it again, even though somebody meant to delete it.
+None.
 
 ## Rules that must always hold
 1. Nobody can become their own ancestor, by birth, by adoption or by a mix of the two.
@@ -10,7 +10,7 @@
 4. Adoption is drawn and named as family, but never changes that fraction.
 5. Selecting two people lights every line of descent that they share, and no other.
 6. Moving people never changes how anybody is related.
-7. A trainee's work isn't lost. A refused change alters nothing, and a file that can't be read is left alone.
+7. A trainee's work isn't lost. A refused change alters nothing, and a file that can't be read is left alone. After a run that changed the chart, it's in its file or has been printed, and nobody else's change is overwritten.
 8. A child hangs from a couple's line only if they're that couple's child.
 
 ## Other rules that a user would notice
@@ -36,4 +36,6 @@
 - A name of more than seven columns is shortened on the chart, and given in full below it and in the exports. A name can't be blank or hold control characters.
 - An export replaces the last one of the same name, and doesn't show the selection. It's refused if that name is a link to another folder, though the chart itself may be behind one.
 - A chart reaches 100,000 columns each way, and neighbors are two columns apart.
-- If another program changes the file, it isn't overwritten. A chart that still can't be saved at the end is printed as JSON, and the exit code is 1. Undo doesn't outlast a run.
+- Once a run has saved a change, or tried to, it looks at the file again on leaving, by `q`, Ctrl-C or a signal. A file that's gone is saved again. One that another program has changed, by even a byte, is left alone.
+- A chart that can't be saved at the end, for that or any other reason, is printed as JSON. The exit code is then 1, unless a signal stopped the program, which still ends by that signal.
+- A run that changed nothing writes and prints nothing. So does one whose only changes were undone in the quarter of a second before the first save. Undo doesn't outlast a run.

@@ -49,6 +49,8 @@ On an empty chart, press `o` for the family above. Then press ↓ ↓ ↓ Space 
 
 □ is male, ○ female and ◇ unknown. Brackets and a dashed line mean adoption, a double line joins partners who are related by birth, ∧ marks twins and △ identical twins.
 
+If you've changed the chart and its file is deleted, quitting saves it again. If another program has changed the file, or the save fails, quitting prints the chart as JSON instead.
+
 ## How we know that it's right
 **Checked on every change, and when a file is opened:**
 - Each child is below all their parents, twins are in one generation, and no two people overlap.
@@ -76,6 +78,6 @@ These proofs stop at the numbers and links, before they're written or painted. T
 - That a move goes where it was asked to and shifts others only to make room, that partners and siblings are level where they can be, and that a new stranger, or one person's new relative, leaves the others in their generations.
 - The routing of lines. Apart from those between partners, they lead from a parent only to their children, and from a fork only to those twins. A child's line joins a line between partners just if the child is theirs. The cells that glow are those along the marked links.
 - The exports. The SVG is read back as shapes, and its symbols, brackets, lines and forks are compared with the chart. No test opens it in a viewer.
-- The keys, which two people they select, undo, and saving (with crashes, failed saves, two copies at once and linked files).
+- The keys, which two people they select, undo, and saving (with crashes, failed saves, two copies at once, linked files, and a file that's deleted or replaced before quitting).
 
 test/large.py runs tangled families of 1,000 people, where an edit takes about a tenth of a second. At 10,000, one takes several seconds.

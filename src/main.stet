@@ -63,7 +63,7 @@ fn run(path: Path, export_stem: Str) -> ui.Ending {
   // If a signal stopped the program, it exits by that signal once main has returned.
   if received is some(signal) { Signals.exit_with_signal(signal) }
 
-  state.store.save(state.app.chart()) catch failure {
+  state.store.save_at_end(state.app.chart()) catch failure {
     Console.print(storage.encode(state.app.chart()))
     fail Failure { message: "can't save the chart, so it's printed above: {failure.message}" }
   }

@@ -19,6 +19,7 @@ pub type Store {
   contents: List<u8>?,
   unconfirmed: List<u8>? = none,
   saved: Frozen<Chart>,
+  has_tried_to_save: Bool = false,
 }
 
 pub fn Store.chart(self) -> read Chart { @saved }
@@ -64,10 +65,24 @@ pub fn open(path: Path) -> Store {
 
 type ChangedElsewhere {}
 
-// Refuses to write over what another program, or another copy of this one, has put in the file.
 pub fn Store.save(edit self, current: Chart) {
-  if @holds(current) { return }
+  if not @holds(current) { @write(current) }
+}
 
+// Ends a run. If that changed the chart, the file may have been deleted or replaced since.
+pub fn Store.save_at_end(edit self, current: Chart) {
+  if not @holds(current) or (@has_tried_to_save and not @is_file_unchanged()) { @write(current) }
+}
+
+// It only reads, so that a full disk doesn't fail a run whose chart is safe.
+fn Store.is_file_unchanged(self) -> Bool {
+  found = io.read(@path) catch e { return e.reason is :missing and @contents is none }
+  found == @contents
+}
+
+// Refuses to write over what another program, or another copy of this one, has put in the file.
+fn Store.write(edit self, current: Chart) {
+  @has_tried_to_save = true
   contents = encode(current).into_bytes()
   io.update(@path, found => {
     if found is some(other) and other != @contents and other != @unconfirmed {

@@ -107,3 +107,43 @@ test "a failed save doesn't let the next one write over another program's change
   expect store.save(chart_of("Bea")) fails Failure { .. }
   expect io.read("family.json") == "shopping list"
 }
+
+test "whatever fails at the end, a chart whose file is gone is saved again or reported" {
+  drawn = chart_of("Al")
+  var store = open("family.json"), is_reported = false
+  store.save(drawn)
+  io.remove("family.json")
+
+  simulate(() => store.save_at_end(drawn) catch _ { is_reported = true })
+  expect is_reported or open("family.json").chart() == drawn
+}
+
+test "of two copies that end at once with their file gone, one is told" {
+  charts = [chart_of("Al"), chart_of("Bea")]
+  stores = charts.map(drawn => {
+    var store = open("family.json")
+    store.save(drawn)
+    store
+  })
+
+  io.remove("family.json")
+  were_saved = tasks.map([0, 1], at => {
+    var store = copy stores[at]
+    store.save_at_end(charts[at]) catch _ { return false }
+    true
+  })
+
+  expect were_saved.count(was_saved => was_saved) == 1
+  expect open("family.json").chart() == charts[if were_saved[0] { 0 } else { 1 }]
+}
+
+test "a run whose only change couldn't be saved, and was undone, needs no file" {
+  var store = open("family.json")
+  Fs.free_bytes = 0
+  Fs.denied.push("family.json")
+  expect store.save(chart_of("Al")) fails Failure { .. }
+
+  Fs.denied.clear()
+  store.save_at_end(Chart.empty())
+  expect not Fs.files.has("family.json")
+}
