@@ -49,6 +49,8 @@ On an empty chart, press `o` for the family above. Then press ↓ ↓ ↓ Space 
 
 □ is male, ○ female and ◇ unknown. Brackets and a dashed line mean adoption, a double line joins partners who are related by birth, ∧ marks twins and △ identical twins.
 
+A parent who isn't on the chart counts as a stranger. So two children of a lone parent are half siblings who share 1/4, though they hang from one bar, and a sentence after the share says that they may share more. Joining the two as siblings (`j`, then `s`) makes them full ones.
+
 If you've changed the chart and its file is deleted, quitting saves it again. If another program has changed the file, or the save fails, quitting prints the chart as JSON instead.
 
 ## How we know that it's right
@@ -73,7 +75,7 @@ These proofs stop at the numbers and links, before they're written or painted. T
 
 **Only tested:**
 - That the fraction agrees with following a gene through every possible inheritance. Writing it in lowest terms and as a percentage.
-- The lines that Tab goes through and the names are made from, against a search that tries every path. The names of relationships.
+- The lines that Tab goes through and the names are made from, against a search that tries every path. The names of relationships, and when a missing parent is remarked on.
 - That every fair edit is accepted, adds no link that it shouldn't and keeps identical twins identical, and what unlinking, removing, renaming and setting a sex do. These are compared with a plain set of facts, in src/model.tests.
 - That a move goes where it was asked to and shifts others only to make room, that partners and siblings are level where they can be, and that a new stranger, or one person's new relative, leaves the others in their generations.
 - The routing of lines. Apart from those between partners, they lead from a parent only to their children, and from a fork only to those twins. A child's line joins a line between partners just if the child is theirs. The cells that glow are those along the marked links.

@@ -1,6 +1,6 @@
 // The sentences that go with a chart.
 import ./chart { Chart }
-import ./comparison { Comparison }
+import ./comparison { Comparison, Relationship }
 import ./descent { Kind, SharedLines }
 import ./family { Id }
 import ./fraction { Fraction }
@@ -33,15 +33,18 @@ pub fn person(drawn: Picture, id: Id) -> Text {
 // A tangled family can relate two people in dozens of ways.
 const max_names = 4
 
+fn shown(found: Comparison) -> [Relationship] { found.relationships.first_items(max_names) }
+
 // As in "Cia (III-2) is Cy's (III-1) partner, and also first cousin."
 pub fn relationship(drawn: Picture, found: Comparison) -> Text {
   people = drawn.chart.family.people
   (first, first_reference) = (people[found.first].name, drawn.reference(found.first))
   second = "{people[found.second].name} ({drawn.reference(found.second)})"
-  nearest = found.names.first() else return "{second} isn't related to {first} ({first_reference})."
+  names = shown(found).map(related => copy related.name)
+  nearest = names.first() else return "{second} isn't related to {first} ({first_reference})."
 
-  var others = copy found.names.first_items(max_names)[1..]
-  if found.names.size > max_names or not found.lists_every_line() {
+  var others = copy names[1..]
+  if found.relationships.size > max_names or not found.lists_every_line() {
     others.push("related along further lines")
   }
 
@@ -57,6 +60,13 @@ pub fn share(value: Fraction) -> Text {
   }
 
   "Expected share of inherited material: {value.text()} ({value.percent()}).{remark}"
+}
+
+// Goes after the share. Two children of a lone parent hang from one bar, as full siblings do, so
+// "half" would look like a mistake without it.
+pub fn missing_parent_remark(found: Comparison) -> Text? {
+  if not shown(found).any(related => related.rests_on_missing_parent) { return none }
+  "A parent who isn't on the chart counts as a stranger, so they may share more."
 }
 
 // It's empty if there are no lines by adoption.

@@ -7,11 +7,14 @@ import ./fraction { Fraction }
 import ./relatedness
 import ./terms { Role }
 
+// A "half" by birth rests on a missing parent if either half sibling has just one on the chart.
+pub data Relationship { name: Text, rests_on_missing_parent: Bool = false }
+
 pub data Comparison {
   first: Id,
   second: Id,
   // What the second person is to the first, nearest first. It's empty if nothing connects them.
-  names: List<Text>,
+  relationships: List<Relationship>,
   share: Fraction,
   by_birth: SharedLines,
   by_adoption: SharedLines,
@@ -33,17 +36,24 @@ pub fn compare(chart: Chart, first: Id, second: Id) -> Comparison {
   by_birth = descent.shared_lines(chart, first, second, :birth)
   by_adoption = descent.shared_lines(chart, first, second, :adoption)
 
-  var names = List<Text>()
-  if family.are_partners(first, second) { names.push("partner") }
+  var relationships = List<Relationship>()
+  if family.are_partners(first, second) { relationships.push(Relationship { name: "partner" }) }
 
   ties = ties_of(family, by_birth) + ties_of(family, by_adoption)
-  for tie in ties.sorted_by(tie => tie.length) { names.push(tie.name()) }
+  for tie in ties.sorted_by(tie => tie.length) {
+    relationships.push(Relationship {
+      name: tie.name(),
+      rests_on_missing_parent: tie.rests_on_missing_parent,
+    })
+  }
 
-  names.append(in_law_names(family, first, second))
-  if names.is_empty() and chain_name(family, first, second) is some(name) { names.push(name) }
+  for name in in_law_names(family, first, second) { relationships.push(Relationship { name }) }
+  if relationships.is_empty() and chain_name(family, first, second) is some(name) {
+    relationships.push(Relationship { name })
+  }
 
   share = relatedness.share(chart, first, second)
-  Comparison { first, second, names, share, by_birth, by_adoption }
+  Comparison { first, second, relationships, share, by_birth, by_adoption }
 }
 
 // The lines that can be shown one at a time.
@@ -60,6 +70,7 @@ type Tie {
   is_direct: Bool,
   forks: Set<(List<Id>, List<Id>)>,
   may_have_more: Bool,
+  rests_on_missing_parent: Bool = false,
 }
 
 fn ties_of(family: Family, lines: SharedLines) -> List<Tie> {
@@ -76,9 +87,15 @@ fn ties_of(family: Family, lines: SharedLines) -> List<Tie> {
     })
 
     _ = tie.forks.add((first, second))
+    if rests_on_missing_parent(family, line) { tie.rests_on_missing_parent = true }
   }
 
   ties.values()
+}
+
+fn rests_on_missing_parent(family: Family, line: Line) -> Bool {
+  line.kind(family) is :birth
+    and terms.half_siblings_on(family, line).any(id => family.people[id].birth_parents.size == 1)
 }
 
 fn Tie.name(self) -> Text {

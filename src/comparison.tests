@@ -1,9 +1,11 @@
 import ./samples { chart_of, id_of, random_chart }
 
+fn Comparison.names(self) -> List<Text> { @relationships.map(related => copy related.name) }
+
 // Says what Yan is to Xia.
 fn named(statements: Str) -> Text {
   chart = chart_of(statements)
-  compare(chart, id_of(chart.family, "Xia"), id_of(chart.family, "Yan")).names.join(", ")
+  compare(chart, id_of(chart.family, "Xia"), id_of(chart.family, "Yan")).names().join(", ")
 }
 
 test "close relatives" {
@@ -20,7 +22,7 @@ test "twins" {
   expect named("Bob = Yan; Bob > Xia") == "uncle through identical twins"
 
   chart = chart_of("Ada = Bea")
-  expect compare(chart, 0, 1).names == ["identical twin sister"]
+  expect compare(chart, 0, 1).names() == ["identical twin sister"]
 }
 
 test "cousins" {
@@ -64,6 +66,6 @@ test "when there are too many lines to list, a count that may be short says so" 
 test "a relationship is mutual" (seed: u64) {
   chart = random_chart(seed, 9)
   for a in 0..8 {
-    expect compare(chart, a, 8).names.is_empty() == compare(chart, 8, a).names.is_empty()
+    expect compare(chart, a, 8).names().is_empty() == compare(chart, 8, a).names().is_empty()
   }
 }

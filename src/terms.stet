@@ -1,6 +1,6 @@
 // The English word for a relative who is reached by one line of descent.
 import ./descent { Line }
-import ./family { Family, Person, Sex }
+import ./family { Family, Id, Person, Sex }
 
 pub table Role | female: Str | male: Str | unknown: Str {
   parent       | "mother"    | "father"  | "parent"
@@ -31,13 +31,8 @@ pub fn term_for(family: Family, line: Line) -> Text {
   }
 
   var term = plain_term(up, down, relative.sex)
-  if up > 0 and down > 0 {
-    (a, b) = (family.people[first[up - 1]], family.people[second[down - 1]])
-    if are_half_siblings(a, b)
-        and a.birth_parents.has(line.tops().0)
-        and b.birth_parents.has(line.tops().1) {
-      term = if min(up, down) == 1 { "half-{term}" } else { "half {term}" }
-    }
+  if not half_siblings_on(family, line).is_empty() {
+    term = if min(up, down) == 1 { "half-{term}" } else { "half {term}" }
   }
 
   if not is_by_birth {
@@ -59,6 +54,16 @@ pub fn below_fork(line: Line) -> (List<Size>, List<Size>) {
 }
 
 fn ends_at_twins(line: Line) -> Bool { not line.twins().is_empty() }
+
+// The two half siblings at the line's fork, who put "half" in its term. It's empty if there are
+// none.
+pub fn half_siblings_on(family: Family, line: Line) -> List<Id> {
+  (first, second) = below_fork(line)
+  (some(first_id), some(second_id)) = (first.last(), second.last()) else return []
+  (a, b) = (family.people[first_id], family.people[second_id])
+  is_forked_by_birth = a.birth_parents.has(line.tops().0) and b.birth_parents.has(line.tops().1)
+  if are_half_siblings(a, b) and is_forked_by_birth { [first_id, second_id] } else { [] }
+}
 
 fn are_half_siblings(a: Person, b: Person) -> Bool {
   a.birth_parents.count(parent => b.birth_parents.has(parent)) == 1

@@ -135,6 +135,54 @@ test "a share above 100% is explained" {
   expect screen_after("{down.repeat(3)} {right}", state).contains("17/16 (106.25%). It passes 100%")
 }
 
+// Compares two people, to whom these keys lead from the top left, and expects the screen to say
+// this.
+fn expect_comparison(
+  take state: App,
+  first: Str,
+  second: Str,
+  name: Str,
+  share: Str,
+  has_remark: Bool,
+) {
+  remark = "A parent who isn't on the chart counts as a stranger, so they may share more."
+  screen = screen_after("{escape}{up.repeat(3)}{left.repeat(3)}{first} {second}", state)
+  expect screen.contains(") {name}.\nExpected share of inherited material: {share} (")
+  expect screen.contains("%).\n{remark}\n") == has_remark
+  expect screen.count(remark) == if has_remark { 1 } else { 0 }
+}
+
+test "a half that rests on a missing parent is explained, until the two are joined as siblings" {
+  var state = App.new(Chart.empty())
+  _ = type_into(edit state, "nfacfacm{down}{left}acf{right}acm")
+  (to_bea, to_cy) = ("{down}{left}", "{down}{down}{left}")
+  expect_comparison(state, to_bea, right, "half-brother", "1/4", has_remark: true)
+  expect_comparison(state, to_cy, right, "half first cousin", "1/16", has_remark: true)
+  expect_comparison(state, "", to_cy, "granddaughter", "1/4", has_remark: false)
+
+  _ = type_into(edit state, "{left}ap")
+  expect state.chart().family.people.map(person => person.birth_parents.size) == [0, 2, 1, 1, 1, 0]
+  expect_comparison(state, to_bea, right, "half-brother", "1/4", has_remark: true)
+  expect_comparison(state, to_cy, right, "half first cousin", "1/16", has_remark: true)
+
+  _ = type_into(edit state, "u {right}js")
+  expect_comparison(state, to_bea, right, "brother", "1/2", has_remark: false)
+  expect_comparison(state, to_cy, right, "first cousin", "1/8", has_remark: false)
+}
+
+test "half siblings whose parents are all on the chart get no remark" {
+  var state = App.new(Chart.empty())
+  _ = type_into(edit state, "o{down}arf{right} {left}acf")
+  expect_comparison(
+    state,
+    "{down}{down}{left.repeat(3)}",
+    right.repeat(3),
+    "half-sister",
+    "1/4",
+    has_remark: false,
+  )
+}
+
 test "with several partners, the selected one is a new child's other parent" {
   state = app_of("Ada + Al; Al + Bea")
   expect screen_after("{right}acf", state).contains("There's more than one partner.")
