@@ -1,7 +1,7 @@
 # Notes
 
 ## Open questions about the spec
-None.
+- **Where should the chart go if the terminal has been closed and the file can't be saved?** Closing the terminal is a signal to stop, so a missing file is saved again. But if another program has changed the file, or the save fails, the chart is printed to a terminal that's gone, and nobody sees it. The alternative is a rescue file beside the chart, which the program may not write today.
 
 ## Rules that must always hold
 1. Nobody can become their own ancestor, by birth, by adoption or by a mix of the two.
