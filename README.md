@@ -78,7 +78,7 @@ These proofs stop at the numbers and links, before they're written or painted. T
 - The lines that Tab goes through and the names are made from, against a search that tries every path. The names of relationships, and when a missing parent is remarked on.
 - That every fair edit is accepted, adds no link that it shouldn't and keeps identical twins identical, and what unlinking, removing, renaming and setting a sex do. These are compared with a plain set of facts, in src/model.tests.
 - That a move goes where it was asked to and shifts others only to make room, that partners and siblings are level where they can be, and that a new stranger, or one person's new relative, leaves the others in their generations.
-- The routing of lines. Apart from those between partners, they lead from a parent only to their children, and from a fork only to those twins. A child's line joins a line between partners just if the child is theirs. The cells that glow are those along the marked links.
+- The routing of lines. Apart from those between partners, they lead from a parent only to their children, and from a fork only to those twins. A child's line joins the line between two partners when they're the child's birth parents or only adoptive ones, and never otherwise. The cells that glow are those along the marked links.
 - The exports. The SVG is read back as shapes, and its symbols, brackets, lines and forks are compared with the chart. No test opens it in a viewer.
 - The keys, which two people they select, undo, and saving (with crashes, failed saves, two copies at once, linked files, and a file that's deleted or replaced before quitting).
 
