@@ -1,7 +1,7 @@
 # Notes
 
 ## Open questions about the spec
-- **Where should the chart go if the terminal has been closed and the file can't be saved?** Closing the terminal is a signal to stop, so a missing file is saved again. But if another program has changed the file, or the save fails, the chart is printed to a terminal that's gone, and nobody sees it. The alternative is a rescue file beside the chart, which the program may not write today.
+None.
 
 ## Rules that must always hold
 1. Nobody can become their own ancestor, by birth, by adoption or by a mix of the two.
@@ -12,6 +12,9 @@
 6. Moving people never changes how anybody is related.
 7. A trainee's work isn't lost. A refused change alters nothing, and a file that can't be read is left alone. After a run that changed the chart, it's in its file or has been printed, and nobody else's change is overwritten.
 8. A child hangs from a couple's line only if they're that couple's child.
+9. The family history lists every other affected person and carrier exactly once, with their exact share on the chart as it now is. Adoption never adds anybody to its count.
+10. Marks stay with their person, whoever is added, removed or moved, and there's at most one proband.
+11. Marking somebody changes nobody's links, share, place or number.
 
 ## Other rules that a user would notice
 - Siblings and twins are given any birth parents that they lack. Twins have to keep both, so unlink the twins before removing a parent.
@@ -34,8 +37,17 @@
 - Every shared line is lit and counted. Tab and the names of the relationship use the nearest 200 by birth and 200 by adoption, and at most four names are shown.
 - The text below the chart is cut off at nine rows, which on an ordinary screen takes a line of some 50 links, or a fraction of hundreds of digits.
 - A name of more than seven columns is shortened on the chart, and given in full below it and in the exports. A name can't be blank or hold control characters.
+- Marks are never guessed or copied, even between identical twins, so a new person has none. Removing the proband leaves none. Each mark is one step of undo, unless it changes nothing.
+- An age is typed in digits alone, so a sign or a space is refused. A refusal closes the question, as it does for a name. The age is kept when somebody is marked deceased or living again.
+- A file with two probands or an impossible mark is refused, like any other that breaks a rule.
+- ↗ goes before the name and † after it, and neither shortens it. A generation in which somebody has an age takes one more row. Lines step aside for marks, and people never do.
+- The text below the chart gives the marks of the person at the cursor. While two people are compared, it's about the pair instead, and the menu of marks still gives them.
+- An export's legend explains just the marks that are on its chart, and the SVG's does so by its own signs.
+- A row of the family history has the names and the share that come from selecting the proband and then that person. The largest share comes first, and ties go by generation and then number. Those whose share is 0 follow under "Not related by birth".
+- The history's count is of affected relatives by birth, living or dead, without carriers or the proband. The sentence about a missing parent follows it, once, if any row's pair would get it.
+- Only Esc closes the history. Its rows wrap on the screen, and each is one line in the exports.
 - An export replaces the last one of the same name, and doesn't show the selection. It's refused if that name is a link to another folder, though the chart itself may be behind one.
 - A chart reaches 100,000 columns each way, and neighbors are two columns apart.
 - Once a run has saved a change, or tried to, it looks at the file again on leaving, by `q`, Ctrl-C or a signal. A file that's gone is saved again. One that another program has changed, by even a byte, is left alone.
-- A chart that can't be saved at the end, for that or any other reason, is printed as JSON. The exit code is then 1, unless a signal stopped the program, which still ends by that signal.
+- A chart that can't be saved at the end, for that or any other reason, is printed as JSON. The exit code is then 1, unless a signal stopped the program, which still ends by that signal. There's no rescue file, even if the terminal has been closed.
 - A run that changed nothing writes and prints nothing. So does one whose only changes were undone in the quarter of a second before the first save. Undo doesn't outlast a run.

@@ -51,7 +51,7 @@ On an empty chart, press `o` for the family above. Then press ↓ ↓ ↓ Space 
 
 A parent who isn't on the chart counts as a stranger. So two children of a lone parent are half siblings who share 1/4, though they hang from one bar, and a sentence after the share says that they may share more. Joining the two as siblings (`j`, then `s`) makes them full ones.
 
-If you've changed the chart and its file is deleted, quitting saves it again. If another program has changed the file, or the save fails, quitting prints the chart as JSON instead.
+If you've changed the chart and its file is deleted, quitting saves it again. If another program has changed the file, or the save fails, quitting prints the chart as JSON instead. There's no rescue file, so **closing the terminal while the chart can't be saved loses the unsaved work.**
 
 ## How we know that it's right
 **Checked on every change, and when a file is opened:**
