@@ -1,7 +1,10 @@
 import sim
 import system { FakeDisk }
 import tasks
+import ./example
+import ./export
 import ./picture
+import ./svg
 import ./tidy
 import ./samples { chart_of, random_chart, shuffled }
 
@@ -146,4 +149,15 @@ test "a run whose only change couldn't be saved, and was undone, needs no file" 
   Fs.denied.clear()
   store.save_at_end(Chart.empty())
   expect not Fs.files.has("family.json")
+}
+
+// The program wrote these three files before it had marks.
+const old_chart: [u8] = embed "testdata/before_marks.json"
+const old_text: [u8] = embed "testdata/before_marks.chart.txt"
+const old_svg: [u8] = embed "testdata/before_marks.chart.svg"
+
+test "a chart that was saved before there were marks opens, and its exports are the same" {
+  drawn = picture.Picture.new(decode(old_chart))
+  expect drawn.chart == example.example_chart()
+  expect export.as_text(drawn) == old_text and svg.draw(drawn) == old_svg
 }
