@@ -2,6 +2,7 @@
 // drawn.
 //
 // A Family is a draft. Its edits don't judge the result, so call `check` after them.
+import ./marks { Marks }
 import ./names
 
 // A person's position in `Family.people`.
@@ -27,6 +28,7 @@ pub data Person {
   birth_parents: List<Id> = [],
   adoptive_parents: List<Id> = [],
   twin: Twin? = none,
+  marks: Marks = Marks {},
 }
 
 pub data Couple { first: Id, second: Id } where first < second
@@ -53,6 +55,7 @@ pub table Refusal        | message: Str {
   twins_need_parents     | "Twins need the same two birth parents. Unlink the twins first."
   identical_not_twins    | "Identical twins belong to the same birth."
   identical_sexes_differ | "Identical twins are of the same sex."
+  two_probands           | "A chart has at most one proband."
 }
 
 pub fn Couple.of(a: Id, b: Id) -> Couple { Couple { first: min(a, b), second: max(a, b) } }
@@ -82,6 +85,8 @@ pub fn Person.is_identical_to(self, other: Person) -> Bool {
 }
 
 pub fn Family.are_partners(self, a: Id, b: Id) -> Bool { a != b and @couples.has(Couple.of(a, b)) }
+
+pub fn Family.proband(self) -> Id? { @people.find_where(person => person.marks.is_proband) }
 
 pub fn Family.partners_of(self, id: Id) -> List<Id> {
   @couples.filter_map(couple => {
@@ -157,14 +162,23 @@ pub fn Family.ids_where(self, is_wanted: fn(Person) -> Bool) -> List<Id> {
   ids
 }
 
-// The rules that a family's links keep, wherever its people are drawn.
+// The rules that a family's links and marks keep, wherever its people are drawn.
 pub spec fn is_well_formed(family: Family) -> Bool {
   family.couples.all_distinct(couple => couple)
     and every couple in family.couples { couple.second < family.people.size }
+    and has_one_proband_at_most(family)
     and every person in family.people {
       has_valid_parents(family, person)
         and every other in family.people { keeps_twin_rules(person, other) }
     }
+}
+
+pub spec fn has_one_proband_at_most(family: Family) -> Bool {
+  every a, first in family.people {
+    every b, second in family.people {
+      if first.marks.is_proband and second.marks.is_proband { a == b }
+    }
+  }
 }
 
 // Each parent is on the chart, and is named once. At most two are birth parents, and two have to be
@@ -194,14 +208,15 @@ pub spec fn are_same_two(xs: [Id], ys: [Id]) -> Bool {
     and ((xs[0] == ys[0] and xs[1] == ys[1]) or (xs[0] == ys[1] and xs[1] == ys[0]))
 }
 
-// Fails if the links make no sense. A loop of ancestors isn't found here, but when the family is
-// sorted into generations.
+// Fails if the links or the marks make no sense. A loop of ancestors isn't found here, but when the
+// family is sorted into generations.
 pub fn Family.check(self) {
   claim succeeds == is_well_formed(self)
 
   couples = Set.of(@couples)
   if couples.size != @couples.size { fail Refusal.already_joined }
   if @couples.any(couple => couple.second >= @people.size) { fail Refusal.no_such_person }
+  @check_probands()
 
   for id, person in @people {
     parents = person.parents()
@@ -214,6 +229,14 @@ pub fn Family.check(self) {
     }
 
     if person.twin is some(twin) { @check_twins_of(id, twin) }
+  }
+}
+
+fn Family.check_probands(self) {
+  claim succeeds == has_one_proband_at_most(self)
+
+  if @proband() != @people.find_last_where(person => person.marks.is_proband) {
+    fail Refusal.two_probands
   }
 }
 

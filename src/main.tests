@@ -189,6 +189,39 @@ test "a file whose chart breaks a rule is left alone too" {
   expect Log.lines.any(line => line.contains("Everybody needs a place of their own"))
 }
 
+// A chart of Al and Bea, whose marks have these members.
+fn file_with_marks(al: Str, bea: Str) -> Text {
+  `{"family": {"people": [{"name": "Al", "sex": "male", "marks": {`
+    + al
+    + `}}, {"name": "Bea", "sex": "female", "marks": {`
+    + bea
+    + `}}]}, "places": [{"generation": 0, "column": 0}, {"generation": 0, "column": 2}]}`
+}
+
+test "a file with two probands or an impossible mark is refused, and left alone" {
+  run_as_written()
+  proband = `"is_proband": true`
+  io.save("family.json", file_with_marks(proband, `"status": "carrier", "age": 130`))
+  expect saved_names() == ["Al", "Bea"]
+
+  (bad_mark, reason) = each(
+    (proband, "at most one proband"),
+    (`"age": 131`, "marks.age"),
+    (`"age": -1`, "marks.age"),
+    (`"age": 4.5`, "marks.age"),
+    (`"status": "unwell"`, "marks.status"),
+    (`"status": ["affected", "carrier"]`, "marks.status"),
+    (`"is_deceased": "perhaps"`, "marks.is_deceased"),
+  )
+
+  contents = file_with_marks(proband, bad_mark)
+  io.save("family.json", contents)
+  expect main() == 1 and Fs.files["family.json"] == contents
+  expect Log.lines.any(
+    line => line.contains("doesn't hold a valid chart") and line.contains(reason)
+  )
+}
+
 test "e exports the chart, or says why it can't" {
   run_as_written()
   Stdin.after(1s, "nfacmeq")

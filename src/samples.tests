@@ -3,6 +3,7 @@ import random
 import ./chart { Chart, Place, rows_of }
 import ./family { Family, Id }
 import ./generations
+import ./marks { Age, Marks, Status }
 
 // Builds a family from statements that semicolons separate:
 //
@@ -161,4 +162,27 @@ pub fn shuffled(original: Chart, seed: u64) -> Chart {
   }
 
   Chart.new(original.family, places)
+}
+
+// Returns the same chart with a proband, and any marks on anybody. Ages of each length are common.
+pub fn with_random_marks(original: Chart, seed: u64) -> Chart {
+  var rng = random.new(seed), family = copy original.family
+  proband = rng.below(family.people.size)
+  for id in 0..family.people.size {
+    ages: List<Age?> = [
+      none,
+      none,
+      Age(rng.below(10)),
+      Age(rng.below(100)),
+      Age(100 + rng.below(31)),
+    ]
+    family.people[id].marks = Marks {
+      status: Status.all[rng.below(Status.all.size)],
+      is_deceased: rng.below(2) == 0,
+      is_proband: id == proband,
+      age: ages[rng.below(ages.size)],
+    }
+  }
+
+  Chart.new(family, original.places)
 }

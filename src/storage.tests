@@ -6,13 +6,16 @@ import ./export
 import ./picture
 import ./svg
 import ./tidy
-import ./samples { chart_of, random_chart, shuffled }
+import ./samples { chart_of, random_chart, shuffled, with_random_marks }
 
 with Fs, Disk, FileInfo, FileControl = FakeDisk.new()
 
 test "a chart reads back as it was written" (seed: u64) {
   written = shuffled(random_chart(seed, 12), seed)
   expect decode(encode(written).bytes) == written
+
+  marked = with_random_marks(written, seed)
+  expect decode(encode(marked).bytes) == marked
 }
 
 fn file_with(people: Str, places: Str) -> Text {
