@@ -6,6 +6,7 @@ import unicode
 import ./chart { Chart, Place, min_spacing, place_at }
 import ./family { Family, Id, Name, Refusal, Sex, has_parents_of, keeps_links }
 import ./generations
+import ./marks { Marks }
 import ./moving
 import ./placing
 import ./relatedness { keeps_shares, shares_follow_from_births }
@@ -194,6 +195,12 @@ pub fn rename(original: Chart, id: Id, name: Str) -> Chart {
 pub fn set_sex(original: Chart, id: Id, sex: Sex) -> Chart {
   var family = copy original.family
   family.set_sex(id, sex)
+  Chart.new(family, original.places)
+}
+
+pub fn set_marks(original: Chart, id: Id, marks: Marks) -> Chart {
+  var family = copy original.family
+  family.set_marks(id, marks)
   Chart.new(family, original.places)
 }
 

@@ -1,6 +1,6 @@
 import ./chart { rows_of }
 import ./model { Model, Refused, model_of }
-import ./samples { chart_of, id_of, random_chart, untidy_chart }
+import ./samples { chart_of, id_of, random_chart, untidy_chart, with_random_marks }
 
 // Lists the names from left to right, with a slash between generations.
 fn rows(drawn: Chart) -> Text {
@@ -129,6 +129,7 @@ type Step =
   | remove(Pick)
   | set_sex(Pick, Sex)
   | rename(Pick)
+  | set_marks(Pick, Marks)
   | tidy
   | slide(Pick, i8)
   | lift(Pick, Bool)
@@ -152,6 +153,7 @@ fn apply(before: Chart, step: Step) -> Chart {
     :remove(id) => remove(before, id % size)
     :set_sex(id, sex) => set_sex(before, id % size, sex)
     :rename(id) => rename(before, id % size, "Renamed")
+    :set_marks(id, marks) => set_marks(before, id % size, marks)
     :tidy => tidy.tidied(before)
     :slide(id, columns) =>
       moving.shift(before, moving.branch_of(before.family, id % size), columns % 8)
@@ -187,7 +189,7 @@ test "no run of edits is refused for its layout, or for a loop that isn't one" (
 // Returns what the step should make of the family, or fails if it should be refused.
 fn modeled(before: Model, step: Step) -> Model {
   size = before.sexes.size
-  if size == 0 { return Model { sexes: [:unknown] } }
+  if size == 0 { return Model { sexes: [:unknown], marks: [Marks {}] } }
 
   var after = copy before
   match step {
@@ -205,6 +207,7 @@ fn modeled(before: Model, step: Step) -> Model {
     :unlink(a, b) => after.unlink(a % size, b % size)
     :remove(id) => after.remove(id % size)
     :set_sex(id, sex) => after.set_sex(id % size, sex)
+    :set_marks(id, marks) => after.set_marks(id % size, marks)
     :rename(_) | :tidy | :slide(_, _) | :lift(_, _) => {}
   }
 
@@ -223,6 +226,9 @@ fn apply_beside_model(before: Chart, step: Step) -> Chart {
   }
 
   expect model_of(after.family) == expected
+  if step is :set_marks(_, _) {
+    expect before.places.is_empty() or after.places == before.places
+  }
 
   var names = names_on(before)
   if step is :remove(id) and names.size > 0 { _ = names.remove(id % names.size) }
@@ -235,12 +241,12 @@ test "a fair edit is accepted, makes the link that was asked for and keeps every
   seed: u64,
   steps: List<Step>,
 ) {
-  var current = untidy_chart(seed, 7)
+  var current = with_random_marks(untidy_chart(seed, 7), seed)
   for step in steps.first_items(30) { current = apply_beside_model(current, step) }
 }
 
 test "every single edit of these families does what the model says" {
-  start = tidy_chart(
+  unmarked = tidy_chart(
     each(
       "Al + Ada > Bob Ben Bo Bea Bia; Bob = Ben; Bob = Bo; Bo ^ Bea; Bia ~ Cy",
       "Al + Ada > Bea Bia Cia Dia; Bea = Bia; Cia = Dia; Bea ~ Ed; Al ~ Ed",
@@ -249,8 +255,13 @@ test "every single edit of these families does what the model says" {
     )
   )
 
+  start = with_random_marks(unmarked, 1)
   for a in 0..start.places.size {
     var steps: List<Step> = [:parents(Pick(a)), :remove(Pick(a))]
+    for is_proband in [false, true] {
+      steps.push(:set_marks(Pick(a), Marks { status: :affected, is_proband }))
+    }
+
     for sex in Sex.all {
       steps.push(:set_sex(Pick(a), sex))
       for relation in Relation.all { steps.push(:relative(Pick(a), relation, sex)) }

@@ -406,6 +406,15 @@ pub fn Family.set_sex(edit self, id: Id, sex: Sex) {
   }
 }
 
+// A new proband takes that from the previous one.
+pub fn Family.set_marks(edit self, id: Id, marks: Marks) {
+  if marks.is_proband and @proband() is some(previous) {
+    @people[previous].marks.is_proband = false
+  }
+
+  @people[id].marks = marks
+}
+
 // Removes one link between the two. Twins stay siblings, and it's `b` who leaves a set of triplets.
 pub fn Family.unlink(edit self, a: Id, b: Id) {
   if a == b { fail Refusal.same_person }

@@ -2,18 +2,23 @@
 // NOTES.md, and calls none of the code that it checks.
 import ./editing { Relation }
 import ./family { Family, Id, Sex }
+import ./marks { Marks }
 
 pub type Tie = born_to | adopted_by | partner | twin | identical
 
 // It reads "a is born to b". A tie that's mutual is there both ways round.
 pub type Fact = (Id, Tie, Id)
 
-pub data Model { sexes: List<Sex>, facts: Set<Fact> = Set() }
+pub data Model { sexes: List<Sex>, marks: List<Marks>, facts: Set<Fact> = Set() }
 
 pub data Refused {}
 
 pub fn model_of(family: Family) -> Model {
-  var model = Model { sexes: family.people.map(person => person.sex) }
+  var model = Model {
+    sexes: family.people.map(person => person.sex),
+    marks: family.people.map(person => person.marks),
+  }
+
   for couple in family.couples { model.tie_both_ways(couple.first, :partner, couple.second) }
   for a, person in family.people {
     for parent in person.birth_parents { _ = model.facts.add((a, :born_to, parent)) }
@@ -42,6 +47,7 @@ fn Model.cut_ties(edit self, id: Id, tie: Tie) {
 
 pub fn Model.add_person(edit self, sex: Sex) -> Id {
   @sexes.push(sex)
+  @marks.push(Marks {})
   @sexes.size - 1
 }
 
@@ -112,6 +118,7 @@ pub fn Model.unlink(edit self, a: Id, b: Id) {
 pub fn Model.remove(edit self, id: Id) {
   for tie in Tie.all { @cut_ties(id, tie) }
   _ = @sexes.remove(id)
+  _ = @marks.remove(id)
   @facts = Set.of(@facts.map(((a, tie, b)) => (renumbered(a, id), tie, renumbered(b, id))))
 }
 
@@ -121,6 +128,11 @@ fn renumbered(id: Id, removed: Id) -> Id {
 
 pub fn Model.set_sex(edit self, id: Id, sex: Sex) {
   for changed in [id] + @tied_to(id, :identical) { @sexes[changed] = sex }
+}
+
+pub fn Model.set_marks(edit self, id: Id, marks: Marks) {
+  for edit other in @marks { other.is_proband = other.is_proband and not marks.is_proband }
+  @marks[id] = marks
 }
 
 pub fn Model.keeps_the_rules(self) -> Bool {
