@@ -5,6 +5,7 @@ import ./descent { Line }
 import ./editing { Relation }
 import ./example
 import ./family { Id, Refusal, Sex }
+import ./marks { Age, Marks }
 import ./moving
 import ./picture { Picture }
 import ./tidy
@@ -17,6 +18,8 @@ pub type Mode =
   | joining
   | choosing_sex(SexFor)
   | renaming
+  | marking
+  | typing_age
   | moving(Move)
   | reading_help
 
@@ -44,7 +47,8 @@ pub type App {
   pub notice: Notice? = none,
   // Why the chart hasn't been saved. Unlike a notice, it stays when a key is pressed.
   pub save_failure: Text? = none,
-  pub typed_name: Text = "",
+  // The name or the age that's being typed.
+  pub typed: Text = "",
   // The cell of the chart that's at the top left of the screen.
   pub origin: Point = Point { x: 0, y: 0 },
   past: List<Snapshot> = [],
@@ -74,6 +78,8 @@ pub fn App.chart(self) -> read Chart { @picture.chart }
 pub fn App.is_empty(self) -> Bool { @chart().places.is_empty() }
 
 pub fn App.name_of(self, id: Id) -> Str { @chart().family.people[id].name }
+
+pub fn App.marks_of(self, id: Id) -> Marks { @chart().family.people[id].marks }
 
 pub fn App.tell(edit self, text: Str) { @notice = Notice { text, is_warning: false } }
 
@@ -195,6 +201,21 @@ pub fn App.set_sex(edit self, sex: Sex) {
 
 pub fn App.rename(edit self, name: Str) {
   @change(editing.rename(@chart(), @cursor, name), @cursor)
+}
+
+pub fn App.set_marks(edit self, marks: Marks) {
+  @change(editing.set_marks(@chart(), @cursor, marks), @cursor)
+}
+
+// An empty answer clears the age.
+pub fn App.set_age(edit self, answer: Str) {
+  var marks = Marks { ..@marks_of(@cursor), age: none }
+  if not answer.is_empty() {
+    years = answer.parse_digits(10) else fail Refusal.bad_age
+    marks.age = Age.of(years) else fail Refusal.bad_age
+  }
+
+  @set_marks(marks)
 }
 
 pub fn App.remove(edit self) {

@@ -4,9 +4,10 @@ import ./comparison { Comparison, Relationship }
 import ./descent { Kind, SharedLines }
 import ./family { Id }
 import ./fraction { Fraction }
+import ./marks { Marks }
 import ./picture { Picture }
 
-// Says who somebody is, as in "II-1 Bob, male. Born to Al and Ada."
+// Says who somebody is, as in "II-1 Bob, male, carrier. Born to Al and Ada."
 pub fn person(drawn: Picture, id: Id) -> Text {
   family = drawn.chart.family
   subject = family.people[id]
@@ -20,13 +21,26 @@ pub fn person(drawn: Picture, id: Id) -> Text {
   ]
 
   sex = if subject.sex is :unknown { "sex unknown" } else { subject.sex.name }
-  var text: Text = "{drawn.reference(id)} {subject.name}, {sex}."
+  var text: Text = "{drawn.reference(id)} {subject.name}, {sex}{in_words(subject.marks)}."
   for (words, ids) in facts {
     if not ids.is_empty() {
       text.add(" {words} {ids.map(other => Text(family.people[other].name)).join(" and ")}.")
     }
   }
 
+  text
+}
+
+// Gives each mark after a comma, as in ", affected, age 7, proband".
+pub fn in_words(marks: Marks) -> Text {
+  var text = ""
+  if marks.status is not :neither { text.add(", {marks.status.name}") }
+  if marks.is_deceased { text.add(", deceased") }
+  if marks.age is some(age) {
+    text.add("{if marks.is_deceased { " at" } else { "," }} age {age}")
+  }
+
+  if marks.is_proband { text.add(", proband") }
   text
 }
 

@@ -43,6 +43,7 @@ pub table Refusal        | message: Str {
   misplaced              | "Everybody needs a place of their own, below their parents."
   off_the_edge           | "That's beyond the edge of the chart."
   bad_name               | "A name can't be blank or hold control characters."
+  bad_age                | "An age is a whole number from 0 to 130."
   which_partner          | "There's more than one partner. Select the other parent with Space first."
   no_such_person         | "A link names somebody who isn't on the chart."
   same_person            | "That takes two different people."

@@ -3,6 +3,7 @@ import extra/tui { Key }
 import ./app { App, Mode, SexFor }
 import ./editing { Relation }
 import ./family { Sex }
+import ./marks { Marks }
 
 // What a key asks of the world outside the app.
 pub type Request = quit | export
@@ -27,7 +28,8 @@ table sex_key(sex: Sex) -> Char {
   :unknown => 'u'
 }
 
-// Handles a key. While a name is being typed, the view's text input gets the keys instead.
+// Handles a key. While a name or an age is being typed, the view's text input gets the keys
+// instead.
 pub fn press(edit state: App, key: Key) -> Request? {
   state.notice = none
   dispatch(edit state, key) catch refusal {
@@ -43,7 +45,8 @@ fn dispatch(edit state: App, key: Key) -> Request? {
     :joining => choose_link(edit state, key)
     :choosing_sex(purpose) => choose_sex(edit state, key, purpose)
     :moving(_) => move(edit state, key)
-    :renaming => {}
+    :marking => choose_mark(edit state, key)
+    :renaming | :typing_age => {}
     :reading_help => state.mode = :browsing
   }
 
@@ -78,8 +81,9 @@ fn act_at_cursor(edit state: App, key: Key) {
     :char('j') if state.pair() is none =>
       state.warn("To join two people, press Space on one and move to the other.")
     :char('j') => state.mode = :joining
-    :char('r') => (state.mode, state.typed_name) = (:renaming, "")
+    :char('r') => (state.mode, state.typed) = (:renaming, "")
     :char('s') => state.mode = :choosing_sex(:current)
+    :char('c') => state.mode = :marking
     :char('m') => state.begin_move(takes_branch: true)
     :char('M') => state.begin_move(takes_branch: false)
     :char('t') => state.tidy()
@@ -140,11 +144,37 @@ fn choose_sex(edit state: App, key: Key, purpose: SexFor) {
   }
 }
 
+fn choose_mark(edit state: App, key: Key) {
+  if key is :escape { state.mode = :browsing }
+
+  var marks = state.marks_of(state.cursor)
+  match key {
+    :char('a') => marks.status = :affected
+    :char('c') => marks.status = :carrier
+    :char('n') => marks.status = :neither
+    :char('d') => marks.is_deceased = not marks.is_deceased
+    :char('p') => marks.is_proband = not marks.is_proband
+    :char('y') => {
+      (state.mode, state.typed) = (:typing_age, "")
+      return
+    }
+    else => return
+  }
+
+  state.mode = :browsing
+  state.set_marks(marks)
+}
+
+pub fn finish_typing_age(edit state: App) {
+  state.mode = :browsing
+  state.set_age(state.typed) catch refusal { state.warn(refusal.message) }
+}
+
 // Takes the name that was typed. An empty one keeps the old name.
 pub fn finish_renaming(edit state: App) {
   state.mode = :browsing
-  if not state.typed_name.is_empty() {
-    state.rename(state.typed_name) catch refusal { state.warn(refusal.message) }
+  if not state.typed.is_empty() {
+    state.rename(state.typed) catch refusal { state.warn(refusal.message) }
   }
 }
 
@@ -158,6 +188,7 @@ pub const help: List<Hint> = [
   ("m  M", "Move the person's whole branch, or just the person."),
   ("t", "Tidy the chart, keeping each generation's order."),
   ("r  s  x", "Rename the person, set their sex, or remove them."),
+  ("c", "Mark them affected, a carrier, deceased or the proband, or give an age."),
   ("u  U", "Undo and redo."),
   ("e", "Export the chart as text and SVG, to the working folder."),
   ("q", "Quit. The chart is saved as you go."),
@@ -207,6 +238,18 @@ pub fn hints(state: App) -> List<Hint> {
       Sex.all.map(sex => (Text("{sex_key(sex)}"), Text("{sex.symbol} {sex.name}"))) + cancel
     :moving(_) => [("←→", "slide"), ("↑↓", "change generation"), ("Enter", "put down")] + cancel
     :reading_help => [("↑↓", "scroll"), ("Esc", "back")]
-    :renaming => [("Enter", "accept")] + cancel
+    :marking => mark_hints(state.marks_of(state.cursor)) + cancel
+    :renaming | :typing_age => [("Enter", "accept")] + cancel
   }
+}
+
+fn mark_hints(marks: Marks) -> List<Hint> {
+  [
+    ("a", "affected"),
+    ("c", "carrier"),
+    ("n", "neither"),
+    ("d", if marks.is_deceased { "living" } else { "deceased" }),
+    ("p", if marks.is_proband { "not proband" } else { "proband" }),
+    ("y", "age"),
+  ]
 }

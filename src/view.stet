@@ -22,7 +22,7 @@ const selected_style = Style { color: :magenta, bold: true, underline: true }
 // changes the state inside a handler, or in a way that can be repeated.
 pub fn show(edit state: App) -> Request? {
   var request: Request? = none
-  if state.mode is not :renaming {
+  if state.mode is not :renaming | :typing_age {
     ui.intercept_keys(event => {
       :key(key, :plain) = event else return false
       if state.mode is :reading_help and key is :up | :down | :page_up | :page_down { return false }
@@ -178,6 +178,10 @@ fn details(edit state: App) {
     :moving(move) => ui.text("Moving {move.group.size.with_noun("person", "people")}.")
     :reading_help => {}
     :renaming => name_input(edit state)
+    :marking => ui.text(
+      "Mark {state.name_of(state.cursor)}{captions.in_words(state.marks_of(state.cursor))}:"
+    )
+    :typing_age => age_input(edit state)
   }
 }
 
@@ -210,9 +214,16 @@ fn findings(state: App) {
 fn name_input(edit state: App) {
   ui.row(gap: 1, () => {
     ui.label("New name for {state.name_of(state.cursor)}:")
-    if ui.text_input("name", edit state.typed_name) { keys.finish_renaming(edit state) }
+    if ui.text_input("name", edit state.typed) { keys.finish_renaming(edit state) }
   })
 
+  if ui.is_pressed(:escape) { state.mode = :browsing }
+}
+
+fn age_input(edit state: App) {
+  question = if state.marks_of(state.cursor).is_deceased { "Age at death" } else { "Age" }
+  ui.text("{question} of {state.name_of(state.cursor)}, from 0 to 130, or nothing to clear it:")
+  if ui.text_input("age", edit state.typed) { keys.finish_typing_age(edit state) }
   if ui.is_pressed(:escape) { state.mode = :browsing }
 }
 
