@@ -8,7 +8,7 @@
 pub type Tier = couples | siblings | twins | identical_twins | later_adoptions
 
 // A row whose number isn't known yet.
-pub type Level = symbols(Size) | names(Size) | run(Size)
+pub type Level = symbols(Size) | names(Size) | ages(Size) | run(Size)
 
 // Lines that have the same owner may share a column.
 pub type Owner = union(Size) | nobody
@@ -16,7 +16,11 @@ pub type Owner = union(Size) | nobody
 // `feed` is the column where the line comes down into the run.
 type Run { channel: Size, tier: Tier, feed: Int, left: Int, right: Int }
 
-pub type Channels { owners: Map<(Size, Int), Owner> = Map(), runs: List<Run> = [] }
+pub type Channels {
+  owners: Map<(Size, Int), Owner> = Map(),
+  runs: List<Run> = [],
+  generations_with_ages: Set<Size> = Set(),
+}
 
 pub fn Channels.new() -> Channels { Channels {} }
 
@@ -28,6 +32,10 @@ pub fn Channels.is_free(self, channel: Size, x: Int, owner: Owner) -> Bool {
 // A column that two owners reserve is then free to neither.
 pub fn Channels.reserve(edit self, channel: Size, x: Int, owner: Owner) {
   @owners[(channel, x)] = if @is_free(channel, x, owner) { owner } else { :nobody }
+}
+
+pub fn Channels.add_row_of_ages(edit self, generation: Size) {
+  _ = @generations_with_ages.add(generation)
 }
 
 // Adds a run that reaches from `feed` to each of `ends`.
@@ -58,11 +66,12 @@ pub fn Rows.of(self, level: Level) -> Int {
   match level {
     :symbols(generation) => @symbols[generation]
     :names(generation) => @symbols[generation] + 1
+    :ages(generation) => @symbols[generation] + 2
     :run(run) => @runs[run]
   }
 }
 
-// A generation has a row of numbers, a row of symbols and a row of names, and then its channel.
+// A generation has rows of numbers, symbols, names and perhaps ages, and then its channel.
 pub fn Channels.assign_rows(self, generation_count: Size) -> Rows {
   var waiting = Map<(Size, Tier), List<Size>>()
   for at, run in @runs { waiting.get_or_insert((run.channel, run.tier), []).push(at) }
@@ -70,7 +79,7 @@ pub fn Channels.assign_rows(self, generation_count: Size) -> Rows {
   var rows = Rows { symbols: [], runs: List.filled(@runs.size, 0) }, top = 0
   for generation in 0..generation_count {
     rows.symbols.push(top + 1)
-    top += 3
+    top += if @generations_with_ages.has(generation) { 4 } else { 3 }
     for tier in Tier.all {
       group = waiting.get((generation, tier)) else []
       top += @stack_runs(group, top, edit rows.runs)

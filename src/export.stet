@@ -1,9 +1,9 @@
 // Writes a chart out for other people to read.
 import io
 import extra/tui
+import ./labels
 import ./picture { Picture }
 import ./svg
-import ./wiring
 
 pub const legend: List<Text> = [
   "□ male   ○ female   ◇ sex unknown   [ ] adopted   ╌╌ adoption",
@@ -12,7 +12,7 @@ pub const legend: List<Text> = [
 
 // The chart as it's drawn on the screen, and then its legend.
 pub fn as_text(drawn: Picture) -> Text {
-  notes = legend + shortened_names(drawn, 2 * wiring.name_reach + 1)
+  notes = legend + shortened_names(drawn, 2 * labels.name_reach + 1)
   "{drawn.text()}\n{notes.join("\n")}\n"
 }
 

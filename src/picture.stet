@@ -4,8 +4,9 @@ import ./chart { Chart, rows_of }
 import ./descent { Link }
 import ./family { Id }
 import ./generations
+import ./labels { name_reach }
 import ./strokes { Cell, Direction, Glow, Stroke }
-import ./wiring { Point, Wire, Wiring, name_reach }
+import ./wiring { Point, Wire, Wiring }
 
 // `numbers` has each person's number within their generation, from 1 at the left.
 pub type Picture {
@@ -65,11 +66,13 @@ pub fn Picture.reference(self, id: Id) -> Text {
   "{generations.numeral(@chart.places[id].generation)}-{@numbers[id]}"
 }
 
-// The cells of a person's number, symbol and name.
+// The cells of a person's number, symbol, name and age.
 pub fn Picture.area_of(self, id: Id) -> Area {
   Point { x, y } = @point_of(id)
-  right = x + 1 + max(name_reach, "{@numbers[id]}".size)
-  Area { left: x - name_reach, top: y - 1, right, bottom: y + 2 }
+  person = @chart.family.people[id]
+  right = x + 1 + max(labels.right_reach(person), "{@numbers[id]}".size)
+  bottom = y + if person.marks.age is none { 2 } else { 3 }
+  Area { left: x - name_reach, top: y - 1, right, bottom }
 }
 
 pub fn Picture.area(self) -> Area {
@@ -117,7 +120,7 @@ pub fn Picture.paint(self, edit frame: Frame, origin: Point, highlights: Highlig
   var sheet = Frame.new((max(frame.columns - margin, 0), frame.rows))
   @paint_wires(edit sheet, origin, highlights)
   for id in 0..@numbers.size {
-    if -1 <= @point_of(id).y - origin.y <= sheet.rows {
+    if -2 <= @point_of(id).y - origin.y <= sheet.rows {
       @paint_person(edit sheet, origin, id, highlights.people.get(id) else Style {})
     }
   }
@@ -171,14 +174,18 @@ fn Picture.paint_person(self, edit sheet: Frame, origin: Point, id: Id, style: S
   person = @chart.family.people[id]
   (x, y) = (@point_of(id).x - origin.x, @point_of(id).y - origin.y)
   sheet.put(x + 1, y - 1, "{@numbers[id]}", Style { dim: true })
+  symbol = labels.symbol(person.marks.status, person.sex)
   if person.adoptive_parents.is_empty() {
-    sheet.put(x, y, person.sex.symbol, style)
+    sheet.put(x, y, symbol, style)
   } else {
-    sheet.put(x - 1, y, "[{person.sex.symbol}]", style)
+    sheet.put(x - 1, y, "[{symbol}]", style)
   }
 
-  name = tui.truncate(person.name, 2 * name_reach + 1)
-  sheet.put(x - (tui.display_width(name) - 1) / 2, y + 1, name, style)
+  name = labels.name(person)
+  sheet.put(x - labels.left_reach(name), y + 1, name, style)
+  if labels.age(person.marks) is some(age) {
+    sheet.put(x - labels.left_reach(age), y + 2, age, style)
+  }
 }
 
 // The cells that wires pass through, within one area.

@@ -1,7 +1,9 @@
 import ./chart { Column, Place }
 import ./descent
+import ./editing
 import ./family { Couple }
-import ./samples { chart_of, untidy_chart, with_more_partners }
+import ./marks { Marks }
+import ./samples { chart_of, untidy_chart, with_more_partners, with_random_marks }
 import ./tidy
 
 fn picture_of(statements: Str, columns: [Column]) -> Picture {
@@ -198,7 +200,7 @@ fn drawing_of(picture: Picture) -> Drawing {
   drawing.cells.retain((cell, _) => not people.has(cell))
   for wire in picture.wiring.wires.filter(wire => wire.meaning is :couple(_)) {
     partners = [wire.points[0], wire.points[wire.points.size - 1]].map(end => {
-      people.find_where(at => (end.x - at.x).abs() <= 1 and 0 <= end.y - at.y <= 1)
+      people.find_where(at => (end.x - at.x).abs() <= 1 and 0 <= end.y - at.y <= 2)
         else panic("a line between partners ends at each of them")
     })
 
@@ -264,11 +266,82 @@ test "a child hangs from a couple's line just if they're that couple's child" (
   untidy = with_more_partners(untidy_chart(seed, 16), more_couples % 16, seed)
   expect_children_below_their_own_couples(untidy)
   expect_children_below_their_own_couples(tidy.tidied(untidy))
+  expect_children_below_their_own_couples(with_random_marks(untidy, seed))
 }
 
 test "the line between childless partners has no loose end for another line to run into" {
   family = "Al; Bob > Cy; Cy > Dia; Dia > Ed; Al ~ Ed; Bob ~ Ed; Cy ~ Ed; Bob + Dia"
   expect_children_below_their_own_couples(picture_of(family, [4, 2, 2, 2, 2]).chart)
+}
+
+test "the widest marks leave room for a couple's line down" {
+  var chart = picture_of("Alberto + Adriana > Bob", [0, 2, 1]).chart
+  for id in [0, 1] {
+    marks = Marks { status: :carrier, is_deceased: true, is_proband: id == 0, age: 100 }
+    chart = editing.set_marks(chart, id, marks)
+  }
+
+  expect Picture.new(chart).text() == """
+            1         2
+     I     ▣─────┬───◉
+        ↗Alberto†│Adriana†
+        d. 100 y │d. 100 y
+                ┌┘
+                │1
+    II          □
+               Bob
+
+    """
+}
+
+// The rows that should stand for somebody, from their symbol down.
+fn expected_rows(chart: Chart, id: Id) -> List<Text> {
+  person = chart.family.people[id]
+  symbols = match person.marks.status {
+    :affected => "●■◆"
+    :carrier => "◉▣◈"
+    :neither => "○□◇"
+  }
+
+  var rows: List<Text> = ["{symbols.char_list()[Int(person.sex)]}", person.name]
+  if not person.adoptive_parents.is_empty() { rows[0] = "[{rows[0]}]" }
+  if person.marks.is_proband { rows[1] = "↗{rows[1]}" }
+  if person.marks.is_deceased { rows[1].add("†") }
+  if person.marks.age is some(age) {
+    rows.push(if person.marks.is_deceased { "d. {age} y" } else { "{age} y" })
+  }
+
+  rows
+}
+
+test "every mark, name and number can be read, and no label breaks a line" (seed: u64) {
+  chart = with_random_marks(with_more_partners(untidy_chart(seed, 16), 4, seed), seed)
+  picture = Picture.new(chart)
+  area = picture.area()
+  lines =
+    picture.text().lines().map(line => line.char_list()[picture.margin()..].map(c => Text("{c}")))
+  cells = picture.cells_in(area, Highlights {})
+  for id in 0..chart.places.size {
+    Point { x, y } = picture.point_of(id)
+    expect lines[y - 1 - area.top][x + 1 - area.left..].join("")
+      .starts_with("{picture.numbers[id]}")
+
+    rows = expected_rows(chart, id)
+    for down, wanted in rows {
+      line = lines[y + down - area.top]
+      left = [x - 3, x - 2, x - 1, x].first_where(
+        start => line[start - area.left..].join("").starts_with(wanted)
+      ) else panic("{wanted} isn't on the chart")
+      if down == 0 { continue }
+
+      // A label covers only the start of a line that leaves from below it.
+      for column in left..left + wanted.char_count() {
+        arms = cells.get(Point { x: column, y: y + down })?.visible_arms() else continue
+        expect down == rows.size - 1 and (column - x).abs() <= 1
+        expect Direction.all.filter(way => arms[Int(way)].pen is not :blank) == [Direction.down]
+      }
+    }
+  }
 }
 
 test "any part of a chart can be painted, in a frame of any size" (

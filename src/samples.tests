@@ -164,7 +164,8 @@ pub fn shuffled(original: Chart, seed: u64) -> Chart {
   Chart.new(original.family, places)
 }
 
-// Returns the same chart with a proband, and any marks on anybody. Ages of each length are common.
+// Returns the same chart with a proband, and any marks on anybody. Ages of each length are common,
+// and so are names that fill their room.
 pub fn with_random_marks(original: Chart, seed: u64) -> Chart {
   var rng = random.new(seed), family = copy original.family
   proband = rng.below(family.people.size)
@@ -176,6 +177,10 @@ pub fn with_random_marks(original: Chart, seed: u64) -> Chart {
       Age(rng.below(100)),
       Age(100 + rng.below(31)),
     ]
+    if rng.below(2) == 0 {
+      family.people[id].name = family.people[id].name.pad_end(7, 'x')
+    }
+
     family.people[id].marks = Marks {
       status: Status.all[rng.below(Status.all.size)],
       is_deceased: rng.below(2) == 0,

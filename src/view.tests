@@ -406,6 +406,61 @@ test "marks are given in words, reach no twin, and change no place or share" {
   expect screen.contains("9/16 (56.25%)") and screen.contains("6 shared lines by birth.")
 }
 
+test "marks are drawn on the screen and in the text export" {
+  var state = marked_example()
+  expect_drawn(edit state, """
+                  ■────┬────○
+               Arthur† │  Beryl
+               d. 81 y │
+                  ┌────┴────┐
+         1        │2        │3         4
+        ○────┬────□         ○────┬────□
+       Hana  │  Colin     Daisy  │   Omar
+             │              ┌────┴╌╌╌╌┐
+        ┌────△────┐         │         ╎
+        │1        │2        │3        ╎4
+        □         ▣════╤════◉        [●]
+       Emil      Finn  │   Gita      Ivy
+                  ┌────┴────┐
+                  │1        │2
+                  ●         ■
+                ↗Jade      Kofi
+                           7 y
+    """)
+}
+
+// Emil has a son, and is Ivy's partner. Both are affected and died at 100, and she's the proband.
+fn marked_partners() -> App {
+  var state = with_leo("acm")
+  _ = type_into(edit state, "{right.repeat(3)}jr{escape}")
+  _ = type_at(edit state, "Emil", "cacdcy100\r")
+  _ = type_at(edit state, "Ivy", "cacdcy100\rcp")
+  state
+}
+
+test "marks combine with brackets, and keep a son's line apart from his father's to a partner" {
+  var state = marked_partners()
+  expect_drawn(edit state, """
+        │1        │2        │3        ╎4
+        ■         □════╤════○        [●]
+      Emil†      Finn  │   Gita     ↗Ivy†
+     d. 100 y          │           d. 100 y
+        │└─────────────│──────────────┘
+        │         ┌────┴────┐
+        │1        │2        │3
+        □         ○         □
+       Leo       Jade      Kofi
+    """)
+}
+
+test "the cursor and the selection show a person's marks too" {
+  var state = marked_partners()
+  frame = type_into(edit state, " {left.repeat(3)}")
+  selected = frame.runs().flat_map(runs => runs.filter(run => run.style == selected_style))
+  expect selected.map(run => run.text) == ["[●]", "↗Ivy†", "d. 100 y"]
+  expect ["■", "Emil†", "d. 100 y"].all(label => ui.highlighted_text(frame).contains(label))
+}
+
 test "affected, carrier and neither replace each other, and deceased and proband switch" {
   expect screen_after("nfcacc").contains("I-1 Ada, female, carrier.")
   expect screen_after("nfccca").contains("I-1 Ada, female, affected.")

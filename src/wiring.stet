@@ -3,11 +3,9 @@ import ./channels { Channels, Level, Owner, Tier, nearest }
 import ./chart { Chart, rows_of }
 import ./descent { Link }
 import ./family { Family, Id }
+import ./labels { name_reach }
 
 pub const column_width = 5
-
-// How far a name reaches on each side of its symbol.
-pub const name_reach = 3
 
 pub data Point { x: Int, y: Int }
 
@@ -32,6 +30,10 @@ pub fn x_of(chart: Chart, id: Id) -> Int { chart.places[id].column * column_widt
 
 pub fn wire(chart: Chart) -> Wiring {
   var router = Router { chart, rows: rows_of(chart.places), unions: unions_of(chart.family) }
+  for id, person in chart.family.people {
+    if person.marks.age is not none { router.channels.add_row_of_ages(router.generation(id)) }
+  }
+
   router.reserve_entries()
   for union in 0..router.unions.size { router.join_nearby_parents(union) }
   for union in 0..router.unions.size { router.join_distant_parents(union) }
@@ -108,6 +110,19 @@ type Router {
 fn Router.x(self, id: Id) -> Int { x_of(@chart, id) }
 
 fn Router.generation(self, id: Id) -> Size { @chart.places[id].generation }
+
+// The row in which a line leaves somebody: that of their name, or of their age if they have one.
+fn Router.foot(self, id: Id) -> Level {
+  has_age = @chart.family.people[id].marks.age is not none
+  if has_age { :ages(@generation(id)) } else { :names(@generation(id)) }
+}
+
+// Says whether a line down through this generation would meet the room for a name or an age.
+fn Router.is_kept_for_label(self, generation: Size, x: Int) -> Bool {
+  row = @rows[generation]
+  id = row.get(row.partition_point(id => @x(id) - name_reach <= x) - 1) else return false
+  x <= @x(id) + labels.right_reach(@chart.family.people[id])
+}
 
 // Says whether anyone in this generation has their symbol from `left` to `right`.
 fn Router.is_anyone_within(self, generation: Size, left: Int, right: Int) -> Bool {
@@ -214,7 +229,9 @@ fn Router.join_nearby_parents(edit self, union: Size) {
     if @generation(b) != generation or @is_anyone_within(generation, left + 1, right - 1) { return }
 
     drop = nearest(middle(left, right), x => {
-      left + name_reach < x < right - name_reach and @channels.is_free(generation, x, :union(union))
+      left < x < right
+        and not @is_kept_for_label(generation, x)
+        and @channels.is_free(generation, x, :union(union))
     })
 
     level: Level = :symbols(generation)
@@ -222,7 +239,7 @@ fn Router.join_nearby_parents(edit self, union: Size) {
   } else {
     drop = if @channels.is_free(generation, left, :union(union)) { left } else { left + 1 }
     if drop == left { _ = @lone_stems.add(parents[0]) }
-    @set_approaches(union, drop, [[(drop, :names(generation))]])
+    @set_approaches(union, drop, [[(drop, @foot(parents[0]))]])
   }
 }
 
@@ -244,7 +261,7 @@ fn Router.join_distant_parents(edit self, union: Size) {
   arrival = lane else upper_stem
   lower_stem = @stem_toward(lower, arrival)
 
-  var upper_path: List<Waypoint> = [(upper_stem, :names(top))]
+  var upper_path: List<Waypoint> = [(upper_stem, @foot(upper))]
   if lane is not none {
     run = @channels.add_run(top, :couples, upper_stem, [arrival])
     upper_path.extend([(upper_stem, run), (arrival, run)])
@@ -260,7 +277,7 @@ fn Router.join_distant_parents(edit self, union: Size) {
 
   run = @channels.add_run(channel, :couples, drop, [arrival, lower_stem])
   upper_path.extend([(arrival, run), (drop, run)])
-  lower_path: List<Waypoint> = [(lower_stem, :names(channel)), (lower_stem, run), (drop, run)]
+  lower_path: List<Waypoint> = [(lower_stem, @foot(lower)), (lower_stem, run), (drop, run)]
   @set_approaches(
     union,
     drop,
@@ -286,14 +303,11 @@ fn Router.set_approaches(edit self, union: Size, drop: Int, take approaches: Lis
   @unions[union].approaches = approaches
 }
 
-// Reserves a column from one channel down to another, which misses every name on the way.
+// Reserves a column from one channel down to another, which misses every label on the way.
 fn Router.reserve_lane(edit self, first: Size, last: Size, wanted: Int, owner: Owner) -> Int {
   lane = nearest(wanted, x => {
     for channel in first..=last {
-      if not @channels.is_free(channel, x, owner)
-          or @is_anyone_within(channel, x - name_reach, x + name_reach) {
-        return false
-      }
+      if not @channels.is_free(channel, x, owner) or @is_kept_for_label(channel, x) { return false }
     }
 
     true

@@ -1,5 +1,5 @@
 import ./moving
-import ./samples { chart_of, shuffled, untidy_chart }
+import ./samples { chart_of, shuffled, untidy_chart, with_random_marks }
 import ./tidy
 
 // Returns each step of the wire from one cell to the next, with the upper or left cell first.
@@ -21,8 +21,9 @@ fn steps_of(wire: Wire) -> List<(Point, Point)> {
 }
 
 fn is_at(chart: Chart, wiring: Wiring, point: Point, id: Id) -> Bool {
+  depth = if chart.family.people[id].marks.age is none { 1 } else { 2 }
   (point.x - x_of(chart, id)).abs() <= 1
-    and 0 <= point.y - wiring.symbol_rows[chart.places[id].generation] <= 1
+    and 0 <= point.y - wiring.symbol_rows[chart.places[id].generation] <= depth
 }
 
 // Returns the people whose union the wire belongs to.
@@ -46,8 +47,13 @@ fn adopted_child_of(wire: Wire) -> Id? {
   link.child
 }
 
+// Marks make lines start lower and step aside, so the rules are tried with and without them.
+fn with_or_without_marks(chart: Chart, seed: u64) -> Chart {
+  if each(false, true) { with_random_marks(chart, seed) } else { chart }
+}
+
 test "every link has one wire, from the parent to the child" (seed: u64) {
-  chart = untidy_chart(seed, 20)
+  chart = with_or_without_marks(untidy_chart(seed, 20), seed)
   wiring = wire(chart)
   var links = Set<Link>(), couples = List<List<Id>>()
   for each_wire in wiring.wires {
@@ -70,7 +76,7 @@ test "every link has one wire, from the parent to the child" (seed: u64) {
 }
 
 test "lines of different unions share only a partner's stem or a child of both" (seed: u64) {
-  chart = untidy_chart(seed, 20)
+  chart = with_or_without_marks(untidy_chart(seed, 20), seed)
   wiring = wire(chart)
   var users = Map<(Point, Point), (List<Id>, Id?)>()
   for each_wire in wiring.wires {
@@ -138,7 +144,7 @@ fn Tracks.people_below(self, start: Point) -> Set<Id> {
 }
 
 test "a parent's line leads to their child, and to nobody else's" (seed: u64, is_tidy: Bool) {
-  untidy = untidy_chart(seed, 20)
+  untidy = with_or_without_marks(untidy_chart(seed, 20), seed)
   chart = if is_tidy { tidy.tidied(untidy) } else { untidy }
   wiring = wire(chart)
   tracks = tracks_of(wiring)
