@@ -4,6 +4,8 @@ import extra/tui
 import ./export
 import ./family { Id }
 import ./generations
+import ./labels
+import ./marks { Marks }
 import ./picture { Highlights, Picture }
 import ./strokes { Direction }
 
@@ -106,13 +108,53 @@ fn person(drawn: Picture, id: Id) -> Html {
     "M{x - 11} {y - 13}h-5v26h5M{x + 11} {y - 13}h5v26h-5"
   }
 
-  // The white strip hides the start of any line that leaves from below the name.
+  fill = if subject.marks.status is :affected { "black" } else { "white" }
+
+  // The white strip hides the start of any line that leaves from below the name or the age.
+  strip = if subject.marks.age is none { 20 } else { 20 + cell_height }
   """
-    <rect x="{x - 18}" y="{y + 12}" width="36" height="20" fill="white"/>
-    <path d="{symbol}" fill="white" stroke="black" stroke-width="1.5"/>
+    <rect x="{x - 18}" y="{y + 12}" width="36" height="{strip}" fill="white"/>
+    <path d="{symbol}" fill="{fill}" stroke="black" stroke-width="1.5"/>
     <path d="{brackets}" fill="none" stroke="black" stroke-width="1.5"/>
     <text x="{x + 7}" y="{y - 16}" font-size="11" fill="#555">{drawn.numbers[id]}</text>
     <text x="{x}" y="{y + 27}" text-anchor="middle">{tui.truncate(subject.name, name_width)}</text>
-
+    {signs(subject.marks, x, y)}
     """
+}
+
+// The signs that go on and around a symbol, whose center is at x and y.
+fn signs(marks: Marks, x: Int, y: Int) -> List<Html> {
+  var shapes = List<Html>()
+  if marks.status is :carrier {
+    shapes.push("<circle cx='{x}' cy='{y}' r='3.5' fill='black'/>\n")
+  }
+
+  if marks.is_deceased {
+    // A white edge lets the stroke be seen across a filled symbol.
+    if marks.status is :affected {
+      shapes.push(
+        "<line x1='{x - 9}' y1='{y + 9}' x2='{x + 9}' y2='{y - 9}' stroke='white' stroke-width='4.5'/>\n"
+      )
+    }
+
+    shapes.push(
+      "<line x1='{x - 13}' y1='{y + 13}' x2='{x + 13}' y2='{y - 13}' stroke='black' stroke-width='1.5'/>\n"
+    )
+  }
+
+  // The arrow fits between a line to a partner, the name, a bracket and the nearest line down.
+  if marks.is_proband {
+    shapes.push("""
+      <line x1="{x - 34}" y1="{y + 15}" x2="{x - 23}" y2="{y + 8}" stroke="black" stroke-width="1.5"/>
+      <polygon points="{x - 18},{y + 5} {x - 26},{y + 6} {x - 22},{y + 12}" fill="black"/>
+      <text x="{x - 36}" y="{y + 15}" text-anchor="end" font-size="11">P</text>
+
+      """)
+  }
+
+  if labels.age(marks) is some(age) {
+    shapes.push("<text x='{x}' y='{y + 45}' text-anchor='middle'>{age}</text>\n")
+  }
+
+  shapes
 }

@@ -1,6 +1,7 @@
 // These tests read the SVG back as shapes, and compare those with the family and its wires.
+import ./editing
 import ./family { Sex }
-import ./samples { chart_of, untidy_chart }
+import ./samples { chart_of, untidy_chart, with_random_marks }
 import ./strokes { Pen }
 import ./wiring { Point, Wire }
 
@@ -25,7 +26,7 @@ fn attribute(element: Str, name: Str) -> Str {
 fn number(text: Str) -> Int { text.to_int() else panic("{text} isn't a whole number") }
 
 // One stroke of a path, from an M to the next. `commands` has the letters after the M.
-data Outline { points: List<Point>, commands: Text, color: Text, width: Text }
+data Outline { points: List<Point>, commands: Text, color: Text, width: Text, fill: Text }
 
 fn outlines_in(source: Str) -> List<Outline> {
   var found = List<Outline>()
@@ -38,6 +39,7 @@ fn outlines_in(source: Str) -> List<Outline> {
         commands: "",
         color: attribute(path, "stroke"),
         width: attribute(path, "stroke-width"),
+        fill: attribute(path, "fill"),
       }
 
       for at, command in stroke.bytes.filter(byte => byte.is_letter()) {
@@ -96,9 +98,12 @@ fn expect_people(drawn: Picture) {
 
   for id, person in people {
     at = pixel_of(drawn.point_of(id))
-    expect symbols.any(
-      symbol => symbol.center() == at and symbol.commands == symbol_commands(person.sex)
-    )
+    expect symbols.any(symbol => {
+      symbol.center() == at
+        and symbol.commands == symbol_commands(person.sex)
+        and symbol.fill == if person.marks.status is :affected { "black" } else { "white" }
+    })
+
     for side in [-1, 1] {
       expect brackets.any(center => center.y == at.y and 11 < side * (center.x - at.x) < 18)
         == not person.adoptive_parents.is_empty()
@@ -110,6 +115,78 @@ fn expect_people(drawn: Picture) {
   for generation, row in drawn.wiring.symbol_rows {
     margin = pixel_of(Point { x: drawn.area().left - 2, y: row })
     expect texts_near(source, margin, 12, 11) == [generations.numeral(generation)]
+  }
+}
+
+fn point_in(element: Str, x: Str, y: Str) -> Point {
+  Point { x: number(attribute(element, x)), y: number(attribute(element, y)) }
+}
+
+// Returns the color and width of each line that rises to the right through this point, from the
+// back to the front.
+fn strokes_through(source: Str, at: Point) -> List<Text> {
+  elements(source, "line").filter_map(line => {
+    (from, to) = (point_in(line, "x1", "y1"), point_in(line, "x2", "y2"))
+    reach = to.x - at.x
+    if reach < 9 or from != (Point { x: at.x - reach, y: at.y + reach }) or to.y != at.y - reach {
+      return none
+    }
+
+    Text("{attribute(line, "stroke")} {attribute(line, "stroke-width")}")
+  })
+}
+
+// The arrow has to miss a double line to a partner, a bracket, the name and any line down, which
+// is at least four cells away.
+fn expect_arrow(source: Str, at: Point) {
+  [head] = elements(source, "polygon") else panic("there's one proband")
+  corners = attribute(head, "points").words().map(corner => {
+    Point { x: number(corner.cut(',').0), y: number(corner.cut(',').1 else "") }
+  })
+
+  [shaft] = elements(source, "line").filter(
+    line => (point_in(line, "x2", "y2").x - corners[0].x).abs() < 8
+      and (point_in(line, "x2", "y2").y - corners[0].y).abs() < 8
+      and point_in(line, "x2", "y2").x < corners[0].x
+  ) else panic("the arrow has one shaft")
+  [letter] =
+    elements(source, "text").filter(text => text.ends_with(">P")) else panic("it has one P")
+  tail = point_in(shaft, "x1", "y1")
+  expect tail.x < corners[0].x and tail.y > corners[0].y
+  for point in corners + [tail, point_in(letter, "x", "y")] {
+    expect -37 <= point.x - at.x <= -18 and 4 <= point.y - at.y <= 16
+  }
+}
+
+fn expect_marks(drawn: Picture) {
+  source = draw(drawn)
+  dots = elements(source, "circle").map(dot => point_in(dot, "cx", "cy"))
+  carriers = drawn.chart.family.ids_where(person => person.marks.status is :carrier)
+  expect dots == carriers.map(id => pixel_of(drawn.point_of(id)))
+
+  if drawn.chart.family.proband() is some(id) {
+    expect_arrow(source, pixel_of(drawn.point_of(id)))
+  } else {
+    expect elements(source, "polygon").is_empty() and not source.contains(">P<")
+  }
+
+  for id, person in drawn.chart.family.people {
+    (at, marks) = (pixel_of(drawn.point_of(id)), person.marks)
+    expect strokes_through(source, at).join(", ") == match (marks.is_deceased, marks.status) {
+      (false, _) => ""
+      (true, :affected) => "white 4.5, black 1.5"
+      (true, _) => "black 1.5"
+    }
+
+    age = marks.age else continue
+    expect texts_near(source, Point { ..at, y: at.y + 44 }, 0, 4)
+      == [Text("{if marks.is_deceased { "d. " } else { "" }}{age} y")]
+
+    // A line that leaves from below the age starts behind the strip.
+    strip = elements(source, "rect").first_where(
+      rect => attribute(rect, "x") == "{at.x - 18}" and attribute(rect, "y") == "{at.y + 12}"
+    ) else panic("everybody has a strip")
+    expect attribute(strip, "height") == "42"
   }
 }
 
@@ -221,6 +298,7 @@ fn expect_all_on_the_page(drawn: Picture) {
 
 fn expect_whole_chart(drawn: Picture) {
   expect_people(drawn)
+  expect_marks(drawn)
   expect_lines(drawn)
   expect_forks(drawn)
   expect_all_on_the_page(drawn)
@@ -228,6 +306,15 @@ fn expect_whole_chart(drawn: Picture) {
 
 test "every symbol, line, adoption and twin is drawn, and nothing else" (seed: u64) {
   expect_whole_chart(Picture.new(untidy_chart(seed, 10)))
+}
+
+test "every mark is drawn by its standard sign, and every line is still there" (seed: u64) {
+  expect_whole_chart(Picture.new(with_random_marks(untidy_chart(seed, 10), seed)))
+}
+
+test "a proband who's alone at the edge has their arrow on the page" {
+  marks = Marks { status: each(:affected, :carrier), is_deceased: true, is_proband: true, age: 100 }
+  expect_whole_chart(Picture.new(editing.set_marks(chart_of("Al"), 0, marks)))
 }
 
 test "a family that has each kind of symbol and line" {
