@@ -2,6 +2,7 @@
 import io
 import extra/tui
 import ./labels
+import ./marks { Marks }
 import ./picture { Picture }
 import ./svg
 
@@ -10,9 +11,40 @@ pub const legend: List<Text> = [
   "══ partners related by birth   ∧ twins   △ identical twins",
 ]
 
+// What the legend says of each mark.
+pub table Sign | in_text: Str           | in_svg: Str {
+  affected     | "■ ● ◆ affected"       | "filled symbol: affected"
+  carrier      | "▣ ◉ ◈ carrier"        | "central dot: carrier"
+  deceased     | "† deceased"           | "diagonal stroke: deceased"
+  proband      | "↗ proband"            | "arrow with P: proband"
+  age          | "42 y age"             | "42 y: age"
+  age_at_death | "d. 42 y age at death" | "d. 42 y: age at death"
+}
+
+fn Sign.is_among(self, marks: Marks) -> Bool {
+  match self {
+    :affected => marks.status is :affected
+    :carrier => marks.status is :carrier
+    :deceased => marks.is_deceased
+    :proband => marks.is_proband
+    :age => marks.age is not none and not marks.is_deceased
+    :age_at_death => marks.age is not none and marks.is_deceased
+  }
+}
+
+pub fn signs_on(drawn: Picture) -> List<Sign> {
+  Sign.all.filter(sign => drawn.chart.family.people.any(person => sign.is_among(person.marks)))
+}
+
+// The lines of the legend, with these entries for marks at its end.
+pub fn legend_with(entries: [Text]) -> List<Text> {
+  legend + entries.chunks(3).map(line => line.join("   "))
+}
+
 // The chart as it's drawn on the screen, and then its legend.
 pub fn as_text(drawn: Picture) -> Text {
-  notes = legend + shortened_names(drawn, 2 * labels.name_reach + 1)
+  notes = legend_with(signs_on(drawn).map(sign => Text(sign.in_text)))
+    + shortened_names(drawn, 2 * labels.name_reach + 1)
   "{drawn.text()}\n{notes.join("\n")}\n"
 }
 

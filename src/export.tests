@@ -1,3 +1,4 @@
+import ./editing
 import ./samples { chart_of }
 
 test "the text has generation numbers, the legend and any name that was cut short" {
@@ -15,6 +16,27 @@ test "the text has generation numbers, the legend and any name that was cut shor
     II-1 Maximilian
 
     """
+}
+
+test "each legend explains just the marks that are used, by that export's own signs" {
+  (marks, in_text, in_svg) = each(
+    (Marks { status: :affected }, "■ ● ◆ affected", "filled symbol: affected"),
+    (
+      Marks { status: :carrier, age: 0 },
+      "▣ ◉ ◈ carrier   42 y age",
+      "central dot: carrier   42 y: age",
+    ),
+    (Marks { is_deceased: true }, "† deceased", "diagonal stroke: deceased"),
+    (
+      Marks { is_deceased: true, is_proband: true, age: 9 },
+      "† deceased   ↗ proband   d. 42 y age at death",
+      "diagonal stroke: deceased   arrow with P: proband   d. 42 y: age at death",
+    ),
+  )
+
+  drawn = Picture.new(editing.set_marks(chart_of("Al > Bob"), 1, marks))
+  expect as_text(drawn).contains("△ identical twins\n{in_text}\n")
+  expect svg.draw(drawn).contains(">{in_svg}</text>")
 }
 
 expect stem_for("lessons.d/week.2.json") == "week.2.chart" and stem_for("smiths") == "smiths.chart"

@@ -188,7 +188,7 @@ pub const help: List<Hint> = [
   ("m  M", "Move the person's whole branch, or just the person."),
   ("t", "Tidy the chart, keeping each generation's order."),
   ("r  s  x", "Rename the person, set their sex, or remove them."),
-  ("c", "Mark them affected, a carrier, deceased or the proband, or give an age."),
+  ("c", "Mark as affected, carrier, deceased or the proband, or give an age."),
   ("u  U", "Undo and redo."),
   ("e", "Export the chart as text and SVG, to the working folder."),
   ("q", "Quit. The chart is saved as you go."),

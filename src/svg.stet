@@ -31,7 +31,8 @@ pub fn draw(drawn: Picture) -> Text {
     )
   }
 
-  notes = export.legend + export.shortened_names(drawn, name_width)
+  notes = export.legend_with(export.signs_on(drawn).map(sign => Text(sign.in_svg)))
+    + export.shortened_names(drawn, name_width)
   for at, note in notes {
     (x, y) = (cell_width * (left + 1), cell_height * (area.bottom + 1 + at))
     shapes.push("<text x='{x}' y='{y}' xml:space='preserve' fill='#555'>{note}</text>\n")

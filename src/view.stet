@@ -56,7 +56,7 @@ fn welcome() {
 }
 
 fn help() {
-  ui.scroll("help", () => ui.column(padding: (1, 1), () => {
+  ui.scroll("help", () => ui.column(padding: (1, 0), () => {
     for (key, action) in keys.help {
       ui.row(() => {
         ui.label(key, style: key_style, width: :fixed(9))
@@ -65,8 +65,10 @@ fn help() {
     }
 
     ui.label("")
-    for line in export.legend { ui.text(line) }
-    ui.label("")
+    for line in export.legend_with(export.Sign.all.map(sign => Text(sign.in_text))) {
+      ui.text(line)
+    }
+
     ui.text(
       "Yellow lines are by birth. Each adds to the share: 1/2 multiplied once for each link, or more if the common ancestor's own parents are related. Cyan lines pass through an adoption, and add nothing."
     )

@@ -357,6 +357,15 @@ test "the help fits the screen, and a key leaves it without acting" {
   expect screen_after("o?x").contains("I-1 Arthur")
 }
 
+test "the help explains every mark" {
+  screen = screen_after("?")
+  expect screen.contains(
+    "c        Mark as affected, carrier, deceased or the proband, or give an age."
+  )
+  expect screen.contains("■ ● ◆ affected   ▣ ◉ ◈ carrier   † deceased")
+  expect screen.contains("↗ proband   42 y age   d. 42 y age at death")
+}
+
 // Takes the cursor to this person by the arrow keys, and types these keys there.
 fn type_at(edit state: App, name: Str, typed: Str) -> Text {
   id = id_of(state.chart().family, name)
