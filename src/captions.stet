@@ -54,16 +54,19 @@ pub fn relationship(drawn: Picture, found: Comparison) -> Text {
   people = drawn.chart.family.people
   (first, first_reference) = (people[found.first].name, drawn.reference(found.first))
   second = "{people[found.second].name} ({drawn.reference(found.second)})"
-  names = shown(found).map(related => copy related.name)
-  nearest = names.first() else return "{second} isn't related to {first} ({first_reference})."
+  related = names(found) else return "{second} isn't related to {first} ({first_reference})."
+  "{second} is {first}'s ({first_reference}) {related}."
+}
 
-  var others = copy names[1..]
+// As in "partner, and also first cousin". It's none if nothing connects the two.
+pub fn names(found: Comparison) -> Text? {
+  nearest = try shown(found).first()
+  var others = shown(found)[1..].map(related => copy related.name)
   if found.relationships.size > max_names or not found.lists_every_line() {
     others.push("related along further lines")
   }
 
-  also = if others.is_empty() { "" } else { ", and also {others.join(", ")}" }
-  "{second} is {first}'s ({first_reference}) {nearest}{also}."
+  if others.is_empty() { nearest.name } else { "{nearest.name}, and also {others.join(", ")}" }
 }
 
 pub fn share(value: Fraction) -> Text {

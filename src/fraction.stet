@@ -99,6 +99,11 @@ pub fn Fraction.is_zero(self) -> Bool { @numerator.is_zero() }
 
 pub fn Fraction.is_above_one(self) -> Bool { @numerator.compare(@denominator()) > 0 }
 
+pub fn Fraction.is_below(self, other: Fraction) -> Bool {
+  halvings = max(@halvings, other.halvings)
+  @numerator.shl(halvings - @halvings).compare(other.numerator.shl(halvings - other.halvings)) < 0
+}
+
 fn Fraction.denominator(self) -> Nat { Nat.from_u64(1).shl(@halvings) }
 
 // Writes it in lowest terms, as in "3/8".

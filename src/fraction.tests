@@ -23,3 +23,7 @@ test "sums agree with whole numbers of 2^-20" (a: u16, b: u16, i: Halvings, j: H
   units = (u64(a) << (20 - i)) + (u64(b) << (20 - j))
   expect fraction(a, i).add(fraction(b, j)).text() == fraction(units, 20).text()
 }
+
+test "comparisons agree with whole numbers of 2^-20" (a: u8, b: u8, i: Halvings, j: Halvings) {
+  expect fraction(a, i).is_below(fraction(b, j)) == (u64(a) << (20 - i) < u64(b) << (20 - j))
+}
