@@ -5,6 +5,7 @@ import ./descent { Line }
 import ./editing { Relation }
 import ./example
 import ./family { Id, Refusal, Sex }
+import ./history
 import ./marks { Age, Marks }
 import ./moving
 import ./picture { Picture }
@@ -22,6 +23,8 @@ pub type Mode =
   | typing_age
   | moving(Move)
   | reading_help
+  // The lines are kept because the view runs many times for each key. No edit can be made here.
+  | reading_history(Frozen<List<Text>>)
 
 pub type SexFor = stranger | relative(Relation) | current
 
@@ -152,6 +155,14 @@ pub fn App.next_line(edit self) {
 }
 
 pub fn App.single_line(self) -> Line? { (try @comparison).listed_lines()[try @line_number] }
+
+pub fn App.open_history(edit self) {
+  lines = history.lines(@picture) else [
+    "There's no proband yet. To choose one, press Esc, go to that person, and press c and then p.",
+  ]
+
+  @mode = :reading_history(Frozen.of(lines))
+}
 
 pub fn App.open_example(edit self) { @change(example.example_chart(), 0) }
 

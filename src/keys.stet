@@ -48,6 +48,7 @@ fn dispatch(edit state: App, key: Key) -> Request? {
     :marking => choose_mark(edit state, key)
     :renaming | :typing_age => {}
     :reading_help => state.mode = :browsing
+    :reading_history(_) => if key is :escape { state.mode = :browsing }
   }
 
   none
@@ -59,6 +60,7 @@ fn browse(edit state: App, key: Key) -> Request? {
     :char('n') => state.mode = :choosing_sex(:stranger)
     :char('e') if not state.is_empty() => return :export
     :char('o') if state.is_empty() => state.open_example()
+    :char('f') => state.open_history()
     :char('?') => state.mode = :reading_help
     :char('u') => state.undo()
     :char('U') => state.redo()
@@ -189,6 +191,7 @@ pub const help: List<Hint> = [
   ("t", "Tidy the chart, keeping each generation's order."),
   ("r  s  x", "Rename the person, set their sex, or remove them."),
   ("c", "Mark as affected, carrier, deceased or the proband, or give an age."),
+  ("f", "Family history of the proband, who brought the family to attention."),
   ("u  U", "Undo and redo."),
   ("e", "Export the chart as text and SVG, to the working folder."),
   ("q", "Quit. The chart is saved as you go."),
@@ -237,7 +240,7 @@ pub fn hints(state: App) -> List<Hint> {
     :choosing_sex(_) =>
       Sex.all.map(sex => (Text("{sex_key(sex)}"), Text("{sex.symbol} {sex.name}"))) + cancel
     :moving(_) => [("←→", "slide"), ("↑↓", "change generation"), ("Enter", "put down")] + cancel
-    :reading_help => [("↑↓", "scroll"), ("Esc", "back")]
+    :reading_help | :reading_history(_) => [("↑↓", "scroll"), ("Esc", "back")]
     :marking => mark_hints(state.marks_of(state.cursor)) + cancel
     :renaming | :typing_age => [("Enter", "accept")] + cancel
   }

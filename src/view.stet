@@ -26,6 +26,7 @@ pub fn show(edit state: App) -> Request? {
     ui.intercept_keys(event => {
       :key(key, :plain) = event else return false
       if state.mode is :reading_help and key is :up | :down | :page_up | :page_down { return false }
+      if state.mode is :reading_history(_) and key is not :escape { return false }
 
       request = keys.press(edit state, key)
       true
@@ -34,6 +35,8 @@ pub fn show(edit state: App) -> Request? {
 
   if state.mode is :reading_help {
     help()
+  } else if state.mode is :reading_history(lines) {
+    ui.scroll_list("history", lines.size, at => ui.text(lines[at]))
   } else if state.is_empty() {
     welcome()
   } else {
@@ -178,7 +181,7 @@ fn details(edit state: App) {
       ui.text("{state.name_of(state.cursor)}'s new {relation.label} is:")
     :choosing_sex(:current) => ui.text("{state.name_of(state.cursor)} is:")
     :moving(move) => ui.text("Moving {move.group.size.with_noun("person", "people")}.")
-    :reading_help => {}
+    :reading_help | :reading_history(_) => {}
     :renaming => name_input(edit state)
     :marking => ui.text(
       "Mark {state.name_of(state.cursor)}{captions.in_words(state.marks_of(state.cursor))}:"
