@@ -1,6 +1,7 @@
 // Writes a chart out for other people to read.
 import io
 import extra/tui
+import ./history
 import ./labels
 import ./marks { Marks }
 import ./picture { Picture }
@@ -41,11 +42,12 @@ pub fn legend_with(entries: [Text]) -> List<Text> {
   legend + entries.chunks(3).map(line => line.join("   "))
 }
 
-// The chart as it's drawn on the screen, and then its legend.
-pub fn as_text(drawn: Picture) -> Text {
+// The chart as it's drawn on the screen, and then its legend and any history.
+pub fn as_text(drawn: Picture, history_lines: [Text] = []) -> Text {
   notes = legend_with(signs_on(drawn).map(sign => Text(sign.in_text)))
     + shortened_names(drawn, 2 * labels.name_reach + 1)
-  "{drawn.text()}\n{notes.join("\n")}\n"
+  ending = if history_lines.is_empty() { "" } else { "\n{history_lines.join("\n")}\n" }
+  "{drawn.text()}\n{notes.join("\n")}\n{ending}"
 }
 
 // Gives in full each name that's wider than this, as in "II-3 Maximilian".
@@ -69,7 +71,8 @@ pub fn stem_for(chart_file: Str) -> Text {
 
 // Saves the chart in the working folder, and returns the names of what it wrote.
 pub fn save(drawn: Picture, stem: Str) -> Text {
-  io.save("./{stem}.txt", as_text(drawn))
-  io.save("./{stem}.svg", svg.draw(drawn))
+  history_lines = history.lines(drawn) else []
+  io.save("./{stem}.txt", as_text(drawn, history_lines))
+  io.save("./{stem}.svg", svg.draw(drawn, history_lines))
   "{stem}.txt and {stem}.svg"
 }

@@ -233,3 +233,42 @@ test "e exports the chart, or says why it can't" {
   Stdin.after(2s, "q")
   expect main() == 0 and Stdout.out.contains("Not exported")
 }
+
+// Opens the example. Arthur is affected, and died at 81. Jade is the proband, and Kofi a carrier.
+const marking_keys = "ocacdcy81\r\x1b[B\x1b[B\x1b[Bcp\x1b[Ccc"
+
+test "both exports end with the history, and marks and history are the same in the next run" {
+  run_as_written()
+  Stdin.after(1s, "{marking_keys}eq")
+  expect main() == 0
+
+  wanted = """
+    Family history of Jade (IV-1)
+    IV-2 Kofi, carrier: brother, and also double second cousin. 9/16, first degree.
+    I-1 Arthur, affected, d. 81 y: great-grandfather (twice over). 1/4, second degree.
+    Affected relatives by birth: 0 first degree, 1 second, 0 third, 0 distant.
+    """
+  (text, picture) = (io.read_text("family.chart.txt"), io.read_text("family.chart.svg"))
+  texts = picture.split_text("</text>")
+    .map(piece => Text(piece.cut_last('>').1 else ""))
+    .filter(piece => not piece.is_blank())
+  expect text.ends_with("\n\n{wanted}\n") and texts.last_items(4).join("\n") == wanted
+
+  for file in ["family.chart.txt", "family.chart.svg"] { io.remove("./{file}") }
+  Stdin.after(1s, "eq")
+  expect main() == 0
+  expect Fs.files["family.chart.txt"] == text and Fs.files["family.chart.svg"] == picture
+}
+
+test "once the proband is removed, the exports have no arrow and no history" {
+  run_as_written()
+  Stdin.after(1s, "{marking_keys}\x1b[Dxeq")
+  expect main() == 0
+  for file in ["family.chart.txt", "family.chart.svg"] {
+    contents = Fs.files[file]
+    expect contents.contains("d. 81 y")
+    expect ["history", "Affected relatives", "proband", "↗", ">P<"].all(
+      part => not contents.contains(part)
+    )
+  }
+}

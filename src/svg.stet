@@ -19,7 +19,7 @@ const name_width = 11
 // About how many cells a note needs, with its margins. An average letter is 2/3 of a cell wide.
 fn cells_for(note: Str) -> Int { 2 + 2 * tui.display_width(note) / 3 }
 
-pub fn draw(drawn: Picture) -> Text {
+pub fn draw(drawn: Picture, history_lines: [Text] = []) -> Text {
   area = drawn.area()
   left = area.left - drawn.margin() - 1
   var shapes = lines(drawn)
@@ -38,9 +38,19 @@ pub fn draw(drawn: Picture) -> Text {
     shapes.push("<text x='{x}' y='{y}' xml:space='preserve' fill='#555'>{note}</text>\n")
   }
 
+  var bottom = area.bottom + notes.size
+  if not history_lines.is_empty() { bottom += 1 }
+  for line in history_lines {
+    bottom += 1
+    shapes.push(
+      "<text x='{cell_width * (left + 1)}' y='{cell_height * bottom}' xml:space='preserve'>{line}</text>\n"
+    )
+  }
+
   (x, y) = (cell_width * left, cell_height * (area.top - 1))
-  width = cell_width * max(area.right + 1 - left, notes.map(note => cells_for(note)).max() else 0)
-  height = cell_height * (area.bottom - area.top + notes.size + 2)
+  widest_text = (notes + history_lines).map(line => cells_for(line)).max() else 0
+  width = cell_width * max(area.right + 1 - left, widest_text)
+  height = cell_height * (bottom - area.top + 2)
   page: Html = """
     <svg xmlns="http://www.w3.org/2000/svg" width="{width}" height="{height}" font-family="sans-serif" font-size="13">
     <rect width="{width}" height="{height}" fill="white"/>

@@ -1,6 +1,7 @@
 // These tests read the SVG back as shapes, and compare those with the family and its wires.
 import ./editing
 import ./family { Sex }
+import ./history
 import ./samples { chart_of, untidy_chart, with_random_marks }
 import ./strokes { Pen }
 import ./wiring { Point, Wire }
@@ -285,7 +286,7 @@ fn expect_forks(drawn: Picture) {
 }
 
 fn expect_all_on_the_page(drawn: Picture) {
-  source = draw(drawn)
+  source = draw(drawn, history.lines(drawn) else [])
   (page, shift) = (elements(source, "svg")[0], attribute(elements(source, "g")[0], "transform"))
   offsets = shift.trim_prefix("translate(").trim_suffix(")").words().map(word => number(word))
   anchors = elements(source, "text")
@@ -356,4 +357,19 @@ test "a long name is cut short on the chart, and given in full below the legend"
 
   // An average letter is some 7 pixels wide.
   expect number(attribute(elements(source, "svg")[0], "width")) > 7 * name.size
+}
+
+test "the history ends the picture, a line below the other, and the page is wide enough for it" {
+  lines: List<Text> = [
+    "Family history of <b>",
+    "II-1 Bob, affected: {"great-".repeat(40)}grandson.",
+  ]
+  source = draw(Picture.new(chart_of("Al")), lines)
+  texts = elements(source, "text").last_items(3)
+  expect texts.map(text => Text(text.cut('>').1 else ""))
+    == [export.legend[1], "Family history of &lt;b&gt;", lines[1]]
+
+  ys = texts.map(text => number(attribute(text, "y")))
+  expect ys[1] == ys[0] + 44 and ys[2] == ys[1] + 22
+  expect number(attribute(elements(source, "svg")[0], "width")) > 7 * lines[1].size
 }
