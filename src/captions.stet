@@ -1,6 +1,6 @@
 // The sentences that go with a chart.
 import ./chart { Chart }
-import ./comparison { Comparison, Relationship }
+import ./comparison { Comparison, Naming, Relationship }
 import ./descent { Kind, SharedLines }
 import ./family { Id }
 import ./fraction { Fraction }
@@ -47,22 +47,22 @@ pub fn in_words(marks: Marks) -> Text {
 // A tangled family can relate two people in dozens of ways.
 const max_names = 4
 
-fn shown(found: Comparison) -> [Relationship] { found.relationships.first_items(max_names) }
+fn shown(found: Naming) -> [Relationship] { found.relationships.first_items(max_names) }
 
 // As in "Cia (III-2) is Cy's (III-1) partner, and also first cousin."
 pub fn relationship(drawn: Picture, found: Comparison) -> Text {
   people = drawn.chart.family.people
   (first, first_reference) = (people[found.first].name, drawn.reference(found.first))
   second = "{people[found.second].name} ({drawn.reference(found.second)})"
-  related = names(found) else return "{second} isn't related to {first} ({first_reference})."
+  related = names(found.naming) else return "{second} isn't related to {first} ({first_reference})."
   "{second} is {first}'s ({first_reference}) {related}."
 }
 
 // As in "partner, and also first cousin". It's none if nothing connects the two.
-pub fn names(found: Comparison) -> Text? {
+pub fn names(found: Naming) -> Text? {
   nearest = try shown(found).first()
   var others = shown(found)[1..].map(related => copy related.name)
-  if found.relationships.size > max_names or not found.lists_every_line() {
+  if found.relationships.size > max_names or not found.covers_every_line {
     others.push("related along further lines")
   }
 
@@ -81,7 +81,7 @@ pub fn share(value: Fraction) -> Text {
 
 // Goes after the share. Two children of a lone parent hang from one bar, as full siblings do, so
 // "half" would look like a mistake without it.
-pub fn missing_parent_remark(found: Comparison) -> Text? {
+pub fn missing_parent_remark(found: Naming) -> Text? {
   if not shown(found).any(related => related.rests_on_missing_parent) { return none }
   "A parent who isn't on the chart counts as a stranger, so they may share more."
 }

@@ -4,7 +4,7 @@ import ./samples { chart_of, id_of }
 fn said_of(statements: Str) -> (Text, Bool) {
   chart = chart_of(statements)
   found = comparison.compare(chart, id_of(chart.family, "Xia"), id_of(chart.family, "Yan"))
-  (relationship(Picture.new(chart), found), missing_parent_remark(found) is not none)
+  (relationship(Picture.new(chart), found), missing_parent_remark(found.naming) is not none)
 }
 
 fn expect_said(statements: Str, name: Str, has_remark: Bool) {

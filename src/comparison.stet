@@ -1,7 +1,7 @@
 // Everything that the program says about two people.
 import graph
 import ./chart { Chart }
-import ./descent { Line, SharedLines, all_lines, describes }
+import ./descent { Line, Lister, Listing, SharedLines, all_lines, describes }
 import ./family { Family, Id }
 import ./fraction { Fraction }
 import ./relatedness
@@ -10,11 +10,17 @@ import ./terms { Role }
 // A "half" by birth rests on a missing parent if either half sibling has just one on the chart.
 pub data Relationship { name: Text, rests_on_missing_parent: Bool = false }
 
+pub data Naming {
+  // What the second person is to the first, nearest first. It's empty if nothing connects them.
+  relationships: List<Relationship>,
+  // Whether those come from every shared line, and not just the nearest.
+  covers_every_line: Bool,
+}
+
 pub data Comparison {
   first: Id,
   second: Id,
-  // What the second person is to the first, nearest first. It's empty if nothing connects them.
-  relationships: List<Relationship>,
+  naming: Naming,
   share: Fraction,
   by_birth: SharedLines,
   by_adoption: SharedLines,
@@ -32,10 +38,34 @@ pub spec fn is_about(found: Comparison, chart: Chart, first: Id, second: Id) -> 
 pub fn compare(chart: Chart, first: Id, second: Id) -> Comparison {
   claim is_about(result, chart, first, second)
 
-  family = chart.family
   by_birth = descent.shared_lines(chart, first, second, :birth)
   by_adoption = descent.shared_lines(chart, first, second, :adoption)
+  naming = naming_of(chart.family, first, second, by_birth.listing(), by_adoption.listing())
+  share = relatedness.share(chart, first, second)
+  Comparison { first, second, naming, share, by_birth, by_adoption }
+}
 
+// Names what each of the others is to the first person, as `compare` would but far quicker.
+pub fn namings(chart: Chart, first: Id, others: [Id]) -> List<Naming> {
+  var by_birth = Lister.new(chart, :birth), by_adoption = Lister.new(chart, :adoption)
+  others.map(
+    second => naming_of(
+      chart.family,
+      first,
+      second,
+      by_birth.list(first, second),
+      by_adoption.list(first, second),
+    )
+  )
+}
+
+fn naming_of(
+  family: Family,
+  first: Id,
+  second: Id,
+  by_birth: Listing,
+  by_adoption: Listing,
+) -> Naming {
   var relationships = List<Relationship>()
   if family.are_partners(first, second) { relationships.push(Relationship { name: "partner" }) }
 
@@ -52,16 +82,13 @@ pub fn compare(chart: Chart, first: Id, second: Id) -> Comparison {
     relationships.push(Relationship { name })
   }
 
-  share = relatedness.share(chart, first, second)
-  Comparison { first, second, relationships, share, by_birth, by_adoption }
+  Naming { relationships, covers_every_line: by_birth.is_complete and by_adoption.is_complete }
 }
 
 // The lines that can be shown one at a time.
 pub fn Comparison.listed_lines(self) -> List<Line> { @by_birth.listed + @by_adoption.listed }
 
-pub fn Comparison.lists_every_line(self) -> Bool {
-  @by_birth.are_all_listed() and @by_adoption.are_all_listed()
-}
+pub fn Comparison.lists_every_line(self) -> Bool { @naming.covers_every_line }
 
 // One relationship, which holds once for each of its `forks`, as it does twice for double cousins.
 type Tie {
@@ -73,9 +100,9 @@ type Tie {
   rests_on_missing_parent: Bool = false,
 }
 
-fn ties_of(family: Family, lines: SharedLines) -> List<Tie> {
+fn ties_of(family: Family, listing: Listing) -> List<Tie> {
   var ties = Map<Text, Tie>()
-  for line in lines.listed {
+  for line in listing.lines {
     term = terms.term_for(family, line)
     (first, second) = terms.below_fork(line)
     edit tie = ties.get_or_insert(term, Tie {
@@ -83,7 +110,7 @@ fn ties_of(family: Family, lines: SharedLines) -> List<Tie> {
       length: line.length(),
       is_direct: first.is_empty() or second.is_empty(),
       forks: Set(),
-      may_have_more: not lines.are_all_listed() and line.length() == lines.listed.last()?.length(),
+      may_have_more: not listing.is_complete and line.length() == listing.lines.last()?.length(),
     })
 
     _ = tie.forks.add((first, second))

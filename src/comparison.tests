@@ -1,6 +1,6 @@
-import ./samples { chart_of, id_of, random_chart }
+import ./samples { chart_of, id_of, random_chart, untidy_chart }
 
-fn Comparison.names(self) -> List<Text> { @relationships.map(related => copy related.name) }
+fn Comparison.names(self) -> List<Text> { @naming.relationships.map(related => copy related.name) }
 
 // Says what Yan is to Xia.
 fn named(statements: Str) -> Text {
@@ -68,4 +68,15 @@ test "a relationship is mutual" (seed: u64) {
   for a in 0..8 {
     expect compare(chart, a, 8).names().is_empty() == compare(chart, 8, a).names().is_empty()
   }
+}
+
+test "naming many people at once gives what comparing each does, however many lines they have" (
+  seed: u64,
+) {
+  // Each generation is a brother and a sister, so the last ones share more lines than are listed.
+  inbred = List.filled_by(10, at => Text("M{at} + F{at}a > M{at + 1} F{at + 1}a")).join("; ")
+  chart = each(chart_of("{inbred}; M3 ~ F7a"), untidy_chart(seed, 22))
+  first = Id(seed % 22)
+  others = chart.family.ids_where(_ => true).filter(id => id != first)
+  expect namings(chart, first, others) == others.map(second => compare(chart, first, second).naming)
 }

@@ -70,7 +70,16 @@ pub fn Line.share(self, chart: Chart) -> Fraction {
   share
 }
 
-pub fn SharedLines.are_all_listed(self) -> Bool { @count == Nat.from_u64(u64(@listed.size)) }
+pub fn SharedLines.are_all_listed(self) -> Bool { is_every_line(@listed, @count) }
+
+fn is_every_line(lines: [Line], count: Nat) -> Bool { count == Nat.from_u64(u64(lines.size)) }
+
+// The shortest lines, which are all that it takes to name a relationship.
+pub data Listing { lines: List<Line>, is_complete: Bool }
+
+pub fn SharedLines.listing(self) -> Listing {
+  Listing { lines: @listed, is_complete: @are_all_listed() }
+}
 
 pub fn shared_lines(chart: Chart, a: Id, b: Id, kind: Kind) -> SharedLines {
   claim describes(result, all_lines(chart, a, b, kind))
@@ -85,6 +94,20 @@ pub fn shared_lines(chart: Chart, a: Id, b: Id, kind: Kind) -> SharedLines {
     links: search.links,
     twins: search.twins,
   }
+}
+
+// Lists the lines of many pairs on one chart. Their searches soon reach the same ancestors, so each
+// carries on with what the earlier ones found.
+pub type Lister { chart: read Chart, search: Search }
+
+pub fn Lister.new(chart: Chart, kind: Kind) -> Lister { Lister { chart, search: Search { kind } } }
+
+pub fn Lister.list(edit self, a: Id, b: Id) -> Listing {
+  start = @search.visit(@chart, Pair { a, b, needs_adoption: @search.kind is :adoption })
+    else return Listing { lines: [], is_complete: true }
+
+  lines = @search.shortest_lines(start)
+  Listing { is_complete: is_every_line(lines, @search.nodes[start].count), lines }
 }
 
 // How far the two sides have climbed.

@@ -1,10 +1,11 @@
 // The proband's family history: who else has the condition or carries it, and how near they are.
 import ./captions
-import ./comparison { Comparison }
+import ./comparison { Naming }
 import ./family { Family, Id }
 import ./fraction { Fraction }
 import ./labels
 import ./picture { Picture }
+import ./relatedness
 
 table Degree | label: Str {
   first      | "first degree"
@@ -22,22 +23,17 @@ fn degree_of(share: Fraction) -> Degree? {
   :distant
 }
 
-// `relationship` says what the person is to the proband.
-data Row { id: Id, share: Fraction, relationship: Text?, remark: Text? }
+// `naming` says what the person is to the proband.
+data Row { id: Id, share: Fraction, naming: Naming }
 
 fn rows_of(drawn: Picture, proband: Id) -> List<Row> {
-  var rows = List<Row>()
-  for id, person in drawn.chart.family.people {
-    if id == proband or person.marks.status is :neither { continue }
-
-    found = comparison.compare(drawn.chart, proband, id)
-    rows.push(Row {
-      id,
-      share: found.share,
-      relationship: captions.names(found),
-      remark: captions.missing_parent_remark(found),
-    })
-  }
+  ids = drawn.chart.family
+    .ids_where(person => person.marks.status is not :neither)
+    .filter(id => id != proband)
+  shares = relatedness.shares_with(drawn.chart, proband, ids)
+  namings = comparison.namings(drawn.chart, proband, ids)
+  var rows =
+    List.filled_by(ids.size, at => Row { id: ids[at], share: shares[at], naming: namings[at] })
 
   // Both sorts are stable, so the first one breaks the second one's ties.
   rows.sort_by(row => (drawn.chart.places[row.id].generation, drawn.numbers[row.id]))
@@ -73,7 +69,10 @@ pub fn lines(drawn: Picture) -> List<Text>? {
   })
 
   text.push("Affected relatives by birth: {counts.join(", ")}.")
-  if rows.filter_map(row => row.remark).first() is some(remark) { text.push(remark) }
+  if rows.filter_map(row => captions.missing_parent_remark(row.naming)).first() is some(remark) {
+    text.push(remark)
+  }
+
   text
 }
 
@@ -87,7 +86,7 @@ fn Row.text(self, drawn: Picture) -> Text {
     text.add(", deceased")
   }
 
-  if @relationship is some(names) { text.add(": {names}") }
+  if captions.names(@naming) is some(names) { text.add(": {names}") }
   if degree_of(@share) is some(degree) { text.add(". {@share.text()}, {degree.label}") }
   "{text}."
 }

@@ -140,7 +140,7 @@ fn history_by_hand(drawn: Picture, first: Id) -> List<Text> {
     }
 
     rows.push((-share, drawn.chart.places[id].generation, drawn.numbers[id], row))
-    if captions.missing_parent_remark(found) is some(remark) { remarks.push_unique(remark) }
+    if captions.missing_parent_remark(found.naming) is some(remark) { remarks.push_unique(remark) }
   }
 
   rows.sort_by(row => (row.0, row.1, row.2))

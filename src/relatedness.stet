@@ -51,6 +51,14 @@ pub fn share(chart: Chart, a: Id, b: Id) -> Fraction {
   remembered_share(chart, a, b, edit known)
 }
 
+// Returns a's share with each of the others. Their ancestors overlap, so most of the work is
+// shared.
+pub fn shares_with(chart: Chart, a: Id, others: [Id]) -> List<Fraction> {
+  var known = Map<(Id, Id), Fraction>(), shares = List<Fraction>()
+  for b in others { shares.push(remembered_share(chart, a, b, edit known)) }
+  shares
+}
+
 spec fn are_right(chart: Chart, known: Map<(Id, Id), Fraction>) -> Bool {
   every pair, value in known { value.exact() == defined_share(chart, pair.0, pair.1) }
 }

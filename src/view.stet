@@ -202,7 +202,7 @@ fn findings(state: App) {
 
   ui.text(captions.relationship(state.picture, found), style: Style { bold: true })
   ui.text(captions.share(found.share))
-  if captions.missing_parent_remark(found) is some(remark) { ui.text(remark) }
+  if captions.missing_parent_remark(found.naming) is some(remark) { ui.text(remark) }
   if state.line_number is some(number) {
     ui.text(captions.one_line(state.chart(), found, number))
   } else {

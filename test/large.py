@@ -1,13 +1,14 @@
 #!/usr/bin/env python3
-"""Opens very large families in the built program, and compares, edits and exports them.
+"""Opens very large families in the built program, and compares, edits and exports them,
+and reads their family history.
 
 The expected shares come from a table of Python's own fractions.
 """
-import fcntl, json, os, pty, random, re, select, struct, subprocess, sys, termios, time
+import fcntl, functools, json, os, pty, random, re, select, struct, subprocess, sys, termios, time
 import xml.dom.minidom
 from fractions import Fraction
 
-DOWN, RIGHT, LEFT = "\x1b[B", "\x1b[C", "\x1b[D"
+DOWN, RIGHT, LEFT, END = "\x1b[B", "\x1b[C", "\x1b[D", "\x1b[F"
 ROWS, COLUMNS = 30, 120
 
 
@@ -41,6 +42,19 @@ def share_of_last_siblings(people, width):
             for a, mine in enumerate(parents)
         ]
     return shares[0][1]
+
+
+def shares_in(people):
+    """Returns the share of any two people. Parents have to come before their children."""
+
+    @functools.cache
+    def share(a, b):
+        parents = people[max(a, b)]["birth_parents"]
+        if a == b:
+            return 1 + share(*parents) / 2 if parents else Fraction(1)
+        return sum((share(parent, min(a, b)) for parent in parents), Fraction(0)) / 2
+
+    return share
 
 
 class Program:
@@ -119,5 +133,41 @@ def try_village(width, generations):
     xml.dom.minidom.parse("village.chart.svg")
 
 
+def try_history(width, generations):
+    print(f"{generations} generations of {width}, with 100 affected")
+    chart = village(width, generations)
+    people = chart["family"]["people"]
+    proband = len(people) - 1
+    affected = random.Random(2).sample(range(len(people) // 2, proband), 100)
+    people[proband]["marks"] = {"is_proband": True}
+    for id in affected:
+        people[id]["marks"] = {"status": "affected", "is_deceased": True, "age": 100}
+    with open("marked.json", "w") as file:
+        json.dump(chart, file)
+
+    program = Program("marked.json")
+    try:
+        program.press("", "I-1 P0, male.")
+        program.press("cd", "I-1 P0, male, deceased.")
+        program.press("arf", "Added Ada")
+        program.press("f", f"Family history of P{proband}")
+        program.press(END, "Affected relatives by birth")
+        program.press("\x1be", "Exported")
+        program.quit()
+    finally:
+        program.child.kill()
+
+    with open("marked.chart.txt", encoding="utf-8") as file:
+        history = file.read().split("\n\n")[-1].splitlines()
+    rows = [re.match(r"\S+ P(\d+), affected, d\. 100 y.*?(?:\. ([\d/]+), [a-z ]+)?\.$", line) for line in history]
+    share = shares_in(people)
+    expected = sorted(((id, share(proband, id)) for id in affected), key=lambda row: (-row[1], row[0]))
+    assert [(int(row[1]), Fraction(row[2] or 0)) for row in rows if row] == expected
+    texts = xml.dom.minidom.parse("marked.chart.svg").getElementsByTagName("text")
+    assert [text.firstChild.data for text in texts[-len(history) :]] == history
+
+
 try_village(width=200, generations=5)
 try_village(width=20, generations=50)
+try_history(width=200, generations=5)
+try_history(width=50, generations=20)
