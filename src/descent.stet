@@ -99,6 +99,7 @@ pub fn shared_lines(chart: Chart, a: Id, b: Id, kind: Kind) -> SharedLines {
 // Lists the lines of many pairs on one chart. Their searches soon reach the same ancestors, so each
 // carries on with what the earlier ones found.
 pub type Lister { chart: read Chart, search: Search }
+  claim remembers_rightly(@chart, @search)
 
 pub fn Lister.new(chart: Chart, kind: Kind) -> Lister { Lister { chart, search: Search { kind } } }
 

@@ -4,7 +4,7 @@
 // A tidy chart stays tidy. On one that was arranged by hand, people move only to make room.
 import unicode
 import ./chart { Chart, Place, min_spacing, place_at }
-import ./family { Family, Id, Name, Refusal, Sex, has_parents_of, keeps_links }
+import ./family { Family, Id, Name, Person, Refusal, Sex, has_parents_of, keeps_links, keeps_marks }
 import ./generations
 import ./marks { Marks }
 import ./moving
@@ -167,6 +167,7 @@ spec fn are_linked_by_birth(family: Family, a: Id, b: Id) -> Bool {
 }
 
 pub fn unlink(original: Chart, a: Id, b: Id) -> Chart {
+  claim if succeeds { keeps_marks(original.family, result.family) }
   claim if succeeds and not are_linked_by_birth(original.family, a, b) {
     keeps_shares(original, result)
   } by {
@@ -180,6 +181,13 @@ pub fn unlink(original: Chart, a: Id, b: Id) -> Chart {
 
 // Each later person's id goes down by one.
 pub fn remove(original: Chart, id: Id) -> Chart {
+  claim if succeeds {
+    result.family.people.size == original.family.people.size - 1
+      and every at, person in result.family.people {
+        person.marks == original.family.people[if at < id { at } else { at + 1 }].marks
+      }
+  }
+
   var family = copy original.family, places = copy original.places
   family.remove(id)
   _ = places.remove(id)
@@ -187,18 +195,38 @@ pub fn remove(original: Chart, id: Id) -> Chart {
 }
 
 pub fn rename(original: Chart, id: Id, name: Str) -> Chart {
+  claim if succeeds { keeps_marks(original.family, result.family) }
+
   var family = copy original.family
   family.people[id].name = Name.of(unicode.trim(name)) else fail Refusal.bad_name
   Chart.new(family, original.places)
 }
 
 pub fn set_sex(original: Chart, id: Id, sex: Sex) -> Chart {
+  claim if succeeds { keeps_marks(original.family, result.family) }
+
   var family = copy original.family
   family.set_sex(id, sex)
   Chart.new(family, original.places)
 }
 
 pub fn set_marks(original: Chart, id: Id, marks: Marks) -> Chart {
+  claim if succeeds {
+    result.places == original.places and result.family.couples == original.family.couples
+  }
+
+  claim if succeeds {
+    every other, person in original.family.people {
+      kept = Marks { ..person.marks, is_proband: person.marks.is_proband and not marks.is_proband }
+      result.family.people[other]
+        == Person { ..person, marks: if other == id { marks } else { kept } }
+    }
+  }
+
+  claim if succeeds { keeps_shares(original, result) } by {
+    shares_follow_from_births(original, result)
+  }
+
   var family = copy original.family
   family.set_marks(id, marks)
   Chart.new(family, original.places)

@@ -151,6 +151,7 @@ pub fn Family.born_with(self, id: Id) -> List<Id> {
 }
 
 pub fn Family.ids_where(self, is_wanted: fn(Person) -> Bool) -> List<Id> {
+  claim result.all_distinct(id => id)
   claim every id: Id {
     result.has(id) == (id < @people.size and is_wanted(@people[id]))
   }
@@ -274,7 +275,7 @@ fn Family.check_twins_of(self, id: Id, labels: Twin) {
   prove every other in 0..@people.size { twins.has(other) == @people[other].is_born_with(person) }
 }
 
-// Says that everybody is still there, with their name, sex, parents and partners.
+// Says that everybody is still there, with their name, sex, marks, parents and partners.
 pub spec fn keeps_parents_and_partners(before: Family, after: Family) -> Bool {
   before.people.size <= after.people.size
     and before.couples.is_prefix_of(after.couples)
@@ -282,9 +283,16 @@ pub spec fn keeps_parents_and_partners(before: Family, after: Family) -> Bool {
       now = after.people[id]
       now.name == person.name
         and now.sex == person.sex
+        and now.marks == person.marks
         and person.birth_parents.is_prefix_of(now.birth_parents)
         and person.adoptive_parents.is_prefix_of(now.adoptive_parents)
     }
+}
+
+// Says that the same people are there, with the same marks.
+pub spec fn keeps_marks(before: Family, after: Family) -> Bool {
+  after.people.size == before.people.size
+    and every id, person in before.people { after.people[id].marks == person.marks }
 }
 
 // Says that any two who were twins still are.

@@ -46,6 +46,11 @@ pub spec fn is_same_number(x: Exact, y: Exact) -> Bool {
   in_units(x, scale) == in_units(y, scale)
 }
 
+pub spec fn is_less(x: Exact, y: Exact) -> Bool {
+  scale = max(x.halvings, y.halvings)
+  in_units(x, scale) < in_units(y, scale)
+}
+
 // Multiplies x by 2^scale. That's exact if `scale` is at least `x.halvings`. Proofs put all their
 // fractions on one scale, where they add up as whole numbers.
 pub spec fn in_units(x: Exact, scale: Int) -> Int {
@@ -100,6 +105,8 @@ pub fn Fraction.is_zero(self) -> Bool { @numerator.is_zero() }
 pub fn Fraction.is_above_one(self) -> Bool { @numerator.compare(@denominator()) > 0 }
 
 pub fn Fraction.is_below(self, other: Fraction) -> Bool {
+  claim result == is_less(@exact(), other.exact())
+
   halvings = max(@halvings, other.halvings)
   @numerator.shl(halvings - @halvings).compare(other.numerator.shl(halvings - other.halvings)) < 0
 }

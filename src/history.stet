@@ -1,11 +1,12 @@
 // The proband's family history: who else has the condition or carries it, and how near they are.
 import ./captions
+import ./chart { Chart }
 import ./comparison { Naming }
 import ./family { Family, Id }
-import ./fraction { Fraction }
+import ./fraction { Exact, Fraction, is_less }
 import ./labels
 import ./picture { Picture }
-import ./relatedness
+import ./relatedness { defined_share }
 
 table Degree | label: Str {
   first      | "first degree"
@@ -15,33 +16,77 @@ table Degree | label: Str {
 }
 
 // It goes by the share alone, and is none for somebody who isn't related by birth.
+spec fn defined_degree(share: Exact) -> Degree? {
+  if share.numerator == 0 { return none }
+  if is_less(share, Exact { numerator: 1, halvings: 3 }) { return :distant }
+  if is_less(share, Exact { numerator: 1, halvings: 2 }) { return :third }
+  if is_less(share, Exact { numerator: 1, halvings: 1 }) { return :second }
+  :first
+}
+
 fn degree_of(share: Fraction) -> Degree? {
+  claim result == defined_degree(share.exact())
+
   if share.is_zero() { return none }
-  if not share.is_below(Fraction.of(1).half()) { return :first }
-  if not share.is_below(Fraction.of(1).half().half()) { return :second }
-  if not share.is_below(Fraction.of(1).half().half().half()) { return :third }
-  :distant
+
+  half = Fraction.of(1).half()
+  if share.is_below(half.half().half()) { return :distant }
+  if share.is_below(half.half()) { return :third }
+  if share.is_below(half) { :second } else { :first }
 }
 
 // `naming` says what the person is to the proband.
 data Row { id: Id, share: Fraction, naming: Naming }
 
-fn rows_of(drawn: Picture, proband: Id) -> List<Row> {
-  ids = drawn.chart.family
+// Says that each other person who's affected or a carrier has one row, with their exact share, and
+// that nobody else has any.
+spec fn lists_everybody_once(chart: Chart, proband: Id, rows: [Row]) -> Bool {
+  rows.all_distinct(row => row.id)
+    and every row in rows {
+      is_listed(chart, proband, row.id)
+        and row.share.exact() == defined_share(chart, proband, row.id)
+    }
+    and every id in 0..chart.places.size {
+      if is_listed(chart, proband, id) {
+        any row in rows { row.id == id }
+      }
+    }
+}
+
+spec fn is_listed(chart: Chart, proband: Id, id: Int) -> Bool {
+  id != proband
+    and chart.family.people.get(id) is some(person)
+    and person.marks.status is :affected | :carrier
+}
+
+fn unsorted_rows(chart: Chart, proband: Id) -> List<Row> {
+  claim lists_everybody_once(chart, proband, result)
+
+  ids = chart.family
     .ids_where(person => person.marks.status is not :neither)
     .filter(id => id != proband)
-  shares = relatedness.shares_with(drawn.chart, proband, ids)
-  namings = comparison.namings(drawn.chart, proband, ids)
-  var rows =
-    List.filled_by(ids.size, at => Row { id: ids[at], share: shares[at], naming: namings[at] })
+  shares = relatedness.shares_with(chart, proband, ids)
+  namings = comparison.namings(chart, proband, ids)
+  List.filled_by(ids.size, at => Row { id: ids[at], share: shares[at], naming: namings[at] })
+}
 
-  // Both sorts are stable, so the first one breaks the second one's ties.
+fn rows_of(drawn: Picture, proband: Id) -> List<Row> {
+  claim lists_everybody_once(drawn.chart, proband, result)
+
+  // The sorts are stable, so the first one breaks the second one's ties.
+  var rows = unsorted_rows(drawn.chart, proband)
   rows.sort_by(row => (drawn.chart.places[row.id].generation, drawn.numbers[row.id]))
   rows.sort_with((a, b) => b.share.is_below(a.share))
   rows
 }
 
 fn count_affected(family: Family, rows: [Row], degree: Degree) -> Size {
+  require every row in rows { row.id < family.people.size }
+  claim result == rows.count(
+    row => family.people[row.id].marks.status is :affected
+      and defined_degree(row.share.exact()) == degree
+  )
+
   rows.count(
     row => family.people[row.id].marks.status is :affected and degree_of(row.share) == degree
   )

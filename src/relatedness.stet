@@ -54,6 +54,9 @@ pub fn share(chart: Chart, a: Id, b: Id) -> Fraction {
 // Returns a's share with each of the others. Their ancestors overlap, so most of the work is
 // shared.
 pub fn shares_with(chart: Chart, a: Id, others: [Id]) -> List<Fraction> {
+  claim result.size == others.size
+  claim every at, b in others { result[at].exact() == defined_share(chart, a, b) }
+
   var known = Map<(Id, Id), Fraction>(), shares = List<Fraction>()
   for b in others { shares.push(remembered_share(chart, a, b, edit known)) }
   shares
