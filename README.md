@@ -43,11 +43,26 @@ On an empty chart, press `o` for the family above. Then press ↓ ↓ ↓ Space 
 | `m`, `M` | Move a whole branch, or one person |
 | `t` | Tidy the chart |
 | `r`, `s`, `x` | Rename, set the sex, remove |
+| `c` | Mark the person: `a` affected, `c` carrier, `n` neither, `d` deceased or living, `p` proband or not, `y` age (0 to 130) |
+| `f` | Read the proband's family history |
 | `u`, `U` | Undo, redo |
 | `e` | Export with generation numbers. family.json gives family.chart.txt and family.chart.svg, in the working folder |
 | `?`, `q` | Help, quit. The chart is saved as you go |
 
 □ is male, ○ female and ◇ unknown. Brackets and a dashed line mean adoption, a double line joins partners who are related by birth, ∧ marks twins and △ identical twins.
+
+■ ● ◆ are affected, and ▣ ◉ ◈ carriers. † marks the deceased, and ↗ the proband, who brought the family to attention. An age is "42 y", or "d. 42 y" at death. The SVG uses the standard signs: a filled symbol, a central dot, a diagonal stroke, and an arrow with "P".
+
+The family history lists everybody else who's affected or a carrier, and both exports end with it:
+
+    Family history of Jade (IV-1)
+    IV-2 Kofi, affected, 7 y: brother, and also double second cousin. 9/16, first degree.
+    I-1 Arthur, affected, d. 81 y: great-grandfather (twice over). 1/4, second degree.
+    Not related by birth
+    III-4 Ivy, affected: aunt by adoption, and also first cousin once removed by adoption.
+    Affected relatives by birth: 1 first degree, 1 second, 0 third, 0 distant.
+
+The degree goes by the share alone: first from 1/2, second from 1/4, third from 1/8, and "distant" below that. So Arthur, a great-grandfather twice over, is of the second degree. Somebody whose share is 0 has no degree, and isn't counted.
 
 A parent who isn't on the chart counts as a stranger. So two children of a lone parent are half siblings who share 1/4, though they hang from one bar, and a sentence after the share says that they may share more. Joining the two as siblings (`j`, then `s`) makes them full ones.
 
@@ -58,6 +73,7 @@ If you've changed the chart and its file is deleted, quitting saves it again. If
 - Each child is below all their parents, twins are in one generation, and no two people overlap.
 - Every link names somebody on the chart, and none is there twice. Nobody has more than two birth parents, and two are a couple who aren't both male or both female.
 - Twins have the same two birth parents, and identical ones the same sex.
+- There's at most one proband.
 
 It's proved that this check refuses just the charts that break one of those rules, that no chart can exist without passing it, and that on one that passes, nobody is their own ancestor by any mix of birth and adoption.
 
@@ -68,7 +84,10 @@ It's proved that this check refuses just the charts that break one of those rule
 - The count of shared lines, by birth and by adoption, is exact. Unless Tab has picked out one line, the links and twins that are marked to be lit are those of all the shared lines and no others. src/descent_rules.stet defines a shared line.
 - The share and those lines are always for the current pair on the current chart, and never left over from before a change.
 - Moving and tidying change nobody's links.
-- An accepted join, or a new relative, has the link that was asked for. Nobody loses a parent, a partner or a twin by it, or changes name or sex.
+- An accepted join, or a new relative, has the link that was asked for. Nobody loses a parent, a partner or a twin by it, or changes name, sex or marks.
+- Everybody keeps their marks when a stranger or parents are added, and when somebody else is removed. So they do through unlinking, renaming, setting a sex, moving and tidying.
+- Marking somebody gives them just those marks, and changes nobody's links, share or place. It changes nobody else's marks, except to take the arrow from the previous proband.
+- The rows that the history is written from have each other affected person and carrier exactly once, and nobody else, each with their exact share. A degree follows the rule above. Each count is of the affected rows of that degree, so an adoption, which changes no share, can't add to it.
 - A refused change leaves the chart, the cursor, the selection and undo as they were.
 
 These proofs stop at the numbers and links, before they're written or painted. They don't say that a change is accepted, or rule out a panic.
@@ -79,7 +98,9 @@ These proofs stop at the numbers and links, before they're written or painted. T
 - That every fair edit is accepted, adds no link that it shouldn't and keeps identical twins identical, and what unlinking, removing, renaming and setting a sex do. These are compared with a plain set of facts, in src/model.tests.
 - That a move goes where it was asked to and shifts others only to make room, that partners and siblings are level where they can be, and that a new stranger, or one person's new relative, leaves the others in their generations.
 - The routing of lines. Apart from those between partners, they lead from a parent only to their children, and from a fork only to those twins. A child's line joins the line between two partners when they're the child's birth parents or only adoptive ones, and never otherwise. The cells that glow are those along the marked links.
-- The exports. The SVG is read back as shapes, and its symbols, brackets, lines and forks are compared with the chart. No test opens it in a viewer.
+- That a new person has no marks, and that marks can all be read, hide no name or number and break no line.
+- The history's order and wording, that its names are those from selecting each pair, and that the page and the exports have the current one.
+- The exports. The SVG is read back as shapes, and its symbols, marks, brackets, lines and forks are compared with the chart. No test opens it in a viewer. A chart from before there were marks is exported byte for byte as it was.
 - The keys, which two people they select, undo, and saving (with crashes, failed saves, two copies at once, linked files, and a file that's deleted or replaced before quitting).
 
-test/large.py runs tangled families of 1,000 people, where an edit takes about a tenth of a second. At 10,000, one takes several seconds.
+test/large.py runs tangled families of 1,000 people, where an edit takes about a tenth of a second, and a history of 100 of them under a second. At 10,000, an edit takes several seconds.
