@@ -49,7 +49,6 @@ proof fn share_by_parents(chart: Chart, pair: Pair, scale: Int) {
 
   (child, other) = if is_first_later(chart, pair) { (pair.a, pair.b) } else { (pair.b, pair.a) }
   relatedness.units_of_later(chart, child, other, scale)
-  relatedness.missing_parents_share_nothing(chart, other, scale - 1)
   prove every side in 0..2 {
     relatedness.units(chart, relatedness.parent(chart, child, side), other, scale)
       == 2 * units_through(chart, pair, side, scale)

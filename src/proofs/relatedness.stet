@@ -23,14 +23,6 @@ pub spec fn parents_units(chart: Chart, a: Int, b: Int, scale: Int) -> Int {
   units(chart, parent(chart, a, 0), b, scale) + units(chart, parent(chart, a, 1), b, scale)
 }
 
-proof fn parents_are_above(chart: Chart, id: Int) {
-  claim every side in 0..2 {
-    parent(chart, id, side) == -1
-      or (0 <= parent(chart, id, side) < chart.places.size
-        and depth(chart, parent(chart, id, side)) < depth(chart, id))
-  }
-}
-
 proof fn same_genes_are_level(chart: Chart, a: Int, b: Int) {
   require have_same_genes(chart, a, b)
   claim depth(chart, a) == depth(chart, b)
@@ -63,7 +55,6 @@ pub proof fn units_of_later(chart: Chart, a: Int, b: Int, scale: Int) {
     units(chart, b, a, scale) == units(chart, a, b, scale)
   }
 
-  parents_are_above(chart, a)
   first = defined_share(chart, parent(chart, a, 0), b)
   second = defined_share(chart, parent(chart, a, 1), b)
   fraction.units_add(first, second, scale)
