@@ -15,6 +15,8 @@ None.
 9. The family history lists every other affected person and carrier exactly once, with their exact share on the chart as it now is. Adoption never adds anybody to its count.
 10. Marks stay with their person, whoever is added, removed or moved, and there's at most one proband.
 11. Marking somebody changes nobody's links, share, place or number.
+12. A merged person has every link and mark that either had, and nobody else loses one.
+13. After a merge, every share, relationship and family history is what it would be had that person been entered once.
 
 ## Other rules that a user would notice
 - Siblings and twins are given any birth parents that they lack. Twins have to keep both, so unlink the twins before removing a parent.
@@ -22,6 +24,11 @@ None.
 - A child's two birth parents become partners, and can't be unlinked while they have that child.
 - A parent who has to be invented is a father, unless the child already has one.
 - Unlinking takes away one link: a parent's if there is one, or else being twins, or else being partners. Twins stay siblings. It's the second of the pair who leaves a set of triplets, or who stops being identical when the two are joined as plain twins.
+- A merge is also refused if its result would break another rule: if one of the two is the other's ancestor, if a child would have two fathers or two mothers by birth, or if somebody would be both born to and adopted by one person. No link is dropped to make it fit.
+- Of several reasons to refuse a merge, being partners, twins or ancestor and descendant is given first. Then come the sex and the marks, and then the parents.
+- A merge makes the twins of both one birth, and the identical twins of both identical. Those take the merged person's sex. It makes partners of two birth parents, but not of adoptive ones, and gives no sibling a parent.
+- If just one of two merged people is deceased, the other's age becomes the age at death.
+- When two separate families are joined or merged, the smaller moves to the level of the larger. On a tidy chart, somebody with no links who stays in a merge takes the place of the one who goes.
 - A new child also belongs to the person's partner, if just one could be their parent. With several, select that partner first.
 - The share is the sum over shared lines, which is twice the kinship coefficient. It's Wright's coefficient whenever neither person is inbred. It can pass 1, as for identical twins born to cousins (17/16), and is then shown as it is, with a remark.
 - A parent who isn't on the chart counts as a stranger to everybody. So two children of a lone parent are half siblings who share 1/4, though they hang from one bar.
