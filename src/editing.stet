@@ -122,25 +122,38 @@ pub fn join(original: Chart, relative: Id, relation: Relation, anchor: Id) -> Ch
   link(edit family, relative, relation, anchor)
   if family == original.family { fail Refusal.already_joined }
 
-  // If the two belong to separate families, the smaller one moves to the level of the larger.
   var places = copy original.places, newcomers = ids_from(places.size, family)
   stays_tidy = tidy.is_tidy(original)
-  theirs = moving.relatives_of(original.family, relative)
-  if not theirs.has(anchor) {
-    ours = moving.relatives_of(original.family, anchor)
-    steps = levels[anchor] + relation.descent - levels[relative]
-    (movers, shift) = if theirs.size <= ours.size { (theirs, steps) } else { (ours, -steps) }
-    for id in movers { levels[id] += shift }
-
-    if movers.size == 1 {
-      if stays_tidy { newcomers.extend(movers.keys()) }
-    } else if shift != 0 {
-      move_clear(edit places, movers)
-    }
-  }
+  loner =
+    align_families(original.family, relative, anchor, relation.descent, edit places, edit levels)
+  if stays_tidy and loner is some(id) { newcomers.push(id) }
 
   levels.grow_to(family.people.size, levels[anchor] - 1)
   arranged(family, places, levels, newcomers, stays_tidy)
+}
+
+// If the two belong to separate families, moves the smaller one until `relative` is `descent`
+// generations below `anchor`. If that's one person with no links, it leaves them in their column
+// and returns them.
+fn align_families(
+  family: Family,
+  relative: Id,
+  anchor: Id,
+  descent: Int,
+  edit places: List<Place>,
+  edit levels: List<Int>,
+) -> Id? {
+  theirs = moving.relatives_of(family, relative)
+  if theirs.has(anchor) { return none }
+
+  ours = moving.relatives_of(family, anchor)
+  steps = levels[anchor] + descent - levels[relative]
+  (movers, shift) = if theirs.size <= ours.size { (theirs, steps) } else { (ours, -steps) }
+  for id in movers { levels[id] += shift }
+
+  if movers.keys() is [loner] { return loner }
+  if shift != 0 { move_clear(edit places, movers) }
+  none
 }
 
 // Moves a group to the right of everybody else, unless it's already to one side of them, so that
