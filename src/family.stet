@@ -57,6 +57,13 @@ pub table Refusal        | message: Str {
   identical_not_twins    | "Identical twins belong to the same birth."
   identical_sexes_differ | "Identical twins are of the same sex."
   two_probands           | "A chart has at most one proband."
+  own_partner            | "They're each other's partner, so they can't be the same person."
+  own_twin               | "They're each other's twin, so they can't be the same person."
+  sexes_differ           | "One is male and the other female, so they can't be the same person."
+  statuses_differ        | "One is affected and the other a carrier, so they can't be the same person."
+  ages_differ            | "They have different ages, so they can't be the same person."
+  merge_parents_first    | "That would make more than two birth parents. Merge the parents first."
+  born_and_adopted       | "Somebody would be both born to and adopted by the same person."
 }
 
 pub fn Couple.of(a: Id, b: Id) -> Couple { Couple { first: min(a, b), second: max(a, b) } }
@@ -468,6 +475,6 @@ pub fn Family.remove(edit self, id: Id) {
   }
 }
 
-fn id_without(id: Id, removed: Id) -> Id {
+pub fn id_without(id: Id, removed: Id) -> Id {
   if id > removed { id - 1 } else { id }
 }

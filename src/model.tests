@@ -122,6 +122,37 @@ pub fn Model.remove(edit self, id: Id) {
   @facts = Set.of(@facts.map(((a, tie, b)) => (renumbered(a, id), tie, renumbered(b, id))))
 }
 
+// Whatever was said of `gone` is said of `kept` instead.
+pub fn Model.make_one(edit self, kept: Id, gone: Id) {
+  both = [kept, gone]
+  sexes = both.map(id => @sexes[id]).filter(sex => sex is not :unknown)
+  marks = both.map(id => @marks[id])
+  statuses = marks.map(theirs => theirs.status).filter(status => status is not :neither)
+  ages = marks.filter_map(theirs => theirs.age)
+  if kept == gone or @facts.has((kept, :partner, gone)) or @facts.has((kept, :twin, gone)) {
+    fail Refused {}
+  }
+
+  if sexes.first() != sexes.last() or statuses.first() != statuses.last() { fail Refused {} }
+  if ages.first() != ages.last() { fail Refused {} }
+
+  @marks[kept] = Marks {
+    status: statuses.first() else :neither,
+    is_deceased: marks.any(theirs => theirs.is_deceased),
+    is_proband: marks.any(theirs => theirs.is_proband),
+    age: ages.first(),
+  }
+
+  for (a, tie, b) in copy @facts {
+    _ = @facts.add((if a == gone { kept } else { a }, tie, if b == gone { kept } else { b }))
+  }
+
+  for tie in [Tie.twin, :identical] { @merge(kept, tie, kept) }
+  for parent in @tied_to(kept, :born_to) { @give_birth_parent(kept, parent) }
+  @set_sex(kept, sexes.first() else :unknown)
+  @remove(gone)
+}
+
 fn renumbered(id: Id, removed: Id) -> Id {
   if id < removed { id } else { id - 1 }
 }

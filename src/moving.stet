@@ -7,7 +7,7 @@ import ./relatedness { keeps_shares, shares_follow_from_births }
 
 // Returns the person, their descendants, and any partner of those who has no parents on the chart.
 pub fn branch_of(family: Family, root: Id) -> Set<Id> {
-  var branch = reached_from([root], family.children())
+  var branch = descendants_of(family, root)
   for id in branch.keys() {
     for partner in family.partners_of(id) {
       if family.people[partner].parents().is_empty() { _ = branch.add(partner) }
@@ -16,6 +16,9 @@ pub fn branch_of(family: Family, root: Id) -> Set<Id> {
 
   branch
 }
+
+// Returns the person, and their descendants by birth or adoption.
+pub fn descendants_of(family: Family, id: Id) -> Set<Id> { reached_from([id], family.children()) }
 
 // Returns everybody whom any chain of links joins to this person.
 pub fn relatives_of(family: Family, id: Id) -> Set<Id> { reached_from([id], family.neighbors()) }
