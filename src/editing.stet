@@ -7,6 +7,7 @@ import ./chart { Chart, Place, min_spacing, place_at }
 import ./family { Family, Id, Name, Person, Refusal, Sex, has_parents_of, keeps_links, keeps_marks }
 import ./generations
 import ./marks { Marks }
+import ./merging
 import ./moving
 import ./placing
 import ./relatedness { keeps_shares, shares_follow_from_births }
@@ -130,6 +131,20 @@ pub fn join(original: Chart, relative: Id, relation: Relation, anchor: Id) -> Ch
 
   levels.grow_to(family.people.size, levels[anchor] - 1)
   arranged(family, places, levels, newcomers, stays_tidy)
+}
+
+// Makes the two one person. Each id after `gone` goes down by one.
+pub fn merge(original: Chart, kept: Id, gone: Id) -> Chart {
+  family = merging.merged(original.family, kept, gone)
+
+  var places = copy original.places, levels = generations_of(original)
+  stays_tidy = tidy.is_tidy(original)
+  loner = align_families(original.family, gone, kept, 0, edit places, edit levels)
+  if stays_tidy and loner == kept { places[kept] = places[gone] }
+
+  _ = places.remove(gone)
+  _ = levels.remove(gone)
+  arranged(family, places, levels, [], stays_tidy)
 }
 
 // If the two belong to separate families, moves the smaller one until `relative` is `descent`

@@ -108,6 +108,37 @@ test "the same link can't be made twice" {
   expect join(tidy_chart("Al + Ada"), 0, :partner, 1) fails Refusal.already_joined
 }
 
+fn merge_by_name(original: Chart, kept: Str, gone: Str) -> Chart {
+  merge(original, id_of(original.family, kept), id_of(original.family, gone))
+}
+
+test "a merge brings the smaller family to the level of the larger, whoever stays" {
+  apart = tidy_chart("Cy + Cia > Dan; Al + Ada > Bob Bea; Bob ~ Ed; Fin")
+  expect rows(merge_by_name(apart, "Ed", "Dan")) == "Al Ada Fin / Cy Cia Bob Bea / Ed"
+  expect rows(merge_by_name(apart, "Dan", "Ed")) == "Al Ada Fin / Cy Cia Bob Bea / Dan"
+}
+
+test "two families that are merged don't get shuffled together" {
+  apart = tidy_chart("Al + Ada > Bob Bea; Cy + Cia > Dan; Bob ~ Ed; Fin + Fia > Gus")
+  expect rows(merge_by_name(apart, "Ed", "Dan")) == "Al Ada Fin Fia / Bob Bea Gus Cy Cia / Ed"
+}
+
+test "a merge within one family moves people down as far as their links need" {
+  uneven = tidy_chart("Al > Bob Bea; Bob > Cy; Bea + Dan > Eva")
+  expect rows(merge_by_name(uneven, "Dan", "Cy")) == "Al / Bob Bea / Dan / Eva"
+}
+
+test "on a tidy chart, a stranger who stays takes the place of the one who goes" {
+  before = tidy_chart("Al + Ada > Bob Ben Bea; Max")
+  after = merge_by_name(before, "Max", "Bob")
+  expect rows(after) == "Al Ada / Max Ben Bea" and tidy.is_tidy(after)
+}
+
+test "a merge leaves the others where they are on a chart that was arranged by hand" {
+  by_hand = moving.shift(tidy_chart("Al + Ada > Bob; Cy + Cia > Dan"), Set.of([Id(5)]), 7)
+  expect merge(by_hand, 0, 3).places == by_hand.places[..3] + by_hand.places[4..]
+}
+
 test "removing a whole generation closes the gap" {
   expect rows(remove(tidy_chart("Al > Bob; Bob > Cy"), 1)) == "Al / Cy"
 }
@@ -126,6 +157,7 @@ type Step =
   | child_of_two(Pick, Pick, is_adopted: Bool)
   | join(Pick, Relation, Pick)
   | unlink(Pick, Pick)
+  | merge(Pick, Pick)
   | remove(Pick)
   | set_sex(Pick, Sex)
   | rename(Pick)
@@ -150,6 +182,7 @@ fn apply(before: Chart, step: Step) -> Chart {
       add_relative(before, a % size, child_relation(is_adopted), :female, b % size)
     :join(a, relation, b) => join(before, a % size, relation, b % size)
     :unlink(a, b) => unlink(before, a % size, b % size)
+    :merge(kept, gone) => merge(before, kept % size, gone % size)
     :remove(id) => remove(before, id % size)
     :set_sex(id, sex) => set_sex(before, id % size, sex)
     :rename(id) => rename(before, id % size, "Renamed")
@@ -205,6 +238,7 @@ fn modeled(before: Model, step: Step) -> Model {
     }
     :join(a, relation, b) => after.join(a % size, relation, b % size)
     :unlink(a, b) => after.unlink(a % size, b % size)
+    :merge(kept, gone) => after.make_one(kept % size, gone % size)
     :remove(id) => after.remove(id % size)
     :set_sex(id, sex) => after.set_sex(id % size, sex)
     :set_marks(id, marks) => after.set_marks(id % size, marks)
@@ -232,6 +266,7 @@ fn apply_beside_model(before: Chart, step: Step) -> Chart {
 
   var names = names_on(before)
   if step is :remove(id) and names.size > 0 { _ = names.remove(id % names.size) }
+  if step is :merge(_, gone) and names.size > 0 { _ = names.remove(gone % names.size) }
   if step is :rename(id) and names.size > 0 { names[id % names.size] = "Renamed" }
   expect names_on(after).first_items(names.size) == names
   after
@@ -269,6 +304,7 @@ test "every single edit of these families does what the model says" {
 
     for b in 0..start.places.size {
       steps.push(:unlink(Pick(a), Pick(b)))
+      steps.push(:merge(Pick(a), Pick(b)))
       for is_adopted in [false, true] { steps.push(:child_of_two(Pick(a), Pick(b), is_adopted)) }
       for relation in Relation.all { steps.push(:join(Pick(a), relation, Pick(b))) }
     }
