@@ -7,6 +7,7 @@ import ./example
 import ./family { Id, Refusal, Sex }
 import ./history
 import ./marks { Age, Marks }
+import ./merging
 import ./moving
 import ./picture { Picture }
 import ./tidy
@@ -204,6 +205,16 @@ pub fn App.join(edit self, relation: Relation) {
 pub fn App.unlink(edit self) {
   (first, second) = @pair() else fail Refusal.same_person
   @change(editing.unlink(@chart(), first, second), @cursor)
+}
+
+// Makes the pair one person. The first of them stays.
+pub fn App.merge(edit self) {
+  (kept, gone) = @pair() else fail Refusal.same_person
+  message: Text = "Merged {@name_of(gone)} into {@name_of(kept)}. Press u to undo."
+  changed = editing.merge(@chart(), kept, gone)
+  @clear_selection()
+  @change(changed, merging.id_after(kept, kept, gone))
+  @tell(message)
 }
 
 pub fn App.set_sex(edit self, sex: Sex) {

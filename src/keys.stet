@@ -129,6 +129,11 @@ fn choose_link(edit state: App, key: Key) {
     return state.unlink()
   }
 
+  if key is :char('m') {
+    state.mode = :browsing
+    return state.merge()
+  }
+
   relation = relation_for(key) else return
   state.mode = :browsing
   state.join(relation)
@@ -187,6 +192,7 @@ pub const help: List<Hint> = [
   ("Space", "Select. Two people's shared lines light up, and Esc clears them."),
   ("Tab", "Light those lines one at a time, with what each adds to the share."),
   ("j", "Join the two people as parent, partner, twin and so on, or unlink."),
+  ("j then m", "Merge somebody who was entered twice. The one selected first stays."),
   ("m  M", "Move the person's whole branch, or just the person."),
   ("t", "Tidy the chart, keeping each generation's order."),
   ("r  s  x", "Rename the person, set their sex, or remove them."),
@@ -235,7 +241,7 @@ pub fn hints(state: App) -> List<Hint> {
     :joining => Relation.all.map(
       relation => (Text("{relation_key(relation)}"), Text(relation.label))
     )
-      + [("x", "unlink them")]
+      + [("m", "same person"), ("x", "unlink them")]
       + cancel
     :choosing_sex(_) =>
       Sex.all.map(sex => (Text("{sex_key(sex)}"), Text("{sex.symbol} {sex.name}"))) + cancel

@@ -67,7 +67,6 @@ fn help() {
       })
     }
 
-    ui.label("")
     for line in export.legend_with(export.Sign.all.map(sign => Text(sign.in_text))) {
       ui.text(line)
     }

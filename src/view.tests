@@ -578,6 +578,26 @@ test "a partner who's related by adoption alone isn't counted" {
     == "Family history of Ivy (III-4) Not related by birth III-1 Emil, affected, d. 100 y: partner, and also first cousin by adoption. Affected relatives by birth: 0 first degree, 0 second, 0 third, 0 distant."
 }
 
+test "the menu for two people and the help both offer a merge" {
+  expect screen_after("nfnf {left}j").contains("m same person")
+  expect screen_after("?")
+    .contains("j then m Merge somebody who was entered twice. The one selected first stays.")
+}
+
+test "the one who was selected first stays, and has the cursor, wherever that was" {
+  (typed, kept, gone) = each(
+    (" {right}", "Al", "Bob"),
+    ("{right} {left}", "Bob", "Al"),
+    ("{right}{right} {left}{left} {right}", "Cy", "Al"),
+  )
+
+  var state = app_of("Al; Bob; Cy")
+  screen = type_into(edit state, "{typed}jm").text()
+  expect screen.contains("Merged {gone} into {kept}. Press u to undo.")
+  expect state.selected.is_empty() and state.name_of(state.cursor) == kept
+  expect state.chart().family.people.all(person => person.name != gone)
+}
+
 const gestures = [
   up,
   down,
@@ -606,6 +626,7 @@ const gestures = [
   "jd",
   "jo",
   "jx",
+  "jm",
   "m",
   "M",
   "t",
