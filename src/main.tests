@@ -57,6 +57,26 @@ test "the next run carries on with the same chart" {
   expect main() == 0 and saved_names() == ["Ada", "Abel"]
 }
 
+test "merges that were undone and redone are there in the next run" {
+  run_as_written()
+  var store = storage.open("family.json")
+  store.save(
+    chart_of(
+      "Arthur + Berta > Colin; Art + Bea > Dora; Colin + Hana > Finn; Dora + Omar > Gita; Finn + Gita > Jada Kofi"
+    )
+  )
+
+  (right, down) = ("\x1b[C", "\x1b[B")
+  Stdin.after(1s, " {right}{right}jm{right} {right}jm")
+  Stdin.after(2s, "uu")
+  Stdin.after(3s, "UUq")
+  expect main() == 0 and saved_names().size == 10 and not Stdout.out.contains("9/16")
+
+  Stdin.after(1s, "{down.repeat(3)} {right}")
+  Stdin.after(2s, "q")
+  expect main() == 0 and Stdout.out.contains("9/16")
+}
+
 test "a chart that can't be saved is printed at the end" {
   run_as_written()
   Fs.free_bytes = 0

@@ -1,6 +1,7 @@
 // A Session runs the view with no terminal.
 import extra/tui { Frame }
 import ./example
+import ./generations
 import ./history
 import ./marks { Marks }
 import ./samples { chart_of, id_of, shuffled }
@@ -372,7 +373,7 @@ fn type_at(edit state: App, name: Str, typed: Str) -> Text {
   id = id_of(state.chart().family, name)
   rows = down.repeat(state.chart().places[id].generation)
   columns = right.repeat(state.picture.numbers[id] - 1)
-  frame = type_into(edit state, "{up.repeat(4)}{rows}{left.repeat(4)}{columns}{typed}", (80, 30))
+  frame = type_into(edit state, "{up.repeat(4)}{rows}{left.repeat(6)}{columns}{typed}", (80, 30))
   frame.text().replace("\u{a0}", " ")
 }
 
@@ -596,6 +597,167 @@ test "the one who was selected first stays, and has the cursor, wherever that wa
   expect screen.contains("Merged {gone} into {kept}. Press u to undo.")
   expect state.selected.is_empty() and state.name_of(state.cursor) == kept
   expect state.chart().family.people.all(person => person.name != gone)
+}
+
+// Selects the first person, goes to the second, and types these keys there.
+fn type_at_pair(edit state: App, first: Str, second: Str, typed: Str = "") -> Text {
+  _ = type_at(edit state, first, "{escape} ")
+  type_at(edit state, second, typed)
+}
+
+fn expect_said_of(edit state: App, first: Str, second: Str, phrases: [Str]) {
+  screen = type_at_pair(edit state, first, second)
+  for phrase in phrases { expect screen.contains(phrase) }
+}
+
+// Types keys that add somebody, and gives the first of those who were added this name.
+fn add_named(edit state: App, anchor: Str, typed: Str, name: Str) {
+  id = state.chart().places.size
+  _ = type_at(edit state, anchor, "{escape}{typed}")
+  _ = type_at(edit state, copy state.name_of(id), "r{name}\r")
+}
+
+fn generation_of(state: App, name: Str) -> Text {
+  generations.numeral(state.chart().places[id_of(state.chart().family, name)].generation)
+}
+
+// Draws the two sides of a family, each with a grandfather and a grandmother of its own.
+fn two_sides() -> App {
+  var state = App.new(Chart.empty())
+  _ = type_into(edit state, "nmrArthur\rnmrArt\r")
+  for (anchor, typed, name) in [
+    ("Arthur", "arf", "Beryl"),
+    ("Arthur", "acm", "Colin"),
+    ("Art", "arf", "Bea"),
+    ("Art", "acf", "Daisy"),
+    ("Colin", "arf", "Hana"),
+    ("Colin", "acm", "Finn"),
+    ("Daisy", "arm", "Omar"),
+    ("Daisy", "acf", "Gita"),
+  ] {
+    add_named(edit state, anchor, typed, name)
+  }
+
+  _ = type_at_pair(edit state, "Finn", "Gita", "jr")
+  add_named(edit state, "Finn", "acf", "Jade")
+  add_named(edit state, "Finn", "acm", "Kofi")
+  state
+}
+
+test "two grandfathers are merged, and their grandchildren are half cousins" {
+  var state = two_sides()
+  expect_said_of(edit state, "Jade", "Kofi", ["material: 1/2 ("])
+
+  screen = type_at_pair(edit state, "Arthur", "Art", "jm")
+  expect screen.contains("Merged Art into Arthur. Press u to undo.")
+  expect screen.contains("Arthur, male. Partner of Beryl and Bea.")
+  expect state.chart().family.people.all(person => person.name != "Art")
+  expect screen.contains("□═════════╤═════════○")
+  expect_said_of(edit state, "Colin", "Daisy", [") half-sister.", "material: 1/4 ("])
+  expect_said_of(edit state, "Finn", "Gita", ["material: 1/16 ("])
+  expect_said_of(edit state, "Jade", "Kofi", ["material: 17/32 (", "4 shared lines by birth."])
+}
+
+test "the grandmothers are merged too, and each merge is one step of undo" {
+  var state = two_sides()
+  apart = copy state.chart()
+  _ = type_at_pair(edit state, "Arthur", "Art", "jm")
+  halfway = copy state.chart()
+  _ = type_at_pair(edit state, "Beryl", "Bea", "jm")
+  merged = copy state.chart()
+  expect type_at(edit state, "Arthur", "").contains("Arthur, male. Partner of Beryl.")
+  expect_said_of(edit state, "Colin", "Daisy", [") sister.", "material: 1/2 ("])
+  expect_said_of(edit state, "Jade", "Kofi", ["material: 9/16 (", "6 shared lines by birth."])
+
+  for (typed, expected, share) in [
+    ("u", halfway, "17/32"),
+    ("u", apart, "1/2"),
+    ("UU", merged, "9/16"),
+  ] {
+    _ = type_into(edit state, typed)
+    expect state.chart() == expected
+    expect_said_of(edit state, "Jade", "Kofi", ["material: {share} ("])
+  }
+}
+
+test "a sister is merged, and her son is born to the one who stays alone" {
+  var state = App.new(example.example_chart())
+  add_named(edit state, "Daisy", "asf", "Dee")
+  add_named(edit state, "Dee", "acm", "Leo")
+  expect_said_of(edit state, "Gita", "Leo", [") first cousin.", "material: 1/8 ("])
+
+  _ = type_at_pair(edit state, "Daisy", "Dee", "jm")
+  expect state.chart().family.children()[..2].all(children => children.size == 2)
+  expect type_at(edit state, "Leo", "").contains("Leo, male. Born to Daisy.")
+  expect_said_of(edit state, "Gita", "Leo", [") half-brother.", "material: 1/4 ("])
+}
+
+test "an adopted child is merged with the baby of her birth parents" {
+  var state = App.new(example.example_chart())
+  add_named(edit state, "Arthur", "nf", "Pia")
+  add_named(edit state, "Pia", "arm", "Raj")
+  add_named(edit state, "Pia", "acf", "Baby")
+
+  screen = type_at_pair(edit state, "Ivy", "Baby", "jm")
+  expect screen.contains("[○]")
+  expect screen.contains("III-4 Ivy, female. Born to Pia and Raj. Adopted by Omar and Daisy.")
+  expect generation_of(state, "Pia") == "II" and generation_of(state, "Raj") == "II"
+  expect_said_of(edit state, "Ivy", "Pia", [") mother.", "material: 1/2 ("])
+  expect_said_of(edit state, "Ivy", "Gita", ["material: 0 ("])
+}
+
+fn example_with_zed() -> App {
+  var state = App.new(example.example_chart())
+  add_named(edit state, "Arthur", "nu", "Zed")
+  state
+}
+
+test "a stranger who stays has the sex, marks and links of both" {
+  var state = example_with_zed()
+  for (name, typed) in [("Omar", "cc"), ("Gita", "ca"), ("Zed", "cdcy60\rcp")] {
+    _ = type_at(edit state, name, typed)
+  }
+
+  expect type_at_pair(edit state, "Zed", "Omar", "jm")
+    .contains("II-4 Zed, male, carrier, deceased at age 60, proband. Partner of Daisy.")
+  expect page_words(type_into(edit state, "f"))
+    == "Family history of Zed (II-4) III-3 Gita, affected: daughter. 1/2, first degree. Affected relatives by birth: 1 first degree, 0 second, 0 third, 0 distant."
+}
+
+fn expect_merge_refused(edit state: App, kept: Str, gone: Str, reason: Str) {
+  before = copy state.chart()
+  expect type_at_pair(edit state, kept, gone, "jm").contains(reason)
+  expect state.chart() == before
+  expect state.pair() == (id_of(before.family, kept), id_of(before.family, gone))
+}
+
+test "a merge is refused until the two agree" {
+  var state = example_with_zed()
+  for (for_zed, for_omar, reason) in [
+    ("sf", "", "One is male and the other female"),
+    ("suca", "cc", "One is affected and the other a carrier"),
+    ("cccy59\r", "cy60\r", "They have different ages"),
+  ] {
+    _ = type_at(edit state, "Zed", for_zed)
+    _ = type_at(edit state, "Omar", for_omar)
+    expect_merge_refused(edit state, "Omar", "Zed", reason)
+  }
+
+  _ = type_at(edit state, "Zed", "cy60\r")
+  screen = type_at_pair(edit state, "Omar", "Zed", "jm")
+  expect screen.contains("Merged Zed into Omar.")
+    and screen.contains("Omar, male, carrier, age 60.")
+}
+
+test "merging twins or four parents is refused, and isn't a step of undo" {
+  var state = App.new(example.example_chart())
+  expect_merge_refused(edit state, "Emil", "Finn", "They're each other's twin")
+
+  _ = type_at(edit state, "Hana", "ap")
+  expect_merge_refused(edit state, "Daisy", "Hana", "Merge the parents first.")
+
+  _ = type_into(edit state, "u")
+  expect state.chart() == example.example_chart()
 }
 
 const gestures = [
