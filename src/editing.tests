@@ -1,6 +1,8 @@
+import random
 import ./chart { rows_of }
+import ./family { Couple }
 import ./model { Model, Refused, model_of }
-import ./samples { chart_of, id_of, random_chart, untidy_chart, with_random_marks }
+import ./samples { chart_of, charted, id_of, random_chart, untidy_chart, with_random_marks }
 
 // Lists the names from left to right, with a slash between generations.
 fn rows(drawn: Chart) -> Text {
@@ -146,6 +148,51 @@ test "removing a whole generation closes the gap" {
 test "a name is trimmed, and can't be blank" {
   expect rows(rename(tidy_chart("Al"), 0, " Zoë ")) == "Zoë"
   expect rename(tidy_chart("Al"), 0, each(" ", "a\x1b[2J")) fails Refusal.bad_name
+}
+
+// Returns the chart as it might be had this person been entered twice. The second entry comes last,
+// and has some of their links and marks.
+fn entered_twice(once: Chart, id: Id, seed: u64) -> Chart {
+  var rng = random.new(seed), family = copy once.family
+  (whole, again) = (once.family.people[id], family.add_person(:unknown))
+  known = rng.below(whole.birth_parents.size + 1)
+  family.people[id].birth_parents.truncate(known)
+  family.people[again].birth_parents = whole.birth_parents[rng.below(known + 1)..]
+  if whole.twin is not none and known < 2 {
+    (family.people[id].twin, family.people[again].twin) = (none, whole.twin)
+    family.people[again].birth_parents = whole.birth_parents
+  }
+
+  adopters = rng.below(whole.adoptive_parents.size + 1)
+  family.people[again].adoptive_parents = family.people[id].adoptive_parents.split_off(adopters)
+  if rng.below(2) == 0 {
+    (family.people[id].marks, family.people[again].marks) = (Marks {}, whole.marks)
+  }
+
+  // Twins have to go to the same entry, so the choice is by the first of them.
+  goes_to_second = List.filled_by(again, _ => rng.below(2) == 0)
+  for child in once.family.children()[id] {
+    if not goes_to_second[once.family.born_with(child)[0]] { continue }
+
+    edit person = family.people[child]
+    for edit parent in person.birth_parents {
+      if parent == id { parent = again }
+    }
+
+    for edit parent in person.adoptive_parents {
+      if parent == id { parent = again }
+    }
+
+    if person.birth_parents is [a, b] { family.couples.push_unique(Couple.of(a, b)) }
+  }
+
+  Chart.new(family, once.places + [place_at(once.places[id].generation, 99)])
+}
+
+// Every share, relationship and family history is worked out from the chart alone.
+test "merging somebody who was entered twice gives the very chart that has them once" (seed: u64) {
+  once = charted(with_random_marks(untidy_chart(seed, 12), seed).family)
+  for id in 0..12 { expect merge(entered_twice(once, id, seed), id, 12) == once }
 }
 
 type Pick = u8 where it < 12
