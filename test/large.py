@@ -1,5 +1,5 @@
 #!/usr/bin/env python3
-"""Opens very large families in the built program, and compares, edits and exports them,
+"""Opens very large families in the built program, and compares, edits, merges and exports them,
 and reads their family history.
 
 The expected shares come from a table of Python's own fractions.
@@ -167,7 +167,39 @@ def try_history(width, generations):
     assert [text.firstChild.data for text in texts[-len(history) :]] == history
 
 
+def try_merge(width, generations):
+    print(f"{generations} generations of {width}, with a founder entered twice")
+    chart = village(width, generations)
+    people = chart["family"]["people"]
+    with open("twice.json", "w") as file:
+        json.dump(chart, file)
+
+    # P2 stays in this table, with no children, so that nobody's position changes.
+    for person in people:
+        person["birth_parents"] = [0 if parent == 2 else parent for parent in person["birth_parents"]]
+    share = share_of_last_siblings(people, width)
+
+    program = Program("twice.json")
+    try:
+        program.press("", "I-1 P0, male.")
+        program.press(" " + RIGHT * 2 + "j", "Make P2 P0's")
+        program.press("m", "Merged P2 into P0.")
+        program.press(DOWN * generations + LEFT * width + " ", "Now go to a second person")
+        program.press(RIGHT, f"{share} (")
+        program.quit()
+    finally:
+        program.child.kill()
+
+    with open("twice.json") as file:
+        saved = json.load(file)["family"]["people"]
+    assert {p["name"]: [saved[id]["name"] for id in p["birth_parents"]] for p in saved} == {
+        p["name"]: [f"P{id}" for id in p["birth_parents"]] for p in people if p["name"] != "P2"
+    }
+
+
 try_village(width=200, generations=5)
 try_village(width=20, generations=50)
 try_history(width=200, generations=5)
 try_history(width=50, generations=20)
+try_merge(width=200, generations=5)
+try_merge(width=20, generations=50)
