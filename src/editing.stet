@@ -135,6 +135,8 @@ pub fn join(original: Chart, relative: Id, relation: Relation, anchor: Id) -> Ch
 
 // Makes the two one person. Each id after `gone` goes down by one.
 pub fn merge(original: Chart, kept: Id, gone: Id) -> Chart {
+  claim if succeeds { merging.is_merge(original.family, result.family, kept, gone) }
+
   family = merging.merged(original.family, kept, gone)
 
   var places = copy original.places, levels = generations_of(original)

@@ -1,7 +1,11 @@
 // Makes one person of two, for somebody who was entered twice. Nothing is guessed, so it's refused
 // if the two disagree.
-import ./family { Couple, Family, Id, Person, Refusal, Sex, Twin, id_without }
-import ./marks { Marks }
+part merging_rules
+
+import ./family {
+  Couple, Family, Id, Person, Refusal, Sex, Twin, id_without, is_well_formed, keeps_twin_rules,
+}
+import ./marks { Marks, Status }
 import ./moving
 
 // Returns the id that somebody has after `gone` has been merged into `kept`.
@@ -12,23 +16,11 @@ pub fn id_after(id: Id, kept: Id, gone: Id) -> Id {
 // Returns the family in which `kept` has the links and marks of both. Like any Family, it's a draft
 // that has yet to be checked.
 pub fn merged(family: Family, kept: Id, gone: Id) -> Family {
+  proved require is_well_formed(family)
+  claim if succeeds { is_merge(family, result, kept, gone) }
+
   check_links_between(family, kept, gone)
-
-  (first, second) = (family.people[kept], family.people[gone])
-  var people = copy family.people
-  people[kept] = combined(first, second)
-  sex = people[kept].sex
-  _ = people.remove(gone)
-  for edit person in people {
-    if person.is_identical_to(first) or person.is_identical_to(second) { person.sex = sex }
-    person.twin = relabeled(person.twin, first.twin, second.twin)
-    person.birth_parents = ids_after(person.birth_parents, kept, gone)
-    person.adoptive_parents = ids_after(person.adoptive_parents, kept, gone)
-  }
-
-  var couples = Set.of(family.couples.map(couple => {
-    Couple.of(id_after(couple.first, kept, gone), id_after(couple.second, kept, gone))
-  }))
+  people = people_after(family.people, kept, gone)
 
   // The chart's own check would refuse these too, but in words that don't fit a merge.
   parents = people[id_after(kept, kept, gone)].birth_parents
@@ -37,8 +29,9 @@ pub fn merged(family: Family, kept: Id, gone: Id) -> Family {
     fail Refusal.born_and_adopted
   }
 
-  if parents is [a, b] { _ = couples.add(Couple.of(a, b)) }
-  Family { people, couples: couples.keys() }
+  var couples = couples_after(family.couples, kept, gone)
+  if parents is [a, b] { couples.push_unique(Couple.of(a, b)) }
+  Family { people, couples }
 }
 
 fn check_links_between(family: Family, a: Id, b: Id) {
@@ -48,6 +41,33 @@ fn check_links_between(family: Family, a: Id, b: Id) {
   if moving.descendants_of(family, a).has(b) or moving.descendants_of(family, b).has(a) {
     fail Refusal.own_ancestor
   }
+}
+
+fn people_after(before: [Person], kept: Id, gone: Id) -> List<Person> {
+  require kept != gone and kept < before.size and gone < before.size
+  proved require every a in before {
+    every b in before { keeps_twin_rules(a, b) }
+  }
+
+  claim if succeeds { result.size == before.size - 1 }
+  claim if succeeds { has_same_people(before, result, kept, gone) }
+  claim if succeeds { has_same_parents(before, result, kept, gone) }
+  claim if succeeds { has_same_twins(before, result, kept, gone) }
+
+  (first, second) = (before[kept], before[gone])
+  one = combined(first, second)
+  List.filled_by(before.size - 1, at => {
+    id = if at < gone { at } else { at + 1 }
+    person = if id == kept { one } else { before[id] }
+    is_identical = person.is_identical_to(first) or person.is_identical_to(second)
+    Person {
+      ..person,
+      sex: if is_identical { one.sex } else { person.sex },
+      birth_parents: ids_after(person.birth_parents, kept, gone),
+      adoptive_parents: ids_after(person.adoptive_parents, kept, gone),
+      twin: relabeled(person.twin, first.twin, second.twin),
+    }
+  })
 }
 
 // A parent whom both have is named twice in the result.
@@ -96,5 +116,27 @@ fn relabeled(twin: Twin?, kept: Twin?, gone: Twin?) -> Twin? {
 
 // Names each person once.
 fn ids_after(ids: [Id], kept: Id, gone: Id) -> List<Id> {
+  require kept != gone
+  claim every was in ids { result.has(id_after(was, kept, gone)) }
+  claim every id in result {
+    any was in ids { id == new_id(was, kept, gone) }
+  }
+
   Set.of(ids.map(id => id_after(id, kept, gone))).keys()
+}
+
+// Names each couple once.
+fn couples_after(couples: [Couple], kept: Id, gone: Id) -> List<Couple> {
+  require kept != gone
+  claim every was in couples {
+    any now in result { is_couple_after(now, was, kept, gone) }
+  }
+
+  claim every now in result {
+    any was in couples { is_couple_after(now, was, kept, gone) }
+  }
+
+  Set.of(couples.map(couple => {
+    Couple.of(id_after(couple.first, kept, gone), id_after(couple.second, kept, gone))
+  })).keys()
 }
