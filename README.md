@@ -39,7 +39,7 @@ On an empty chart, press `o` for the family above. Then press ↓ ↓ ↓ Space 
 | `a` | Add parents, a partner, a child, a sibling, a twin or an adoption |
 | Space | Select a person. The cursor stands in for the second until you select one. Esc clears them |
 | Tab | Light their shared lines one at a time, with what each adds to the share |
-| `j` | Join the two people, or unlink them |
+| `j` | Join the two people, or unlink them. `m` there merges them, if they're the same person |
 | `m`, `M` | Move a whole branch, or one person |
 | `t` | Tidy the chart |
 | `r`, `s`, `x` | Rename, set the sex, remove |
@@ -66,6 +66,10 @@ The degree goes by the share alone: first from 1/2, second from 1/4, third from 
 
 A parent who isn't on the chart counts as a stranger. So two children of a lone parent are half siblings who share 1/4, though they hang from one bar, and a sentence after the share says that they may share more. Joining the two as siblings (`j`, then `s`) makes them full ones.
 
+If somebody was entered twice, select the entry that should stay, go to the other, and press `j` and then `m`. The first keeps their name, and has the parents, adoptive parents, partners, twins, children and marks of both. A link that both had is kept once, and an unknown sex takes the other's. If one had only a father and the other only a mother, those two become partners. One `u` undoes it all.
+
+Nothing is guessed, so a merge is refused if one is male and the other female, if one is affected and the other a carrier, if their ages differ, or if they're each other's partner or twin. It's refused if there would be more than two birth parents, so merge the parents first. It's also refused if it would break another rule of the chart, as by making somebody their own ancestor.
+
 If you've changed the chart and its file is deleted, quitting saves it again. If another program has changed the file, or the save fails, quitting prints the chart as JSON instead. There's no rescue file, so **closing the terminal while the chart can't be saved loses the unsaved work.**
 
 ## How we know that it's right
@@ -87,6 +91,7 @@ It's proved that this check refuses just the charts that break one of those rule
 - An accepted join, or a new relative, has the link that was asked for. Nobody loses a parent, a partner or a twin by it, or changes name, sex or marks.
 - Everybody keeps their marks when a stranger or parents are added, and when somebody else is removed. So they do through unlinking, renaming, setting a sex, moving and tidying.
 - Marking somebody gives them just those marks, and changes nobody's links, share or place. It changes nobody else's marks, except to take the arrow from the previous proband.
+- After an accepted merge, the one who stays has their own name, any sex that was known, and just the marks of both. Everybody has every parent, adoptive parent, partner and twin that they had, with the two counted as one, and identical twins stay identical. The only new links are between the merged person's birth parents, and between the twins of the two. Nobody else's name or marks change, nor their sex, unless they're an identical twin of one of the two.
 - The rows that the history is written from have each other affected person and carrier exactly once, and nobody else, each with their exact share. A degree follows the rule above. Each count is of the affected rows of that degree, so an adoption, which changes no share, can't add to it.
 - A refused change leaves the chart, the cursor, the selection and undo as they were.
 
@@ -96,6 +101,7 @@ These proofs stop at the numbers and links, before they're written or painted. T
 - That the fraction agrees with following a gene through every possible inheritance. Writing it in lowest terms and as a percentage.
 - The lines that Tab goes through and the names are made from, against a search that tries every path. The names of relationships, and when a missing parent is remarked on.
 - That every fair edit is accepted, adds no link that it shouldn't and keeps identical twins identical, and what unlinking, removing, renaming and setting a sex do. These are compared with a plain set of facts, in src/model.tests.
+- That every fair merge is accepted and every other refused, against the same set of facts. The reason that a refusal gives, and where people go. That entering somebody twice and merging them gives the very chart that has them once, and so the same shares, relationships and history.
 - That a move goes where it was asked to and shifts others only to make room, that partners and siblings are level where they can be, and that a new stranger, or one person's new relative, leaves the others in their generations.
 - The routing of lines. Apart from those between partners, they lead from a parent only to their children, and from a fork only to those twins. A child's line joins the line between two partners when they're the child's birth parents or only adoptive ones, and never otherwise. The cells that glow are those along the marked links.
 - That a new person has no marks, and that marks can all be read, hide no name or number and break no line.
@@ -103,4 +109,4 @@ These proofs stop at the numbers and links, before they're written or painted. T
 - The exports. The SVG is read back as shapes, and its symbols, marks, brackets, lines and forks are compared with the chart. No test opens it in a viewer. A chart from before there were marks is exported byte for byte as it was.
 - The keys, which two people they select, undo, and saving (with crashes, failed saves, two copies at once, linked files, and a file that's deleted or replaced before quitting).
 
-test/large.py runs tangled families of 1,000 people, where an edit takes about a tenth of a second, and a history of 100 of them under a second. At 10,000, an edit takes several seconds.
+test/large.py runs tangled families of 1,000 people, where an edit or a merge takes about a tenth of a second, and a history of 100 of them under a second. At 10,000, an edit takes several seconds.
