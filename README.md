@@ -79,29 +79,43 @@ If you've changed the chart and its file is deleted, quitting saves it again. If
 - Twins have the same two birth parents, and identical ones the same sex.
 - There's at most one proband.
 
-It's proved that this check refuses just the charts that break one of those rules, that no chart can exist without passing it, and that on one that passes, nobody is their own ancestor by any mix of birth and adoption.
+It's proved that every chart passes this check, and that the check refuses only a chart that breaks one of those rules. It's also proved that nobody is their own ancestor, by any mix of birth and adoption.
 
-**Proved, for a family of any size:**
-- The fraction for two people is exactly the one that the tabular method defines. It's the same number whichever of them is selected first.
-- It depends only on birth parents and twins, and not on anybody's generation. Moving, tidying, and making or unlinking an adoption or a couple change no share. It's 0 unless the two have a common ancestor by birth, or go back to identical twins.
-- It equals the sum over the shared lines by birth, with each counted once.
-- The count of shared lines, by birth and by adoption, is exact. Unless Tab has picked out one line, the links and twins that are marked to be lit are those of all the shared lines and no others. src/descent_rules.stet defines a shared line.
-- The share and those lines are always for the current pair on the current chart, and never left over from before a change.
-- Moving and tidying change nobody's links.
-- An accepted join, or a new relative, has the link that was asked for. Nobody loses a parent, a partner or a twin by it, or changes name, sex or marks.
-- Everybody keeps their marks when a stranger or parents are added, and when somebody else is removed. So they do through unlinking, renaming, setting a sex, moving and tidying.
-- Marking somebody gives them just those marks, and changes nobody's links, share or place. It changes nobody else's marks, except to take the arrow from the previous proband.
-- After an accepted merge, the one who stays has their own name, any sex that was known, and just the marks of both. Everybody has every parent, adoptive parent, partner and twin that they had, with the two counted as one, and identical twins stay identical. The only new links are between the merged person's birth parents, and between the twins of the two. Nobody else's name or marks change, nor their sex, unless they're an identical twin of one of the two.
-- The rows that the history is written from have each other affected person and carrier exactly once, and nobody else, each with their exact share. A degree follows the rule above. Each count is of the affected rows of that degree, so an adoption, which changes no share, can't add to it.
+**Proved, for a family of any size**
+
+Shares and lines:
+- The share of two people is exactly what the tabular method of pedigree analysis gives. It's the same whichever of them is selected first.
+- It equals the sum over their shared lines by birth, with each line counted once. src/descent_rules.stet defines a shared line.
+- It depends only on birth parents and twins. So moving, tidying, and making or unlinking an adoption or a couple change no share.
+- It's 0 unless the two go back by birth to one person, or to identical twins.
+- The count of shared lines is exact, both by birth and by adoption. Every shared line is chosen to be lit, and no other, unless Tab has picked out one.
+- The share and the lines are never left over from an earlier pair, or from before a change.
+
+Changes:
 - A refused change leaves the chart, the cursor, the selection and undo as they were.
+- Moving and tidying change nobody's links.
+- Joining two people, or adding a relative, makes the link that was asked for. Nobody loses a parent, a partner or a twin by it, and nobody's name or sex changes.
+- Marking somebody gives them just those marks. A new proband takes the arrow from the previous one, and nothing else on the chart changes.
+- Nobody's marks change when people are added, joined, unlinked, renamed, given a sex, moved or tidied, or when somebody else is removed.
 
-These proofs stop at the numbers and links, before they're written or painted. They don't say that a change is accepted, or rule out a panic.
+Merging:
+- The one who stays has their own name, the sex of either if it was known, and just the marks of both.
+- With the two counted as one, everybody keeps every parent, adoptive parent, partner and twin. Identical twins stay identical.
+- A merge makes no other link, except that the merged person's birth parents become partners, and the twins of the two become each other's twins.
+- Nobody else's name, marks or sex changes, except that an identical twin takes the merged person's sex.
+
+The family history:
+- It has one row for each affected person and carrier other than the proband, and none for anybody else. Each row has the exact share, and the degree that goes with it.
+- The count for each degree is of the affected people who have that degree, so an adoption can't add to it.
+
+These proofs are about the numbers and links, and not how they're worded or drawn. They don't say that a fair change is accepted, or that the program can't crash.
 
 **Only tested:**
 - That the fraction agrees with following a gene through every possible inheritance. Writing it in lowest terms and as a percentage.
 - The lines that Tab goes through and the names are made from, against a search that tries every path. The names of relationships, and when a missing parent is remarked on.
 - That every fair edit is accepted, adds no link that it shouldn't and keeps identical twins identical, and what unlinking, removing, renaming and setting a sex do. These are compared with a plain set of facts, in src/model.tests.
-- That every fair merge is accepted and every other refused, against the same set of facts. The reason that a refusal gives, and where people go. That entering somebody twice and merging them gives the very chart that has them once, and so the same shares, relationships and history.
+- That every fair merge is accepted and every other refused, against the same set of facts. The reason that a refusal gives, and where people go.
+- That entering somebody twice and merging them gives the same chart as entering them once, and so the same shares, relationships and history. That's tested only where the earlier entry stays. If the later one stays, a relationship may be worded differently, as REVIEWS.md shows.
 - That a move goes where it was asked to and shifts others only to make room, that partners and siblings are level where they can be, and that a new stranger, or one person's new relative, leaves the others in their generations.
 - The routing of lines. Apart from those between partners, they lead from a parent only to their children, and from a fork only to those twins. A child's line joins the line between two partners when they're the child's birth parents or only adoptive ones, and never otherwise. The cells that glow are those along the marked links.
 - That a new person has no marks, and that marks can all be read, hide no name or number and break no line.
