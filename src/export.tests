@@ -40,3 +40,9 @@ test "each legend explains just the marks that are used, by that export's own si
 }
 
 expect stem_for("lessons.d/week.2.json") == "week.2.chart" and stem_for("smiths") == "smiths.chart"
+
+test "an export has the chart's whole name, less only a final .json" {
+  name = each("family", "smith.v1", "Smith v1.1", "a.txt", ".hidden", "a.", "a.json.bak", "a.JSON")
+  expect stem_for(each("", "lessons.json/") + name + each("", ".json")) == "{name}.chart"
+  expect stem_for("{name}.json.json") == "{name}.json.chart"
+}

@@ -254,6 +254,23 @@ test "e exports the chart, or says why it can't" {
   expect main() == 0 and Stdout.out.contains("Not exported")
 }
 
+test "charts whose names differ after a dot have exports of their own" {
+  run_as_written()
+  for (name, typed) in [("Smith v1.1", "oeq"), ("Smith v1.2", "nmeq")] {
+    Env.arguments = [name]
+    Stdin.after(1s, typed)
+    expect main() == 0
+  }
+
+  for ending in ["txt", "svg"] {
+    twelve = io.read_text("./Smith v1.1.chart.{ending}")
+    expect example.example_chart().family.people.all(person => twelve.contains(person.name))
+
+    one = io.read_text("./Smith v1.2.chart.{ending}")
+    expect one.contains("Abel") and not one.contains("Arthur")
+  }
+}
+
 // Opens the example. Arthur is affected, and died at 81. Jade is the proband, and Kofi a carrier.
 const marking_keys = "ocacdcy81\r\x1b[B\x1b[B\x1b[Bcp\x1b[Ccc"
 
