@@ -49,6 +49,8 @@ On an empty chart, press `o` for the family above. Then press ↓ ↓ ↓ Space 
 | `e` | Export with generation numbers. family.json gives family.chart.txt and family.chart.svg, in the working folder |
 | `?`, `q` | Help, quit. The chart is saved as you go |
 
+An export has the chart's whole name, less only a final ".json", so "Smith v1.1" gives "Smith v1.1.chart.txt". It replaces the last export of that name in the working folder, without asking. So these charts share their exports' names: two of one name in different folders, such as a/family.json and b/family.json; two whose names differ only by a final ".json", such as smiths and smiths.json; and, if the working folder ignores case, Smiths.json and smiths.json.
+
 □ is male, ○ female and ◇ unknown. Brackets and a dashed line mean adoption, a double line joins partners who are related by birth, ∧ marks twins and △ identical twins.
 
 ■ ● ◆ are affected, and ▣ ◉ ◈ carriers. † marks the deceased, and ↗ the proband, who brought the family to attention. An age is "42 y", or "d. 42 y" at death. The SVG uses the standard signs: a filled symbol, a central dot, a diagonal stroke, and an arrow with "P".

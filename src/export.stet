@@ -66,7 +66,7 @@ pub fn shortened_names(drawn: Picture, max_width: Size) -> List<Text> {
 // name, and is unlikely to be that of anything else.
 pub fn stem_for(chart_file: Str) -> Text {
   name = chart_file.cut_last('/').1 else chart_file
-  "{name.cut_last('.').0}.chart"
+  "{name.trim_suffix(".json")}.chart"
 }
 
 // Saves the chart in the working folder, and returns the names of what it wrote.

@@ -45,6 +45,7 @@ expect_kept(["link.json"], "elsewhere/linked.json", "link.chart")
 expect_kept([], "elsewhere/default.json", "family.chart")
 expect_kept(["../elsewhere/a b.json"], "elsewhere/a b.json", "a b.chart")
 expect_kept([os.path.abspath("elsewhere/plain")], "elsewhere/plain", "plain.chart")
+expect_kept(["Smith v1.1"], "work/Smith v1.1", "Smith v1.1.chart")
 expect_kept([".hidden.json"], "work/.hidden.json", ".hidden.chart")
 
 # The trainee didn't name the exports, so a link that's in the place of one isn't followed.
