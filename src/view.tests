@@ -760,6 +760,34 @@ test "merging twins or four parents is refused, and isn't a step of undo" {
   expect state.chart() == example.example_chart()
 }
 
+// The example, with Abel and Ada moved this many columns to the left by hand.
+fn example_with_couple(columns: Size, has_daughter: Bool = false) -> App {
+  var state = App.new(example.example_chart())
+  _ = type_at(edit state, "Jade", if has_daughter { "nmarfacf" } else { "nmarf" })
+  _ = type_at(edit state, "Ada", "m{left.repeat(columns)}\r")
+  state
+}
+
+fn columns_of(state: App) -> List<Int> { state.chart().places.map(place => Int(place.column)) }
+
+test "a couple who are made Hana's parents keep their columns, or slide just clear of Arthur" {
+  (moved_by, slide) = each((8, 0), (7, -1), (9, 0))
+  var state = example_with_couple(moved_by)
+  before = columns_of(state)
+  _ = type_at_pair(edit state, "Hana", "Abel", "jp")
+  expect columns_of(state) == before[..12] + before[12..].map(column => column + slide)
+  expect state.picture.reference(12) == "I-1" and state.picture.reference(13) == "I-2"
+  if moved_by < 9 { expect columns_of(state)[13] == columns_of(state)[2] }
+}
+
+test "a couple whose daughter is merged into Hana go where a join would put them" {
+  var joined = example_with_couple(8), merged = example_with_couple(8, has_daughter: true)
+  before = columns_of(merged)
+  _ = type_at_pair(edit joined, "Hana", "Abel", "jp")
+  _ = type_at_pair(edit merged, "Hana", "Bea", "jm")
+  expect columns_of(merged) == before[..14] and merged.chart().places == joined.chart().places
+}
+
 const gestures = [
   up,
   down,
