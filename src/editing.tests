@@ -2,7 +2,9 @@ import random
 import ./chart { rows_of }
 import ./family { Couple }
 import ./model { Model, Refused, model_of }
-import ./samples { chart_of, charted, id_of, random_chart, untidy_chart, with_random_marks }
+import ./samples {
+  chart_of, charted, id_of, random_chart, separate_families, untidy_chart, with_random_marks,
+}
 
 // Lists the names from left to right, with a slash between generations.
 fn rows(drawn: Chart) -> Text {
@@ -139,6 +141,96 @@ test "on a tidy chart, a stranger who stays takes the place of the one who goes"
 test "a merge leaves the others where they are on a chart that was arranged by hand" {
   by_hand = moving.shift(tidy_chart("Al + Ada > Bob; Cy + Cia > Dan"), Set.of([Id(5)]), 7)
   expect merge(by_hand, 0, 3).places == by_hand.places[..3] + by_hand.places[4..]
+}
+
+// Where somebody was before a join or a merge, and where they are after it.
+type Shift { id: Id, before: Place, after: Place }
+
+// Makes `relative` that relation of `anchor`, or with none merges them into `anchor`. Returns what
+// became of each person who's on both charts, and the places of any who were invented.
+fn shifts_by(
+  before: Chart,
+  relative: Id,
+  relation: Relation?,
+  anchor: Id,
+) -> (List<Shift>, List<Place>) {
+  var ids = before.family.ids_where(_ => true)
+  after = if relation is some(joined_as) {
+    join(before, relative, joined_as, anchor)
+  } else {
+    _ = ids.remove(relative)
+    merge(before, anchor, relative)
+  }
+
+  shifts = List.filled_by(ids.size, at => Shift {
+    id: ids[at],
+    before: before.places[ids[at]],
+    after: after.places[at],
+  })
+
+  (shifts, after.places[ids.size..])
+}
+
+// Says whether the two would overlap in their new generations, had they kept their columns and the
+// first then slid by this many.
+fn would_overlap(a: Shift, b: Shift, slide: Int = 0) -> Bool {
+  a.id != b.id
+    and a.after.generation == b.after.generation
+    and (a.before.column + slide - b.before.column).abs() < 2
+}
+
+const joins_and_merge: List<Relation?> = Relation.all.map(relation => some(relation)) + [none]
+
+test "by hand, a join or merge moves nobody sideways if everybody has room where they are" (
+  seed: u64,
+) {
+  before = separate_families(seed, [4, 6, 3])
+  if tidy.is_tidy(before) { return }
+
+  for relative in 0..13 {
+    for relation in joins_and_merge {
+      (shifts, invented) = shifts_by(before, relative, relation, Id(seed % 13)) catch _ { continue }
+      if invented.is_empty() and shifts.all(a => not shifts.any(b => would_overlap(a, b))) {
+        expect shifts.all(shift => shift.after.column == shift.before.column)
+      }
+    }
+  }
+}
+
+test "by hand, a family that changes generation slides whole, by the fewest columns that it can" (
+  seed: u64,
+) {
+  before = separate_families(seed, [4, 6, 3])
+  if tidy.is_tidy(before) { return }
+
+  anchor = Id(seed % 13)
+  ours = moving.relatives_of(before.family, anchor)
+  for relative in 0..13 {
+    theirs = moving.relatives_of(before.family, relative)
+    smaller = if ours.size < theirs.size { ours } else { theirs }
+    if theirs == ours or smaller.size == 1 { continue }
+
+    for relation in joins_and_merge {
+      (shifts, invented) = shifts_by(before, relative, relation, anchor) catch _ { continue }
+      gap = before.places[relative].generation - before.places[anchor].generation
+      if gap == (relation?.descent else 0) { continue }
+
+      movers = shifts.filter(shift => smaller.has(shift.id))
+      others = shifts.filter(shift => not smaller.has(shift.id))
+      slide = List
+          .filled_by(99, at => at - 49)
+          .filter(slide => movers.all(a => not others.any(b => would_overlap(a, b, slide))))
+          .min_by(slide => (slide.abs(), -slide))
+        else panic("the chart isn't that wide")
+      expect movers.all(shift => shift.after.column == shift.before.column + slide)
+
+      // Only an invented parent makes anybody else step aside.
+      expect others.all(shift => {
+        shift.after.column == shift.before.column
+          or invented.any(place => place.generation == shift.after.generation)
+      })
+    }
+  }
 }
 
 test "removing a whole generation closes the gap" {

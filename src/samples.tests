@@ -1,7 +1,7 @@
 // Families for the tests of other modules.
 import random
 import ./chart { Chart, Place, rows_of }
-import ./family { Family, Id }
+import ./family { Family, Id, Person, Twin }
 import ./generations
 import ./marks { Age, Marks, Status }
 
@@ -162,6 +162,36 @@ pub fn shuffled(original: Chart, seed: u64) -> Chart {
   }
 
   Chart.new(original.family, places)
+}
+
+// Returns separate families of these sizes, as if arranged by hand. Each starts in any generation,
+// and they stand in among each other.
+pub fn separate_families(seed: u64, sizes: [Size]) -> Chart {
+  var rng = random.new(seed), family = Family {}, levels = List<Int>()
+  for size in sizes {
+    one = untidy_chart(u64(rng.below(1_000_000)), size)
+    (first, top) = (family.people.size, rng.below(3))
+    for id, person in one.family.people {
+      levels.push(top + one.places[id].generation)
+      family.people.push(Person {
+        ..person,
+        birth_parents: person.birth_parents.map(parent => first + parent),
+        adoptive_parents: person.adoptive_parents.map(parent => first + parent),
+        twin: person.twin.map(twin => Twin { birth: first + twin.birth, egg: first + twin.egg }),
+      })
+    }
+
+    for couple in one.family.couples {
+      family.join_partners(first + couple.first, first + couple.second)
+    }
+  }
+
+  var places = List<Place>()
+  for id, generation in generations.level(family, levels) {
+    places.push(Place { generation, column: 2 * id })
+  }
+
+  shuffled(Chart.new(family, places), seed)
 }
 
 // Returns the same chart with a proband, and any marks on anybody. Ages of each length are common,
