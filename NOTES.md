@@ -17,6 +17,7 @@ None.
 11. Marking somebody changes nobody's links, share, place or number.
 12. A merged person has every link and mark that either had, and nobody else loses one.
 13. After a merge, every share, relationship and family history is what it would be had that person been entered once.
+14. On a chart arranged by hand, a join or merge moves people sideways only to make room.
 
 ## Other rules that a user would notice
 - Siblings and twins are given any birth parents that they lack. Twins have to keep both, so unlink the twins before removing a parent.
@@ -29,6 +30,7 @@ None.
 - A merge makes the twins of both one birth, and the identical twins of both identical. Those take the merged person's sex. It makes partners of two birth parents, but not of adoptive ones, and gives no sibling a parent.
 - If just one of two merged people is deceased, the other's age becomes the age at death.
 - When two separate families are joined or merged, the smaller moves to the level of the larger. On a tidy chart, somebody with no links who stays in a merge takes the place of the one who goes.
+- On a chart arranged by hand, a family of two or more that a join or merge takes to other generations keeps its columns. If somebody is in the way there, it slides whole, by the fewest columns that make room on the chart, and to the right on a tie. Whoever goes in a merge isn't in the way, and parents who are invented for the join go to the nearest free columns rather than push that family.
 - A new child also belongs to the person's partner, if just one could be their parent. With several, select that partner first.
 - The share is the sum over shared lines, which is twice the kinship coefficient. It's Wright's coefficient whenever neither person is inbred. It can pass 1, as for identical twins born to cousins (17/16), and is then shown as it is, with a remark.
 - A parent who isn't on the chart counts as a stranger to everybody. So two children of a lone parent are half siblings who share 1/4, though they hang from one bar.

@@ -72,6 +72,8 @@ If somebody was entered twice, select the entry that should stay, go to the othe
 
 Nothing is guessed, so a merge is refused if one is male and the other female, if one is affected and the other a carrier, if their ages differ, or if they're each other's partner or twin. It's refused if there would be more than two birth parents, so merge the parents first. It's also refused if it would break another rule of the chart, as by making somebody their own ancestor.
 
+When a join or merge brings two separate families together, the smaller goes to the level of the larger. On a chart that you've arranged by hand, it keeps its columns. If somebody is in the way there, it slides sideways by the fewest columns that make room, and to the right on a tie.
+
 If you've changed the chart and its file is deleted, quitting saves it again. If another program has changed the file, or the save fails, quitting prints the chart as JSON instead. There's no rescue file, so **closing the terminal while the chart can't be saved loses the unsaved work.**
 
 ## How we know that it's right
@@ -119,6 +121,7 @@ These proofs are about the numbers and links, and not how they're worded or draw
 - That every fair merge is accepted and every other refused, against the same set of facts. The reason that a refusal gives, and where people go.
 - That entering somebody twice and merging them gives the same chart as entering them once, and so the same shares, relationships and history. That's tested only where the earlier entry stays. If the later one stays, a relationship may be worded differently, as REVIEWS.md shows.
 - That a move goes where it was asked to and shifts others only to make room, that partners and siblings are level where they can be, and that a new stranger, or one person's new relative, leaves the others in their generations.
+- That on a chart arranged by hand, a join or merge moves people sideways only to make room, and a family that changes generation slides whole, by the fewest columns.
 - The routing of lines. Apart from those between partners, they lead from a parent only to their children, and from a fork only to those twins. A child's line joins the line between two partners when they're the child's birth parents or only adoptive ones, and never otherwise. The cells that glow are those along the marked links.
 - That a new person has no marks, and that marks can all be read, hide no name or number and break no line.
 - The history's order and wording, that its names are those from selecting each pair, and that the page and the exports have the current one.

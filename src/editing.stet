@@ -125,12 +125,24 @@ pub fn join(original: Chart, relative: Id, relation: Relation, anchor: Id) -> Ch
 
   var places = copy original.places, newcomers = ids_from(places.size, family)
   stays_tidy = tidy.is_tidy(original)
-  loner =
-    align_families(original.family, relative, anchor, relation.descent, edit places, edit levels)
-  if stays_tidy and loner is some(id) { newcomers.push(id) }
+
+  // A sibling ends up level with the highest of the others. Aligning them with a lower one would
+  // sink the larger family too, onto whoever was placed below it.
+  (theirs, ours) = if relation is :sibling and not stays_tidy {
+    (highest_sibling(original, relative), highest_sibling(original, anchor))
+  } else {
+    (relative, anchor)
+  }
+
+  var movers = Set<Id>()
+  match align_families(original.family, theirs, ours, relation.descent, edit levels) {
+    :nobody => {}
+    :loner(id) => if stays_tidy { newcomers.push(id) }
+    :family(ids) => if stays_tidy { move_clear(edit places, ids) } else { movers = ids }
+  }
 
   levels.grow_to(family.people.size, levels[anchor] - 1)
-  arranged(family, places, levels, newcomers, stays_tidy)
+  arranged(family, places, levels, newcomers, stays_tidy, movers)
 }
 
 // Makes the two one person. Each id after `gone` goes down by one.
@@ -141,40 +153,46 @@ pub fn merge(original: Chart, kept: Id, gone: Id) -> Chart {
 
   var places = copy original.places, levels = generations_of(original)
   stays_tidy = tidy.is_tidy(original)
-  loner = align_families(original.family, gone, kept, 0, edit places, edit levels)
-  if stays_tidy and loner == kept { places[kept] = places[gone] }
+  var movers = List<Id>()
+  match align_families(original.family, gone, kept, 0, edit levels) {
+    :nobody => {}
+    :loner(id) => if stays_tidy and id == kept { places[kept] = places[gone] }
+    :family(ids) => if stays_tidy { move_clear(edit places, ids) } else { movers = ids.keys() }
+  }
 
   _ = places.remove(gone)
   _ = levels.remove(gone)
-  arranged(family, places, levels, [], stays_tidy)
+  movers = movers.filter(id => id != gone).map(id => merging.id_after(id, kept, gone))
+  arranged(family, places, levels, [], stays_tidy, Set.of(movers))
 }
 
+// Who was brought to the level of another family. A loner has no links, and may have been there
+// already.
+type Aligned = nobody | loner(Id) | family(Set<Id>)
+
 // If the two belong to separate families, moves the smaller one until `relative` is `descent`
-// generations below `anchor`. If that's one person with no links, it leaves them in their column
-// and returns them.
+// generations below `anchor`.
 fn align_families(
   family: Family,
   relative: Id,
   anchor: Id,
   descent: Int,
-  edit places: List<Place>,
   edit levels: List<Int>,
-) -> Id? {
+) -> Aligned {
   theirs = moving.relatives_of(family, relative)
-  if theirs.has(anchor) { return none }
+  if theirs.has(anchor) { return :nobody }
 
   ours = moving.relatives_of(family, anchor)
   steps = levels[anchor] + descent - levels[relative]
   (movers, shift) = if theirs.size <= ours.size { (theirs, steps) } else { (ours, -steps) }
   for id in movers { levels[id] += shift }
 
-  if movers.keys() is [loner] { return loner }
-  if shift != 0 { move_clear(edit places, movers) }
-  none
+  if movers.keys() is [loner] { return :loner(loner) }
+  if shift == 0 { :nobody } else { :family(movers) }
 }
 
 // Moves a group to the right of everybody else, unless it's already to one side of them, so that
-// it isn't shuffled in among them when it changes generation.
+// tidying doesn't shuffle it in among them when it changes generation.
 fn move_clear(edit places: List<Place>, group: Set<Id>) {
   var inside = List<Int>(), outside = List<Int>()
   for id, place in places {
@@ -295,13 +313,15 @@ fn settle(original: Chart, family: Family, levels: [Int], newcomers: [Id]) -> Ch
   arranged(family, original.places, levels, newcomers, tidy.is_tidy(original))
 }
 
-// Makes a chart of a family whose links have changed, starting from these columns and levels.
+// Makes a chart of a family whose links have changed, starting from these columns and levels. The
+// `movers` are a family that was placed by hand and has changed generation.
 fn arranged(
   family: Family,
   take places: List<Place>,
   levels: [Int],
   newcomers: [Id],
   stays_tidy: Bool,
+  movers: Set<Id> = Set(),
 ) -> Chart {
   claim if succeeds { result.family == family }
 
@@ -311,7 +331,7 @@ fn arranged(
   for id, generation in generations.level(family, levels) { places[id].generation = generation }
   family.check()
 
-  seated = placing.place_newcomers(family, places, newcomers)
+  seated = placing.place(family, places, movers, newcomers)
   changed = Chart.new(family, moving.without_overlaps(seated, [Set.of(newcomers)]))
   if stays_tidy { tidy.tidied(changed) } else { changed }
 }

@@ -179,6 +179,14 @@ fn would_overlap(a: Shift, b: Shift, slide: Int = 0) -> Bool {
     and (a.before.column + slide - b.before.column).abs() < 2
 }
 
+// How far the first is below the second afterwards. It's 0 if they were merged.
+fn generations_apart(shifts: [Shift], a: Id, b: Id) -> Int {
+  [first, second] = [a, b].filter_map(
+    id => shifts.first_where(shift => shift.id == id)?.after.generation
+  ) else return 0
+  first - second
+}
+
 const joins_and_merge: List<Relation?> = Relation.all.map(relation => some(relation)) + [none]
 
 test "by hand, a join or merge moves nobody sideways if everybody has room where they are" (
@@ -213,7 +221,7 @@ test "by hand, a family that changes generation slides whole, by the fewest colu
     for relation in joins_and_merge {
       (shifts, invented) = shifts_by(before, relative, relation, anchor) catch _ { continue }
       gap = before.places[relative].generation - before.places[anchor].generation
-      if gap == (relation?.descent else 0) { continue }
+      if gap == generations_apart(shifts, relative, anchor) { continue }
 
       movers = shifts.filter(shift => smaller.has(shift.id))
       others = shifts.filter(shift => not smaller.has(shift.id))
@@ -224,13 +232,56 @@ test "by hand, a family that changes generation slides whole, by the fewest colu
         else panic("the chart isn't that wide")
       expect movers.all(shift => shift.after.column == shift.before.column + slide)
 
-      // Only an invented parent makes anybody else step aside.
+      // The others step aside only for an invented parent, or if levelling made them overlap.
       expect others.all(shift => {
         shift.after.column == shift.before.column
           or invented.any(place => place.generation == shift.after.generation)
+          or others.any(other => would_overlap(shift, other))
       })
     }
   }
+}
+
+// Puts each person in this column, in the order that the statements name them.
+fn placed_at(statements: Str, columns: [Int]) -> Chart {
+  packed = chart_of(statements)
+  Chart.new(
+    packed.family,
+    List.filled_by(columns.size, id => place_at(packed.places[id].generation, columns[id])),
+  )
+}
+
+fn columns_on(drawn: Chart) -> List<Int> { drawn.places.map(place => Int(place.column)) }
+
+test "a family slides right on a tie, unless that's off the chart" {
+  (at, slide) = each((9, 2), (99_999, -2))
+  by_hand = placed_at("Al > Bob; Bob > Cy; Dan + Dia", [0, at, 0, at - 5, at])
+  expect columns_on(join(by_hand, 3, :adoptive_parent, 2)) == [0, at, 0, at - 5 + slide, at + slide]
+}
+
+test "a family that has no room anywhere on the chart is refused" {
+  by_hand = placed_at("Al > Bob; Bob > Cy; Dan + Dia", [0, 100_000, 0, -100_000, 100_000])
+  expect join(by_hand, 3, :adoptive_parent, 2) fails Refusal.off_the_edge
+}
+
+test "whoever goes in a merge isn't in the way" {
+  by_hand = placed_at("Al > Bob; Bob > Cy; Dan + Dia", [0, 5, 0, 5, 7])
+  expect columns_on(merge(by_hand, 3, 1)) == [0, 0, 5, 7]
+}
+
+test "invented parents don't push a family that has changed generation" {
+  by_hand =
+    placed_at("Al > Bob; Bob > Cia; Cia + Cy; Ed > Dia; Dan + Dia", [-9, -9, -6, -4, 1, 2, 0])
+  after = join(by_hand, 6, :sibling, 3)
+  expect columns_on(after) == columns_on(by_hand) + [-3, -1]
+}
+
+test "a sibling for somebody whom their sister adopted doesn't sink the family onto a stranger" {
+  by_hand =
+    placed_at("Al + Ada > Bea Cy; Bea ~ Cy; Dan + Dia; Ed > Fin", [0, 2, 1, 1, 9, 11, 20, -1])
+  after = join(by_hand, 4, :sibling, 3)
+  expect rows(after) == "Al Ada Ed / Fin Bea Dan Dia / Cy"
+    and columns_on(after) == columns_on(by_hand)
 }
 
 test "removing a whole generation closes the gap" {

@@ -1,7 +1,7 @@
 // Moves people about the chart by hand.
 import ./channels { nearest }
-import ./chart { Chart, Place, min_spacing, place_at }
-import ./family { Family, Id }
+import ./chart { Chart, Column, Place, min_spacing, place_at }
+import ./family { Family, Id, Refusal }
 import ./generations
 import ./relatedness { keeps_shares, shares_follow_from_births }
 
@@ -52,6 +52,36 @@ pub fn shift(original: Chart, group: Set<Id>, columns: Int, steps: Int = 0) -> C
   }
 
   Chart.new(original.family, without_overlaps(places, [group, relatives]))
+}
+
+// Slides a group sideways, keeping its shape, by the fewest columns that leave it on the chart and
+// clear of everybody who isn't `ignored`. It goes right on a tie.
+pub fn slide_clear(edit places: List<Place>, group: Set<Id>, ignored: Set<Id> = Set()) {
+  var blocked = Set<(Size, Int)>()
+  for id, place in places {
+    if not group.has(id) and not ignored.has(id) { block(edit blocked, place) }
+  }
+
+  var distance = 0
+  loop {
+    slides = [distance, -distance].filter(
+      slide => group.all(id => Column.of(places[id].column + slide) is not none)
+    )
+    if slides.is_empty() { fail Refusal.off_the_edge }
+
+    clear = slides.first_where(
+      slide => not group.any(id => blocked.has((places[id].generation, places[id].column + slide)))
+    )
+    if clear is some(slide) {
+      for id in group {
+        places[id] = place_at(places[id].generation, places[id].column + slide)
+      }
+
+      return
+    }
+
+    distance += 1
+  }
 }
 
 // Gives each person who overlaps another the nearest free place in their generation. Those in the

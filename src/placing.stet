@@ -2,10 +2,28 @@
 // and no couple is split.
 import ./chart { Place, min_spacing, place_at }
 import ./family { Family, Id }
+import ./moving
+
+// Finds room for a family that has changed generation, and then for the newcomers. The `movers`
+// keep their shape, so newcomers who would push any of them go to the nearest free columns instead.
+pub fn place(
+  family: Family,
+  take places: List<Place>,
+  movers: Set<Id>,
+  newcomers: [Id],
+) -> List<Place> {
+  moving.slide_clear(edit places, movers, ignored: Set.of(newcomers))
+  seated = place_newcomers(family, places, newcomers)
+  if movers.all(id => seated[id] == places[id]) { return seated }
+
+  for id in newcomers { places[id] = seated[id] }
+  moving.slide_clear(edit places, Set.of(newcomers))
+  places
+}
 
 // Gives each of the newcomers a column in turn, pushing others to the right to make room. Everybody
 // already has the right generation.
-pub fn place_newcomers(family: Family, take places: List<Place>, newcomers: [Id]) -> List<Place> {
+fn place_newcomers(family: Family, take places: List<Place>, newcomers: [Id]) -> List<Place> {
   var seating = Seating { family, places, waiting: Set.of(newcomers) }
   for id in newcomers { seating.seat(id) }
   seating.places
