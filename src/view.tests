@@ -788,6 +788,18 @@ test "a couple whose daughter is merged into Hana go where a join would put them
   expect columns_of(merged) == before[..14] and merged.chart().places == joined.chart().places
 }
 
+test "a name that goes through a couple says whether a twin is identical" {
+  (typed, twin) = each(("ai", "identical twin brother"), ("atm", "twin brother"))
+  var state = App.new(Chart.empty())
+  _ = type_into(edit state, "nmrTom\r")
+  add_named(edit state, "Tom", typed, "Tim")
+  add_named(edit state, "Tom", "arf", "Una")
+  add_named(edit state, "Una", "asf", "Vera")
+  expect_said_of(edit state, "Vera", "Tim", [") sister's partner's {twin}.", "material: 0 ("])
+  expect_said_of(edit state, "Tim", "Vera", [") {twin}'s partner's sister.", "material: 0 ("])
+  expect_said_of(edit state, "Una", "Tim", [") brother-in-law."])
+}
+
 const gestures = [
   up,
   down,
