@@ -1,4 +1,4 @@
-import ./samples { chart_of, id_of, random_chart, untidy_chart }
+import ./samples { chart_of, charted, id_of, random_chart, untidy_chart }
 
 fn Comparison.names(self) -> List<Text> { @naming.relationships.map(related => copy related.name) }
 
@@ -55,6 +55,30 @@ test "relatives through a couple" {
   expect named("Al > Xia Bea; Bea + Yan") == "brother-in-law"
   expect named("Al + Ada > Bob Bea; Bob > Xia; Bea + Cy; Yan > Cy") == "aunt's partner's father"
   expect named("Xia > Al; Yan ~ Al") == "son's adoptive father"
+}
+
+test "any two twins are called the same, whether or not the name goes through a couple" (
+  seed: u64,
+) {
+  original = untidy_chart(seed, 14).family
+  for a in 0..14 {
+    for b in original.born_with(a).filter(other => other != a) {
+      var family = copy original
+      (near, far) = (family.add_person(:unknown), family.add_person(:unknown))
+      family.join_partners(near, a)
+      family.join_partners(b, far)
+
+      chart = charted(family)
+      are_identical = family.people[a].twin?.egg == family.people[b].twin?.egg
+      twin = if are_identical { "identical twin" } else { "twin" }
+      expect compare(chart, a, b).names().has(twin)
+      expect compare(chart, near, far).names() == ["partner's {twin}'s partner"]
+    }
+  }
+}
+
+test "an identical twin isn't mentioned in a name that has no twin in it" {
+  expect named("Al = Bob; Al > Xia; Bob + Yan") == "uncle's partner"
 }
 
 test "when there are too many lines to list, a count that may be short says so" {
