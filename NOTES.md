@@ -36,6 +36,7 @@ None.
 - A parent who isn't on the chart counts as a stranger to everybody. So two children of a lone parent are half siblings who share 1/4, though they hang from one bar.
 - A sentence after the share says so, once, when a name by birth that's shown has "half" in it and either of the half siblings that it comes from has just one birth parent. A name that goes through an adoption or a couple, such as "half-brother's partner", doesn't get it.
 - Identical twins have the same sex, and count as one person in the fraction. A line can end at the two of them, and goes on past them only if it has an adoption further up, as when one person adopted both.
+- Wherever a name calls somebody a twin, it says "identical" if they are, as in "sister's partner's identical twin brother". A name with no twin in it, such as "brother-in-law" or "uncle's partner", doesn't say so.
 - Partners may come from different generations, as an uncle and a niece do. Each stays in their own, and the line between them bends.
 - Full siblings are level unless an adoption puts one below the other. Partners are level unless their other links already put them in different generations, as with cousins once removed.
 - A new person changes nobody's generation, except by adding one at the top, or as a child whose two parents can be brought level.

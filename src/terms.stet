@@ -26,7 +26,7 @@ pub fn term_for(family: Family, line: Line) -> Text {
   is_by_birth = line.kind(family) is :birth
 
   if up == 1 and down == 1 and is_by_birth and relative.is_born_with(family.people[first[0]]) {
-    kind = if ends_at_twins(line) { "identical twin" } else { "twin" }
+    kind = if relative.is_identical_to(family.people[first[0]]) { "identical twin" } else { "twin" }
     return if relative.sex is :unknown { kind } else { "{kind} {Role.sibling.word(relative.sex)}" }
   }
 
