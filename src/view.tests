@@ -788,13 +788,55 @@ test "a couple whose daughter is merged into Hana go where a join would put them
   expect columns_of(merged) == before[..14] and merged.chart().places == joined.chart().places
 }
 
+// Starts a chart with one man, and then adds each of these people to their anchor.
+fn entered(first: Str, steps: [(Str, Str, Str)]) -> App {
+  var state = App.new(Chart.empty())
+  _ = type_into(edit state, "nmr{first}\r")
+  for (anchor, typed, name) in steps { add_named(edit state, anchor, typed, name) }
+  state
+}
+
+test "a relative through two couples has one name, by a join or whichever entry stays in a merge" {
+  var state = entered("Abel", [
+    ("Abel", "acm", "Ben"),
+    ("Abel", "acf", "Ada"),
+    ("Ada", "arm", "Carl"),
+    ("Carl", "ap", "Dev"),
+    ("Carl", "asf", "Cora"),
+  ])
+
+  (first, second, typed) = each(("Cora", "Ben", "jr"), ("Ben", "Emil", "jm"), ("Emil", "Ben", "jm"))
+  if typed == "jm" { add_named(edit state, "Cora", "arm", "Emil") }
+  _ = type_at_pair(edit state, first, second, typed)
+  expect_said_of(edit state, "Abel", "Dev", [") daughter's partner's father.", "material: 0 ("])
+
+  _ = type_at(edit state, "Dev", "{escape}ca")
+  _ = type_at(edit state, "Abel", "cp")
+  expect page_words(type_into(edit state, "f"))
+    .contains("Dev, affected: daughter's partner's father.")
+}
+
+test "two names that are equally near have one order, whichever parent the child was added to" {
+  var state =
+    entered("Fred", [("Fred", "arf", "Hope"), ("Fred", "asm", "Gus"), ("Hope", "asf", "Ines")])
+
+  family = copy state.chart().family
+  mother = family.people[family.people[id_of(family, "Ines")].birth_parents[1]]
+  expect mother.sex is :female
+  _ = type_at_pair(edit state, "Ines", mother.name, "jx")
+  _ = type_at_pair(edit state, "Gus", "Ines", "jr")
+  add_named(edit state, each("Fred", "Hope"), "acm", "Xan")
+  add_named(edit state, "Gus", "acf", "Yara")
+  expect_said_of(edit state, "Xan", "Yara", [
+    ") first cousin, and also half first cousin.",
+    "material: 3/16 (",
+    "3 shared lines by birth.",
+  ])
+}
+
 test "a name that goes through a couple says whether a twin is identical" {
   (typed, twin) = each(("ai", "identical twin brother"), ("atm", "twin brother"))
-  var state = App.new(Chart.empty())
-  _ = type_into(edit state, "nmrTom\r")
-  add_named(edit state, "Tom", typed, "Tim")
-  add_named(edit state, "Tom", "arf", "Una")
-  add_named(edit state, "Una", "asf", "Vera")
+  var state = entered("Tom", [("Tom", typed, "Tim"), ("Tom", "arf", "Una"), ("Una", "asf", "Vera")])
   expect_said_of(edit state, "Vera", "Tim", [") sister's partner's {twin}.", "material: 0 ("])
   expect_said_of(edit state, "Tim", "Vera", [") {twin}'s partner's sister.", "material: 0 ("])
   expect_said_of(edit state, "Una", "Tim", [") brother-in-law."])
