@@ -1,4 +1,7 @@
-import ./samples { chart_of, charted, id_of, random_chart, untidy_chart }
+import ./samples {
+  chart_of, charted, id_of, random_chart, reentered, untidy_chart, with_more_partners,
+  with_random_sexes,
+}
 
 fn Comparison.names(self) -> List<Text> { @naming.relationships.map(related => copy related.name) }
 
@@ -112,4 +115,33 @@ test "naming many people at once gives what comparing each does, however many li
   first = Id(seed % 22)
   others = chart.family.ids_where(_ => true).filter(id => id != first)
   expect namings(chart, first, others) == others.map(second => compare(chart, first, second).naming)
+}
+
+// Names everybody else as seen from `first`, on this chart and on one that was entered another way.
+fn namings_both_ways(chart: Chart, first: Id, seed: u64) -> (List<Naming>, List<Naming>) {
+  (again, new_ids) = reentered(chart, seed)
+  others = chart.family.ids_where(_ => true).filter(id => id != first)
+  (namings(chart, first, others), namings(again, new_ids[first], others.map(id => new_ids[id])))
+}
+
+test "the same links and sexes give the same words, however people were entered" (seed: u64) {
+  chart = with_random_sexes(with_more_partners(untidy_chart(seed, 12), 3, seed), seed)
+  for first in 0..12 {
+    (once, again) = namings_both_ways(chart, first, seed)
+    for at, naming in once { expect naming == again[at] }
+  }
+}
+
+test "where there are too many lines to list, only a name that says \"at least\" can differ" (
+  seed: u64,
+) {
+  inbred = List.filled_by(10, at => Text("M{at} + F{at}a > M{at + 1} F{at + 1}a")).join("; ")
+  chart = chart_of("{inbred}; M3 ~ F7a; F5a > Xia; M8 + Xia > Yan; Yan + F10a > Zed")
+  (once, again) = namings_both_ways(chart, id_of(chart.family, "Zed"), seed)
+  expect once.any(naming => not naming.covers_every_line)
+  for at, naming in once {
+    expect naming.covers_every_line == again[at].covers_every_line
+    expect naming.relationships.filter(related => not related.name.contains("(at least"))
+      == again[at].relationships.filter(related => not related.name.contains("(at least"))
+  }
 }

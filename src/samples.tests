@@ -1,7 +1,7 @@
 // Families for the tests of other modules.
 import random
 import ./chart { Chart, Place, rows_of }
-import ./family { Family, Id, Person, Twin }
+import ./family { Family, Id, Person, Sex, Twin }
 import ./generations
 import ./marks { Age, Marks, Status }
 
@@ -192,6 +192,45 @@ pub fn separate_families(seed: u64, sizes: [Size]) -> Chart {
   }
 
   shuffled(Chart.new(family, places), seed)
+}
+
+// Returns the same chart with any sexes that its links allow.
+pub fn with_random_sexes(original: Chart, seed: u64) -> Chart {
+  var rng = random.new(seed), current = copy original
+  for id in 0..original.places.size {
+    var family = copy current.family
+    family.set_sex(id, Sex.all[rng.below(Sex.all.size)])
+    current = Chart.new(family, original.places) catch _ { continue }
+  }
+
+  current
+}
+
+// Returns the same links and sexes as another trainee might have entered, named and placed them,
+// and the id that each person has there.
+pub fn reentered(original: Chart, seed: u64) -> (Chart, List<Id>) {
+  var rng = random.new(seed), order = original.family.ids_where(_ => true), family = Family {}
+  rng.shuffle(edit order)
+  var new_ids = copy order
+  for new_id, id in order { new_ids[id] = new_id }
+
+  for id in order {
+    person = original.family.people[id]
+    new_id = family.add_person(person.sex)
+    edit again = family.people[new_id]
+    again.twin = person.twin
+    again.birth_parents = person.birth_parents.map(parent => new_ids[parent])
+    again.adoptive_parents = person.adoptive_parents.map(parent => new_ids[parent])
+    rng.shuffle(edit again.birth_parents)
+    rng.shuffle(edit again.adoptive_parents)
+  }
+
+  for couple in original.family.couples {
+    family.join_partners(new_ids[couple.first], new_ids[couple.second])
+  }
+
+  rng.shuffle(edit family.couples)
+  (shuffled(charted(family), seed), new_ids)
 }
 
 // Returns the same chart with a proband, and any marks on anybody. Ages of each length are common,
