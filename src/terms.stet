@@ -1,6 +1,6 @@
 // The English word for a relative who is reached by one line of descent.
-import ./descent { Line }
-import ./family { Family, Id, Person, Sex }
+import ./descent { Kind, Line }
+import ./family { Family, Id, Sex }
 
 pub table Role | female: Str | male: Str | unknown: Str {
   parent       | "mother"    | "father"  | "parent"
@@ -18,32 +18,52 @@ pub fn Role.word(self, sex: Sex) -> Str {
   }
 }
 
+// What the two people just below a line's common ancestor are to each other.
+pub type Fork = plain | half_siblings | twins | identical_twins
+
+// All that a term says of a line, which goes `up` links to its fork and then `down` links.
+pub data Shape { up: Size = 0, down: Size = 0, kind: Kind = :birth, fork: Fork = :plain }
+
 // Says what the line's second person is to its first, as in "half-aunt".
 pub fn term_for(family: Family, line: Line) -> Text {
   (first, second) = below_fork(line)
-  (up, down) = (first.size, second.size)
-  relative = family.people[line.second[0]]
-  is_by_birth = line.kind(family) is :birth
-
-  if up == 1 and down == 1 and is_by_birth and relative.is_born_with(family.people[first[0]]) {
-    kind = if relative.is_identical_to(family.people[first[0]]) { "identical twin" } else { "twin" }
-    return if relative.sex is :unknown { kind } else { "{kind} {Role.sibling.word(relative.sex)}" }
+  var shape = Shape { up: first.size, down: second.size, kind: line.kind(family) }
+  if (first.last(), second.last()) is (some(a), some(b)) {
+    shape.fork = fork_between(family, a, line.tops().0, b)
   }
 
-  var term = plain_term(up, down, relative.sex)
-  if not half_siblings_on(family, line).is_empty() {
-    term = if min(up, down) == 1 { "half-{term}" } else { "half {term}" }
+  term = shape.term(family.people[line.second[0]].sex)
+  if ends_at_twins(line) and line.length() > 0 { "{term} through identical twins" } else { term }
+}
+
+// Says what somebody of this sex is, at the end of such a line.
+pub fn Shape.term(self, sex: Sex) -> Text {
+  if @up == 1 and @down == 1 and @kind is :birth and @fork is :twins | :identical_twins {
+    twin = if @fork is :identical_twins { "identical twin" } else { "twin" }
+    return if sex is :unknown { twin } else { "{twin} {Role.sibling.word(sex)}" }
   }
 
-  if not is_by_birth {
-    term = match (up, down) {
-      (0, 1) => "adopted {term}"
-      (1, 0) | (1, 1) => "adoptive {term}"
-      else => "{term} by adoption"
-    }
+  var term = plain_term(@up, @down, sex)
+  if @fork is :half_siblings {
+    term = if min(@up, @down) == 1 { "half-{term}" } else { "half {term}" }
   }
 
-  if ends_at_twins(line) { "{term} through identical twins" } else { term }
+  if @kind is :birth { return term }
+
+  match (@up, @down) {
+    (0, 1) => "adopted {term}"
+    (1, 0) | (1, 1) => "adoptive {term}"
+    else => "{term} by adoption"
+  }
+}
+
+pub fn fork_between(family: Family, first: Id, ancestor: Id, second: Id) -> Fork {
+  (a, b) = (family.people[first], family.people[second])
+  if a.is_identical_to(b) { return :identical_twins }
+  if a.is_born_with(b) { return :twins }
+
+  shared_parents = a.birth_parents.filter(parent => b.birth_parents.has(parent))
+  if shared_parents == [ancestor] { :half_siblings } else { :plain }
 }
 
 // Returns the two sides without their common ancestor. Lines that are the same up to there, such
@@ -59,14 +79,8 @@ fn ends_at_twins(line: Line) -> Bool { not line.twins().is_empty() }
 // none.
 pub fn half_siblings_on(family: Family, line: Line) -> List<Id> {
   (first, second) = below_fork(line)
-  (some(first_id), some(second_id)) = (first.last(), second.last()) else return []
-  (a, b) = (family.people[first_id], family.people[second_id])
-  is_forked_by_birth = a.birth_parents.has(line.tops().0) and b.birth_parents.has(line.tops().1)
-  if are_half_siblings(a, b) and is_forked_by_birth { [first_id, second_id] } else { [] }
-}
-
-fn are_half_siblings(a: Person, b: Person) -> Bool {
-  a.birth_parents.count(parent => b.birth_parents.has(parent)) == 1
+  (some(a), some(b)) = (first.last(), second.last()) else return []
+  if fork_between(family, a, line.tops().0, b) is :half_siblings { [a, b] } else { [] }
 }
 
 // Names somebody who is `up` links up to a common ancestor, and then `down` links down.
