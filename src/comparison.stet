@@ -1,7 +1,7 @@
 // Everything that the program says about two people.
 import graph
 import ./chart { Chart }
-import ./descent { Line, Lister, Listing, SharedLines, all_lines, describes }
+import ./descent { Kind, Line, Lister, Listing, SharedLines, all_lines, describes }
 import ./family { Family, Id }
 import ./fraction { Fraction }
 import ./relatedness
@@ -70,7 +70,7 @@ fn naming_of(
   if family.are_partners(first, second) { relationships.push(Relationship { name: "partner" }) }
 
   ties = ties_of(family, by_birth) + ties_of(family, by_adoption)
-  for tie in ties.sorted_by(tie => tie.length) {
+  for tie in ties.sorted_by(tie => (tie.length, terms.precedence(tie.kind, tie.name()))) {
     relationships.push(Relationship {
       name: tie.name(),
       rests_on_missing_parent: tie.rests_on_missing_parent,
@@ -93,6 +93,7 @@ pub fn Comparison.lists_every_line(self) -> Bool { @naming.covers_every_line }
 // One relationship, which holds once for each of its `forks`, as it does twice for double cousins.
 type Tie {
   term: Text,
+  kind: Kind,
   length: Int,
   is_direct: Bool,
   forks: Set<(List<Id>, List<Id>)>,
@@ -107,6 +108,7 @@ fn ties_of(family: Family, listing: Listing) -> List<Tie> {
     (first, second) = terms.below_fork(line)
     edit tie = ties.get_or_insert(term, Tie {
       term,
+      kind: line.kind(family),
       length: line.length(),
       is_direct: first.is_empty() or second.is_empty(),
       forks: Set(),

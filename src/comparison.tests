@@ -51,6 +51,13 @@ test "adoption is named as family" {
   expect named("Ada > Xia; Al ~ Xia; Al + Ada > Yan") == "half-brother, adoptive brother"
 }
 
+test "names that are equally near go by birth before adoption, and then alphabetically" {
+  expect named("Ada > Yan; Yan > Bea; Ada + Al > Cy; Cy + Bea > Xia; Dan ~ Xia Yan")
+    == "grandfather, adoptive brother, half-uncle"
+  expect named("Al + Ada > Bob; Ada > Yan; Yan + Bea > Cy; Cy > Dia; Dia + Bob > Xia")
+    == "great-grandfather, half-uncle"
+}
+
 test "relatives through a couple" {
   expect named("Ada > Xia; Ada + Yan") == "stepfather" and named("Al > Yan; Al + Xia") == "stepson"
   expect named("Ada > Xia; Al > Yan; Al + Ada") == "stepbrother"

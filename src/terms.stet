@@ -57,6 +57,9 @@ pub fn Shape.term(self, sex: Sex) -> Text {
   }
 }
 
+// The key that orders names which are equally near: birth before adoption, and then alphabetically.
+pub fn precedence(kind: Kind, take name: Text) -> (Bool, Text) { (kind is :adoption, name) }
+
 pub fn fork_between(family: Family, first: Id, ancestor: Id, second: Id) -> Fork {
   (a, b) = (family.people[first], family.people[second])
   if a.is_identical_to(b) { return :identical_twins }
