@@ -18,6 +18,7 @@ None.
 12. A merged person has every link and mark that either had, and nobody else loses one.
 13. After a merge, every share, relationship and family history is what it would be had that person been entered once.
 14. On a chart arranged by hand, a join or merge moves people sideways only to make room.
+15. The words for a relationship depend only on links and sexes: not on the order of entry, names, places or which entry stays in a merge. This and rule 13 have the one limit that README.md gives, for more than 200 lines.
 
 ## Other rules that a user would notice
 - Siblings and twins are given any birth parents that they lack. Twins have to keep both, so unlink the twins before removing a parent.

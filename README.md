@@ -66,6 +66,12 @@ The family history lists everybody else who's affected or a carrier, and both ex
 
 The degree goes by the share alone: first from 1/2, second from 1/4, third from 1/8, and "distant" below that. So Arthur, a great-grandfather twice over, is of the second degree. Somebody whose share is 0 has no degree, and isn't counted.
 
+Two people may be related in several ways. "Partner" comes first, then the names by descent, with the fewest links first, and then step-relatives and in-laws. If none of those fits, the shortest chain of links is spelled out, as in "daughter's partner's father".
+
+**Where names are equally near, birth goes before adoption, and otherwise they go in alphabetical order.** So it's "first cousin, and also half first cousin". Of equally short chains only the first is given, and they're compared a part at a time, so "daughter's partner's father" wins over "son's partner's father". The same links and sexes thus give the same words, however people were entered, named or placed.
+
+That has one limit. Names come from the nearest 200 lines by birth and 200 by adoption. If there are more, the names at the distance where the list stops say "at least". Which of those appear, and their counts, can depend on how the family was entered, and so can which later names fit in the four that are shown. Nearer names, shares and spelled-out chains never do.
+
 A parent who isn't on the chart counts as a stranger. So two children of a lone parent are half siblings who share 1/4, though they hang from one bar, and a sentence after the share says that they may share more. Joining the two as siblings (`j`, then `s`) makes them full ones.
 
 If somebody was entered twice, select the entry that should stay, go to the other, and press `j` and then `m`. The first keeps their name, and has the parents, adoptive parents, partners, twins, children and marks of both. A link that both had is kept once, and an unknown sex takes the other's. If one had only a father and the other only a mother, those two become partners. One `u` undoes it all.
@@ -117,9 +123,10 @@ These proofs are about the numbers and links, and not how they're worded or draw
 **Only tested:**
 - That the fraction agrees with following a gene through every possible inheritance. Writing it in lowest terms and as a percentage.
 - The lines that Tab goes through and the names are made from, against a search that tries every path. The names of relationships, and when a missing parent is remarked on.
+- That a family gets the same words when it's entered, named and placed in another way. The choice among chains, against spelling out every shortest one.
 - That every fair edit is accepted, adds no link that it shouldn't and keeps identical twins identical, and what unlinking, removing, renaming and setting a sex do. These are compared with a plain set of facts, in src/model.tests.
 - That every fair merge is accepted and every other refused, against the same set of facts. The reason that a refusal gives, and where people go.
-- That entering somebody twice and merging them gives the same chart as entering them once, and so the same shares, relationships and history. That's tested only where the earlier entry stays. If the later one stays, a relationship may be worded differently, as REVIEWS.md shows.
+- That entering somebody twice and merging them gives the same chart as entering them once, and so the same shares, relationships and history. If the later entry stays, people are in another order, so it's the words and shares that are compared.
 - That a move goes where it was asked to and shifts others only to make room, that partners and siblings are level where they can be, and that a new stranger, or one person's new relative, leaves the others in their generations.
 - That on a chart arranged by hand, a join or merge moves people sideways only to make room, and a family that changes generation slides whole, by the fewest columns.
 - The routing of lines. Apart from those between partners, they lead from a parent only to their children, and from a fork only to those twins. A child's line joins the line between two partners when they're the child's birth parents or only adoptive ones, and never otherwise. The cells that glow are those along the marked links.

@@ -1,5 +1,5 @@
 // Everything that the program says about two people.
-import graph
+import ./chains
 import ./chart { Chart }
 import ./descent { Kind, Line, Lister, Listing, SharedLines, all_lines, describes }
 import ./family { Family, Id }
@@ -78,7 +78,7 @@ fn naming_of(
   }
 
   for name in in_law_names(family, first, second) { relationships.push(Relationship { name }) }
-  if relationships.is_empty() and chain_name(family, first, second) is some(name) {
+  if relationships.is_empty() and chains.name(family, first, second) is some(name) {
     relationships.push(Relationship { name })
   }
 
@@ -173,37 +173,4 @@ fn is_sibling_of_partner(family: Family, sibling: Id, id: Id) -> Bool {
   family.partners_of(id).any(partner => {
     partner != sibling and family.people[partner].shares_a_parent_with(family.people[sibling])
   })
-}
-
-// Spells out the shortest chain of links, as in "first cousin's partner's mother".
-fn chain_name(family: Family, a: Id, b: Id) -> Text? {
-  chain = try shortest_chain(family, a, b)
-  var parts = List<Text>(), at = 0
-  while at + 1 < chain.size {
-    start = at
-    while at + 1 < chain.size and family.people[chain[at]].has_parent(chain[at + 1]) { at += 1 }
-
-    top = at
-    while at + 1 < chain.size and family.people[chain[at + 1]].has_parent(chain[at]) { at += 1 }
-
-    if at == start {
-      parts.push("partner")
-      at += 1
-    } else {
-      line = Line { first: copy chain[start..top + 1], second: chain[top..at + 1].reversed() }
-      parts.push(terms.term_for(family, line))
-    }
-  }
-
-  parts.join("'s ")
-}
-
-fn shortest_chain(family: Family, a: Id, b: Id) -> List<Id>? {
-  neighbors = family.neighbors()
-  path = try graph.Graph
-    .of(neighbors, (edges, ids) => {
-      for id in ids { edges.add(id) }
-    })
-    .shortest_path(a, id => id == b)
-  path.map(id => Id(id))
 }

@@ -1,9 +1,11 @@
 import random
 import ./chart { rows_of }
+import ./comparison
 import ./family { Couple }
 import ./model { Model, Refused, model_of }
 import ./samples {
-  chart_of, charted, id_of, random_chart, separate_families, untidy_chart, with_random_marks,
+  chart_of, charted, id_of, random_chart, separate_families, untidy_chart, with_more_partners,
+  with_random_marks, with_random_sexes,
 }
 
 // Lists the names from left to right, with a slash between generations.
@@ -336,6 +338,21 @@ fn entered_twice(once: Chart, id: Id, seed: u64) -> Chart {
 test "merging somebody who was entered twice gives the very chart that has them once" (seed: u64) {
   once = charted(with_random_marks(untidy_chart(seed, 12), seed).family)
   for id in 0..12 { expect merge(entered_twice(once, id, seed), id, 12) == once }
+}
+
+test "the words and shares are the same if it's the later entry that stays" (seed: u64) {
+  once =
+    charted(with_random_sexes(with_more_partners(untidy_chart(seed, 12), 2, seed), seed).family)
+  again = Id(seed % 12)
+  merged = merge(entered_twice(once, again, seed), 12, again)
+  new_ids = List.filled_by(12, id => merging.id_after(id, 12, again))
+  for b in 0..12 {
+    for a in 0..b {
+      expected = comparison.compare(once, a, b)
+      found = comparison.compare(merged, new_ids[a], new_ids[b])
+      expect found.naming == expected.naming and found.share.text() == expected.share.text()
+    }
+  }
 }
 
 type Pick = u8 where it < 12
