@@ -760,6 +760,26 @@ test "merging twins or four parents is refused, and isn't a step of undo" {
   expect state.chart() == example.example_chart()
 }
 
+test "twins who were both entered twice are merged by doing what the refusal says" {
+  var state = App.new(example.example_chart())
+  add_named(edit state, "Emil", "nm", "Em")
+  add_named(edit state, "Em", "ai", "Fi")
+  for (kept, gone) in [("Colin", "Ben"), ("Hana", "Ada"), ("Emil", "Em")] {
+    expect type_at_pair(edit state, kept, gone, "jm").contains("Merged {gone} into {kept}.")
+  }
+
+  expect_merge_refused(
+    edit state,
+    "Finn",
+    "Fi",
+    "They're each other's twin. If they're one person, unlink them first (j, then x).",
+  )
+  _ = type_into(edit state, "jxjm")
+  expect state.chart().family == example.example_chart().family
+  expect_said_of(edit state, "Emil", "Finn", [") identical twin brother."])
+  expect_said_of(edit state, "Jade", "Kofi", ["material: 9/16 ("])
+}
+
 // The example, with Abel and Ada moved this many columns to the left by hand.
 fn example_with_couple(columns: Size, has_daughter: Bool = false) -> App {
   var state = App.new(example.example_chart())
