@@ -4,8 +4,8 @@ import ./comparison
 import ./family { Couple }
 import ./model { Model, Refused, model_of }
 import ./samples {
-  chart_of, charted, id_of, random_chart, separate_families, untidy_chart, with_more_partners,
-  with_random_marks, with_random_sexes,
+  chart_of, charted, id_of, random_chart, separate_families, side_by_side, untidy_chart,
+  with_more_partners, with_random_marks, with_random_sexes,
 }
 
 // Lists the names from left to right, with a slash between generations.
@@ -353,6 +353,21 @@ test "the words and shares are the same if it's the later entry that stays" (see
       expect found.naming == expected.naming and found.share.text() == expected.share.text()
     }
   }
+}
+
+test "a whole family that was entered twice is merged from the top, with no dead end" (seed: u64) {
+  once = with_random_sexes(untidy_chart(seed, 10), seed).family
+  var current = charted(side_by_side(once, once))
+
+  // Birth parents have lower ids than their children, and the next entry to go is always at 10.
+  for id in 0..10 {
+    current = merge(current, id, 10) catch refusal {
+      expect refusal.message.contains("unlink them first (j, then x)")
+      merge(unlink(current, id, 10), id, 10)
+    }
+  }
+
+  expect model_of(current.family) == model_of(once)
 }
 
 type Pick = u8 where it < 12

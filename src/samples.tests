@@ -164,26 +164,34 @@ pub fn shuffled(original: Chart, seed: u64) -> Chart {
   Chart.new(original.family, places)
 }
 
+// Returns both families as one, with no link between them. The second's people come last.
+pub fn side_by_side(take family: Family, second: Family) -> Family {
+  first = family.people.size
+  for person in second.people {
+    family.people.push(Person {
+      ..person,
+      birth_parents: person.birth_parents.map(parent => first + parent),
+      adoptive_parents: person.adoptive_parents.map(parent => first + parent),
+      twin: person.twin.map(twin => Twin { birth: first + twin.birth, egg: first + twin.egg }),
+    })
+  }
+
+  for couple in second.couples {
+    family.join_partners(first + couple.first, first + couple.second)
+  }
+
+  family
+}
+
 // Returns separate families of these sizes, as if arranged by hand. Each starts in any generation,
 // and they stand in among each other.
 pub fn separate_families(seed: u64, sizes: [Size]) -> Chart {
   var rng = random.new(seed), family = Family {}, levels = List<Int>()
   for size in sizes {
     one = untidy_chart(u64(rng.below(1_000_000)), size)
-    (first, top) = (family.people.size, rng.below(3))
-    for id, person in one.family.people {
-      levels.push(top + one.places[id].generation)
-      family.people.push(Person {
-        ..person,
-        birth_parents: person.birth_parents.map(parent => first + parent),
-        adoptive_parents: person.adoptive_parents.map(parent => first + parent),
-        twin: person.twin.map(twin => Twin { birth: first + twin.birth, egg: first + twin.egg }),
-      })
-    }
-
-    for couple in one.family.couples {
-      family.join_partners(first + couple.first, first + couple.second)
-    }
+    top = rng.below(3)
+    levels.extend(one.places.map(place => top + place.generation))
+    family = side_by_side(family, one.family)
   }
 
   var places = List<Place>()
