@@ -78,6 +78,8 @@ If somebody was entered twice, select the entry that should stay, go to the othe
 
 Nothing is guessed, so a merge is refused if one is male and the other female, if one is affected and the other a carrier, if their ages differ, or if they're each other's partner or twin. It's refused if there would be more than two birth parents, so merge the parents first. It's also refused if it would break another rule of the chart, as by making somebody their own ancestor.
 
+If both of two twins were entered twice, merging the first twin's entries makes the other's two entries each other's twin, so merging those is refused. Unlink them (`j`, then `x`), and then merge them (`j`, then `m`). Unlinking takes the second of the pair out of the twins, so keep the same drawing's entries throughout, and the twins stay as it had them, identical or not.
+
 When a join or merge brings two separate families together, the smaller goes to the level of the larger. On a chart that you've arranged by hand, it keeps its columns. If somebody is in the way there, it slides sideways by the fewest columns that make room, and to the right on a tie.
 
 If you've changed the chart and its file is deleted, quitting saves it again. If another program has changed the file, or the save fails, quitting prints the chart as JSON instead. There's no rescue file, so **closing the terminal while the chart can't be saved loses the unsaved work.**

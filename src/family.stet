@@ -58,7 +58,7 @@ pub table Refusal        | message: Str {
   identical_sexes_differ | "Identical twins are of the same sex."
   two_probands           | "A chart has at most one proband."
   own_partner            | "They're each other's partner, so they can't be the same person."
-  own_twin               | "They're each other's twin, so they can't be the same person."
+  own_twin               | "They're each other's twin. If they're one person, unlink them first (j, then x)."
   sexes_differ           | "One is male and the other female, so they can't be the same person."
   statuses_differ        | "One is affected and the other a carrier, so they can't be the same person."
   ages_differ            | "They have different ages, so they can't be the same person."
