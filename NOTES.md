@@ -28,7 +28,7 @@ None.
 - Unlinking takes away one link: a parent's if there is one, or else being twins, or else being partners. Twins stay siblings. It's the second of the pair who leaves a set of triplets, or who stops being identical when the two are joined as plain twins.
 - A merge is also refused if its result would break another rule: if one of the two is the other's ancestor, if a child would have two fathers or two mothers by birth, or if somebody would be both born to and adopted by one person. No link is dropped to make it fit.
 - Of several reasons to refuse a merge, being partners, twins or ancestor and descendant is given first. Then come the sex and the marks, and then the parents.
-- A merge makes the twins of both one birth, and the identical twins of both identical. Those take the merged person's sex. It makes partners of two birth parents, but not of adoptive ones, and gives no sibling a parent.
+- A merge makes the twins of both one birth, and the identical twins of both identical. Those take the merged person's sex. It makes partners of two birth parents, whatever their sex, but not of adoptive ones, and gives no sibling a parent.
 - If just one of two merged people is deceased, the other's age becomes the age at death.
 - When two separate families are joined or merged, the smaller moves to the level of the larger. On a tidy chart, somebody with no links who stays in a merge takes the place of the one who goes.
 - On a chart arranged by hand, a family of two or more that a join or merge takes to other generations keeps its columns. If somebody is in the way there, it slides whole, by the fewest columns that make room on the chart, and to the right on a tie. Whoever goes in a merge isn't in the way, and parents who are invented for the join go to the nearest free columns rather than push that family.
@@ -61,4 +61,5 @@ None.
 - A chart reaches 100,000 columns each way, and neighbors are two columns apart.
 - Once a run has saved a change, or tried to, it looks at the file again on leaving, by `q`, Ctrl-C or a signal. A file that's gone is saved again. One that another program has changed, by even a byte, is left alone.
 - A chart that can't be saved at the end, for that or any other reason, is printed as JSON. The exit code is then 1, unless a signal stopped the program, which still ends by that signal. There's no rescue file, even if the terminal has been closed.
+- Leaving during a move keeps the chart as the screen showed it.
 - A run that changed nothing writes and prints nothing. So does one whose only changes were undone in the quarter of a second before the first save. Undo doesn't outlast a run.

@@ -64,3 +64,6 @@ I saw each of these. Nothing rules them out, so they aren't counted as bugs.
 1. **Should one chart's export replace another's without a word?** a/family.json and b/family.json both export to family.chart.txt and family.chart.svg in the working folder. Charts named "Smith v1.1" and "Smith v1.2" also share their exports' names. NOTES.md allows it, and the first chart can be exported again, but a trainee could hand in the wrong family.
 2. **Should a move that was never put down be kept?** In the example, go to Colin, press `M` and → twice, and then Ctrl-C, or send the signal of a closed terminal. The file has Colin and Daisy swapped and renumbered, and undo doesn't outlast the run.
 3. **Should a name that goes through a couple say that twins are identical?** Abel and Ben are identical twins, and Cora is the sister of Abel's partner. Ben is called Abel's "identical twin brother", but Cora's "sister's partner's twin brother". Between two twins, "twin brother" means that they aren't identical.
+
+## 2027-01-09, what became of both reviews
+Both bugs are fixed, and so are the questions about exports' names, merging twins, and identical twins in a name. The owner settled the other questions as the program behaved, and NOTES.md has those rules. Nothing above is still open.

@@ -35,6 +35,12 @@ test "Ctrl-C isn't a success, but the work is saved" {
   expect main() == 130 and saved_names() == ["Ada"]
 }
 
+test "leaving during a move keeps the chart as the screen showed it" {
+  run_as_written()
+  Stdin.after(1s, "nfM\x1b[C\x1b[C\x03")
+  expect main() == 130 and storage.open("family.json").chart().places[0].column == 2
+}
+
 test "the terminal is put back after SIGTERM" {
   run_as_written()  // If the signal were lost, the program would rightly keep running.
   Stdin.after(900ms, "nf")
