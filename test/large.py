@@ -1,6 +1,6 @@
 #!/usr/bin/env python3
-"""Opens very large families in the built program, and compares, edits, merges and exports them,
-and reads their family history.
+"""Opens very large families in the built program, and compares, edits, joins, merges and exports
+them, and reads their family history.
 
 The expected shares come from a table of Python's own fractions.
 """
@@ -197,9 +197,44 @@ def try_merge(width, generations):
     }
 
 
+def try_in_laws(width, generations):
+    print(f"two families of {generations} generations of {width}, one placed above the other")
+    chart, lower = village(width, generations), village(width, generations)
+    people, size = chart["family"]["people"], width * generations
+    for id, (person, place) in enumerate(zip(lower["family"]["people"], lower["places"]), size):
+        parents = [size + parent for parent in person["birth_parents"]]
+        people.append({**person, "name": f"P{id}", "birth_parents": parents, "marks": {"status": "affected"}})
+        chart["places"].append({"generation": generations + place["generation"], "column": place["column"] - 1})
+    chart["family"]["couples"] += [{end: size + id for end, id in couple.items()} for couple in lower["family"]["couples"]]
+    people[size - 1]["marks"] = {"is_proband": True}
+    with open("in-laws.json", "w") as file:
+        json.dump(chart, file)
+
+    program = Program("in-laws.json")
+    try:
+        program.press("", "I-1 P0, male.")
+        program.press(" " + DOWN * generations + LEFT * width + "j", f"Make P{size} P0's")
+        program.press("r", "(I-" + f"{width + 1}) partner.")
+        program.press("f", f"Family history of P{size - 1}")
+        program.press("\x1be", "Exported")
+        program.quit()
+    finally:
+        program.child.kill()
+
+    # The lower family was one column to the left, so that's the shorter way out.
+    with open("in-laws.json") as file:
+        assert json.load(file)["places"] == chart["places"][:size] + [
+            {**place, "column": place["column"] - 2 * width} for place in lower["places"]
+        ]
+    with open("in-laws.chart.txt", encoding="utf-8") as file:
+        assert sum(", affected: " in line and "'s partner" in line for line in file) == size
+
+
 try_village(width=200, generations=5)
 try_village(width=20, generations=50)
 try_history(width=200, generations=5)
 try_history(width=50, generations=20)
 try_merge(width=200, generations=5)
 try_merge(width=20, generations=50)
+try_in_laws(width=50, generations=10)
+try_in_laws(width=10, generations=50)
