@@ -306,6 +306,7 @@ fn entered_twice(once: Chart, id: Id, seed: u64) -> Chart {
   if whole.twin is not none and known < 2 {
     (family.people[id].twin, family.people[again].twin) = (none, whole.twin)
     family.people[again].birth_parents = whole.birth_parents
+    family.people[again].sex = whole.sex
   }
 
   adopters = rng.below(whole.adoptive_parents.size + 1)
