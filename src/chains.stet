@@ -13,12 +13,12 @@ pub fn name(family: Family, a: Id, b: Id) -> Text? {
   neighbors = family.neighbors()
   routes = Routes { family, neighbors, distances: try distances_to(neighbors, b, a) }
   var parts = List<Text>(), openings = Set.of(routes.steps_from(a))
-  while routes.parts_after(openings)
-        .entry_list()
-        .min_by(entry => terms.precedence(entry.key.kind, entry.key.term))
-      is some(best) {
-    parts.push(best.key.term)
-    openings = best.value
+  while not openings.is_empty() {
+    rivals = routes.parts_after(openings)
+    best = rivals.keys().min_by(part => terms.precedence(part.kind, part.term))
+      else panic("every step is on a chain that reaches b")
+    parts.push(best.term)
+    openings = rivals[best]
   }
 
   parts.join("'s ")
