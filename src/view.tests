@@ -1,38 +1,14 @@
-// A Session runs the view with no terminal.
-import extra/tui { Frame }
 import ./example
 import ./generations
 import ./history
 import ./marks { Marks }
 import ./samples { chart_of, id_of, shuffled }
+import ./screens/trainee {
+  add_named, app_of, arrow, down, entered, escape, expect_drawn, left, lit_text, page_words, right,
+  screen_after, type_at, type_at_pair, type_into, up,
+}
 import ./strokes { Direction }
 import ./tidy
-
-const up = "\x1b[A"
-const down = "\x1b[B"
-const right = "\x1b[C"
-const left = "\x1b[D"
-const escape = "\x1b"
-
-table arrow(way: Direction) -> Str {
-  :up    => up
-  :down  => down
-  :right => right
-  :left  => left
-}
-
-fn type_into(edit state: App, typed: Str, size: (Int, Int) = (80, 24)) -> Frame {
-  var session = ui.Session.new(size)
-  session.send_keys(typed, uses_alt: false)
-  session.render((edit provider) => with ui.View = edit provider { _ = show(edit state) })
-}
-
-fn app_of(statements: Str) -> App { App.new(tidy.tidied(chart_of(statements))) }
-
-// Returns the text on the screen after these keys are typed.
-fn screen_after(typed: Str, take state: App = App.new(Chart.empty())) -> Text {
-  type_into(edit state, typed).text().replace("\u{a0}", " ")
-}
 
 test "an empty chart says how to begin, and keys that need a person do nothing" {
   expect screen_after("arsx{up}{left}").contains("Press n to place the first person")
@@ -78,15 +54,6 @@ test "the chart scrolls to keep the cursor in view" {
 }
 
 const cousins = "Al + Ada > Bob Bea; Bob > Cy; Bea > Cia"
-
-// Returns just the characters of the lit lines that have this color.
-fn lit_text(frame: Frame, glow: Glow) -> Text {
-  rows = frame.runs().first_items(18).map(runs => {
-    runs.filter(run => run.style == glow_style(glow)).map(run => run.text).join("")
-  })
-
-  rows.filter(row => not row.is_empty()).join(" ")
-}
 
 test "selecting two people names the relationship and gives the share" {
   screen = screen_after("{down}{down} {right} {up}", app_of(cousins))
@@ -207,17 +174,6 @@ test "cousins who marry get a double line, and their children share more" {
   screen = screen_after("acfacm{down} {left}", state)
   expect screen.contains("9/16 (56.25%)")
   expect screen.contains("sister, and also double second cousin.")
-}
-
-// Expects these rows of the chart, both on the screen and in the text export. They're
-// compared without the generation numbers, and wherever the chart is centered.
-fn expect_drawn(edit state: App, rows: Str) {
-  margin = state.picture.margin()
-  wanted = rows.lines().map(row => Text(row.trim())).join("\n")
-  for drawing in [type_into(edit state, "", (80, 32)).text(), export.as_text(state.picture)] {
-    shown = drawing.lines().map(row => Text(row.trim_prefix(row.first_bytes(margin)).trim()))
-    expect shown.join("\n").contains(wanted)
-  }
 }
 
 // Opens the example, and gives Emil a child called Leo by these keys. Emil is then selected.
@@ -366,15 +322,6 @@ test "the help explains every mark" {
   )
   expect screen.contains("■ ● ◆ affected   ▣ ◉ ◈ carrier   † deceased")
   expect screen.contains("↗ proband   42 y age   d. 42 y age at death")
-}
-
-// Takes the cursor to this person by the arrow keys, and types these keys there.
-fn type_at(edit state: App, name: Str, typed: Str) -> Text {
-  id = id_of(state.chart().family, name)
-  rows = down.repeat(state.chart().places[id].generation)
-  columns = right.repeat(state.picture.numbers[id] - 1)
-  frame = type_into(edit state, "{up.repeat(4)}{rows}{left.repeat(6)}{columns}{typed}", (80, 30))
-  frame.text().replace("\u{a0}", " ")
 }
 
 // The example, with six of its people marked.
@@ -532,11 +479,6 @@ test "marks stay with their person when somebody is removed, and the proband goe
   expect marks_by_name(state) == before
 }
 
-// The words on the screen above the rule, as one line and without the scroll bar.
-fn page_words(frame: Frame) -> Text {
-  frame.text().cut_text("──").0.replace("┃", "").replace("│", "").words().list().join(" ")
-}
-
 test "f shows the history, whose long rows wrap, until Esc" {
   var state = marked_example()
   frame = type_into(edit state, "f")
@@ -599,22 +541,9 @@ test "the one who was selected first stays, and has the cursor, wherever that wa
   expect state.chart().family.people.all(person => person.name != gone)
 }
 
-// Selects the first person, goes to the second, and types these keys there.
-fn type_at_pair(edit state: App, first: Str, second: Str, typed: Str = "") -> Text {
-  _ = type_at(edit state, first, "{escape} ")
-  type_at(edit state, second, typed)
-}
-
 fn expect_said_of(edit state: App, first: Str, second: Str, phrases: [Str]) {
   screen = type_at_pair(edit state, first, second)
   for phrase in phrases { expect screen.contains(phrase) }
-}
-
-// Types keys that add somebody, and gives the first of those who were added this name.
-fn add_named(edit state: App, anchor: Str, typed: Str, name: Str) {
-  id = state.chart().places.size
-  _ = type_at(edit state, anchor, "{escape}{typed}")
-  _ = type_at(edit state, copy state.name_of(id), "r{name}\r")
 }
 
 fn generation_of(state: App, name: Str) -> Text {
@@ -806,14 +735,6 @@ test "a couple whose daughter is merged into Hana go where a join would put them
   _ = type_at_pair(edit joined, "Hana", "Abel", "jp")
   _ = type_at_pair(edit merged, "Hana", "Bea", "jm")
   expect columns_of(merged) == before[..14] and merged.chart().places == joined.chart().places
-}
-
-// Starts a chart with one man, and then adds each of these people to their anchor.
-fn entered(first: Str, steps: [(Str, Str, Str)]) -> App {
-  var state = App.new(Chart.empty())
-  _ = type_into(edit state, "nmr{first}\r")
-  for (anchor, typed, name) in steps { add_named(edit state, anchor, typed, name) }
-  state
 }
 
 test "a relative through two couples has one name, by a join or whichever entry stays in a merge" {
