@@ -4,8 +4,8 @@ import ./history
 import ./marks { Marks }
 import ./samples { chart_of, id_of, shuffled }
 import ./screens/trainee {
-  add_named, app_of, arrow, down, entered, escape, expect_drawn, left, lit_text, page_words, right,
-  screen_after, type_at, type_at_pair, type_into, up,
+  add_named, app_of, arrow, down, entered, escape, expect_comparison, expect_drawn, left, lit_text,
+  page_words, right, screen_after, type_at, type_at_pair, type_into, up,
 }
 import ./strokes { Direction }
 import ./tidy
@@ -105,52 +105,28 @@ test "a share above 100% is explained" {
   expect screen_after("{down.repeat(3)} {right}", state).contains("17/16 (106.25%). It passes 100%")
 }
 
-// Compares two people, to whom these keys lead from the top left, and expects the screen to say
-// this.
-fn expect_comparison(
-  take state: App,
-  first: Str,
-  second: Str,
-  name: Str,
-  share: Str,
-  has_remark: Bool,
-) {
-  remark = "A parent who isn't on the chart counts as a stranger, so they may share more."
-  screen = screen_after("{escape}{up.repeat(3)}{left.repeat(3)}{first} {second}", state)
-  expect screen.contains(") {name}.\nExpected share of inherited material: {share} (")
-  expect screen.contains("%).\n{remark}\n") == has_remark
-  expect screen.count(remark) == if has_remark { 1 } else { 0 }
-}
-
 test "a half that rests on a missing parent is explained, until the two are joined as siblings" {
   var state = App.new(Chart.empty())
   _ = type_into(edit state, "nfacfacm{down}{left}acf{right}acm")
-  (to_bea, to_cy) = ("{down}{left}", "{down}{down}{left}")
-  expect_comparison(state, to_bea, right, "half-brother", "1/4", has_remark: true)
-  expect_comparison(state, to_cy, right, "half first cousin", "1/16", has_remark: true)
-  expect_comparison(state, "", to_cy, "granddaughter", "1/4", has_remark: false)
+  expect_comparison(edit state, "Bea", "Abel", "half-brother", "1/4", has_remark: true)
+  expect_comparison(edit state, "Cora", "Ben", "half first cousin", "1/16", has_remark: true)
+  expect_comparison(edit state, "Ada", "Cora", "granddaughter", "1/4")
 
-  _ = type_into(edit state, "{left}ap")
+  _ = type_at(edit state, "Bea", "{escape}ap")
   expect state.chart().family.people.map(person => person.birth_parents.size) == [0, 2, 1, 1, 1, 0]
-  expect_comparison(state, to_bea, right, "half-brother", "1/4", has_remark: true)
-  expect_comparison(state, to_cy, right, "half first cousin", "1/16", has_remark: true)
+  expect_comparison(edit state, "Bea", "Abel", "half-brother", "1/4", has_remark: true)
+  expect_comparison(edit state, "Cora", "Ben", "half first cousin", "1/16", has_remark: true)
 
-  _ = type_into(edit state, "u {right}js")
-  expect_comparison(state, to_bea, right, "brother", "1/2", has_remark: false)
-  expect_comparison(state, to_cy, right, "first cousin", "1/8", has_remark: false)
+  _ = type_into(edit state, "u")
+  _ = type_at_pair(edit state, "Bea", "Abel", "js")
+  expect_comparison(edit state, "Bea", "Abel", "brother", "1/2")
+  expect_comparison(edit state, "Cora", "Ben", "first cousin", "1/8")
 }
 
 test "half siblings whose parents are all on the chart get no remark" {
   var state = App.new(Chart.empty())
   _ = type_into(edit state, "o{down}arf{right} {left}acf")
-  expect_comparison(
-    state,
-    "{down}{down}{left.repeat(3)}",
-    right.repeat(3),
-    "half-sister",
-    "1/4",
-    has_remark: false,
-  )
+  expect_comparison(edit state, "Emil", "Bea", "half-sister", "1/4")
 }
 
 test "with several partners, the selected one is a new child's other parent" {
@@ -541,11 +517,6 @@ test "the one who was selected first stays, and has the cursor, wherever that wa
   expect state.chart().family.people.all(person => person.name != gone)
 }
 
-fn expect_said_of(edit state: App, first: Str, second: Str, phrases: [Str]) {
-  screen = type_at_pair(edit state, first, second)
-  for phrase in phrases { expect screen.contains(phrase) }
-}
-
 fn generation_of(state: App, name: Str) -> Text {
   generations.numeral(state.chart().places[id_of(state.chart().family, name)].generation)
 }
@@ -575,16 +546,23 @@ fn two_sides() -> App {
 
 test "two grandfathers are merged, and their grandchildren are half cousins" {
   var state = two_sides()
-  expect_said_of(edit state, "Jade", "Kofi", ["material: 1/2 ("])
+  expect_comparison(edit state, "Jade", "Kofi", "brother", "1/2")
 
   screen = type_at_pair(edit state, "Arthur", "Art", "jm")
   expect screen.contains("Merged Art into Arthur. Press u to undo.")
   expect screen.contains("Arthur, male. Partner of Beryl and Bea.")
   expect state.chart().family.people.all(person => person.name != "Art")
   expect screen.contains("□═════════╤═════════○")
-  expect_said_of(edit state, "Colin", "Daisy", [") half-sister.", "material: 1/4 ("])
-  expect_said_of(edit state, "Finn", "Gita", ["material: 1/16 ("])
-  expect_said_of(edit state, "Jade", "Kofi", ["material: 17/32 (", "4 shared lines by birth."])
+  expect_comparison(edit state, "Colin", "Daisy", "half-sister", "1/4")
+  expect_comparison(edit state, "Finn", "Gita", "partner, and also half first cousin", "1/16")
+  expect_comparison(
+    edit state,
+    "Jade",
+    "Kofi",
+    "brother, and also double half second cousin",
+    "17/32",
+    lines: 4,
+  )
 }
 
 test "the grandmothers are merged too, and each merge is one step of undo" {
@@ -595,17 +573,24 @@ test "the grandmothers are merged too, and each merge is one step of undo" {
   _ = type_at_pair(edit state, "Beryl", "Bea", "jm")
   merged = copy state.chart()
   expect type_at(edit state, "Arthur", "").contains("Arthur, male. Partner of Beryl.")
-  expect_said_of(edit state, "Colin", "Daisy", [") sister.", "material: 1/2 ("])
-  expect_said_of(edit state, "Jade", "Kofi", ["material: 9/16 (", "6 shared lines by birth."])
+  expect_comparison(edit state, "Colin", "Daisy", "sister", "1/2")
+  expect_comparison(
+    edit state,
+    "Jade",
+    "Kofi",
+    "brother, and also double second cousin",
+    "9/16",
+    lines: 6,
+  )
 
-  for (typed, expected, share) in [
-    ("u", halfway, "17/32"),
-    ("u", apart, "1/2"),
-    ("UU", merged, "9/16"),
+  for (typed, expected, name, share) in [
+    ("u", halfway, "brother, and also double half second cousin", "17/32"),
+    ("u", apart, "brother", "1/2"),
+    ("UU", merged, "brother, and also double second cousin", "9/16"),
   ] {
     _ = type_into(edit state, typed)
     expect state.chart() == expected
-    expect_said_of(edit state, "Jade", "Kofi", ["material: {share} ("])
+    expect_comparison(edit state, "Jade", "Kofi", name, share)
   }
 }
 
@@ -613,12 +598,12 @@ test "a sister is merged, and her son is born to the one who stays alone" {
   var state = App.new(example.example_chart())
   add_named(edit state, "Daisy", "asf", "Dee")
   add_named(edit state, "Dee", "acm", "Leo")
-  expect_said_of(edit state, "Gita", "Leo", [") first cousin.", "material: 1/8 ("])
+  expect_comparison(edit state, "Gita", "Leo", "first cousin", "1/8")
 
   _ = type_at_pair(edit state, "Daisy", "Dee", "jm")
   expect state.chart().family.children()[..2].all(children => children.size == 2)
   expect type_at(edit state, "Leo", "").contains("Leo, male. Born to Daisy.")
-  expect_said_of(edit state, "Gita", "Leo", [") half-brother.", "material: 1/4 ("])
+  expect_comparison(edit state, "Gita", "Leo", "half-brother", "1/4", has_remark: true)
 }
 
 test "an adopted child is merged with the baby of her birth parents" {
@@ -631,8 +616,8 @@ test "an adopted child is merged with the baby of her birth parents" {
   expect screen.contains("[○]")
   expect screen.contains("III-4 Ivy, female. Born to Pia and Raj. Adopted by Omar and Daisy.")
   expect generation_of(state, "Pia") == "II" and generation_of(state, "Raj") == "II"
-  expect_said_of(edit state, "Ivy", "Pia", [") mother.", "material: 1/2 ("])
-  expect_said_of(edit state, "Ivy", "Gita", ["material: 0 ("])
+  expect_comparison(edit state, "Ivy", "Pia", "mother", "1/2")
+  expect_comparison(edit state, "Ivy", "Gita", "adoptive sister", "0")
 }
 
 fn example_with_zed() -> App {
@@ -705,8 +690,8 @@ test "twins who were both entered twice are merged by doing what the refusal say
   )
   _ = type_into(edit state, "jxjm")
   expect state.chart().family == example.example_chart().family
-  expect_said_of(edit state, "Emil", "Finn", [") identical twin brother."])
-  expect_said_of(edit state, "Jade", "Kofi", ["material: 9/16 ("])
+  expect_comparison(edit state, "Emil", "Finn", "identical twin brother", "1")
+  expect_comparison(edit state, "Jade", "Kofi", "brother, and also double second cousin", "9/16")
 }
 
 // The example, with Abel and Ada moved this many columns to the left by hand.
@@ -749,7 +734,7 @@ test "a relative through two couples has one name, by a join or whichever entry 
   (first, second, typed) = each(("Cora", "Ben", "jr"), ("Ben", "Emil", "jm"), ("Emil", "Ben", "jm"))
   if typed == "jm" { add_named(edit state, "Cora", "arm", "Emil") }
   _ = type_at_pair(edit state, first, second, typed)
-  expect_said_of(edit state, "Abel", "Dev", [") daughter's partner's father.", "material: 0 ("])
+  expect_comparison(edit state, "Abel", "Dev", "daughter's partner's father", "0")
 
   _ = type_at(edit state, "Dev", "{escape}ca")
   _ = type_at(edit state, "Abel", "cp")
@@ -768,19 +753,23 @@ test "two names that are equally near have one order, whichever parent the child
   _ = type_at_pair(edit state, "Gus", "Ines", "jr")
   add_named(edit state, each("Fred", "Hope"), "acm", "Xan")
   add_named(edit state, "Gus", "acf", "Yara")
-  expect_said_of(edit state, "Xan", "Yara", [
-    ") first cousin, and also half first cousin.",
-    "material: 3/16 (",
-    "3 shared lines by birth.",
-  ])
+  expect_comparison(
+    edit state,
+    "Xan",
+    "Yara",
+    "first cousin, and also half first cousin",
+    "3/16",
+    has_remark: true,
+    lines: 3,
+  )
 }
 
 test "a name that goes through a couple says whether a twin is identical" {
   (typed, twin) = each(("ai", "identical twin brother"), ("atm", "twin brother"))
   var state = entered("Tom", [("Tom", typed, "Tim"), ("Tom", "arf", "Una"), ("Una", "asf", "Vera")])
-  expect_said_of(edit state, "Vera", "Tim", [") sister's partner's {twin}.", "material: 0 ("])
-  expect_said_of(edit state, "Tim", "Vera", [") {twin}'s partner's sister.", "material: 0 ("])
-  expect_said_of(edit state, "Una", "Tim", [") brother-in-law."])
+  expect_comparison(edit state, "Vera", "Tim", "sister's partner's {twin}", "0")
+  expect_comparison(edit state, "Tim", "Vera", "{twin}'s partner's sister", "0")
+  expect_comparison(edit state, "Una", "Tim", "brother-in-law", "0")
 }
 
 const gestures = [

@@ -102,3 +102,23 @@ pub fn expect_drawn(edit state: App, rows: Str) {
     expect shown.join("\n").contains(wanted)
   }
 }
+
+// Compares the two, and expects the screen to give just this name for what the second is to the
+// first, and this share. The remark on a missing parent follows the share once, or isn't there.
+// `lines` is the count of lines by birth, if that matters.
+pub fn expect_comparison(
+  edit state: App,
+  first: Str,
+  second: Str,
+  name: Str,
+  share: Str,
+  has_remark: Bool = false,
+  lines: Size? = none,
+) {
+  remark = "A parent who isn't on the chart counts as a stranger, so they may share more."
+  screen = type_at_pair(edit state, first, second)
+  expect screen.contains(") {name}.\nExpected share of inherited material: {share} (")
+  expect screen.contains("%).\n{remark}\n") == has_remark
+  expect screen.count(remark) == if has_remark { 1 } else { 0 }
+  if lines is some(count) { expect screen.contains("\n{count} shared lines by birth.") }
+}
