@@ -1,8 +1,7 @@
 import ./example
 import ./generations
-import ./history
-import ./marks { Marks }
 import ./samples { chart_of, id_of, shuffled }
+import ./screens/scenes { cousins, marked_partners, with_leo }
 import ./screens/trainee {
   add_named, app_of, arrow, down, entered, escape, expect_comparison, expect_drawn, left, lit_text,
   page_words, right, screen_after, type_at, type_at_pair, type_into, up,
@@ -52,8 +51,6 @@ test "the chart scrolls to keep the cursor in view" {
   expect ui.highlighted_text(type_into(edit state, down + right.repeat(20))).contains("Quentin")
   expect ui.highlighted_text(type_into(edit state, down.repeat(9))).contains("Victor")
 }
-
-const cousins = "Al + Ada > Bob Bea; Bob > Cy; Bea > Cia"
 
 test "selecting two people names the relationship and gives the share" {
   screen = screen_after("{down}{down} {right} {up}", app_of(cousins))
@@ -150,13 +147,6 @@ test "cousins who marry get a double line, and their children share more" {
   screen = screen_after("acfacm{down} {left}", state)
   expect screen.contains("9/16 (56.25%)")
   expect screen.contains("sister, and also double second cousin.")
-}
-
-// Opens the example, and gives Emil a child called Leo by these keys. Emil is then selected.
-fn with_leo(keys_to_add: Str) -> App {
-  var state = App.new(Chart.empty())
-  _ = type_into(edit state, "o{down}{down}{left}{left}{keys_to_add}{down}{left}{left}rLeo\r{up} ")
-  state
 }
 
 test "a stepchild hangs from his father alone, and the couple's child from their line" {
@@ -300,201 +290,12 @@ test "the help explains every mark" {
   expect screen.contains("↗ proband   42 y age   d. 42 y age at death")
 }
 
-// The example, with six of its people marked.
-fn marked_example() -> App {
-  var state = App.new(Chart.empty())
-  _ = type_into(edit state, "o")
-  for (name, typed) in [
-    ("Jade", "cpca"),
-    ("Kofi", "cacy7\r"),
-    ("Finn", "cc"),
-    ("Gita", "cc"),
-    ("Arthur", "cacdcy81\r"),
-    ("Ivy", "ca"),
-  ] {
-    _ = type_at(edit state, name, typed)
-  }
-
-  state
-}
-
-fn marks_by_name(state: App) -> Map<Text, Marks> {
-  marked = state.chart().family.people.filter(person => person.marks != Marks {})
-  Map.of(marked, person => (Text(person.name), person.marks))
-}
-
-test "marks are given in words, reach no twin, and change no place or share" {
-  var state = marked_example()
-  expect marks_by_name(state).size == 6 and state.chart().places == example.example_chart().places
-  for (name, words) in [
-    ("Jade", "IV-1 Jade, female, affected, proband. Born to"),
-    ("Kofi", "IV-2 Kofi, male, affected, age 7. Born to"),
-    ("Finn", "III-2 Finn, male, carrier. Born to"),
-    ("Emil", "III-1 Emil, male. Born to"),
-    ("Arthur", "I-1 Arthur, male, affected, deceased at age 81. Partner of"),
-  ] {
-    expect type_at(edit state, name, "").contains(words)
-  }
-
-  screen = type_at(edit state, "Jade", " {right}")
-  expect screen.contains("9/16 (56.25%)") and screen.contains("6 shared lines by birth.")
-}
-
-test "marks are drawn on the screen and in the text export" {
-  var state = marked_example()
-  expect_drawn(edit state, """
-                  ■────┬────○
-               Arthur† │  Beryl
-               d. 81 y │
-                  ┌────┴────┐
-         1        │2        │3         4
-        ○────┬────□         ○────┬────□
-       Hana  │  Colin     Daisy  │   Omar
-             │              ┌────┴╌╌╌╌┐
-        ┌────△────┐         │         ╎
-        │1        │2        │3        ╎4
-        □         ▣════╤════◉        [●]
-       Emil      Finn  │   Gita      Ivy
-                  ┌────┴────┐
-                  │1        │2
-                  ●         ■
-                ↗Jade      Kofi
-                           7 y
-    """)
-}
-
-// Emil has a son, and is Ivy's partner. Both are affected and died at 100, and she's the proband.
-fn marked_partners() -> App {
-  var state = with_leo("acm")
-  _ = type_into(edit state, "{right.repeat(3)}jr{escape}")
-  _ = type_at(edit state, "Emil", "cacdcy100\r")
-  _ = type_at(edit state, "Ivy", "cacdcy100\rcp")
-  state
-}
-
-test "marks combine with brackets, and keep a son's line apart from his father's to a partner" {
-  var state = marked_partners()
-  expect_drawn(edit state, """
-        │1        │2        │3        ╎4
-        ■         □════╤════○        [●]
-      Emil†      Finn  │   Gita     ↗Ivy†
-     d. 100 y          │           d. 100 y
-        │└─────────────│──────────────┘
-        │         ┌────┴────┐
-        │1        │2        │3
-        □         ○         □
-       Leo       Jade      Kofi
-    """)
-}
-
 test "the cursor and the selection show a person's marks too" {
   var state = marked_partners()
   frame = type_into(edit state, " {left.repeat(3)}")
   selected = frame.runs().flat_map(runs => runs.filter(run => run.style == selected_style))
   expect selected.map(run => run.text) == ["[●]", "↗Ivy†", "d. 100 y"]
   expect ["■", "Emil†", "d. 100 y"].all(label => ui.highlighted_text(frame).contains(label))
-}
-
-test "affected, carrier and neither replace each other, and deceased and proband switch" {
-  expect screen_after("nfcacc").contains("I-1 Ada, female, carrier.")
-  expect screen_after("nfccca").contains("I-1 Ada, female, affected.")
-  expect screen_after("nfcacdcpcn").contains("I-1 Ada, female, deceased, proband.")
-  expect screen_after("nfcy9\rcdcpcdcp").contains("I-1 Ada, female, age 9.")
-}
-
-test "the menu of marks says what its keys would do, and stays until one is pressed" {
-  expect screen_after("nfcx").contains("Mark Ada:\na affected  c carrier  n neither  d deceased")
-  expect screen_after("nfcdcpc").contains("Mark Ada, deceased, proband:")
-  expect screen_after("nfcdcpc").contains("d living  p not proband  y age  Esc cancel")
-  expect screen_after("nfc{escape}").contains("I-1 Ada, female.")
-}
-
-test "each mark is one step of undo, even one that takes the proband from somebody else" {
-  var state = marked_example()
-  before = copy state.chart()
-  _ = type_at(edit state, "Gita", each("ca", "cn", "cd", "cp", "cy3\r"))
-  after = copy state.chart()
-  expect after != before and after.family.people.count(person => person.marks.is_proband) == 1
-
-  _ = type_into(edit state, "u")
-  expect state.chart() == before
-
-  _ = type_into(edit state, "U")
-  expect state.chart() == after
-}
-
-test "an age is a whole number from 0 to 130, which nothing clears and Esc keeps" {
-  var state = marked_example()
-  expect type_at(edit state, "Kofi", "cy0\r").contains("Kofi, male, affected, age 0.")
-  expect type_at(edit state, "Kofi", "cy130\r").contains("Kofi, male, affected, age 130.")
-  for answer in [
-    "131", "-1", "4.5", "old", "+7", "-0", " ", "7 y", "1e2", "٧", "18446744073709551623",
-  ] {
-    screen = type_at(edit state, "Kofi", "cy{answer}\r")
-    expect screen.contains("An age is a whole number from 0 to 130.")
-    expect screen.contains("Kofi, male, affected, age 130.")
-  }
-
-  expect type_at(edit state, "Kofi", "cy{each("", "5")}{escape}").contains("affected, age 130.")
-  expect type_at(edit state, "Kofi", "cy\r").contains("Kofi, male, affected.")
-}
-
-test "marks stay with their person when somebody is removed, and the proband goes with theirs" {
-  var state = marked_example()
-  before = marks_by_name(state)
-  _ = type_at(edit state, "Emil", "x")
-  expect marks_by_name(state) == before
-  for at, name in ["Finn", "Gita", "Ivy"] {
-    expect type_at(edit state, name, "").contains("III-{at + 1} {name},")
-  }
-
-  _ = type_at(edit state, "Jade", "x")
-  expect state.chart().family.proband() is none
-
-  _ = type_into(edit state, "u")
-  expect marks_by_name(state) == before
-}
-
-test "f shows the history, whose long rows wrap, until Esc" {
-  var state = marked_example()
-  frame = type_into(edit state, "f")
-  expect page_words(frame) == (history.lines(state.picture) else []).join(" ")
-  expect frame.text().starts_with("""
-    Family history of Jade (IV-1)
-    III-2 Finn, carrier: father, and also first cousin once removed. 9/16, first
-    degree.
-    """)
-
-  before = copy state.chart()
-  expect type_into(edit state, "xucp\r").text() == frame.text() and state.chart() == before
-  expect type_into(edit state, escape).text().contains("↗Jade")
-}
-
-test "the history scrolls, so that a small screen can show all of it" {
-  var state = marked_example()
-  expect not page_words(type_into(edit state, "f", (20, 5))).contains("Affected")
-  expect page_words(type_into(edit state, down.repeat(40), (20, 5))).ends_with("0 distant.")
-
-  // Finn's row is taller than this screen.
-  expect page_words(type_into(edit state, down.repeat(4), (20, 5))).contains("removed. 9/16,")
-}
-
-test "the history follows each change, and says how to choose a proband if there's none" {
-  expect screen_after(each("f", "of")).contains("To choose one, press Esc, go to that person")
-
-  var state = marked_example()
-  expect type_at(edit state, "Gita", "cpf").starts_with("Family history of Gita (III-3)")
-  expect type_into(edit state, "{escape}uf").text().starts_with("Family history of Jade (IV-1)")
-
-  _ = type_into(edit state, escape)
-  expect type_at(edit state, "Jade", "xf").starts_with("There's no proband yet.")
-  expect type_into(edit state, "{escape}uf").text().starts_with("Family history of Jade (IV-1)")
-}
-
-test "a partner who's related by adoption alone isn't counted" {
-  var state = marked_partners()
-  expect page_words(type_into(edit state, "f"))
-    == "Family history of Ivy (III-4) Not related by birth III-1 Emil, affected, d. 100 y: partner, and also first cousin by adoption. Affected relatives by birth: 0 first degree, 0 second, 0 third, 0 distant."
 }
 
 test "the menu for two people and the help both offer a merge" {
