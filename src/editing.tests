@@ -4,7 +4,7 @@ import ./comparison
 import ./family { Couple }
 import ./model { Model, Refused, model_of }
 import ./samples {
-  chart_of, charted, id_of, random_chart, separate_families, side_by_side, untidy_chart,
+  chart_of, charted, columns_of, id_of, random_chart, separate_families, side_by_side, untidy_chart,
   with_more_partners, with_random_marks, with_random_sexes,
 }
 
@@ -253,12 +253,10 @@ fn placed_at(statements: Str, columns: [Int]) -> Chart {
   )
 }
 
-fn columns_on(drawn: Chart) -> List<Int> { drawn.places.map(place => Int(place.column)) }
-
 test "a family slides right on a tie, unless that's off the chart" {
   (at, slide) = each((9, 2), (99_999, -2))
   by_hand = placed_at("Al > Bob; Bob > Cy; Dan + Dia", [0, at, 0, at - 5, at])
-  expect columns_on(join(by_hand, 3, :adoptive_parent, 2)) == [0, at, 0, at - 5 + slide, at + slide]
+  expect columns_of(join(by_hand, 3, :adoptive_parent, 2)) == [0, at, 0, at - 5 + slide, at + slide]
 }
 
 test "a family that has no room anywhere on the chart is refused" {
@@ -268,14 +266,14 @@ test "a family that has no room anywhere on the chart is refused" {
 
 test "whoever goes in a merge isn't in the way" {
   by_hand = placed_at("Al > Bob; Bob > Cy; Dan + Dia", [0, 5, 0, 5, 7])
-  expect columns_on(merge(by_hand, 3, 1)) == [0, 0, 5, 7]
+  expect columns_of(merge(by_hand, 3, 1)) == [0, 0, 5, 7]
 }
 
 test "invented parents don't push a family that has changed generation" {
   by_hand =
     placed_at("Al > Bob; Bob > Cia; Cia + Cy; Ed > Dia; Dan + Dia", [-9, -9, -6, -4, 1, 2, 0])
   after = join(by_hand, 6, :sibling, 3)
-  expect columns_on(after) == columns_on(by_hand) + [-3, -1]
+  expect columns_of(after) == columns_of(by_hand) + [-3, -1]
 }
 
 test "a sibling for somebody whom their sister adopted doesn't sink the family onto a stranger" {
@@ -283,7 +281,7 @@ test "a sibling for somebody whom their sister adopted doesn't sink the family o
     placed_at("Al + Ada > Bea Cy; Bea ~ Cy; Dan + Dia; Ed > Fin", [0, 2, 1, 1, 9, 11, 20, -1])
   after = join(by_hand, 4, :sibling, 3)
   expect rows(after) == "Al Ada Ed / Fin Bea Dan Dia / Cy"
-    and columns_on(after) == columns_on(by_hand)
+    and columns_of(after) == columns_of(by_hand)
 }
 
 test "removing a whole generation closes the gap" {

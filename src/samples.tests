@@ -59,6 +59,8 @@ pub fn id_of(family: Family, name: Str) -> Id {
   family.people.find_where(person => person.name == name) else panic("nobody is called {name}")
 }
 
+pub fn columns_of(drawn: Chart) -> List<Int> { drawn.places.map(place => Int(place.column)) }
+
 pub fn chart_of(statements: Str) -> Chart { charted(family_of(statements)) }
 
 // Packs each generation from the left, in the order that its people were added.

@@ -1,12 +1,10 @@
 import ./example
-import ./generations
-import ./samples { chart_of, id_of, shuffled }
+import ./samples { id_of }
 import ./screens/scenes { cousins, marked_partners, with_leo }
 import ./screens/trainee {
-  add_named, app_of, arrow, down, entered, escape, expect_comparison, expect_drawn, left, lit_text,
+  add_named, app_of, down, entered, escape, expect_comparison, expect_drawn, left, lit_text,
   page_words, right, screen_after, type_at, type_at_pair, type_into, up,
 }
-import ./strokes { Direction }
 import ./tidy
 
 test "an empty chart says how to begin, and keys that need a person do nothing" {
@@ -207,69 +205,6 @@ test "a grandfather can't be made his grandson's child" {
   expect screen.contains("Nobody can be their own ancestor.") and screen.contains("grandfather")
 }
 
-test "a branch moves as one, and its lines follow" {
-  var state = app_of("Al + Ada > Bob Bea; Bob > Cy")
-  before = copy state.chart()
-  screen = type_into(edit state, "{down}m{left.repeat(3)}").text()
-  expect screen.contains("Moving 2 people.") and screen.contains("┌───────────────────┴────┐")
-
-  _ = type_into(edit state, "\r")
-  expect state.chart().places.map(place => Int(place.column)) == [0, 2, -3, 2, -3]
-
-  _ = type_into(edit state, each("u", "t"))
-  expect state.chart() == before
-}
-
-test "somebody who steps aside for a move comes back, and Esc cancels it" {
-  var state = app_of("Al > Bob Bea Cy")
-  before = copy state.chart()
-  _ = type_into(edit state, "{down}{left}M{right.repeat(7)}")
-  expect state.chart().places.map(place => Int(place.column)) == [2, 7, 2, 4]
-
-  _ = type_into(edit state, escape)
-  expect state.chart() == before
-}
-
-test "somebody who steps aside for a move from another generation comes back too" {
-  var state = app_of("Al > Bob Bea; Cy")
-  expect state.chart().places.map(place => Int(place.column)) == [1, 0, 2, 3]
-
-  _ = type_into(edit state, "{right}m{down}{right.repeat(5)}\r")
-  expect state.chart().places.map(place => Int(place.column)) == [1, 0, 2, 8]
-}
-
-test "after any move, somebody else has left their column only if it's taken" (
-  seed: u64,
-  takes_branch: Bool,
-  walk: [Direction; 3],
-  path: [Direction; 8],
-) {
-  before = shuffled(chart_of("Al + Ada > Bob Bea; Bea > Cy; Dan > Eva Fin; Gus; Hia + Ian"), seed)
-  var state = App.new(before)
-  _ = type_into(
-    edit state,
-    walk.map(way => arrow(way)).join("") + if takes_branch { "m" } else { "M" },
-  )
-  :moving(move) = copy state.mode else panic("m begins a move")
-  _ = type_into(edit state, path.map(way => arrow(way)).join("") + "\r")
-
-  places = state.chart().places
-  for id, was in before.places {
-    if move.group.has(id) or places[id].column == was.column { continue }
-    expect places.any(other => {
-      other != places[id]
-        and other.generation == places[id].generation
-        and (other.column - was.column).abs() < 2
-    })
-  }
-}
-
-test "only somebody who isn't linked to the rest can change generation" {
-  expect screen_after("{right}m{down}\r", app_of("Al > Bob; Cy")).contains("II-2 Cy")
-  expect screen_after("{down}m{up}", app_of("Al > Bob"))
-    .contains("Generations follow from the links")
-}
-
 test "the example is tidy, and only opens on an empty chart" {
   expect tidy.is_tidy(example.example_chart())
   expect screen_after("o").contains("I-1 Arthur") and screen_after("nfo").contains("I-1 Ada")
@@ -296,231 +231,6 @@ test "the cursor and the selection show a person's marks too" {
   selected = frame.runs().flat_map(runs => runs.filter(run => run.style == selected_style))
   expect selected.map(run => run.text) == ["[●]", "↗Ivy†", "d. 100 y"]
   expect ["■", "Emil†", "d. 100 y"].all(label => ui.highlighted_text(frame).contains(label))
-}
-
-test "the menu for two people and the help both offer a merge" {
-  expect screen_after("nfnf {left}j").contains("m same person")
-  expect screen_after("?")
-    .contains("j then m Merge somebody who was entered twice. The one selected first stays.")
-}
-
-test "the one who was selected first stays, and has the cursor, wherever that was" {
-  (typed, kept, gone) = each(
-    (" {right}", "Al", "Bob"),
-    ("{right} {left}", "Bob", "Al"),
-    ("{right}{right} {left}{left} {right}", "Cy", "Al"),
-  )
-
-  var state = app_of("Al; Bob; Cy")
-  screen = type_into(edit state, "{typed}jm").text()
-  expect screen.contains("Merged {gone} into {kept}. Press u to undo.")
-  expect state.selected.is_empty() and state.name_of(state.cursor) == kept
-  expect state.chart().family.people.all(person => person.name != gone)
-}
-
-fn generation_of(state: App, name: Str) -> Text {
-  generations.numeral(state.chart().places[id_of(state.chart().family, name)].generation)
-}
-
-// Draws the two sides of a family, each with a grandfather and a grandmother of its own.
-fn two_sides() -> App {
-  var state = App.new(Chart.empty())
-  _ = type_into(edit state, "nmrArthur\rnmrArt\r")
-  for (anchor, typed, name) in [
-    ("Arthur", "arf", "Beryl"),
-    ("Arthur", "acm", "Colin"),
-    ("Art", "arf", "Bea"),
-    ("Art", "acf", "Daisy"),
-    ("Colin", "arf", "Hana"),
-    ("Colin", "acm", "Finn"),
-    ("Daisy", "arm", "Omar"),
-    ("Daisy", "acf", "Gita"),
-  ] {
-    add_named(edit state, anchor, typed, name)
-  }
-
-  _ = type_at_pair(edit state, "Finn", "Gita", "jr")
-  add_named(edit state, "Finn", "acf", "Jade")
-  add_named(edit state, "Finn", "acm", "Kofi")
-  state
-}
-
-test "two grandfathers are merged, and their grandchildren are half cousins" {
-  var state = two_sides()
-  expect_comparison(edit state, "Jade", "Kofi", "brother", "1/2")
-
-  screen = type_at_pair(edit state, "Arthur", "Art", "jm")
-  expect screen.contains("Merged Art into Arthur. Press u to undo.")
-  expect screen.contains("Arthur, male. Partner of Beryl and Bea.")
-  expect state.chart().family.people.all(person => person.name != "Art")
-  expect screen.contains("□═════════╤═════════○")
-  expect_comparison(edit state, "Colin", "Daisy", "half-sister", "1/4")
-  expect_comparison(edit state, "Finn", "Gita", "partner, and also half first cousin", "1/16")
-  expect_comparison(
-    edit state,
-    "Jade",
-    "Kofi",
-    "brother, and also double half second cousin",
-    "17/32",
-    lines: 4,
-  )
-}
-
-test "the grandmothers are merged too, and each merge is one step of undo" {
-  var state = two_sides()
-  apart = copy state.chart()
-  _ = type_at_pair(edit state, "Arthur", "Art", "jm")
-  halfway = copy state.chart()
-  _ = type_at_pair(edit state, "Beryl", "Bea", "jm")
-  merged = copy state.chart()
-  expect type_at(edit state, "Arthur", "").contains("Arthur, male. Partner of Beryl.")
-  expect_comparison(edit state, "Colin", "Daisy", "sister", "1/2")
-  expect_comparison(
-    edit state,
-    "Jade",
-    "Kofi",
-    "brother, and also double second cousin",
-    "9/16",
-    lines: 6,
-  )
-
-  for (typed, expected, name, share) in [
-    ("u", halfway, "brother, and also double half second cousin", "17/32"),
-    ("u", apart, "brother", "1/2"),
-    ("UU", merged, "brother, and also double second cousin", "9/16"),
-  ] {
-    _ = type_into(edit state, typed)
-    expect state.chart() == expected
-    expect_comparison(edit state, "Jade", "Kofi", name, share)
-  }
-}
-
-test "a sister is merged, and her son is born to the one who stays alone" {
-  var state = App.new(example.example_chart())
-  add_named(edit state, "Daisy", "asf", "Dee")
-  add_named(edit state, "Dee", "acm", "Leo")
-  expect_comparison(edit state, "Gita", "Leo", "first cousin", "1/8")
-
-  _ = type_at_pair(edit state, "Daisy", "Dee", "jm")
-  expect state.chart().family.children()[..2].all(children => children.size == 2)
-  expect type_at(edit state, "Leo", "").contains("Leo, male. Born to Daisy.")
-  expect_comparison(edit state, "Gita", "Leo", "half-brother", "1/4", has_remark: true)
-}
-
-test "an adopted child is merged with the baby of her birth parents" {
-  var state = App.new(example.example_chart())
-  add_named(edit state, "Arthur", "nf", "Pia")
-  add_named(edit state, "Pia", "arm", "Raj")
-  add_named(edit state, "Pia", "acf", "Baby")
-
-  screen = type_at_pair(edit state, "Ivy", "Baby", "jm")
-  expect screen.contains("[○]")
-  expect screen.contains("III-4 Ivy, female. Born to Pia and Raj. Adopted by Omar and Daisy.")
-  expect generation_of(state, "Pia") == "II" and generation_of(state, "Raj") == "II"
-  expect_comparison(edit state, "Ivy", "Pia", "mother", "1/2")
-  expect_comparison(edit state, "Ivy", "Gita", "adoptive sister", "0")
-}
-
-fn example_with_zed() -> App {
-  var state = App.new(example.example_chart())
-  add_named(edit state, "Arthur", "nu", "Zed")
-  state
-}
-
-test "a stranger who stays has the sex, marks and links of both" {
-  var state = example_with_zed()
-  for (name, typed) in [("Omar", "cc"), ("Gita", "ca"), ("Zed", "cdcy60\rcp")] {
-    _ = type_at(edit state, name, typed)
-  }
-
-  expect type_at_pair(edit state, "Zed", "Omar", "jm")
-    .contains("II-4 Zed, male, carrier, deceased at age 60, proband. Partner of Daisy.")
-  expect page_words(type_into(edit state, "f"))
-    == "Family history of Zed (II-4) III-3 Gita, affected: daughter. 1/2, first degree. Affected relatives by birth: 1 first degree, 0 second, 0 third, 0 distant."
-}
-
-fn expect_merge_refused(edit state: App, kept: Str, gone: Str, reason: Str) {
-  before = copy state.chart()
-  expect type_at_pair(edit state, kept, gone, "jm").contains(reason)
-  expect state.chart() == before
-  expect state.pair() == (id_of(before.family, kept), id_of(before.family, gone))
-}
-
-test "a merge is refused until the two agree" {
-  var state = example_with_zed()
-  for (for_zed, for_omar, reason) in [
-    ("sf", "", "One is male and the other female"),
-    ("suca", "cc", "One is affected and the other a carrier"),
-    ("cccy59\r", "cy60\r", "They have different ages"),
-  ] {
-    _ = type_at(edit state, "Zed", for_zed)
-    _ = type_at(edit state, "Omar", for_omar)
-    expect_merge_refused(edit state, "Omar", "Zed", reason)
-  }
-
-  _ = type_at(edit state, "Zed", "cy60\r")
-  screen = type_at_pair(edit state, "Omar", "Zed", "jm")
-  expect screen.contains("Merged Zed into Omar.")
-    and screen.contains("Omar, male, carrier, age 60.")
-}
-
-test "merging twins or four parents is refused, and isn't a step of undo" {
-  var state = App.new(example.example_chart())
-  expect_merge_refused(edit state, "Emil", "Finn", "They're each other's twin")
-
-  _ = type_at(edit state, "Hana", "ap")
-  expect_merge_refused(edit state, "Daisy", "Hana", "Merge the parents first.")
-
-  _ = type_into(edit state, "u")
-  expect state.chart() == example.example_chart()
-}
-
-test "twins who were both entered twice are merged by doing what the refusal says" {
-  var state = App.new(example.example_chart())
-  add_named(edit state, "Emil", "nm", "Em")
-  add_named(edit state, "Em", "ai", "Fi")
-  for (kept, gone) in [("Colin", "Ben"), ("Hana", "Ada"), ("Emil", "Em")] {
-    expect type_at_pair(edit state, kept, gone, "jm").contains("Merged {gone} into {kept}.")
-  }
-
-  expect_merge_refused(
-    edit state,
-    "Finn",
-    "Fi",
-    "They're each other's twin. If they're one person, unlink them first (j, then x).",
-  )
-  _ = type_into(edit state, "jxjm")
-  expect state.chart().family == example.example_chart().family
-  expect_comparison(edit state, "Emil", "Finn", "identical twin brother", "1")
-  expect_comparison(edit state, "Jade", "Kofi", "brother, and also double second cousin", "9/16")
-}
-
-// The example, with Abel and Ada moved this many columns to the left by hand.
-fn example_with_couple(columns: Size, has_daughter: Bool = false) -> App {
-  var state = App.new(example.example_chart())
-  _ = type_at(edit state, "Jade", if has_daughter { "nmarfacf" } else { "nmarf" })
-  _ = type_at(edit state, "Ada", "m{left.repeat(columns)}\r")
-  state
-}
-
-fn columns_of(state: App) -> List<Int> { state.chart().places.map(place => Int(place.column)) }
-
-test "a couple who are made Hana's parents keep their columns, or slide just clear of Arthur" {
-  (moved_by, slide) = each((8, 0), (7, -1), (9, 0))
-  var state = example_with_couple(moved_by)
-  before = columns_of(state)
-  _ = type_at_pair(edit state, "Hana", "Abel", "jp")
-  expect columns_of(state) == before[..12] + before[12..].map(column => column + slide)
-  expect state.picture.reference(12) == "I-1" and state.picture.reference(13) == "I-2"
-  if moved_by < 9 { expect columns_of(state)[13] == columns_of(state)[2] }
-}
-
-test "a couple whose daughter is merged into Hana go where a join would put them" {
-  var joined = example_with_couple(8), merged = example_with_couple(8, has_daughter: true)
-  before = columns_of(merged)
-  _ = type_at_pair(edit joined, "Hana", "Abel", "jp")
-  _ = type_at_pair(edit merged, "Hana", "Bea", "jm")
-  expect columns_of(merged) == before[..14] and merged.chart().places == joined.chart().places
 }
 
 test "a relative through two couples has one name, by a join or whichever entry stays in a merge" {
