@@ -260,6 +260,17 @@ test "e exports the chart, or says why it can't" {
   expect main() == 0 and Stdout.out.contains("Not exported")
 }
 
+test "each export notes a name below its legend only if it had to shorten it" {
+  run_as_written()
+  Stdin.after(1s, "nfrAlexandria\r")
+  Stdin.after(2s, "eq")
+  expect main() == 0
+
+  (text, picture) = (io.read_text("family.chart.txt"), io.read_text("family.chart.svg"))
+  expect text.contains("Alexan…") and text.ends_with("△ identical twins\nI-1 Alexandria\n")
+  expect picture.contains(">Alexandria</text>") and not picture.contains("I-1 Alexandria")
+}
+
 test "charts whose names differ after a dot have exports of their own" {
   run_as_written()
   for (name, typed) in [("Smith v1.1", "oeq"), ("Smith v1.2", "nmeq")] {

@@ -1,6 +1,11 @@
 // Selecting two people, and the lines that light up between them.
+import ../app { App }
+import ../chart { Chart }
+import ../example
 import ./scenes { cousins }
-import ./trainee { app_of, down, escape, lit_text, right, screen_after, type_into, up }
+import ./trainee {
+  app_of, down, escape, left, lit_text, right, screen_after, type_at, type_into, up,
+}
 
 test "selecting two people names the relationship and gives the share" {
   screen = screen_after("{down}{down} {right} {up}", app_of(cousins))
@@ -45,4 +50,27 @@ test "a line between identical twins is lit through their fork" {
   frame = type_into(edit state, " {right}\t")
   expect lit_text(frame, :by_birth) == "┏━━━━△━━━━┓ ┃┃"
   expect frame.text().contains("Line 1 of 1 adds 1: Ada = Bea")
+}
+
+test "Enter selects as Space does, and Tab says that a line by adoption adds nothing" {
+  var state = App.new(example.example_chart())
+  for name in ["Gita", "Ivy"] { _ = type_at(edit state, name, "\r") }
+
+  screen = type_at(edit state, "Arthur", "\t")
+  expect screen.contains("Ivy (III-4) is Gita's (III-3) adoptive sister.")
+  expect screen.contains("Line 1 of 2 is by adoption, and adds nothing: Gita ← Omar → Ivy")
+}
+
+test "past 200 lines, all are counted, but the names and Tab say that they use the nearest" {
+  var state = App.new(Chart.empty())
+  generation = "acmacf{down}{left} {right}jr{escape}"
+  _ = type_into(edit state, "nmarf{generation.repeat(8)}")
+
+  screen = type_into(edit state, "{left} {right}", (160, 30)).text()
+  expect screen.contains(
+    ") partner, and also sister, double first cousin, quadruple second cousin, related along further lines."
+  )
+  expect screen.contains("423/256 (about 165.2344%)")
+    and screen.contains("510 shared lines by birth.")
+  expect screen_after("\t", state).contains("Line 1 of the nearest 200 adds 111/256")
 }

@@ -2,7 +2,9 @@
 import ../app { App }
 import ../example
 import ./scenes { cousins }
-import ./trainee { app_of, down, escape, left, right, screen_after, type_into, up }
+import ./trainee {
+  app_of, delete, down, escape, left, right, screen_after, type_at, type_at_pair, type_into, up,
+}
 
 test "a family is built with single keys" {
   screen = screen_after("nfarmacfadm{down}")
@@ -35,6 +37,19 @@ test "a removal can be undone and redone" {
   expect screen_after("nfunmU").contains("There's nothing to redo.")
 }
 
+test "a removal leaves the cursor on a child, or on a parent if there is no child or partner" {
+  var state = App.new(example.example_chart())
+  screen = type_at(edit state, "Daisy", delete)
+  expect screen.contains("Removed Daisy. Press u to undo.")
+  expect screen.contains("III-3 Gita, female. Born to Omar. Partner of Finn.")
+
+  _ = type_into(edit state, "u")
+  expect state.name_of(state.cursor) == "Daisy"
+
+  _ = type_at(edit state, "Kofi", delete)
+  expect state.name_of(state.cursor) == "Finn"
+}
+
 test "with several partners, the selected one is a new child's other parent" {
   state = app_of("Ada + Al; Al + Bea")
   expect screen_after("{right}acf", state).contains("There's more than one partner.")
@@ -47,6 +62,15 @@ test "two people are joined, and unlinked again" {
   expect screen_after("nfnm {left}jd").contains("Ada (II-1) is Abel's (I-1) adopted daughter.")
   expect screen_after("nfnm {left}jdjx").contains("isn't related")
   expect screen_after("nfj").contains("To join two people")
+}
+
+test "the menu for two people stays open until Esc, which leaves them compared" {
+  var state = App.new(example.example_chart())
+  expect type_at_pair(edit state, "Hana", "Omar", "jz").contains("Make Omar Hana's:")
+  expect type_into(edit state, escape)
+    .text()
+    .contains("Omar (II-4) is Hana's (II-1) son's partner's father.")
+  expect screen_after("jx", state).contains("No link joins those two directly.")
 }
 
 test "cousins who marry get a double line, and their children share more" {

@@ -2,15 +2,10 @@
 import ../app { App }
 import ../chart { Chart }
 import ../example
-import ../generations
 import ../samples { id_of }
 import ./trainee {
-  add_named, app_of, expect_comparison, left, page_words, right, screen_after, type_at,
-  type_at_pair, type_into,
-}
-
-fn generation_of(state: App, name: Str) -> Text {
-  generations.numeral(state.chart().places[id_of(state.chart().family, name)].generation)
+  add_named, app_of, expect_comparison, generation_of, left, page_words, right, screen_after,
+  type_at, type_at_pair, type_into,
 }
 
 // Draws the two sides of a family, each with a grandfather and a grandmother of its own.

@@ -1,10 +1,13 @@
 // Where people go when they are moved by hand, and when two families come together.
 import ../app { App }
+import ../chart { Place }
 import ../example
 import ../samples { chart_of, columns_of, shuffled }
 import ../strokes { Direction }
+import ../tidy
 import ./trainee {
-  app_of, arrow, down, escape, left, right, screen_after, type_at, type_at_pair, type_into, up,
+  add_named, app_of, arrow, down, entered, escape, generation_of, left, right, screen_after,
+  type_at, type_at_pair, type_into, up,
 }
 
 // The example, with Abel and Ada moved this many columns to the left by hand.
@@ -97,4 +100,34 @@ test "a couple whose daughter is merged into Hana go where a join would put them
   _ = type_at_pair(edit merged, "Hana", "Bea", "jm")
   expect columns_of(merged.chart()) == before[..14]
     and merged.chart().places == joined.chart().places
+}
+
+test "Enter, Space, m and M each put somebody down, and t puts them back" {
+  var state = App.new(example.example_chart())
+  before = copy state.chart()
+  _ = type_at(edit state, "Kofi", "M{right.repeat(3)}{each("\r", " ", "m", "M")}")
+  expect state.mode is :browsing
+  expect state.chart().places == before.places[..11] + [Place { generation: 3, column: 4 + 3 }]
+
+  expect type_into(edit state, "t")
+    .text()
+    .contains("The chart is tidy, and will stay so until you move somebody.")
+  expect state.chart() == before
+}
+
+test "a new sibling of somebody whom their sister adopted ends up level with the sister" {
+  var state =
+    entered("Abel", [("Abel", "arf", "Ada"), ("Abel", "acf", "Bea"), ("Abel", "acm", "Ben")])
+  _ = type_at_pair(edit state, "Bea", "Ben", "jd")
+  add_named(edit state, "Abel", "nm", "Carl")
+  add_named(edit state, "Carl", "arf", "Cora")
+
+  is_by_hand = each(false, true)
+  if is_by_hand { _ = type_at(edit state, "Carl", "m{right.repeat(4)}\r") }
+
+  before = columns_of(state.chart())
+  _ = type_at_pair(edit state, "Ben", "Carl", "js")
+  expect ["Bea", "Carl", "Cora", "Ben"].map(name => generation_of(state, name))
+    == ["II", "II", "II", "III"]
+  expect if is_by_hand { columns_of(state.chart()) == before } else { tidy.is_tidy(state.chart()) }
 }

@@ -5,6 +5,7 @@ import extra/tui { Frame }
 import ../app { App }
 import ../chart { Chart }
 import ../export
+import ../generations
 import ../picture { glow_style }
 import ../samples { chart_of, id_of }
 import ../strokes { Direction, Glow }
@@ -16,6 +17,7 @@ pub const down = "\x1b[B"
 pub const right = "\x1b[C"
 pub const left = "\x1b[D"
 pub const escape = "\x1b"
+pub const delete = "\x1b[3~"
 
 pub table arrow(way: Direction) -> Str {
   :up    => up
@@ -72,6 +74,10 @@ pub fn entered(first: Str, steps: [(Str, Str, Str)]) -> App {
   _ = type_into(edit state, "nmr{first}\r")
   for (anchor, typed, name) in steps { add_named(edit state, anchor, typed, name) }
   state
+}
+
+pub fn generation_of(state: App, name: Str) -> Text {
+  generations.numeral(state.chart().places[id_of(state.chart().family, name)].generation)
 }
 
 // The hints have spaces that don't break, which become ordinary ones here.
