@@ -4,7 +4,7 @@ import ./comparison { Comparison }
 import ./descent { Line }
 import ./editing { Relation }
 import ./example
-import ./family { Id, Refusal, Sex }
+import ./family { Id, Refusal, Sex, id_without }
 import ./history
 import ./marks { Age, Marks }
 import ./merging
@@ -245,7 +245,7 @@ pub fn App.remove(edit self) {
   heir = @chart().family.neighbors()[removed].first() else 0
   changed = editing.remove(@chart(), removed)
   @clear_selection()
-  @change(changed, if heir > removed { heir - 1 } else { heir })
+  @change(changed, id_without(heir, removed))
   @tell("Removed {name}. Press u to undo.")
 }
 

@@ -64,7 +64,7 @@ fn parts_of(family: Family, chain: [Id]) -> List<(Bool, Text)> {
 test "the name is the first of those that come from spelling out every shortest chain" (seed: u64) {
   family = with_random_sexes(with_more_partners(untidy_chart(seed, 16), 3, seed), seed).family
   a = Id(seed % 16)
-  for b in family.ids_where(_ => true).filter(id => id != a) {
+  for b in family.ids().filter(id => id != a) {
     first = shortest_chains(family, a, b).map(chain => parts_of(family, chain)).sorted().first()
     expect name(family, a, b) == first.map(parts => parts.map(part => copy part.1).join("'s "))
   }

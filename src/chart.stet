@@ -124,6 +124,9 @@ proof fn ancestors_are_above(chart: Chart, line: [Id], at: Int) {
   if at > 1 { ancestors_are_above(chart, line, at - 1) }
 }
 
+// Returns each person's generation, as an Int that can be shifted up or down.
+pub fn generations_of(places: [Place]) -> List<Int> { places.map(place => Int(place.generation)) }
+
 // Returns the people of each generation, from left to right.
 pub fn rows_of(places: [Place]) -> List<List<Id>> {
   var rows = List<List<Id>>()

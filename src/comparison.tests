@@ -120,14 +120,14 @@ test "naming many people at once gives what comparing each does, however many li
   inbred = List.filled_by(10, at => Text("M{at} + F{at}a > M{at + 1} F{at + 1}a")).join("; ")
   chart = each(chart_of("{inbred}; M3 ~ F7a"), untidy_chart(seed, 22))
   first = Id(seed % 22)
-  others = chart.family.ids_where(_ => true).filter(id => id != first)
+  others = chart.family.ids().filter(id => id != first)
   expect namings(chart, first, others) == others.map(second => compare(chart, first, second).naming)
 }
 
 // Names everybody else as seen from `first`, on this chart and on one that was entered another way.
 fn namings_both_ways(chart: Chart, first: Id, seed: u64) -> (List<Naming>, List<Naming>) {
   (again, new_ids) = reentered(chart, seed)
-  others = chart.family.ids_where(_ => true).filter(id => id != first)
+  others = chart.family.ids().filter(id => id != first)
   (namings(chart, first, others), namings(again, new_ids[first], others.map(id => new_ids[id])))
 }
 

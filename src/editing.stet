@@ -3,7 +3,7 @@
 //
 // A tidy chart stays tidy. On one that was arranged by hand, people move only to make room.
 import unicode
-import ./chart { Chart, Place, min_spacing, place_at }
+import ./chart { Chart, Place, generations_of, min_spacing, place_at }
 import ./family { Family, Id, Name, Person, Refusal, Sex, has_parents_of, keeps_links, keeps_marks }
 import ./generations
 import ./marks { Marks }
@@ -49,7 +49,7 @@ pub fn add_stranger(original: Chart, sex: Sex, generation: Size) -> Chart {
 
   var family = copy original.family
   id = family.add_person(sex)
-  settle(original, family, generations_of(original) + [generation], [id])
+  settle(original, family, generations_of(original.places) + [generation], [id])
 }
 
 // Adds whichever of the person's birth parents are missing.
@@ -59,7 +59,7 @@ pub fn add_parents(original: Chart, id: Id) -> Chart {
 
   if original.family.people[id].birth_parents.size == 2 { fail Refusal.too_many_parents }
 
-  var family = copy original.family, levels = generations_of(original)
+  var family = copy original.family, levels = generations_of(original.places)
   family.complete_parents(id)
   levels.grow_to(family.people.size, levels[id] - 1)
   settle(original, family, levels, ids_from(original.places.size, family))
@@ -88,7 +88,7 @@ pub fn add_relative(
     shares_follow_from_births(original, result)
   }
 
-  var family = copy original.family, levels = generations_of(original)
+  var family = copy original.family, levels = generations_of(original.places)
   id = family.add_person(sex)
   link(edit family, id, relation, anchor)
   if other_parent is some(parent) { link(edit family, id, relation, parent) }
@@ -119,7 +119,7 @@ pub fn join(original: Chart, relative: Id, relation: Relation, anchor: Id) -> Ch
     shares_follow_from_births(original, result)
   }
 
-  var family = copy original.family, levels = generations_of(original)
+  var family = copy original.family, levels = generations_of(original.places)
   link(edit family, relative, relation, anchor)
   if family == original.family { fail Refusal.already_joined }
 
@@ -151,7 +151,7 @@ pub fn merge(original: Chart, kept: Id, gone: Id) -> Chart {
 
   family = merging.merged(original.family, kept, gone)
 
-  var places = copy original.places, levels = generations_of(original)
+  var places = copy original.places, levels = generations_of(original.places)
   stays_tidy = tidy.is_tidy(original)
   var movers = List<Id>()
   match align_families(original.family, gone, kept, 0, edit levels) {
@@ -224,7 +224,7 @@ pub fn unlink(original: Chart, a: Id, b: Id) -> Chart {
 
   var family = copy original.family
   family.unlink(a, b)
-  settle(original, family, generations_of(original), [])
+  settle(original, family, generations_of(original.places), [])
 }
 
 // Each later person's id goes down by one.
@@ -239,7 +239,7 @@ pub fn remove(original: Chart, id: Id) -> Chart {
   var family = copy original.family, places = copy original.places
   family.remove(id)
   _ = places.remove(id)
-  arranged(family, places, places.map(place => Int(place.generation)), [], tidy.is_tidy(original))
+  arranged(family, places, generations_of(places), [], tidy.is_tidy(original))
 }
 
 pub fn rename(original: Chart, id: Id, name: Str) -> Chart {
@@ -303,11 +303,7 @@ fn link(edit family: Family, relative: Id, relation: Relation, anchor: Id) {
   }
 }
 
-fn generations_of(original: Chart) -> List<Int> {
-  original.places.map(place => Int(place.generation))
-}
-
-fn ids_from(first: Id, family: Family) -> List<Id> { family.ids_where(_ => true)[first..] }
+fn ids_from(first: Id, family: Family) -> List<Id> { family.ids()[first..] }
 
 fn settle(original: Chart, family: Family, levels: [Int], newcomers: [Id]) -> Chart {
   arranged(family, original.places, levels, newcomers, tidy.is_tidy(original))

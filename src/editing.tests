@@ -76,13 +76,15 @@ test "a new stranger doesn't change the generations that a join has just settled
     current = join(current, id_of(family, child), child_relation(is_adopted), id_of(family, parent))
   }
 
-  expect generations_of(add_stranger(current, :male, 0))[..7] == generations_of(current)
+  expect generations_of(add_stranger(current, :male, 0).places)[..7]
+    == generations_of(current.places)
 }
 
 fn expect_generations_kept(before: Chart, after: Chart) {
   size = before.places.size
   added_on_top = after.places[0].generation - before.places[0].generation
-  expect generations_of(after)[..size] == generations_of(before).map(level => level + added_on_top)
+  expect generations_of(after.places)[..size]
+    == generations_of(before.places).map(level => level + added_on_top)
   expect added_on_top == 0 or rows_of(after.places)[0].all(id => id >= size)
 }
 
@@ -156,7 +158,7 @@ fn shifts_by(
   relation: Relation?,
   anchor: Id,
 ) -> (List<Shift>, List<Place>) {
-  var ids = before.family.ids_where(_ => true)
+  var ids = before.family.ids()
   after = if relation is some(joined_as) {
     join(before, relative, joined_as, anchor)
   } else {

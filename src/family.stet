@@ -157,6 +157,8 @@ pub fn Family.born_with(self, id: Id) -> List<Id> {
   @ids_where(other => other.is_born_with(@people[id]))
 }
 
+pub fn Family.ids(self) -> List<Id> { List.filled_by(@people.size, id => Id(id)) }
+
 pub fn Family.ids_where(self, is_wanted: fn(Person) -> Bool) -> List<Id> {
   claim result.all_distinct(id => id)
   claim every id: Id {
@@ -475,6 +477,7 @@ pub fn Family.remove(edit self, id: Id) {
   }
 }
 
+// Returns the id that somebody has once `removed` is gone.
 pub fn id_without(id: Id, removed: Id) -> Id {
   if id > removed { id - 1 } else { id }
 }

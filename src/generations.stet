@@ -28,7 +28,7 @@ fn level_once(family: Family, current: [Int]) -> List<Int> {
   }
 
   // Oldest first, so that it's the latest link of a loop that has to stretch.
-  ids = family.ids_where(_ => true).sorted_by(id => spacing.positions[id])
+  ids = family.ids().sorted_by(id => spacing.positions[id])
   for id in ids {
     if not spacing.keep_at(family.born_with(id)[0], id, 0) { fail Refusal.twins_not_level }
   }

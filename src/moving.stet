@@ -1,6 +1,6 @@
 // Moves people about the chart by hand.
 import ./channels { nearest }
-import ./chart { Chart, Column, Place, min_spacing, place_at }
+import ./chart { Chart, Column, Place, generations_of, min_spacing, place_at }
 import ./family { Family, Id, Refusal }
 import ./generations
 import ./relatedness { keeps_shares, shares_follow_from_births }
@@ -42,7 +42,7 @@ pub fn shift(original: Chart, group: Set<Id>, columns: Int, steps: Int = 0) -> C
   }
 
   relatives = reached_from(group.keys(), original.family.neighbors())
-  var levels = original.places.map(place => Int(place.generation))
+  var levels = generations_of(original.places)
   for id in relatives { levels[id] += steps }
 
   var places = List<Place>()

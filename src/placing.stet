@@ -37,8 +37,7 @@ type Slot { index: Size, column: Int }
 
 fn Seating.seat(edit self, id: Id) {
   generation = @places[id].generation
-  row = @family
-    .ids_where(_ => true)
+  row = @family.ids()
     .filter(other => @places[other].generation == generation and not @waiting.has(other))
     .sorted_by(other => @places[other].column)
   slot = @slot_for(id, row)

@@ -219,7 +219,7 @@ pub fn with_random_sexes(original: Chart, seed: u64) -> Chart {
 // Returns the same links and sexes as another trainee might have entered, named and placed them,
 // and the id that each person has there.
 pub fn reentered(original: Chart, seed: u64) -> (Chart, List<Id>) {
-  var rng = random.new(seed), order = original.family.ids_where(_ => true), family = Family {}
+  var rng = random.new(seed), order = original.family.ids(), family = Family {}
   rng.shuffle(edit order)
   var new_ids = copy order
   for new_id, id in order { new_ids[id] = new_id }

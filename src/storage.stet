@@ -2,7 +2,7 @@
 import io
 import json { Json }
 import system
-import ./chart { Chart, Place }
+import ./chart { Chart, Place, generations_of }
 import ./family { Family, Refusal }
 import ./generations
 
@@ -34,7 +34,7 @@ pub fn encode(current: Chart) -> Text {
 // A file that was edited by hand has to keep every rule, but it may skip generation numbers.
 fn decode(contents: [u8]) -> Chart {
   SavedChart { family, places } = json.decode_saved<SavedChart>(contents)
-  levels = generations.without_gaps(places.map(place => Int(place.generation)))
+  levels = generations.without_gaps(generations_of(places))
   Chart.new(family, List.filled_by(places.size, id => Place {
     ..places[id],
     generation: levels[id],

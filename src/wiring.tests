@@ -31,7 +31,7 @@ fn parents_behind(chart: Chart, wiring: Wiring, wire: Wire) -> List<Id> {
   match wire.meaning {
     :couple(_) => {
       ends = [wire.points[0], wire.points[wire.points.size - 1]]
-      chart.family.ids_where(_ => true).filter(id => ends.any(end => is_at(chart, wiring, end, id)))
+      chart.family.ids().filter(id => ends.any(end => is_at(chart, wiring, end, id)))
     }
     :birth(link) => chart.family.people[link.child].birth_parents.sorted()
     :identical_twin(id) => chart.family.people[id].birth_parents.sorted()
