@@ -49,16 +49,6 @@ pub fn Channels.add_run(edit self, channel: Size, tier: Tier, feed: Int, ends: [
   :run(@runs.size - 1)
 }
 
-// Returns the allowed column that's nearest to `wanted`. There has to be one.
-pub fn nearest(wanted: Int, is_allowed: fn(Int) -> Bool) -> Int {
-  var distance = 0
-  loop {
-    if is_allowed(wanted + distance) { return wanted + distance }
-    if is_allowed(wanted - distance) { return wanted - distance }
-    distance += 1
-  }
-}
-
 // The row of each generation's symbols, and of each run.
 pub type Rows { pub readonly symbols: List<Int>, runs: List<Int> }
 

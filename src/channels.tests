@@ -1,3 +1,5 @@
+import ./spacing { nearest }
+
 test "runs share a row unless they'd touch" {
   var channels = Channels.new()
   left = channels.add_run(0, :siblings, 5, [0, 10])

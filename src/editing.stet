@@ -179,10 +179,10 @@ fn align_families(
   descent: Int,
   edit levels: List<Int>,
 ) -> Aligned {
-  theirs = moving.relatives_of(family, relative)
+  theirs = family.relatives_of([relative])
   if theirs.has(anchor) { return :nobody }
 
-  ours = moving.relatives_of(family, anchor)
+  ours = family.relatives_of([anchor])
   steps = levels[anchor] + descent - levels[relative]
   (movers, shift) = if theirs.size <= ours.size { (theirs, steps) } else { (ours, -steps) }
   for id in movers { levels[id] += shift }

@@ -216,9 +216,9 @@ test "by hand, a family that changes generation slides whole, by the fewest colu
   if tidy.is_tidy(before) { return }
 
   anchor = Id(seed % 13)
-  ours = moving.relatives_of(before.family, anchor)
+  ours = before.family.relatives_of([anchor])
   for relative in 0..13 {
-    theirs = moving.relatives_of(before.family, relative)
+    theirs = before.family.relatives_of([relative])
     smaller = if ours.size < theirs.size { ours } else { theirs }
     if theirs == ours or smaller.size == 1 { continue }
 

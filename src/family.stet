@@ -130,6 +130,21 @@ pub fn Family.neighbors(self) -> List<List<Id>> {
   neighbors
 }
 
+// Returns the person, and their descendants by birth or adoption.
+pub fn Family.descendants_of(self, id: Id) -> Set<Id> { reached_from([id], @children()) }
+
+// Returns these people, and everybody whom any chain of links joins to one of them.
+pub fn Family.relatives_of(self, ids: [Id]) -> Set<Id> { reached_from(ids, @neighbors()) }
+
+fn reached_from(starts: [Id], next: [List<Id>]) -> Set<Id> {
+  var reached = Set<Id>(), waiting = copy starts
+  while waiting.pop() is some(id) {
+    if reached.add(id) { waiting.extend(next[id]) }
+  }
+
+  reached
+}
+
 // A person counts as one of their own ancestors here.
 pub fn Family.have_common_birth_ancestor(self, a: Id, b: Id) -> Bool {
   (above_a, above_b) = (@birth_ancestry(a), @birth_ancestry(b))

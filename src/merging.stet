@@ -6,7 +6,6 @@ import ./family {
   Couple, Family, Id, Person, Refusal, Sex, Twin, id_without, is_well_formed, keeps_twin_rules,
 }
 import ./marks { Marks, Status }
-import ./moving
 
 // Returns the id that somebody has after `gone` has been merged into `kept`.
 pub fn id_after(id: Id, kept: Id, gone: Id) -> Id {
@@ -38,7 +37,7 @@ fn check_links_between(family: Family, a: Id, b: Id) {
   if a == b { fail Refusal.same_person }
   if family.are_partners(a, b) { fail Refusal.own_partner }
   if family.people[a].is_born_with(family.people[b]) { fail Refusal.own_twin }
-  if moving.descendants_of(family, a).has(b) or moving.descendants_of(family, b).has(a) {
+  if family.descendants_of(a).has(b) or family.descendants_of(b).has(a) {
     fail Refusal.own_ancestor
   }
 }

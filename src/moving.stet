@@ -1,13 +1,13 @@
 // Moves people about the chart by hand.
-import ./channels { nearest }
 import ./chart { Chart, Column, Place, generations_of, min_spacing, place_at }
 import ./family { Family, Id, Refusal }
 import ./generations
 import ./relatedness { keeps_shares, shares_follow_from_births }
+import ./spacing { nearest }
 
 // Returns the person, their descendants, and any partner of those who has no parents on the chart.
 pub fn branch_of(family: Family, root: Id) -> Set<Id> {
-  var branch = descendants_of(family, root)
+  var branch = family.descendants_of(root)
   for id in branch.keys() {
     for partner in family.partners_of(id) {
       if family.people[partner].parents().is_empty() { _ = branch.add(partner) }
@@ -15,21 +15,6 @@ pub fn branch_of(family: Family, root: Id) -> Set<Id> {
   }
 
   branch
-}
-
-// Returns the person, and their descendants by birth or adoption.
-pub fn descendants_of(family: Family, id: Id) -> Set<Id> { reached_from([id], family.children()) }
-
-// Returns everybody whom any chain of links joins to this person.
-pub fn relatives_of(family: Family, id: Id) -> Set<Id> { reached_from([id], family.neighbors()) }
-
-fn reached_from(starts: [Id], next: [List<Id>]) -> Set<Id> {
-  var reached = Set<Id>(), waiting = copy starts
-  while waiting.pop() is some(id) {
-    if reached.add(id) { waiting.extend(next[id]) }
-  }
-
-  reached
 }
 
 // Moves a group sideways, keeping its shape, and up or down by `steps` generations. All their
@@ -41,7 +26,7 @@ pub fn shift(original: Chart, group: Set<Id>, columns: Int, steps: Int = 0) -> C
     shares_follow_from_births(original, result)
   }
 
-  relatives = reached_from(group.keys(), original.family.neighbors())
+  relatives = original.family.relatives_of(group.keys())
   var levels = generations_of(original.places)
   for id in relatives { levels[id] += steps }
 

@@ -1,10 +1,10 @@
-// Positions on a line, under rules of the form "b is at least so far past a". Rules are added one
-// at a time, the most important first, and a later one never breaks an earlier one. Both the
-// generations and a tidy chart's columns are found this way.
+// Finds positions on a line: the nearest free one, or many at once under a set of rules.
 
 type Rule { later: Size, gap: Int }
 
-// `rules[a]` lists what has to come after `a`.
+// Positions under rules of the form "b is at least so far past a". Rules are added one at a time,
+// the most important first, and a later one never breaks an earlier one. Both the generations and a
+// tidy chart's columns are found this way. `rules[a]` lists what has to come after `a`.
 pub type Spacing { pub readonly positions: List<Int>, rules: List<List<Rule>> }
 
 pub fn Spacing.new(take positions: List<Int>) -> Spacing {
@@ -43,4 +43,15 @@ pub fn Spacing.keep_at(edit self, earlier: Size, later: Size, gap: Int) -> Bool 
   is_far_enough = @keep_after(earlier, later, gap)
   is_near_enough = @keep_after(later, earlier, -gap)
   is_far_enough and is_near_enough
+}
+
+// Returns the allowed position that's nearest to `wanted`, and the later one on a tie. There has to
+// be one.
+pub fn nearest(wanted: Int, is_allowed: fn(Int) -> Bool) -> Int {
+  var distance = 0
+  loop {
+    if is_allowed(wanted + distance) { return wanted + distance }
+    if is_allowed(wanted - distance) { return wanted - distance }
+    distance += 1
+  }
 }

@@ -1,9 +1,10 @@
 // Works out where a chart's lines go. Positions are in character cells, with y counting down.
-import ./channels { Channels, Level, Owner, Tier, nearest }
+import ./channels { Channels, Level, Owner, Tier }
 import ./chart { Chart, rows_of }
 import ./descent { Link }
 import ./family { Family, Id }
 import ./labels { name_reach }
+import ./spacing { nearest }
 
 pub const column_width = 5
 
