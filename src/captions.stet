@@ -106,7 +106,7 @@ pub fn one_line(drawn: Chart, found: Comparison, number: Size) -> Text {
   if line.twins().is_empty() { down[0] = "" } else { down[0] = " = {down[0]}" }
 
   count = found.listed_lines().size
-  listed = if found.lists_every_line() { "{count}" } else { "the nearest {count}" }
+  listed = if found.naming.covers_every_line { "{count}" } else { "the nearest {count}" }
 
   effect = if line.kind(drawn.family) is :birth {
     "adds {line.share(drawn).text()}"

@@ -13,7 +13,7 @@ pub data Relationship { name: Text, rests_on_missing_parent: Bool = false }
 pub data Naming {
   // What the second person is to the first, nearest first. It's empty if nothing connects them.
   relationships: List<Relationship>,
-  // Whether those come from every shared line, and not just the nearest.
+  // Whether those come from every shared line, because both kinds of line were all listed.
   covers_every_line: Bool,
 }
 
@@ -40,7 +40,7 @@ pub fn compare(chart: Chart, first: Id, second: Id) -> Comparison {
 
   by_birth = descent.shared_lines(chart, first, second, :birth)
   by_adoption = descent.shared_lines(chart, first, second, :adoption)
-  naming = naming_of(chart.family, first, second, by_birth.listing(), by_adoption.listing())
+  naming = naming_of(chart.family, first, second, by_birth.listing, by_adoption.listing)
   share = relatedness.share(chart, first, second)
   Comparison { first, second, naming, share, by_birth, by_adoption }
 }
@@ -82,13 +82,16 @@ fn naming_of(
     relationships.push(Relationship { name })
   }
 
-  Naming { relationships, covers_every_line: by_birth.is_complete and by_adoption.is_complete }
+  Naming {
+    relationships,
+    covers_every_line: by_birth.covers_every_line and by_adoption.covers_every_line,
+  }
 }
 
 // The lines that can be shown one at a time.
-pub fn Comparison.listed_lines(self) -> List<Line> { @by_birth.listed + @by_adoption.listed }
-
-pub fn Comparison.lists_every_line(self) -> Bool { @naming.covers_every_line }
+pub fn Comparison.listed_lines(self) -> List<Line> {
+  @by_birth.listing.lines + @by_adoption.listing.lines
+}
 
 // One relationship, which holds once for each of its `forks`, as it does twice for double cousins.
 type Tie {
@@ -112,7 +115,8 @@ fn ties_of(family: Family, listing: Listing) -> List<Tie> {
       length: line.length(),
       is_direct: first.is_empty() or second.is_empty(),
       forks: Set(),
-      may_have_more: not listing.is_complete and line.length() == listing.lines.last()?.length(),
+      may_have_more: not listing.covers_every_line
+        and line.length() == listing.lines.last()?.length(),
     })
 
     _ = tie.forks.add((first, second))

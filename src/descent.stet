@@ -25,10 +25,14 @@ pub data Link { child: Id, parent: Id }
 // at a pair of identical twins, one on each side.
 pub data Line { first: List<Id>, second: List<Id> }
 
+// The shortest lines, in order of length, which are all that it takes to name a relationship.
+pub data Listing { lines: List<Line>, covers_every_line: Bool }
+
+fn Listing.empty() -> Listing { Listing { lines: [], covers_every_line: true } }
+
 pub data SharedLines {
   count: Nat,
-  // The shortest lines, in order of length.
-  listed: List<Line>,
+  listing: Listing,
   // Every link of every line, listed or not.
   links: Set<Link>,
   // The identical twins at whom any of them ends.
@@ -70,27 +74,21 @@ pub fn Line.share(self, chart: Chart) -> Fraction {
   share
 }
 
-pub fn SharedLines.are_all_listed(self) -> Bool { is_every_line(@listed, @count) }
-
-fn is_every_line(lines: [Line], count: Nat) -> Bool { count == Nat.from_u64(u64(lines.size)) }
-
-// The shortest lines, which are all that it takes to name a relationship.
-pub data Listing { lines: List<Line>, is_complete: Bool }
-
-pub fn SharedLines.listing(self) -> Listing {
-  Listing { lines: @listed, is_complete: @are_all_listed() }
-}
-
 pub fn shared_lines(chart: Chart, a: Id, b: Id, kind: Kind) -> SharedLines {
   claim describes(result, all_lines(chart, a, b, kind))
 
   var search = Search { kind }
   start = search.visit(chart, Pair { a, b, needs_adoption: kind is :adoption })
-    else return SharedLines { count: Nat.zero(), listed: [], links: Set(), twins: Set() }
+    else return SharedLines {
+      count: Nat.zero(),
+      listing: Listing.empty(),
+      links: Set(),
+      twins: Set(),
+    }
 
   SharedLines {
     count: search.nodes[start].count,
-    listed: search.shortest_lines(start),
+    listing: search.listing(start),
     links: search.links,
     twins: search.twins,
   }
@@ -105,10 +103,9 @@ pub fn Lister.new(chart: Chart, kind: Kind) -> Lister { Lister { chart, search: 
 
 pub fn Lister.list(edit self, a: Id, b: Id) -> Listing {
   start = @search.visit(@chart, Pair { a, b, needs_adoption: @search.kind is :adoption })
-    else return Listing { lines: [], is_complete: true }
+    else return Listing.empty()
 
-  lines = @search.shortest_lines(start)
-  Listing { is_complete: is_every_line(lines, @search.nodes[start].count), lines }
+  @search.listing(start)
 }
 
 // How far the two sides have climbed.
@@ -195,7 +192,7 @@ fn Search.explore(edit self, chart: Chart, pair: Pair) -> Node? {
 // link earlier.
 type Trail { node: Size, length: Size, previous: Size? }
 
-fn Search.shortest_lines(self, start: Size) -> List<Line> {
+fn Search.listing(self, start: Size) -> Listing {
   var lines = List<Line>(), trails: List<Trail> = [Trail { node: start, length: 0, previous: none }]
 
   // It's ordered by the length of the finished line, and then by how little is left of it, so that
@@ -212,7 +209,7 @@ fn Search.shortest_lines(self, start: Size) -> List<Line> {
     }
   }
 
-  lines
+  Listing { covers_every_line: @nodes[start].count == Nat.from_u64(u64(lines.size)), lines }
 }
 
 fn Search.line_of(self, trails: [Trail], end: Size) -> Line {

@@ -52,9 +52,9 @@ fn expect_same_lines(chart: Chart, a: Id, b: Id, kind: Kind) {
   expect found.count == Nat.from_u64(u64(expected.size))
   expect found.links == Set.of(expected.flat_map(line => line.links()))
   expect found.twins == Set.of(expected.flat_map(line => line.twins()))
-  expect Set.of(expected).has_all(Set.of(found.listed))
-  expect Set.of(found.listed).size == min(expected.size, max_listed)
-  expect found.listed.map(line => line.length())
+  expect Set.of(expected).has_all(Set.of(found.listing.lines))
+  expect Set.of(found.listing.lines).size == min(expected.size, max_listed)
+  expect found.listing.lines.map(line => line.length())
     == expected.map(line => line.length()).sorted().first_items(max_listed)
 }
 
@@ -90,26 +90,30 @@ test "when there are too many lines to list, those that are listed are the short
   for n in 1..=7 { statements.add("; M{n - 1} + F{n - 1}a > M{n} F{n}a") }
 
   chart = chart_of(statements)
-  expect not shared_lines(chart, 14, 15, :birth).are_all_listed()
+  expect not shared_lines(chart, 14, 15, :birth).listing.covers_every_line
   expect_same_lines(chart, 14, 15, :birth)
 }
 
 test "identical twins are related through an adoption of either one" {
   chart = chart_of("Ada = Bea; Cy ~ Ada Bea; Ada ~ Dan")
-  expect shared_lines(chart, 0, 1, :adoption).listed == [Line { first: [0, 4], second: [1, 4] }]
-  expect shared_lines(chart, 5, 1, :adoption).listed
+  expect shared_lines(chart, 0, 1, :adoption).listing.lines
+    == [Line { first: [0, 4], second: [1, 4] }]
+  expect shared_lines(chart, 5, 1, :adoption).listing.lines
     == [Line { first: [5, 0], second: [1] }, Line { first: [5, 0, 4], second: [1, 4] }]
 }
 
 test "a line goes on past identical twins only to reach an adoption" {
   chart = chart_of("Ada = Bea; Ada ~ Dan")
-  expect shared_lines(chart, 4, 1, :adoption).listed == [Line { first: [4, 0], second: [1] }]
+  expect shared_lines(chart, 4, 1, :adoption).listing.lines == [Line { first: [4, 0], second: [1] }]
 }
 
 test "the lines by birth add up to the share" (seed: u64, a: Member, b: Member) {
   chart = random_chart(seed, 10)
   var total = Fraction.of(0)
-  for line in shared_lines(chart, a, b, :birth).listed { total = total.add(line.share(chart)) }
+  for line in shared_lines(chart, a, b, :birth).listing.lines {
+    total = total.add(line.share(chart))
+  }
+
   expect total.text() == relatedness.share(chart, a, b).text()
 }
 
@@ -127,6 +131,6 @@ test "80 generations of brothers and sisters have too many lines to list, but al
   found = shared_lines(chart, id_of(chart.family, "M80"), id_of(chart.family, "F80a"), :birth)
   expect found.count == Nat.from_u64(1).shl(81).checked_sub(Nat.from_u64(2))
   expect found.links.size == 4 * 80
-    and found.listed.size == max_listed
-    and not found.are_all_listed()
+    and found.listing.lines.size == max_listed
+    and not found.listing.covers_every_line
 }
