@@ -8,7 +8,6 @@ import ./family { Family, Id, Name, Person, Refusal, Sex, has_parents_of, keeps_
 import ./generations
 import ./marks { Marks }
 import ./merging
-import ./moving
 import ./placing
 import ./relatedness { keeps_shares, shares_follow_from_births }
 import ./tidy
@@ -328,6 +327,6 @@ fn arranged(
   family.check()
 
   seated = placing.place(family, places, movers, newcomers)
-  changed = Chart.new(family, moving.without_overlaps(seated, [Set.of(newcomers)]))
+  changed = Chart.new(family, placing.without_overlaps(seated, [Set.of(newcomers)]))
   if stays_tidy { tidy.tidied(changed) } else { changed }
 }

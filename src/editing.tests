@@ -3,6 +3,7 @@ import ./chart { rows_of }
 import ./comparison
 import ./family { Couple }
 import ./model { Model, Refused, model_of }
+import ./moving
 import ./samples {
   chart_of, charted, columns_of, id_of, random_chart, separate_families, side_by_side, untidy_chart,
   with_more_partners, with_random_marks, with_random_sexes,

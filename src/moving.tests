@@ -1,4 +1,5 @@
 import ./chart { rows_of }
+import ./family { Refusal }
 import ./samples { chart_of, id_of, random_chart, shuffled }
 
 type Member = Int where 0 <= it < 14
@@ -30,7 +31,7 @@ test "a branch keeps its shape, and nobody changes generation" (
 }
 
 test "nobody slides off the edge" {
-  expect shift(chart_of("Al"), Set.of([Id(0)]), 100_001) fails family.Refusal.off_the_edge
+  expect shift(chart_of("Al"), Set.of([Id(0)]), 100_001) fails Refusal.off_the_edge
 }
 
 test "a whole family moves up or down beside a stranger" {
