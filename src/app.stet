@@ -2,9 +2,9 @@
 import ./chart { Chart, rows_of }
 import ./comparison { Comparison }
 import ./descent { Line }
-import ./editing { Relation }
+import ./editing
 import ./example
-import ./family { Id, Refusal, Sex, id_without }
+import ./family { Id, Refusal, Relation, Sex, id_without }
 import ./history
 import ./marks { Age, Marks }
 import ./merging

@@ -4,25 +4,15 @@
 // A tidy chart stays tidy. On one that was arranged by hand, people move only to make room.
 import unicode
 import ./chart { Chart, Place, generations_of, min_spacing, place_at }
-import ./family { Family, Id, Name, Person, Refusal, Sex, has_parents_of, keeps_links, keeps_marks }
+import ./family {
+  Family, Id, Name, Person, Refusal, Relation, Sex, has_parents_of, keeps_links, keeps_marks,
+}
 import ./generations
 import ./marks { Marks }
 import ./merging
 import ./placing
 import ./relatedness { keeps_shares, shares_follow_from_births }
 import ./tidy
-
-// What one person is to another, and how many generations lower that puts them.
-pub table Relation | label: Str        | descent: Int {
-  parent           | "parent"          | -1
-  partner          | "partner"         | 0
-  child            | "child"           | 1
-  sibling          | "sibling"         | 0
-  twin             | "twin"            | 0
-  identical_twin   | "identical twin"  | 0
-  adopted_child    | "adopted child"   | 1
-  adoptive_parent  | "adoptive parent" | -1
-}
 
 // Says that `relative` is that relation of `anchor`.
 spec fn is_related_as(family: Family, relative: Id, relation: Relation, anchor: Id) -> Bool {

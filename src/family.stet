@@ -36,6 +36,18 @@ pub data Couple { first: Id, second: Id } where first < second
 // A child's two birth parents are always among the `couples`.
 pub data Family { people: List<Person> = [], couples: List<Couple> = [] }
 
+// What one person is to another, and how many generations lower that puts them.
+pub table Relation | label: Str        | descent: Int {
+  parent           | "parent"          | -1
+  partner          | "partner"         | 0
+  child            | "child"           | 1
+  sibling          | "sibling"         | 0
+  twin             | "twin"            | 0
+  identical_twin   | "identical twin"  | 0
+  adopted_child    | "adopted child"   | 1
+  adoptive_parent  | "adoptive parent" | -1
+}
+
 // Why a change can't be made, or a saved family can't be used.
 pub table Refusal        | message: Str {
   own_ancestor           | "Nobody can be their own ancestor."

@@ -1,8 +1,7 @@
 // What each key does, and the hints that say so.
 import extra/tui { Key }
 import ./app { App, Mode, SexFor }
-import ./editing { Relation }
-import ./family { Sex }
+import ./family { Relation, Sex }
 import ./marks { Marks }
 
 // What a key asks of the world outside the app.

@@ -1,7 +1,6 @@
 // A family as a plain set of facts, and what each edit should do to them. It's written from
 // NOTES.md, and calls none of the code that it checks.
-import ./editing { Relation }
-import ./family { Family, Id, Sex }
+import ./family { Family, Id, Relation, Sex }
 import ./marks { Marks }
 
 pub type Tie = born_to | adopted_by | partner | twin | identical
