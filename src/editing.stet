@@ -1,18 +1,15 @@
 // The changes that a trainee can make to a family. Each returns a new chart or fails with a
-// Refusal, so a refused change alters nothing.
-//
-// A tidy chart stays tidy. On one that was arranged by hand, people move only to make room.
+// Refusal, so a refused change alters nothing. This module makes the links, and placing.stet
+// decides where people then go.
 import unicode
-import ./chart { Chart, Place, generations_of, min_spacing, place_at }
+import ./chart { Chart }
 import ./family {
   Family, Id, Name, Person, Refusal, Relation, Sex, has_parents_of, keeps_links, keeps_marks,
 }
-import ./generations
 import ./marks { Marks }
 import ./merging
-import ./placing
+import ./placing { Layout }
 import ./relatedness { keeps_shares, shares_follow_from_births }
-import ./tidy
 
 // Says that `relative` is that relation of `anchor`.
 spec fn is_related_as(family: Family, relative: Id, relation: Relation, anchor: Id) -> Bool {
@@ -37,8 +34,11 @@ pub fn add_stranger(original: Chart, sex: Sex, generation: Size) -> Chart {
   claim if succeeds { keeps_links(original.family, result.family) }
 
   var family = copy original.family
-  id = family.add_person(sex)
-  settle(original, family, generations_of(original.places) + [generation], [id])
+  _ = family.add_person(sex)
+
+  var layout = Layout.of(original)
+  layout.add_person(generation)
+  layout.finish(family)
 }
 
 // Adds whichever of the person's birth parents are missing.
@@ -48,10 +48,12 @@ pub fn add_parents(original: Chart, id: Id) -> Chart {
 
   if original.family.people[id].birth_parents.size == 2 { fail Refusal.too_many_parents }
 
-  var family = copy original.family, levels = generations_of(original.places)
+  var family = copy original.family
   family.complete_parents(id)
-  levels.grow_to(family.people.size, levels[id] - 1)
-  settle(original, family, levels, ids_from(original.places.size, family))
+
+  var layout = Layout.of(original)
+  layout.add_invented_parents(family, id)
+  layout.finish(family)
 }
 
 // Adds a relative of `anchor`, who gets the next id. A child may have an `other_parent` too.
@@ -77,25 +79,15 @@ pub fn add_relative(
     shares_follow_from_births(original, result)
   }
 
-  var family = copy original.family, levels = generations_of(original.places)
+  var family = copy original.family
   id = family.add_person(sex)
   link(edit family, id, relation, anchor)
   if other_parent is some(parent) { link(edit family, id, relation, parent) }
 
-  // Levelling only moves people down, so a sibling who began too low would sink the whole family.
-  start = if relation is :sibling { highest_sibling(original, anchor) } else { anchor }
-  levels.push(levels[start] + relation.descent)
-  levels.grow_to(family.people.size, levels[anchor] - 1)
-  settle(original, family, levels, ids_from(id + 1, family) + [id])
-}
-
-// Returns whoever is highest on the chart of the person and their full siblings.
-fn highest_sibling(original: Chart, id: Id) -> Id {
-  parents = original.family.people[id].birth_parents.sorted()
-  siblings = original.family.ids_where(
-    other => parents.size == 2 and other.birth_parents.sorted() == parents
-  )
-  siblings.min_by(sibling => original.places[sibling].generation) else id
+  var layout = Layout.of(original)
+  layout.add_relative(relation, anchor)
+  layout.add_invented_parents(family, anchor)
+  layout.finish(family)
 }
 
 // Makes `relative` that relation of `anchor`. Siblings and twins are given any parents they lack.
@@ -108,30 +100,14 @@ pub fn join(original: Chart, relative: Id, relation: Relation, anchor: Id) -> Ch
     shares_follow_from_births(original, result)
   }
 
-  var family = copy original.family, levels = generations_of(original.places)
+  var family = copy original.family
   link(edit family, relative, relation, anchor)
   if family == original.family { fail Refusal.already_joined }
 
-  var places = copy original.places, newcomers = ids_from(places.size, family)
-  stays_tidy = tidy.is_tidy(original)
-
-  // A sibling ends up level with the highest of the others. Aligning them with a lower one would
-  // sink the larger family too, onto whoever was placed below it.
-  (theirs, ours) = if relation is :sibling and not stays_tidy {
-    (highest_sibling(original, relative), highest_sibling(original, anchor))
-  } else {
-    (relative, anchor)
-  }
-
-  var movers = Set<Id>()
-  match align_families(original.family, theirs, ours, relation.descent, edit levels) {
-    :nobody => {}
-    :loner(id) => if stays_tidy { newcomers.push(id) }
-    :family(ids) => if stays_tidy { move_clear(edit places, ids) } else { movers = ids }
-  }
-
-  levels.grow_to(family.people.size, levels[anchor] - 1)
-  arranged(family, places, levels, newcomers, stays_tidy, movers)
+  var layout = Layout.of(original)
+  layout.join(relative, relation, anchor)
+  layout.add_invented_parents(family, anchor)
+  layout.finish(family)
 }
 
 // Makes the two one person. Each id after `gone` goes down by one.
@@ -140,61 +116,9 @@ pub fn merge(original: Chart, kept: Id, gone: Id) -> Chart {
 
   family = merging.merged(original.family, kept, gone)
 
-  var places = copy original.places, levels = generations_of(original.places)
-  stays_tidy = tidy.is_tidy(original)
-  var movers = List<Id>()
-  match align_families(original.family, gone, kept, 0, edit levels) {
-    :nobody => {}
-    :loner(id) => if stays_tidy and id == kept { places[kept] = places[gone] }
-    :family(ids) => if stays_tidy { move_clear(edit places, ids) } else { movers = ids.keys() }
-  }
-
-  _ = places.remove(gone)
-  _ = levels.remove(gone)
-  movers = movers.filter(id => id != gone).map(id => merging.id_after(id, kept, gone))
-  arranged(family, places, levels, [], stays_tidy, Set.of(movers))
-}
-
-// Who was brought to the level of another family. A loner has no links, and may have been there
-// already.
-type Aligned = nobody | loner(Id) | family(Set<Id>)
-
-// If the two belong to separate families, moves the smaller one until `relative` is `descent`
-// generations below `anchor`.
-fn align_families(
-  family: Family,
-  relative: Id,
-  anchor: Id,
-  descent: Int,
-  edit levels: List<Int>,
-) -> Aligned {
-  theirs = family.relatives_of([relative])
-  if theirs.has(anchor) { return :nobody }
-
-  ours = family.relatives_of([anchor])
-  steps = levels[anchor] + descent - levels[relative]
-  (movers, shift) = if theirs.size <= ours.size { (theirs, steps) } else { (ours, -steps) }
-  for id in movers { levels[id] += shift }
-
-  if movers.keys() is [loner] { return :loner(loner) }
-  if shift == 0 { :nobody } else { :family(movers) }
-}
-
-// Moves a group to the right of everybody else, unless it's already to one side of them, so that
-// tidying doesn't shuffle it in among them when it changes generation.
-fn move_clear(edit places: List<Place>, group: Set<Id>) {
-  var inside = List<Int>(), outside = List<Int>()
-  for id, place in places {
-    if group.has(id) { inside.push(place.column) } else { outside.push(place.column) }
-  }
-
-  (some(left), some(right)) = (inside.min(), inside.max()) else return
-  if outside.all(column => column > right) { return }
-
-  shift = max((outside.max() else left) + min_spacing - left, 0)
-  for id in group {
-    places[id] = place_at(places[id].generation, places[id].column + shift)
-  }
+  var layout = Layout.of(original)
+  layout.merge(kept, gone)
+  layout.finish(family)
 }
 
 // Says that one is the other's birth parent, or that they're twins.
@@ -213,7 +137,7 @@ pub fn unlink(original: Chart, a: Id, b: Id) -> Chart {
 
   var family = copy original.family
   family.unlink(a, b)
-  settle(original, family, generations_of(original.places), [])
+  Layout.of(original).finish(family)
 }
 
 // Each later person's id goes down by one.
@@ -225,10 +149,12 @@ pub fn remove(original: Chart, id: Id) -> Chart {
       }
   }
 
-  var family = copy original.family, places = copy original.places
+  var family = copy original.family
   family.remove(id)
-  _ = places.remove(id)
-  arranged(family, places, generations_of(places), [], tidy.is_tidy(original))
+
+  var layout = Layout.of(original)
+  layout.remove(id)
+  layout.finish(family)
 }
 
 pub fn rename(original: Chart, id: Id, name: Str) -> Chart {
@@ -290,33 +216,4 @@ fn link(edit family: Family, relative: Id, relation: Relation, anchor: Id) {
     :adopted_child => family.adopt(relative, anchor)
     :adoptive_parent => family.adopt(anchor, relative)
   }
-}
-
-fn ids_from(first: Id, family: Family) -> List<Id> { family.ids()[first..] }
-
-fn settle(original: Chart, family: Family, levels: [Int], newcomers: [Id]) -> Chart {
-  arranged(family, original.places, levels, newcomers, tidy.is_tidy(original))
-}
-
-// Makes a chart of a family whose links have changed, starting from these columns and levels. The
-// `movers` are a family that was placed by hand and has changed generation.
-fn arranged(
-  family: Family,
-  take places: List<Place>,
-  levels: [Int],
-  newcomers: [Id],
-  stays_tidy: Bool,
-  movers: Set<Id> = Set(),
-) -> Chart {
-  claim if succeeds { result.family == family }
-
-  places.grow_to(family.people.size, Place { generation: 0, column: 0 })
-
-  // This comes first, since a loop of ancestors matters more than whatever else is wrong.
-  for id, generation in generations.level(family, levels) { places[id].generation = generation }
-  family.check()
-
-  seated = placing.place(family, places, movers, newcomers)
-  changed = Chart.new(family, placing.without_overlaps(seated, [Set.of(newcomers)]))
-  if stays_tidy { tidy.tidied(changed) } else { changed }
 }

@@ -1,5 +1,5 @@
 import random
-import ./chart { rows_of }
+import ./chart { Place, generations_of, place_at, rows_of }
 import ./comparison
 import ./family { Couple }
 import ./model { Model, Refused, model_of }
@@ -8,6 +8,7 @@ import ./samples {
   chart_of, charted, columns_of, id_of, random_chart, separate_families, side_by_side, untidy_chart,
   with_more_partners, with_random_marks, with_random_sexes,
 }
+import ./tidy
 
 // Lists the names from left to right, with a slash between generations.
 fn rows(drawn: Chart) -> Text {
