@@ -16,16 +16,16 @@ import ./wiring { Point }
 // What the next key is for.
 pub type Mode =
   | browsing
-  | adding
-  | joining
-  | choosing_sex(SexFor)
+  | choosing(Menu)
   | renaming
-  | marking
   | typing_age
   | moving(Move)
   | reading_help
   // The lines are kept because the view runs many times for each key. No edit can be made here.
   | reading_history(Frozen<List<Text>>)
+
+// menus.stet has the choices in each.
+pub type Menu = relatives | links | sexes(SexFor) | marks
 
 pub type SexFor = stranger | relative(Relation) | current
 

@@ -1,31 +1,13 @@
-// What each key does, and the hints that say so.
+// What each key does, and the hints that say so. The keys within a menu are in menus.stet.
 import extra/tui { Key }
-import ./app { App, Mode, SexFor }
-import ./family { Relation, Sex }
-import ./marks { Marks }
+import ./app { App }
+import ./menus
 
 // What a key asks of the world outside the app.
 pub type Request = quit | export
 
 // A key, and what it does.
 pub type Hint = (Text, Text)
-
-table relation_key(relation: Relation) -> Char {
-  :parent          => 'p'
-  :partner         => 'r'
-  :child           => 'c'
-  :sibling         => 's'
-  :twin            => 't'
-  :identical_twin  => 'i'
-  :adopted_child   => 'd'
-  :adoptive_parent => 'o'
-}
-
-table sex_key(sex: Sex) -> Char {
-  :female  => 'f'
-  :male    => 'm'
-  :unknown => 'u'
-}
 
 // Handles a key. While a name or an age is being typed, the view's text input gets the keys
 // instead.
@@ -40,11 +22,8 @@ pub fn press(edit state: App, key: Key) -> Request? {
 fn dispatch(edit state: App, key: Key) -> Request? {
   match state.mode {
     :browsing => return browse(edit state, key)
-    :adding => choose_relative(edit state, key)
-    :joining => choose_link(edit state, key)
-    :choosing_sex(purpose) => choose_sex(edit state, key, purpose)
+    :choosing(menu) => menus.press(edit state, menu, key)
     :moving(_) => move(edit state, key)
-    :marking => choose_mark(edit state, key)
     :renaming | :typing_age => {}
     :reading_help => state.mode = :browsing
     :reading_history(_) => if key is :escape { state.mode = :browsing }
@@ -56,7 +35,7 @@ fn dispatch(edit state: App, key: Key) -> Request? {
 fn browse(edit state: App, key: Key) -> Request? {
   match key {
     :char('q') => return :quit
-    :char('n') => state.mode = :choosing_sex(:stranger)
+    :char('n') => state.mode = :choosing(:sexes(:stranger))
     :char('e') if not state.is_empty() => return :export
     :char('o') if state.is_empty() => state.open_example()
     :char('f') => state.open_history()
@@ -78,13 +57,13 @@ fn act_at_cursor(edit state: App, key: Key) {
     :char(' ') | :enter => state.toggle_selection()
     :escape => state.clear_selection()
     :tab => state.next_line()
-    :char('a') => state.mode = :adding
+    :char('a') => state.mode = :choosing(:relatives)
     :char('j') if state.pair() is none =>
       state.warn("To join two people, press Space on one and move to the other.")
-    :char('j') => state.mode = :joining
+    :char('j') => state.mode = :choosing(:links)
     :char('r') => (state.mode, state.typed) = (:renaming, "")
-    :char('s') => state.mode = :choosing_sex(:current)
-    :char('c') => state.mode = :marking
+    :char('s') => state.mode = :choosing(:sexes(:current))
+    :char('c') => state.mode = :choosing(:marks)
     :char('m') => state.begin_move(takes_branch: true)
     :char('M') => state.begin_move(takes_branch: false)
     :char('t') => state.tidy()
@@ -103,72 +82,6 @@ fn move(edit state: App, key: Key) {
     :escape => state.end_move(is_kept: false)
     else => {}
   }
-}
-
-fn relation_for(key: Key) -> Relation? {
-  Relation.all.first_where(relation => key == :char(relation_key(relation)))
-}
-
-fn choose_relative(edit state: App, key: Key) {
-  if key is :escape { state.mode = :browsing }
-  relation = relation_for(key) else return
-
-  state.mode = :browsing
-  match relation {
-    :parent => state.add_parents()
-    :identical_twin => state.add_relative(relation, state.chart().family.people[state.cursor].sex)
-    else => state.mode = :choosing_sex(:relative(relation))
-  }
-}
-
-fn choose_link(edit state: App, key: Key) {
-  if key is :escape { state.mode = :browsing }
-  if key is :char('x') {
-    state.mode = :browsing
-    return state.unlink()
-  }
-
-  if key is :char('m') {
-    state.mode = :browsing
-    return state.merge()
-  }
-
-  relation = relation_for(key) else return
-  state.mode = :browsing
-  state.join(relation)
-}
-
-fn choose_sex(edit state: App, key: Key, purpose: SexFor) {
-  if key is :escape { state.mode = :browsing }
-  sex = Sex.all.first_where(choice => key == :char(sex_key(choice))) else return
-
-  state.mode = :browsing
-  match purpose {
-    :stranger => state.add_stranger(sex)
-    :relative(relation) => state.add_relative(relation, sex)
-    :current => state.set_sex(sex)
-  }
-}
-
-fn choose_mark(edit state: App, key: Key) {
-  if key is :escape { state.mode = :browsing }
-
-  var marks = state.marks_of(state.cursor)
-  match key {
-    :char('a') => marks.status = :affected
-    :char('c') => marks.status = :carrier
-    :char('n') => marks.status = :neither
-    :char('d') => marks.is_deceased = not marks.is_deceased
-    :char('p') => marks.is_proband = not marks.is_proband
-    :char('y') => {
-      (state.mode, state.typed) = (:typing_age, "")
-      return
-    }
-    else => return
-  }
-
-  state.mode = :browsing
-  state.set_marks(marks)
 }
 
 pub fn finish_typing_age(edit state: App) {
@@ -231,33 +144,10 @@ pub fn hints(state: App) -> List<Hint> {
       ("?", "help"),
       ("q", "quit"),
     ]
-    :adding => Relation.all.map(relation => {
-      (
-        Text("{relation_key(relation)}"),
-        Text(if relation is :parent { "parents" } else { relation.label }),
-      )
-    }) + cancel
-    :joining => Relation.all.map(
-      relation => (Text("{relation_key(relation)}"), Text(relation.label))
-    )
-      + [("m", "same person"), ("x", "unlink them")]
-      + cancel
-    :choosing_sex(_) =>
-      Sex.all.map(sex => (Text("{sex_key(sex)}"), Text("{sex.symbol} {sex.name}"))) + cancel
+    :choosing(menu) =>
+      menus.choices(state, menu).map(choice => (Text("{choice.key}"), copy choice.label)) + cancel
     :moving(_) => [("←→", "slide"), ("↑↓", "change generation"), ("Enter", "put down")] + cancel
     :reading_help | :reading_history(_) => [("↑↓", "scroll"), ("Esc", "back")]
-    :marking => mark_hints(state.marks_of(state.cursor)) + cancel
     :renaming | :typing_age => [("Enter", "accept")] + cancel
   }
-}
-
-fn mark_hints(marks: Marks) -> List<Hint> {
-  [
-    ("a", "affected"),
-    ("c", "carrier"),
-    ("n", "neither"),
-    ("d", if marks.is_deceased { "living" } else { "deceased" }),
-    ("p", if marks.is_proband { "not proband" } else { "proband" }),
-    ("y", "age"),
-  ]
 }

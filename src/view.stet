@@ -1,7 +1,7 @@
 // What the screen shows: the chart, a few lines about it, and the keys.
 import extra/term_ui as ui
 import extra/tui { Run, Style }
-import ./app { App }
+import ./app { App, Menu }
 import ./captions
 import ./chart { Chart }
 import ./descent { Link, all_lines, any_ends_at_twin, any_passes }
@@ -171,21 +171,27 @@ fn details(edit state: App) {
 
   match state.mode {
     :browsing => if not state.is_empty() { findings(state) }
-    :adding => ui.text("Add to {state.name_of(state.cursor)}:")
-    :joining => if state.pair() is some((first, second)) {
-      ui.text("Make {state.name_of(second)} {state.name_of(first)}'s:")
-    }
-    :choosing_sex(:stranger) => ui.text("The new person is:")
-    :choosing_sex(:relative(relation)) =>
-      ui.text("{state.name_of(state.cursor)}'s new {relation.label} is:")
-    :choosing_sex(:current) => ui.text("{state.name_of(state.cursor)} is:")
+    :choosing(menu) => menu_title(state, menu)
     :moving(move) => ui.text("Moving {move.group.size.with_noun("person", "people")}.")
     :reading_help | :reading_history(_) => {}
     :renaming => name_input(edit state)
-    :marking => ui.text(
+    :typing_age => age_input(edit state)
+  }
+}
+
+fn menu_title(state: App, menu: Menu) {
+  match menu {
+    :relatives => ui.text("Add to {state.name_of(state.cursor)}:")
+    :links => if state.pair() is some((first, second)) {
+      ui.text("Make {state.name_of(second)} {state.name_of(first)}'s:")
+    }
+    :sexes(:stranger) => ui.text("The new person is:")
+    :sexes(:relative(relation)) =>
+      ui.text("{state.name_of(state.cursor)}'s new {relation.label} is:")
+    :sexes(:current) => ui.text("{state.name_of(state.cursor)} is:")
+    :marks => ui.text(
       "Mark {state.name_of(state.cursor)}{captions.in_words(state.marks_of(state.cursor))}:"
     )
-    :typing_age => age_input(edit state)
   }
 }
 
