@@ -17,8 +17,7 @@ import ./wiring { Point }
 pub type Mode =
   | browsing
   | choosing(Menu)
-  | renaming
-  | typing_age
+  | typing(Question)
   | moving(Move)
   | reading_help
   // The lines are kept because the view runs many times for each key. No edit can be made here.
@@ -28,6 +27,8 @@ pub type Mode =
 pub type Menu = relatives | links | sexes(SexFor) | marks
 
 pub type SexFor = stranger | relative(Relation) | current
+
+pub type Question = new_name | age
 
 // Each step of a move starts again from `start`, so those who step aside come back once the group
 // has gone by. The group may be a whole branch or one person.
@@ -88,6 +89,8 @@ pub fn App.marks_of(self, id: Id) -> Marks { @chart().family.people[id].marks }
 pub fn App.tell(edit self, text: Str) { @notice = Notice { text, is_warning: false } }
 
 pub fn App.warn(edit self, text: Str) { @notice = Notice { text, is_warning: true } }
+
+pub fn App.ask(edit self, question: Question) { (@mode, @typed) = (:typing(question), "") }
 
 // Moves the cursor to a neighbor in its generation, if there is one.
 pub fn App.step_across(edit self, step: Int) {

@@ -1,6 +1,6 @@
 // What each key does, and the hints that say so. The keys within a menu are in menus.stet.
 import extra/tui { Key }
-import ./app { App }
+import ./app { App, Question }
 import ./menus
 
 // What a key asks of the world outside the app.
@@ -24,7 +24,7 @@ fn dispatch(edit state: App, key: Key) -> Request? {
     :browsing => return browse(edit state, key)
     :choosing(menu) => menus.press(edit state, menu, key)
     :moving(_) => move(edit state, key)
-    :renaming | :typing_age => {}
+    :typing(_) => {}
     :reading_help => state.mode = :browsing
     :reading_history(_) => if key is :escape { state.mode = :browsing }
   }
@@ -61,7 +61,7 @@ fn act_at_cursor(edit state: App, key: Key) {
     :char('j') if state.pair() is none =>
       state.warn("To join two people, press Space on one and move to the other.")
     :char('j') => state.mode = :choosing(:links)
-    :char('r') => (state.mode, state.typed) = (:renaming, "")
+    :char('r') => state.ask(:new_name)
     :char('s') => state.mode = :choosing(:sexes(:current))
     :char('c') => state.mode = :choosing(:marks)
     :char('m') => state.begin_move(takes_branch: true)
@@ -84,16 +84,16 @@ fn move(edit state: App, key: Key) {
   }
 }
 
-pub fn finish_typing_age(edit state: App) {
+// Takes what was typed. An empty answer keeps the old name, but clears the age.
+pub fn finish_typing(edit state: App, question: Question) {
   state.mode = :browsing
-  state.set_age(state.typed) catch refusal { state.warn(refusal.message) }
+  answer(edit state, question) catch refusal { state.warn(refusal.message) }
 }
 
-// Takes the name that was typed. An empty one keeps the old name.
-pub fn finish_renaming(edit state: App) {
-  state.mode = :browsing
-  if not state.typed.is_empty() {
-    state.rename(state.typed) catch refusal { state.warn(refusal.message) }
+fn answer(edit state: App, question: Question) {
+  match question {
+    :new_name => if not state.typed.is_empty() { state.rename(state.typed) }
+    :age => state.set_age(state.typed)
   }
 }
 
@@ -148,6 +148,6 @@ pub fn hints(state: App) -> List<Hint> {
       menus.choices(state, menu).map(choice => (Text("{choice.key}"), copy choice.label)) + cancel
     :moving(_) => [("←→", "slide"), ("↑↓", "change generation"), ("Enter", "put down")] + cancel
     :reading_help | :reading_history(_) => [("↑↓", "scroll"), ("Esc", "back")]
-    :renaming | :typing_age => [("Enter", "accept")] + cancel
+    :typing(_) => [("Enter", "accept")] + cancel
   }
 }

@@ -82,6 +82,6 @@ fn perform(edit state: App, action: Action) {
     :choose_sex(sex, :relative(relation)) => state.add_relative(relation, sex)
     :choose_sex(sex, :current) => state.set_sex(sex)
     :set_marks(marks) => state.set_marks(marks)
-    :ask_age => (state.mode, state.typed) = (:typing_age, "")
+    :ask_age => state.ask(:age)
   }
 }

@@ -1,7 +1,7 @@
 // What the screen shows: the chart, a few lines about it, and the keys.
 import extra/term_ui as ui
 import extra/tui { Run, Style }
-import ./app { App, Menu }
+import ./app { App, Menu, Question }
 import ./captions
 import ./chart { Chart }
 import ./descent { Link, all_lines, any_ends_at_twin, any_passes }
@@ -22,7 +22,7 @@ const selected_style = Style { color: :magenta, bold: true, underline: true }
 // changes the state inside a handler, or in a way that can be repeated.
 pub fn show(edit state: App) -> Request? {
   var request: Request? = none
-  if state.mode is not :renaming | :typing_age {
+  if state.mode is not :typing(_) {
     ui.intercept_keys(event => {
       :key(key, :plain) = event else return false
       if state.mode is :reading_help and key is :up | :down | :page_up | :page_down { return false }
@@ -172,10 +172,9 @@ fn details(edit state: App) {
   match state.mode {
     :browsing => if not state.is_empty() { findings(state) }
     :choosing(menu) => menu_title(state, menu)
+    :typing(question) => prompt(edit state, question)
     :moving(move) => ui.text("Moving {move.group.size.with_noun("person", "people")}.")
     :reading_help | :reading_history(_) => {}
-    :renaming => name_input(edit state)
-    :typing_age => age_input(edit state)
   }
 }
 
@@ -221,19 +220,23 @@ fn findings(state: App) {
   }
 }
 
-fn name_input(edit state: App) {
-  ui.row(gap: 1, () => {
-    ui.label("New name for {state.name_of(state.cursor)}:")
-    if ui.text_input("name", edit state.typed) { keys.finish_renaming(edit state) }
-  })
-
-  if ui.is_pressed(:escape) { state.mode = :browsing }
+// A name is typed beside its question, and an age below its longer one.
+fn prompt(edit state: App, question: Question) {
+  match question {
+    :new_name => ui.row(gap: 1, () => {
+      ui.label("New name for {state.name_of(state.cursor)}:")
+      answer_input(edit state, question)
+    })
+    :age => {
+      age = if state.marks_of(state.cursor).is_deceased { "Age at death" } else { "Age" }
+      ui.text("{age} of {state.name_of(state.cursor)}, from 0 to 130, or nothing to clear it:")
+      answer_input(edit state, question)
+    }
+  }
 }
 
-fn age_input(edit state: App) {
-  question = if state.marks_of(state.cursor).is_deceased { "Age at death" } else { "Age" }
-  ui.text("{question} of {state.name_of(state.cursor)}, from 0 to 130, or nothing to clear it:")
-  if ui.text_input("age", edit state.typed) { keys.finish_typing_age(edit state) }
+fn answer_input(edit state: App, question: Question) {
+  if ui.text_input(question.name, edit state.typed) { keys.finish_typing(edit state, question) }
   if ui.is_pressed(:escape) { state.mode = :browsing }
 }
 
