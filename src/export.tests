@@ -1,8 +1,9 @@
 import ./editing
+import ./marks { Marks }
 import ./samples { chart_of }
 
 test "the text has generation numbers, the legend and any name that was cut short" {
-  expect as_text(Picture.new(chart_of("Al > Maximilian"))) == """
+  expect render(Picture.new(chart_of("Al > Maximilian"))).text == """
             1
      I     □
            Al
@@ -34,9 +35,9 @@ test "each legend explains just the marks that are used, by that export's own si
     ),
   )
 
-  drawn = Picture.new(editing.set_marks(chart_of("Al > Bob"), 1, marks))
-  expect as_text(drawn).contains("△ identical twins\n{in_text}\n")
-  expect svg.draw(drawn).contains(">{in_svg}</text>")
+  exports = render(Picture.new(editing.set_marks(chart_of("Al > Bob"), 1, marks)))
+  expect exports.text.contains("△ identical twins\n{in_text}\n")
+  expect exports.svg.contains(">{in_svg}</text>")
 }
 
 expect stem_for("lessons.d/week.2.json") == "week.2.chart" and stem_for("smiths") == "smiths.chart"

@@ -5,6 +5,7 @@ import ./marks { Marks, Status }
 
 // How far a name reaches on each side of its symbol.
 pub const name_reach = 3
+pub const name_width = 2 * name_reach + 1
 
 pub table symbol(status: Status, sex: Sex) -> Str {
   :affected | :male    => "■"
@@ -22,7 +23,7 @@ pub fn name(person: Person) -> Text {
   dagger = if person.marks.is_deceased { "†" } else { "" }
 
   // The arrow is measured with the name, which could begin with a code that makes it a wide emoji.
-  room = tui.display_width(arrow) + 2 * name_reach + 1
+  room = tui.display_width(arrow) + name_width
   "{tui.truncate("{arrow}{person.name}", room)}{dagger}"
 }
 

@@ -4,7 +4,6 @@ import tasks
 import ./example
 import ./export
 import ./picture
-import ./svg
 import ./tidy
 import ./samples { chart_of, random_chart, shuffled, with_random_marks }
 
@@ -162,5 +161,7 @@ const old_svg: [u8] = embed "testdata/before_marks.chart.svg"
 test "a chart that was saved before there were marks opens, and its exports are the same" {
   drawn = picture.Picture.new(decode(old_chart))
   expect drawn.chart == example.example_chart()
-  expect export.as_text(drawn) == old_text and svg.draw(drawn) == old_svg
+
+  exports = export.render(drawn)
+  expect exports.text == old_text and exports.svg == old_svg
 }

@@ -1,7 +1,6 @@
 // Draws a chart as an SVG picture, with the same layout as on the screen.
 import markup
 import extra/tui
-import ./export
 import ./family { Id }
 import ./generations
 import ./labels
@@ -14,12 +13,13 @@ const cell_width = 12
 const cell_height = 22
 
 // How many characters of a name fit below a symbol.
-const name_width = 11
+pub const name_width = 11
 
 // About how many cells a note needs, with its margins. An average letter is 2/3 of a cell wide.
 fn cells_for(note: Str) -> Int { 2 + 2 * tui.display_width(note) / 3 }
 
-pub fn draw(drawn: Picture, history_lines: [Text] = []) -> Text {
+// The notes go below the chart in gray, and any history below them.
+pub fn draw(drawn: Picture, notes: [Text], history_lines: [Text]) -> Text {
   area = drawn.area()
   left = area.left - drawn.margin() - 1
   var shapes = lines(drawn)
@@ -31,8 +31,6 @@ pub fn draw(drawn: Picture, history_lines: [Text] = []) -> Text {
     )
   }
 
-  notes = export.legend_with(export.signs_on(drawn).map(sign => Text(sign.in_svg)))
-    + export.shortened_names(drawn, name_width)
   for at, note in notes {
     (x, y) = (cell_width * (left + 1), cell_height * (area.bottom + 1 + at))
     shapes.push("<text x='{x}' y='{y}' xml:space='preserve' fill='#555'>{note}</text>\n")

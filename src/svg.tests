@@ -1,13 +1,16 @@
 // These tests read the SVG back as shapes, and compare those with the family and its wires.
 import ./editing
+import ./export
 import ./family { Sex }
-import ./history
+import ./legend
 import ./samples { chart_of, untidy_chart, with_random_marks }
 import ./strokes { Pen }
 import ./wiring { Point, Wire }
 
+fn svg_of(drawn: Picture) -> Text { export.render(drawn).svg }
+
 test "the picture has generation numbers, and a name can't add markup to it" {
-  picture = draw(Picture.new(chart_of("Al > <b>&")))
+  picture = svg_of(Picture.new(chart_of("Al > <b>&")))
   expect picture.contains(">I</text>") and picture.contains(">II</text>")
   expect picture.contains(">&lt;b&gt;&amp;</text>") and not picture.contains("<b>")
 }
@@ -88,8 +91,7 @@ table symbol_commands(sex: Sex) -> Str {
   :unknown => "lllz"
 }
 
-fn expect_people(drawn: Picture) {
-  source = draw(drawn)
+fn expect_people(drawn: Picture, source: Str) {
   outlines = outlines_in(source)
   symbols = outlines.filter(outline => Sex.all.any(sex => outline.commands == symbol_commands(sex)))
   brackets = outlines.filter(outline => outline.commands == "hvh").map(outline => outline.center())
@@ -159,8 +161,7 @@ fn expect_arrow(source: Str, at: Point) {
   }
 }
 
-fn expect_marks(drawn: Picture) {
-  source = draw(drawn)
+fn expect_marks(drawn: Picture, source: Str) {
   dots = elements(source, "circle").map(dot => point_in(dot, "cx", "cy"))
   carriers = drawn.chart.family.ids_where(person => person.marks.status is :carrier)
   expect dots == carriers.map(id => pixel_of(drawn.point_of(id)))
@@ -243,8 +244,8 @@ fn arms_in(source: Str) -> Map<Arm, Pen> {
   pens
 }
 
-fn expect_lines(drawn: Picture) {
-  (wanted, found) = (arms_of_wires(drawn.wiring.wires), arms_in(draw(drawn)))
+fn expect_lines(drawn: Picture, source: Str) {
+  (wanted, found) = (arms_of_wires(drawn.wiring.wires), arms_in(source))
   expect found.all((arm, pen) => wanted.get(arm) == pen)
 
   // The only gaps are where a level line passes behind an upright one, and where a line of adoption
@@ -277,16 +278,14 @@ fn forks_in(source: Str) -> List<Outline> {
   outlines_in(source).filter(outline => outline.commands == "ll" or outline.commands == "llz")
 }
 
-fn expect_forks(drawn: Picture) {
-  expect forks_in(draw(drawn))
-      .map(fork => (fork.points[1].x, fork.points[0].y, fork.commands == "llz"))
+fn expect_forks(drawn: Picture, source: Str) {
+  expect forks_in(source).map(fork => (fork.points[1].x, fork.points[0].y, fork.commands == "llz"))
     == drawn.wiring.forks.map(
       fork => (pixel_of(fork.at).x, pixel_of(fork.at).y, fork.are_identical)
     )
 }
 
-fn expect_all_on_the_page(drawn: Picture) {
-  source = draw(drawn, history.lines(drawn) else [])
+fn expect_all_on_the_page(drawn: Picture, source: Str) {
   (page, shift) = (elements(source, "svg")[0], attribute(elements(source, "g")[0], "transform"))
   offsets = shift.trim_prefix("translate(").trim_suffix(")").words().map(word => number(word))
   anchors = elements(source, "text")
@@ -298,11 +297,12 @@ fn expect_all_on_the_page(drawn: Picture) {
 }
 
 fn expect_whole_chart(drawn: Picture) {
-  expect_people(drawn)
-  expect_marks(drawn)
-  expect_lines(drawn)
-  expect_forks(drawn)
-  expect_all_on_the_page(drawn)
+  source = svg_of(drawn)
+  expect_people(drawn, source)
+  expect_marks(drawn, source)
+  expect_lines(drawn, source)
+  expect_forks(drawn, source)
+  expect_all_on_the_page(drawn, source)
 }
 
 test "every symbol, line, adoption and twin is drawn, and nothing else" (seed: u64) {
@@ -322,8 +322,8 @@ test "a family that has each kind of symbol and line" {
   drawn =
     Picture.new(chart_of("Al + Ada > Bob Ben Bea Bia; Bob = Ben; Bea ^ Bia; Ben + Bea ~ Alex"))
   expect_whole_chart(drawn)
-  expect forks_in(draw(drawn)).map(fork => fork.commands) == ["llz", "ll"]
-  expect Set.of(arms_in(draw(drawn)).values()) == Set.of([Pen.dashed, :solid, :double])
+  expect forks_in(svg_of(drawn)).map(fork => fork.commands) == ["llz", "ll"]
+  expect Set.of(arms_in(svg_of(drawn)).values()) == Set.of([Pen.dashed, :solid, :double])
 }
 
 test "one parent's line at most crosses a line between partners" {
@@ -339,7 +339,7 @@ test "one parent's line at most crosses a line between partners" {
     )
   )
 
-  found = arms_in(draw(drawn))
+  found = arms_in(svg_of(drawn))
   between_partners = arms_of_wires(drawn.wiring.wires.filter(wire => wire.meaning is :couple(_)))
   of_descent = arms_of_wires(drawn.wiring.wires.filter(wire => wire.meaning is not :couple(_)))
   symbols = List.filled_by(drawn.numbers.size, id => drawn.point_of(id))
@@ -351,9 +351,10 @@ test "one parent's line at most crosses a line between partners" {
 
 test "a long name is cut short on the chart, and given in full below the legend" {
   name = "Maximilian{"-Alexander".repeat(9)}"
-  source = draw(Picture.new(chart_of("Al > {name}")))
+  source = svg_of(Picture.new(chart_of("Al > {name}")))
   texts = elements(source, "text").map(text => Text(text.cut('>').1 else ""))
-  expect texts.has("Maximilian…") and texts.last_items(3) == export.legend + ["II-1 {name}"]
+  expect texts.has("Maximilian…")
+    and texts.last_items(3) == legend.symbols_and_lines + ["II-1 {name}"]
 
   // An average letter is some 7 pixels wide.
   expect number(attribute(elements(source, "svg")[0], "width")) > 7 * name.size
@@ -364,10 +365,10 @@ test "the history ends the picture, a line below the other, and the page is wide
     "Family history of <b>",
     "II-1 Bob, affected: {"great-".repeat(40)}grandson.",
   ]
-  source = draw(Picture.new(chart_of("Al")), lines)
+  source = draw(Picture.new(chart_of("Al")), legend.symbols_and_lines, lines)
   texts = elements(source, "text").last_items(3)
   expect texts.map(text => Text(text.cut('>').1 else ""))
-    == [export.legend[1], "Family history of &lt;b&gt;", lines[1]]
+    == [legend.symbols_and_lines[1], "Family history of &lt;b&gt;", lines[1]]
 
   ys = texts.map(text => number(attribute(text, "y")))
   expect ys[1] == ys[0] + 44 and ys[2] == ys[1] + 22

@@ -5,9 +5,9 @@ import ./app { App, Menu, Question }
 import ./captions
 import ./chart { Chart }
 import ./descent { Link, all_lines, any_ends_at_twin, any_passes }
-import ./export
 import ./family { Id }
 import ./keys { Hint, Request }
+import ./legend
 import ./picture { Highlights, glow_style }
 import ./strokes { Glow }
 import ./wiring { Point }
@@ -67,9 +67,7 @@ fn help() {
       })
     }
 
-    for line in export.legend_with(export.Sign.all.map(sign => Text(sign.in_text))) {
-      ui.text(line)
-    }
+    for line in legend.for_help() { ui.text(line) }
 
     ui.text(
       "Yellow lines are by birth. Each adds to the share: 1/2 multiplied once for each link, or more if the common ancestor's own parents are related. Cyan lines pass through an adoption, and add nothing."

@@ -103,7 +103,7 @@ pub fn page_words(frame: Frame) -> Text {
 pub fn expect_drawn(edit state: App, rows: Str) {
   margin = state.picture.margin()
   wanted = rows.lines().map(row => Text(row.trim())).join("\n")
-  for drawing in [type_into(edit state, "", (80, 32)).text(), export.as_text(state.picture)] {
+  for drawing in [type_into(edit state, "", (80, 32)).text(), export.render(state.picture).text] {
     shown = drawing.lines().map(row => Text(row.trim_prefix(row.first_bytes(margin)).trim()))
     expect shown.join("\n").contains(wanted)
   }
