@@ -8,11 +8,12 @@ import ./labels
 import ./picture { Picture }
 import ./relatedness { defined_share }
 
-table Degree | label: Str {
-  first      | "first degree"
-  second     | "second degree"
-  third      | "third degree"
-  distant    | "distant"
+// The counts are all in one sentence, which says "degree" only the first time.
+table Degree | in_row: Str     | in_count: Str {
+  first      | "first degree"  | "first degree"
+  second     | "second degree" | "second"
+  third      | "third degree"  | "third"
+  distant    | "distant"       | "distant"
 }
 
 // It goes by the share alone, and is none for somebody who isn't related by birth.
@@ -70,7 +71,7 @@ fn unsorted_rows(chart: Chart, proband: Id) -> List<Row> {
   List.filled_by(ids.size, at => Row { id: ids[at], share: shares[at], naming: namings[at] })
 }
 
-fn rows_of(drawn: Picture, proband: Id) -> List<Row> {
+fn sorted_rows(drawn: Picture, proband: Id) -> List<Row> {
   claim lists_everybody_once(drawn.chart, proband, result)
 
   // The sorts are stable, so the first one breaks the second one's ties.
@@ -96,7 +97,7 @@ fn count_affected(family: Family, rows: [Row], degree: Degree) -> Size {
 pub fn lines(drawn: Picture) -> List<Text>? {
   family = drawn.chart.family
   proband = try family.proband()
-  rows = rows_of(drawn, proband)
+  rows = sorted_rows(drawn, proband)
 
   var text: List<Text> = [
     "Family history of {family.people[proband].name} ({drawn.reference(proband)})",
@@ -107,12 +108,8 @@ pub fn lines(drawn: Picture) -> List<Text>? {
     text.push(row.text(drawn))
   }
 
-  counts = Degree.all.map(degree => {
-    Text(
-      "{count_affected(family, rows, degree)} {if degree is :first { degree.label } else { degree.name }}"
-    )
-  })
-
+  counts =
+    Degree.all.map(degree => Text("{count_affected(family, rows, degree)} {degree.in_count}"))
   text.push("Affected relatives by birth: {counts.join(", ")}.")
   if rows.filter_map(row => captions.missing_parent_remark(row.naming)).first() is some(remark) {
     text.push(remark)
@@ -132,6 +129,6 @@ fn Row.text(self, drawn: Picture) -> Text {
   }
 
   if captions.names(@naming) is some(names) { text.add(": {names}") }
-  if degree_of(@share) is some(degree) { text.add(". {@share.text()}, {degree.label}") }
+  if degree_of(@share) is some(degree) { text.add(". {@share.text()}, {degree.in_row}") }
   "{text}."
 }
