@@ -5,8 +5,8 @@ import ./family { Couple }
 import ./model { Model, Refused, model_of }
 import ./moving
 import ./samples {
-  chart_of, charted, columns_of, id_of, random_chart, separate_families, side_by_side, untidy_chart,
-  with_more_partners, with_random_marks, with_random_sexes,
+  chart_of, charted, columns_of, id_of, placed_at, random_chart, separate_families, side_by_side,
+  untidy_chart, with_more_partners, with_random_marks, with_random_sexes,
 }
 import ./tidy
 
@@ -246,15 +246,6 @@ test "by hand, a family that changes generation slides whole, by the fewest colu
       })
     }
   }
-}
-
-// Puts each person in this column, in the order that the statements name them.
-fn placed_at(statements: Str, columns: [Int]) -> Chart {
-  packed = chart_of(statements)
-  Chart.new(
-    packed.family,
-    List.filled_by(columns.size, id => place_at(packed.places[id].generation, columns[id])),
-  )
 }
 
 test "a family slides right on a tie, unless that's off the chart" {

@@ -1,19 +1,12 @@
-import ./chart { Column, Place }
 import ./descent
 import ./editing
 import ./family { Couple }
 import ./marks { Marks }
-import ./samples { chart_of, untidy_chart, with_more_partners, with_random_marks }
+import ./samples { placed_at, untidy_chart, with_more_partners, with_random_marks }
 import ./tidy
 
-fn picture_of(statements: Str, columns: [Column]) -> Picture {
-  chart = chart_of(statements)
-  places = List.filled_by(columns.size, id => Place { ..chart.places[id], column: columns[id] })
-  Picture.new(Chart.new(chart.family, places))
-}
-
 test "a couple, their children and an adopted child" {
-  picture = picture_of("Al + Ada > Bob Bea; Al + Ada ~ Maximilian", [1, 3, 0, 2, 4])
+  picture = Picture.new(placed_at("Al + Ada > Bob Bea; Al + Ada ~ Maximilian", [1, 3, 0, 2, 4]))
   expect picture.reference(3) == "II-2"
   expect picture.text() == """
                  1         2
@@ -28,23 +21,25 @@ test "a couple, their children and an adopted child" {
 }
 
 test "identical and fraternal twins" {
-  expect picture_of("Al + Ada > Bob Ben Bea Cia; Bob = Ben; Bea ^ Cia", [2, 4, 0, 2, 4, 6]).text()
-    == """
-                        1         2
-       I               □────┬────○
-                       Al   │   Ada
-                  ┌─────────┴─────────┐
-                  │              ┌────∧────┐
-             ┌────△────┐         │         │
-             │1        │2        │3        │4
-      II     □         □         ○         ○
-            Bob       Ben       Bea       Cia
+  picture =
+    Picture.new(placed_at("Al + Ada > Bob Ben Bea Cia; Bob = Ben; Bea ^ Cia", [2, 4, 0, 2, 4, 6]))
+  expect picture.text() == """
+                      1         2
+     I               □────┬────○
+                     Al   │   Ada
+                ┌─────────┴─────────┐
+                │              ┌────∧────┐
+           ┌────△────┐         │         │
+           │1        │2        │3        │4
+    II     □         □         ○         ○
+          Bob       Ben       Bea       Cia
 
-      """
+    """
 }
 
 test "an uncle and his niece are joined by a double line that bends" {
-  expect picture_of("Al + Ada > Bob Bea; Bea > Cia; Bob + Cia", [0, 2, 0, 2, 2]).text() == """
+  picture = Picture.new(placed_at("Al + Ada > Bob Bea; Bea > Cia; Bob + Cia", [0, 2, 0, 2, 2]))
+  expect picture.text() == """
              1         2
       I     □────┬────○
             Al   │   Ada
@@ -63,7 +58,8 @@ test "an uncle and his niece are joined by a double line that bends" {
 }
 
 test "a second adoptive parent's line doesn't lead to the other's other children" {
-  expect picture_of("Al ~ Bob; Ada ~ Bob Bea", [0, 1, 3, 3]).text() == """
+  picture = Picture.new(placed_at("Al ~ Bob; Ada ~ Bob Bea", [0, 1, 3, 3]))
+  expect picture.text() == """
             1              2
      I     □              ○
            Al            Ada
@@ -77,7 +73,9 @@ test "a second adoptive parent's line doesn't lead to the other's other children
 }
 
 test "the line to a grandchild whom the couple adopted doesn't pass through their twins' fork" {
-  picture = picture_of("Al + Ada > Bob Bea; Bob ^ Bea; Bea > Cy; Al + Ada ~ Cy", [0, 2, 0, 2, 2])
+  picture = Picture.new(placed_at("Al + Ada > Bob Bea; Bob ^ Bea; Bea > Cy; Al + Ada ~ Cy", [
+    0, 2, 0, 2, 2,
+  ]))
   expect picture.text() == """
              1         2
       I     □────┬────○
@@ -97,7 +95,8 @@ test "the line to a grandchild whom the couple adopted doesn't pass through thei
 
 test "a lit line runs from the parent to the child, and leaves the others alone" {
   links = Map.of_pairs([(Link { child: 2, parent: 1 }, Glow.by_birth)])
-  expect picture_of("Al + Ada > Bob Bea", [0, 2, 0, 2]).text(Highlights { links }) == """
+  picture = Picture.new(placed_at("Al + Ada > Bob Bea", [0, 2, 0, 2]))
+  expect picture.text(Highlights { links }) == """
             1         2
      I     □────┲━━━━○
            Al   ┃   Ada
@@ -271,11 +270,11 @@ test "a child hangs from a couple's line just if they're that couple's child" (
 
 test "the line between childless partners has no loose end for another line to run into" {
   family = "Al; Bob > Cy; Cy > Dia; Dia > Ed; Al ~ Ed; Bob ~ Ed; Cy ~ Ed; Bob + Dia"
-  expect_children_below_their_own_couples(picture_of(family, [4, 2, 2, 2, 2]).chart)
+  expect_children_below_their_own_couples(placed_at(family, [4, 2, 2, 2, 2]))
 }
 
 test "the widest marks leave room for a couple's line down" {
-  var chart = picture_of("Alberto + Adriana > Bob", [0, 2, 1]).chart
+  var chart = placed_at("Alberto + Adriana > Bob", [0, 2, 1])
   for id in [0, 1] {
     marks = Marks { status: :carrier, is_deceased: true, is_proband: id == 0, age: 100 }
     chart = editing.set_marks(chart, id, marks)

@@ -1,6 +1,6 @@
 // Families for the tests of other modules.
 import random
-import ./chart { Chart, Place, rows_of }
+import ./chart { Chart, Place, place_at, rows_of }
 import ./family { Family, Id, Person, Sex, Twin }
 import ./generations
 import ./marks { Age, Marks, Status }
@@ -59,8 +59,6 @@ pub fn id_of(family: Family, name: Str) -> Id {
   family.people.find_where(person => person.name == name) else panic("nobody is called {name}")
 }
 
-pub fn columns_of(drawn: Chart) -> List<Int> { drawn.places.map(place => Int(place.column)) }
-
 pub fn chart_of(statements: Str) -> Chart { charted(family_of(statements)) }
 
 // Packs each generation from the left, in the order that its people were added.
@@ -75,6 +73,16 @@ pub fn charted(family: Family) -> Chart {
 
   Chart.new(family, places)
 }
+
+// Puts each person in this column, in the order that the statements name them. They're in the
+// generations that their links give, unless `levels` says otherwise.
+pub fn placed_at(statements: Str, columns: [Int], levels: List<Int>? = none) -> Chart {
+  family = family_of(statements)
+  rows = levels else generations.level(family, List.filled(family.people.size, 0))
+  Chart.new(family, List.filled_by(columns.size, id => place_at(rows[id], columns[id])))
+}
+
+pub fn columns_of(drawn: Chart) -> List<Int> { drawn.places.map(place => Int(place.column)) }
 
 // Returns a tangled family of this many people, with adoptions, twins, unknown parents and couples
 // who are related or from different generations.

@@ -1,21 +1,19 @@
-import ./samples { chart_of, random_chart, shuffled }
+import ./samples { chart_of, columns_of, random_chart, shuffled }
 
-fn columns_of(statements: Str) -> List<Int> {
-  tidied(chart_of(statements)).places.map(place => Int(place.column))
-}
+fn tidy_columns(statements: Str) -> List<Int> { columns_of(tidied(chart_of(statements))) }
 
 test "parents are centered over their children" {
-  expect columns_of("Al + Ada > Bob") == [0, 2, 1]
-  expect columns_of("Al + Ada > Bob Bea Cy") == [1, 3, 0, 2, 4]
-  expect columns_of("Al ~ Bob Bea") == [1, 0, 2]
+  expect tidy_columns("Al + Ada > Bob") == [0, 2, 1]
+  expect tidy_columns("Al + Ada > Bob Bea Cy") == [1, 3, 0, 2, 4]
+  expect tidy_columns("Al ~ Bob Bea") == [1, 0, 2]
 }
 
 test "partners stand apart to be below their own parents" {
-  expect columns_of("Al + Ada > Bob; Cy + Cia > Bea; Bob + Bea > Dan") == [0, 2, 1, 4, 6, 5, 3]
+  expect tidy_columns("Al + Ada > Bob; Cy + Cia > Bea; Bob + Bea > Dan") == [0, 2, 1, 4, 6, 5, 3]
 }
 
 test "each of a man's two unions is over its own children" {
-  expect columns_of("Ada + Al > B C D; Al + Bea > E F") == [1, 3, 0, 2, 4, 11, 6, 8]
+  expect tidy_columns("Ada + Al > B C D; Al + Bea > E F") == [1, 3, 0, 2, 4, 11, 6, 8]
 }
 
 test "tidying keeps everybody's order, and doing it again changes nothing" (seed: u64) {
