@@ -4,6 +4,7 @@ import ./family { Couple }
 import ./marks { Marks }
 import ./samples { placed_at, untidy_chart, with_more_partners, with_random_marks }
 import ./tidy
+import ./wire_walk { Arm, arms_along, cells_along }
 
 test "a couple, their children and an adopted child" {
   picture = Picture.new(placed_at("Al + Ada > Bob Bea; Al + Ada ~ Maximilian", [1, 3, 0, 2, 4]))
@@ -108,17 +109,6 @@ test "a lit line runs from the parent to the child, and leaves the others alone"
     """
 }
 
-fn passes_through(wire: Wire, cell: Point) -> Bool {
-  for at in 1..wire.points.size {
-    (a, b) = (wire.points[at - 1], wire.points[at])
-    if min(a.x, b.x) <= cell.x <= max(a.x, b.x) and min(a.y, b.y) <= cell.y <= max(a.y, b.y) {
-      return true
-    }
-  }
-
-  false
-}
-
 // Returns the cells that are painted in this style, and those that a person covers.
 fn painted_cells(picture: Picture, take lit: Highlights, style: Style) -> (Set<Point>, Set<Point>) {
   person_style = Style { underline: true }
@@ -156,13 +146,13 @@ test "the cells that glow are just those along the lit lines" (seed: u64, kind: 
     :couple(_) => false
   })
 
+  on_wires = Set.of(wires.flat_map(wire => cells_along(wire)))
   (glowing, covered) = painted_cells(picture, lit, glow_style(glow))
   area = picture.area()
   for y in area.top..area.bottom {
     for x in area.left..area.right {
       cell = Point { x, y }
-      expect glowing.has(cell)
-        == (wires.any(wire => passes_through(wire, cell)) and not covered.has(cell))
+      expect glowing.has(cell) == (on_wires.has(cell) and not covered.has(cell))
     }
   }
 }
@@ -174,24 +164,9 @@ fn next_to(cell: Point, way: Direction) -> Point {
   Point { x: cell.x + way.dx, y: cell.y + way.dy }
 }
 
-fn exits_along(wire: Wire) -> List<Exit> {
-  var exits = List<Exit>(), cell = wire.points[0]
-  for corner in wire.points {
-    while Direction.all.first_where(
-      way => (way.dx, way.dy) == ((corner.x - cell.x).sign(), (corner.y - cell.y).sign())
-    ) is some(way) {
-      exits.push((cell, way))
-      cell = next_to(cell, way)
-      exits.push((cell, way.opposite()))
-    }
-  }
-
-  exits
-}
-
 // The strokes that the screen and both exports are made from, and which of them are between
 // partners. A symbol hides the strokes in its cell.
-type Drawing { cells: Map<Point, Cell>, couples: Map<Exit, List<Couple>> = Map() }
+type Drawing { cells: Map<Point, Cell>, couples: Map<Arm, List<Couple>> = Map() }
 
 fn drawing_of(picture: Picture) -> Drawing {
   people = List.filled_by(picture.numbers.size, id => picture.point_of(id))
@@ -203,8 +178,8 @@ fn drawing_of(picture: Picture) -> Drawing {
         else panic("a line between partners ends at each of them")
     })
 
-    for exit in exits_along(wire) {
-      drawing.couples.get_or_insert(exit, []).push(Couple.of(partners[0], partners[1]))
+    for arm in arms_along(wire) {
+      drawing.couples.get_or_insert(arm, []).push(Couple.of(partners[0], partners[1]))
     }
   }
 
@@ -230,7 +205,7 @@ fn Drawing.couples_above(self, descent_line: Wire) -> Set<Couple> {
     }
 
     for branch in branches {
-      if @couples.get((cell, branch)) is some(found) {
+      if @couples.get(Arm { cell, dx: branch.dx, dy: branch.dy }) is some(found) {
         couples.extend(found)
       } else {
         waiting.push((cell, branch))

@@ -5,6 +5,7 @@ import ./family { Sex }
 import ./legend
 import ./samples { chart_of, untidy_chart, with_random_marks }
 import ./strokes { Pen }
+import ./wire_walk { Arm, arms_along }
 import ./wiring { Point, Wire }
 
 fn svg_of(drawn: Picture) -> Text { export.render(drawn).svg }
@@ -200,21 +201,11 @@ fn pen_of(wire: Wire) -> Pen {
   }
 }
 
-// Half of a step, from the center of a cell toward the next.
-data Arm { cell: Point, dx: Int, dy: Int }
-
-fn arms_of_wires(wires: [Wire]) -> Map<Arm, Pen> {
+// Where wires overlap, the heaviest pen wins.
+fn pens_along(wires: [Wire]) -> Map<Arm, Pen> {
   var pens = Map<Arm, Pen>()
   for wire in wires.sorted_by(wire => Int(pen_of(wire))) {
-    var cell = wire.points[0]
-    for corner in wire.points {
-      while cell != corner {
-        (dx, dy) = ((corner.x - cell.x).sign(), (corner.y - cell.y).sign())
-        pens[Arm { cell, dx, dy }] = pen_of(wire)
-        cell = Point { x: cell.x + dx, y: cell.y + dy }
-        pens[Arm { cell, dx: -dx, dy: -dy }] = pen_of(wire)
-      }
-    }
+    for arm in arms_along(wire) { pens[arm] = pen_of(wire) }
   }
 
   pens
@@ -245,7 +236,7 @@ fn arms_in(source: Str) -> Map<Arm, Pen> {
 }
 
 fn expect_lines(drawn: Picture, source: Str) {
-  (wanted, found) = (arms_of_wires(drawn.wiring.wires), arms_in(source))
+  (wanted, found) = (pens_along(drawn.wiring.wires), arms_in(source))
   expect found.all((arm, pen) => wanted.get(arm) == pen)
 
   // The only gaps are where a level line passes behind an upright one, and where a line of adoption
@@ -340,8 +331,8 @@ test "one parent's line at most crosses a line between partners" {
   )
 
   found = arms_in(svg_of(drawn))
-  between_partners = arms_of_wires(drawn.wiring.wires.filter(wire => wire.meaning is :couple(_)))
-  of_descent = arms_of_wires(drawn.wiring.wires.filter(wire => wire.meaning is not :couple(_)))
+  between_partners = pens_along(drawn.wiring.wires.filter(wire => wire.meaning is :couple(_)))
+  of_descent = pens_along(drawn.wiring.wires.filter(wire => wire.meaning is not :couple(_)))
   symbols = List.filled_by(drawn.numbers.size, id => drawn.point_of(id))
   for arm, _ in of_descent {
     if not found.has(arm) or symbols.has(arm.cell) { continue }

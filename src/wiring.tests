@@ -1,24 +1,7 @@
 import ./moving
 import ./samples { chart_of, shuffled, untidy_chart, with_random_marks }
 import ./tidy
-
-// Returns each step of the wire from one cell to the next, with the upper or left cell first.
-fn steps_of(wire: Wire) -> List<(Point, Point)> {
-  var steps = List<(Point, Point)>()
-  for at in 1..wire.points.size {
-    (a, b) = (wire.points[at - 1], wire.points[at])
-    expect a.x == b.x or a.y == b.y
-    for x in min(a.x, b.x)..max(a.x, b.x) {
-      steps.push((Point { x, y: a.y }, Point { x: x + 1, y: a.y }))
-    }
-
-    for y in min(a.y, b.y)..max(a.y, b.y) {
-      steps.push((Point { x: a.x, y }, Point { x: a.x, y: y + 1 }))
-    }
-  }
-
-  steps
-}
+import ./wire_walk { steps_along }
 
 fn is_at(chart: Chart, wiring: Wiring, point: Point, id: Id) -> Bool {
   depth = if chart.family.people[id].marks.age is none { 1 } else { 2 }
@@ -82,7 +65,7 @@ test "lines of different unions share only a partner's stem or a child of both" 
   for each_wire in wiring.wires {
     parents = parents_behind(chart, wiring, each_wire)
     child = adopted_child_of(each_wire)
-    for step in steps_of(each_wire) {
+    for step in steps_along(each_wire) {
       (others, other_child) = users.get_or_insert(step, (parents, child))
       expect others == parents
         or (child is not none and child == other_child)
@@ -105,12 +88,12 @@ type Tracks {
 fn tracks_of(wiring: Wiring) -> Tracks {
   var tracks = Tracks {}, between_partners = Set<(Point, Point)>()
   for each_wire in wiring.wires {
-    if each_wire.meaning is :couple(_) { between_partners.extend(steps_of(each_wire)) }
+    if each_wire.meaning is :couple(_) { between_partners.extend(steps_along(each_wire)) }
     (:birth(link) | :adoption(link)) = each_wire.meaning else continue
 
     var points = copy each_wire.points
     points.dedup()
-    tracks.steps.extend(steps_of(each_wire))
+    tracks.steps.extend(steps_along(each_wire))
     tracks.ends[points[points.size - 1]] = link.child
     for at in 2..points.size {
       if points[at - 2].x != points[at].x and points[at - 2].y != points[at].y {
@@ -150,7 +133,7 @@ test "a parent's line leads to their child, and to nobody else's" (seed: u64, is
   tracks = tracks_of(wiring)
   for each_wire in wiring.wires {
     (:birth(link) | :adoption(link)) = each_wire.meaning else continue
-    (top, _) = steps_of(each_wire)
+    (top, _) = steps_along(each_wire)
         .first_where(step => tracks.steps.has(step) and step.0.x == step.1.x)
       else panic("a line of descent goes down")
     reached = tracks.people_below(top)
@@ -195,7 +178,7 @@ test "no line passes through a name" (seed: u64) {
   chart = untidy_chart(seed, 20)
   wiring = wire(chart)
   for each_wire in wiring.wires {
-    for (_, cell) in steps_of(each_wire) {
+    for (_, cell) in steps_along(each_wire) {
       for id, place in chart.places {
         expect cell.y != wiring.symbol_rows[place.generation] + 1
           or (cell.x - x_of(chart, id)).abs() > name_reach
