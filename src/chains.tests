@@ -1,5 +1,7 @@
 import ./descent { Line }
-import ./samples { family_of, id_of, untidy_chart, with_more_partners, with_random_sexes }
+import ./samples {
+  family_of, id_of, sibling_marriages, untidy_chart, with_more_partners, with_random_sexes,
+}
 
 // Says what Yan is to Xia.
 fn named(statements: Str) -> Text? {
@@ -18,9 +20,8 @@ test "a shorter chain wins, wherever it comes in the alphabet" {
 }
 
 test "a name is chosen from a trillion chains" {
-  var statements: Text = "Xia + A0 > A1 B1a; A40 + Yan; B40a + Yan"
-  for n in 1..40 { statements.add("; A{n} + B{n}a > A{n + 1} B{n + 1}a") }
-  expect named(statements) == "38× great-granddaughter's partner"
+  inbred = sibling_marriages(40, founders: "Xia + M0")
+  expect named("{inbred}; M40 + Yan; F40a + Yan") == "38× great-granddaughter's partner"
 }
 
 // Lengthens every chain from a by a link at a time, until some reach b.

@@ -1,6 +1,6 @@
 import ./samples {
-  chart_of, charted, id_of, random_chart, reentered, untidy_chart, with_more_partners,
-  with_random_sexes,
+  chart_of, charted, id_of, random_chart, reentered, sibling_marriages, untidy_chart,
+  with_more_partners, with_random_sexes,
 }
 
 fn Comparison.names(self) -> List<Text> { @naming.relationships.map(related => copy related.name) }
@@ -101,9 +101,8 @@ test "an identical twin isn't mentioned in a name that has no twin in it" {
 }
 
 test "when there are too many lines to list, a count that may be short says so" {
-  var statements: Text = "Yan + F0a > M1 F1a; M10 + F10a > Xia"
-  for n in 1..10 { statements.add("; M{n} + F{n}a > M{n + 1} F{n + 1}a") }
-  expect named(statements) == "9× great-grandfather (at least 200 times)"
+  inbred = sibling_marriages(10, founders: "Yan + F0a")
+  expect named("{inbred}; M10 + F10a > Xia") == "9× great-grandfather (at least 200 times)"
 }
 
 test "a relationship is mutual" (seed: u64) {
@@ -117,7 +116,7 @@ test "naming many people at once gives what comparing each does, however many li
   seed: u64,
 ) {
   // Each generation is a brother and a sister, so the last ones share more lines than are listed.
-  inbred = List.filled_by(10, at => Text("M{at} + F{at}a > M{at + 1} F{at + 1}a")).join("; ")
+  inbred = sibling_marriages(10)
   chart = each(chart_of("{inbred}; M3 ~ F7a"), untidy_chart(seed, 22))
   first = Id(seed % 22)
   others = chart.family.ids().filter(id => id != first)
@@ -142,7 +141,7 @@ test "the same links and sexes give the same words, however people were entered"
 test "where there are too many lines to list, only a name that says \"at least\" can differ" (
   seed: u64,
 ) {
-  inbred = List.filled_by(10, at => Text("M{at} + F{at}a > M{at + 1} F{at + 1}a")).join("; ")
+  inbred = sibling_marriages(10)
   chart = chart_of("{inbred}; M3 ~ F7a; F5a > Xia; M8 + Xia > Yan; Yan + F10a > Zed")
   (once, again) = namings_both_ways(chart, id_of(chart.family, "Zed"), seed)
   expect once.any(naming => not naming.covers_every_line)

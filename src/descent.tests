@@ -1,4 +1,4 @@
-import ./samples { chart_of, id_of, random_chart, untidy_chart }
+import ./samples { chart_of, id_of, random_chart, sibling_marriages, untidy_chart }
 
 type Member = Int where 0 <= it < 10
 
@@ -86,10 +86,7 @@ test "the lines are listed rightly in a larger family, where couples adopt too" 
 }
 
 test "when there are too many lines to list, those that are listed are the shortest" {
-  var statements: Text = "M0 + F0a"
-  for n in 1..=7 { statements.add("; M{n - 1} + F{n - 1}a > M{n} F{n}a") }
-
-  chart = chart_of(statements)
+  chart = chart_of(sibling_marriages(7))
   expect not shared_lines(chart, 14, 15, :birth).listing.covers_every_line
   expect_same_lines(chart, 14, 15, :birth)
 }
@@ -124,10 +121,7 @@ test "a link above the point where the sides meet isn't lit" {
 }
 
 test "80 generations of brothers and sisters have too many lines to list, but all are counted" {
-  var statements: Text = "M0 + F0a"
-  for n in 1..=80 { statements.add("; M{n - 1} + F{n - 1}a > M{n} F{n}a") }
-
-  chart = chart_of(statements)
+  chart = chart_of(sibling_marriages(80))
   found = shared_lines(chart, id_of(chart.family, "M80"), id_of(chart.family, "F80a"), :birth)
   expect found.count == Nat.from_u64(1).shl(81).checked_sub(Nat.from_u64(2))
   expect found.links.size == 4 * 80

@@ -55,6 +55,14 @@ fn find_or_add(edit family: Family, name: Str) -> Id {
   id
 }
 
+// Returns the statements for this many generations of a brother and a sister, each born to the pair
+// before. The founders have M1 and F1a, who have M2 and F2a, and so on.
+pub fn sibling_marriages(count: Size, founders: Str = "M0 + F0a") -> Text {
+  var statements: Text = "{founders} > M1 F1a"
+  for n in 1..count { statements.add("; M{n} + F{n}a > M{n + 1} F{n + 1}a") }
+  statements
+}
+
 pub fn id_of(family: Family, name: Str) -> Id {
   family.people.find_where(person => person.name == name) else panic("nobody is called {name}")
 }
