@@ -454,7 +454,7 @@ fn modeled(before: Model, step: Step) -> Model {
     }
     :join(a, relation, b) => after.join(a % size, relation, b % size)
     :unlink(a, b) => after.unlink(a % size, b % size)
-    :merge(kept, gone) => after.make_one(kept % size, gone % size)
+    :merge(kept, gone) => after.merge(kept % size, gone % size)
     :remove(id) => after.remove(id % size)
     :set_sex(id, sex) => after.set_sex(id % size, sex)
     :set_marks(id, marks) => after.set_marks(id % size, marks)

@@ -55,7 +55,7 @@ fn expect_each_merge_as_modeled(family: Family) {
     for gone in 0..family.people.size {
       var expected = model_of(family)
       is_fair = {
-        expected.make_one(kept, gone)
+        expected.merge(kept, gone)
         expected.keeps_the_rules()
       } catch _ {
         false

@@ -1,5 +1,5 @@
 // A family as a plain set of facts, and what each edit should do to them. It's written from
-// NOTES.md, and calls none of the code that it checks.
+// README.md and NOTES.md, and calls none of the code that it checks.
 import ./family { Family, Id, Relation, Sex }
 import ./marks { Marks }
 
@@ -71,7 +71,7 @@ fn Model.make_siblings(edit self, a: Id, b: Id) {
 }
 
 // Ties the two, and everybody who already has that tie to either of them.
-fn Model.merge(edit self, a: Id, tie: Tie, b: Id) {
+fn Model.tie_groups(edit self, a: Id, tie: Tie, b: Id) {
   members = [a, b] + @tied_to(a, tie) + @tied_to(b, tie)
   for x in members {
     for y in members { @tie_both_ways(x, tie, y) }
@@ -91,8 +91,8 @@ pub fn Model.join(edit self, relative: Id, relation: Relation, anchor: Id) {
     :sibling | :twin | :identical_twin => @make_siblings(anchor, relative)
   }
 
-  if relation is :twin | :identical_twin { @merge(relative, :twin, anchor) }
-  if relation is :identical_twin { @merge(relative, :identical, anchor) }
+  if relation is :twin | :identical_twin { @tie_groups(relative, :twin, anchor) }
+  if relation is :identical_twin { @tie_groups(relative, :identical, anchor) }
   if relation is :twin and @facts.has((relative, :identical, anchor)) {
     @cut_ties(relative, :identical)
   }
@@ -122,7 +122,7 @@ pub fn Model.remove(edit self, id: Id) {
 }
 
 // Whatever was said of `gone` is said of `kept` instead.
-pub fn Model.make_one(edit self, kept: Id, gone: Id) {
+pub fn Model.merge(edit self, kept: Id, gone: Id) {
   both = [kept, gone]
   sexes = both.map(id => @sexes[id]).filter(sex => sex is not :unknown)
   marks = both.map(id => @marks[id])
@@ -146,7 +146,7 @@ pub fn Model.make_one(edit self, kept: Id, gone: Id) {
     _ = @facts.add((if a == gone { kept } else { a }, tie, if b == gone { kept } else { b }))
   }
 
-  for tie in [Tie.twin, :identical] { @merge(kept, tie, kept) }
+  for tie in [Tie.twin, :identical] { @tie_groups(kept, tie, kept) }
   for parent in @tied_to(kept, :born_to) { @give_birth_parent(kept, parent) }
   @set_sex(kept, sexes.first() else :unknown)
   @remove(gone)
