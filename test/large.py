@@ -4,9 +4,11 @@ them, and reads their family history.
 
 The expected shares come from a table of Python's own fractions.
 """
-import fcntl, functools, json, os, pty, random, re, select, struct, subprocess, sys, termios, time
+import functools, json, os, random, re, select, sys, time
 import xml.dom.minidom
 from fractions import Fraction
+
+from terminal import output_until_closed, start
 
 DOWN, RIGHT, LEFT, END = "\x1b[B", "\x1b[C", "\x1b[D", "\x1b[F"
 ROWS, COLUMNS = 30, 120
@@ -59,13 +61,7 @@ def shares_in(people):
 
 class Program:
     def __init__(self, file):
-        self.terminal, child_end = pty.openpty()
-        fcntl.ioctl(child_end, termios.TIOCSWINSZ, struct.pack("HHHH", ROWS, COLUMNS, 0, 0))
-        self.child = subprocess.Popen(
-            [os.environ["PROGRAM"], file], stdin=child_end, stdout=child_end, stderr=child_end,
-            start_new_session=True, preexec_fn=lambda: fcntl.ioctl(0, termios.TIOCSCTTY, 0),
-        )
-        os.close(child_end)
+        self.child, self.terminal = start([file], ROWS, COLUMNS)
         self.output = b""
 
     def screen(self):
@@ -76,8 +72,8 @@ class Program:
             if command == "H":
                 row, column = (int(number) - 1 for number in (arguments or "1;1").split(";"))
             elif command == "K":
-                start = 0 if arguments == "2" else column
-                cells[row][start:] = " " * (COLUMNS - start)
+                first = 0 if arguments == "2" else column
+                cells[row][first:] = " " * (COLUMNS - first)
             elif char and column < COLUMNS:
                 cells[row][column] = char
                 column += 1
@@ -95,11 +91,7 @@ class Program:
 
     def quit(self):
         os.write(self.terminal, b"q")
-        try:
-            while os.read(self.terminal, 1 << 16):
-                pass
-        except OSError:
-            pass
+        self.output += b"".join(output_until_closed(self.terminal))
         assert self.child.wait() == 0
 
 

@@ -1,27 +1,19 @@
 #!/usr/bin/env python3
 """Names charts in many ways. The limits in package.stet bind only the built program."""
-import fcntl, json, os, pty, struct, subprocess, termios
+import json, os
+
+from terminal import output_until_closed, start
 
 
 def run(arguments, keys):
     """Types the keys once the program has drawn something, and expects it to succeed."""
-    terminal, child_end = pty.openpty()
-    fcntl.ioctl(child_end, termios.TIOCSWINSZ, struct.pack("HHHH", 24, 80, 0, 0))
-    child = subprocess.Popen(
-        [os.environ["PROGRAM"], *arguments], cwd="work",
-        stdin=child_end, stdout=child_end, stderr=child_end,
-        start_new_session=True, preexec_fn=lambda: fcntl.ioctl(0, termios.TIOCSCTTY, 0),
-    )
-    os.close(child_end)
+    child, terminal = start(arguments, rows=24, columns=80, folder="work")
     output = b""
-    try:
-        while piece := os.read(terminal, 1 << 16):
-            output += piece
-            if keys and b"quit" in output:
-                os.write(terminal, keys.encode())
-                keys = ""
-    except OSError:
-        pass
+    for piece in output_until_closed(terminal):
+        output += piece
+        if keys and b"quit" in output:
+            os.write(terminal, keys.encode())
+            keys = ""
     assert child.wait() == 0, output.decode()
 
 
