@@ -31,7 +31,7 @@ pub fn Layout.of(original: Chart) -> Layout {
   }
 }
 
-// They have the next id.
+// Adds a newcomer, who has the next id.
 pub fn Layout.add_person(edit self, level: Int) {
   @newcomers.push(@levels.size)
   @levels.push(level)
@@ -49,7 +49,8 @@ pub fn Layout.add_invented_parents(edit self, family: Family, child: Id) {
 }
 
 pub fn Layout.join(edit self, relative: Id, relation: Relation, anchor: Id) {
-  // A family that sinks on a tidy chart lands on nobody, since the chart is tidied afterwards.
+  // On a tidy chart it's the two themselves who are aligned, even if that sinks a family. Nobody
+  // there has a column of their own choosing to lose.
   if @is_tidy { return @align(relative, anchor, relation.descent) }
 
   @align(@measured_from(relative, relation), @measured_from(anchor, relation), relation.descent)
