@@ -271,6 +271,35 @@ test "each export notes a name below its legend only if it had to shorten it" {
   expect picture.contains(">Alexandria</text>") and not picture.contains("I-1 Alexandria")
 }
 
+test "the README's first chart is drawn, compared and exported as it shows" {
+  run_as_written()
+  (up, down, right) = ("\x1b[A", "\x1b[B", "\x1b[C")
+  Env.arguments = ["first.json"]
+  Stdin.after(1s, "nmarfacfacm{down}armacf")
+  Stdin.after(2s, "{down} {up}{right}{right}")
+  Stdin.after(3s, "eq")
+  expect main() == 0 and Fs.files.has("first.chart.svg")
+  expect Stdout.out.contains("Ben (II-3) is Cora's (III-1) uncle.")
+  expect Stdout.out.contains("1/4 (25%).") and Stdout.out.contains("2 shared lines by birth.")
+  expect io.read_text("first.chart.txt") == """
+                       1         2
+      I               □────┬────○
+                     Abel  │   Ada
+                      ┌────┴────┐
+             1        │2        │3
+     II     □────┬────○         □
+           Carl  │   Bea       Ben
+                 │
+                 │1
+    III          ○
+                Cora
+
+    □ male   ○ female   ◇ sex unknown   [ ] adopted   ╌╌ adoption
+    ══ partners related by birth   ∧ twins   △ identical twins
+
+    """
+}
+
 test "charts whose names differ after a dot have exports of their own" {
   run_as_written()
   for (name, typed) in [("Smith v1.1", "oeq"), ("Smith v1.2", "nmeq")] {
