@@ -26,7 +26,7 @@ None.
 - A child's two birth parents become partners, and can't be unlinked while they have that child. Partners and adoptive parents may be of any sex and number.
 - A new child also belongs to the person's partner, if just one could be their parent. With several, select that partner first.
 - Unlinking takes away one link: a parent's if there is one, or else being twins, or else being partners. Twins stay siblings. When identical twins are joined as plain twins, it's the second of the pair who stops being identical.
-- A merge drops no link to make it fit. So it's refused if a child would have two fathers or two mothers by birth, or if somebody would be both born to and adopted by one person. Of several reasons, being partners, twins or ancestor and descendant is given first, then the sex and the marks, and then the parents. A merge that's accepted makes the identical twins of both identical, and makes no partners of adoptive parents. If just one of the two is deceased, the other's age becomes the age at death.
+- A merge drops no link to make it fit. So it's refused if a child would have two fathers or two mothers by birth, or if somebody would be both born to and adopted by one person. Of several reasons, being partners, twins or ancestor and descendant is given first, then the sex and the marks, and then the parents. A merge that's accepted makes the identical twins of both identical. If just one of the two is deceased, the other's age becomes the age at death.
 
 ### Shares and names
 - The share is twice the kinship coefficient, which is Wright's coefficient whenever neither person is inbred. It can pass 1, as for identical twins born to cousins (17/16), and is then shown as it is, with a remark.

@@ -95,7 +95,7 @@ III     □         □════╤════○        [○]
 ■ ● ◆ are affected, and ▣ ◉ ◈ carriers. † marks the deceased, and ↗ the proband, who brought the family to attention. An age is "42 y", or "d. 42 y" at death. The SVG uses the standard signs: a filled symbol, a central dot, a diagonal stroke, and an arrow with "P".
 
 ## The family history
-The family history lists everybody but the proband who's affected or a carrier, and both exports end with it. To try it, start on an empty chart and press these keys:
+The family history lists each affected person and carrier other than the proband, and both exports end with it. To try it, start on an empty chart and press these keys:
 
 | Press | What happens |
 |-|-|
@@ -106,6 +106,8 @@ The family history lists everybody but the proband who's affected or a carrier, 
 | ↑ →, `c` `a` | Ivy is affected. |
 | `f` | The history opens, and stays until you press Esc. |
 
+It says:
+
     Family history of Jade (IV-1)
     IV-2 Kofi, affected, 7 y: brother, and also double second cousin. 9/16, first degree.
     I-1 Arthur, affected, d. 81 y: great-grandfather (twice over). 1/4, second degree.
@@ -113,7 +115,7 @@ The family history lists everybody but the proband who's affected or a carrier, 
     III-4 Ivy, affected: aunt by adoption, and also first cousin once removed by adoption.
     Affected relatives by birth: 1 first degree, 1 second, 0 third, 0 distant.
 
-The degree goes by the share alone: first from 1/2, second from 1/4, third from 1/8, and "distant" below that. So Arthur, a great-grandfather twice over, is of the second degree. Somebody whose share is 0 has no degree, and isn't counted.
+The degree goes by the share alone: first from 1/2, second from 1/4, third from 1/8, and "distant" below that. So Arthur, a great-grandfather twice over, is of the second degree. Somebody whose share is 0 is listed under "Not related by birth", has no degree, and isn't counted.
 
 ## How relationships are named
 Two people may be related in several ways. In the example, Jade and Kofi are the children of cousins, so they share six lines, and comparing them gives:
@@ -123,7 +125,7 @@ Two people may be related in several ways. In the example, Jade and Kofi are the
 
 "Partner" comes first, then the names by descent, with the fewest links first, and then step-relatives and in-laws. If none of those fits, the shortest chain of links is spelled out, as in "daughter's partner's father".
 
-**Where names are equally near, birth goes before adoption, and otherwise they go in alphabetical order.** So it's "first cousin, and also half first cousin". Of equally short chains only the first is given, and they're compared a part at a time, so "daughter's partner's father" wins over "son's partner's father". The same links and sexes thus give the same words, however people were entered, named or placed.
+**Where names are equally near, birth goes before adoption, and otherwise they go in alphabetical order.** So it's "first cousin, and also half first cousin". Of equally short chains only the first is given, and they're compared a part at a time, so "daughter's partner's father" wins over "son's partner's father". The same links and sexes thus give the same words, however people were entered, named or placed. The one limit to that is in very tangled families.
 
 ### Very tangled families
 Every shared line is lit and counted, but the names and Tab use only the nearest 200 lines by birth and 200 by adoption. If there are more, the names at the distance where the list stops say "at least". Which of those appear, and their counts, can depend on how the family was entered, and so can which later names fit in the four that are shown. Nearer names, shares and spelled-out chains never do.
